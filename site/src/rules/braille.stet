@@ -1,0 +1,109 @@
+// Turns print into uncontracted Unified English Braille, in lower case.
+import unicode
+
+// Bit 0 is dot 1, and bit 5 is dot 6. Dots 1 to 3 run down the left, and 4 to 6 down the right.
+pub type Cell = Int where 0 <= it < 64
+
+pub const space: Cell = 0
+
+const number_sign = cell_of("3456")
+const letter_sign = cell_of("56")
+
+const letters: List<Cell> = cells_of("1 12 14 145 15 124 1245 125 24 245")
+  + cells_of("13 123 134 1345 135 1234 12345 1235 234 2345")
+  + cells_of("136 1236 2456 1346 13456 1356")
+
+table punctuation(character: Char) -> Str? {
+  ','         => "2"
+  '.'         => "256"
+  ';'         => "23"
+  ':'         => "25"
+  '!'         => "235"
+  '?'         => "236"
+  '\'' or '’' => "3"
+  '-'         => "36"
+  '–' or '—'  => "6 36"
+  '/'         => "456 34"
+  '('         => "5 126"
+  ')'         => "5 345"
+  '&'         => "4 12346"
+  '+'         => "5 235"
+  '#'         => "456 1456"
+  else        => none
+}
+
+// Reads a cell from its dot numbers, such as "145".
+fn cell_of(dots: Str) -> Cell { dots.bytes.sum(dot => 1 << Int(dot - '1')) }
+
+fn cells_of(dots: Str) -> List<Cell> { dots.words().list().map(cell_of) }
+
+// Lowers the case, takes off the accents and leaves single spaces between the words.
+pub fn simplified(text: Str) -> Text {
+  var plain = ""
+  for character in unicode.lower(unicode.nfkd(text)).chars {
+    if unicode.mark_category(character) is none { plain.push_char(character) }
+  }
+
+  plain.words().list().join(" ")
+}
+
+// A character that has no braille here is left out, and `unwritable` lists those.
+pub fn translate(text: Str) -> List<Cell> {
+  var cells = List<Cell>(), is_in_number = false
+  for character in simplified(text).chars {
+    match character {
+      '0'..='9' => {
+        if not is_in_number { cells.push(number_sign) }
+        cells.push(letters[(Int(character) - Int('0') + 9) % 10])
+      }
+      'a'..='z' => {
+        // The digits are the letters a to j, so one of those would go on with the number.
+        if is_in_number and character <= 'j' { cells.push(letter_sign) }
+        cells.push(letters[Int(character) - Int('a')])
+      }
+      ' ' => cells.push(space)
+      else => cells.append(cells_of(punctuation(character) else continue))
+    }
+
+    is_in_number = character is '0'..='9' or (is_in_number and character is '.' | ',')
+  }
+
+  cells
+}
+
+pub fn unwritable(text: Str) -> Text {
+  var missing = ""
+  for character in simplified(text).chars {
+    if character is 'a'..='z' | '0'..='9' | ' ' or punctuation(character) is not none { continue }
+    if not missing.contains("{character}") { missing.push_char(character) }
+  }
+
+  missing
+}
+
+// Breaks text into lines at its spaces. A word that's longer than a line is split, and each line is
+// translated by itself, so that a number that's split gets its sign again.
+pub fn wrap(text: Str, width: Int) -> List<List<Cell>> {
+  require width >= 2
+
+  var lines = List<Text>(), line = ""
+  for word in simplified(text).words() {
+    if translate("{line} {word}").size > width { lines.push(replace(edit line, "")) }
+    line.add(" ")
+    for character in word.chars {
+      if translate("{line}{character}").size > width { lines.push(replace(edit line, "")) }
+      line.push_char(character)
+    }
+  }
+
+  lines.push(line)
+  lines.map(each => translate(each)).filter(cells => not cells.is_empty())
+}
+
+// Spells cells with Unicode's braille patterns, for the screen.
+pub fn to_unicode(cells: [Cell]) -> Text {
+  var text = ""
+  for cell in cells { text.push_char(Char(0x2800 + cell)) }
+
+  text
+}

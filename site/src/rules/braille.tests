@@ -1,0 +1,33 @@
+fn spelled(text: Str) -> Text { to_unicode(translate(text)) }
+
+test "the alphabet" {
+  expect spelled("abcdefghijklmnopqrstuvwxyz") == "⠁⠃⠉⠙⠑⠋⠛⠓⠊⠚⠅⠇⠍⠝⠕⠏⠟⠗⠎⠞⠥⠧⠺⠭⠽⠵"
+}
+
+test "a number has one sign, and a letter that could be a digit is marked" {
+  expect spelled("1234567890") == "⠼⠁⠃⠉⠙⠑⠋⠛⠓⠊⠚"
+  expect spelled("2.5") == "⠼⠃⠲⠑"
+  expect spelled("2j 2k") == "⠼⠃⠰⠚\u{2800}⠼⠃⠅"
+  expect spelled("1-2") == "⠼⠁⠤⠼⠃"
+}
+
+test "capitals, accents and extra spaces make no difference" {
+  expect spelled("  CAFÉ   (b) ") == "⠉⠁⠋⠑\u{2800}⠐⠣⠃⠐⠜"
+  expect unwritable("Café 2, (b)") == ""
+}
+
+test "a character with no braille is left out, and listed once" {
+  expect spelled("1€a") == "⠼⠁⠰⠁"
+  expect unwritable("1€a€ 出") == "€出"
+}
+
+test "lines break at spaces, and a split number gets its sign again" {
+  expect wrap("ab cd efg", 5).map(line => to_unicode(line)) == ["⠁⠃\u{2800}⠉⠙", "⠑⠋⠛"]
+  expect wrap("12345", 4).map(line => to_unicode(line)) == ["⠼⠁⠃⠉", "⠼⠙⠑"]
+  expect wrap(" ", 4).is_empty()
+}
+
+test "no line is too long" (text: Text, extra: u8) {
+  width = 2 + Int(extra) % 20
+  expect wrap(text, width).all(line => line.size <= width)
+}
