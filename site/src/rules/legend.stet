@@ -1,0 +1,89 @@
+// Gives each label a short key of its own.
+import unicode
+import ./braille
+
+// A key is two letters, so it's always two cells.
+pub type Key = Text where it.size == 2 and it.bytes.all(letter => letter is 'a'..='z')
+
+// Contracted braille reads these as whole words, such as "about" and "blind".
+const short_forms = "ab ac af ag al bl cd ei fr gd hm ll lr pd qk sd td tm tn wd xf xs yr"
+
+const alphabet = "abcdefghijklmnopqrstuvwxyz"
+
+// Names that differ only in capitals or spacing are one label.
+pub fn label_of(name: Str) -> Text { unicode.name_key(name).words().list().join(" ") }
+
+pub data Entry { key label: Text, key: Key }
+
+pub type Legend { pub readonly entries: List<Entry> }
+  // No key is listed twice, and no label has two keys.
+  claim every later in 0..@entries.size {
+    every earlier in 0..later {
+      @entries[earlier].key != @entries[later].key
+        and @entries[earlier].label != @entries[later].label
+    }
+  }
+
+// Lists the labels in the order that they first come. `wishes` has the keys that were chosen by
+// hand.
+pub fn Legend.new(labels: [Text], wishes: Map<Text, Key>) -> Legend {
+  claim every label in labels {
+    any entry in result.entries { entry.label == label }
+  }
+
+  claim every entry in result.entries { labels.has(entry.label) }
+
+  reserved = labels.filter_map(label => copy wishes.get(label))
+  var legend = Legend { entries: [] }
+  for label in labels {
+    if legend.entries.any(entry => entry.label == label) { continue }
+    key = legend.free_key(label, wishes.get(label), reserved)
+    legend.entries.push(Entry { label, key })
+  }
+
+  legend
+}
+
+pub fn Legend.position(self, label: Str) -> Int? {
+  @entries.find_where(entry => entry.label == label)
+}
+
+fn Legend.has_key(self, key: Str) -> Bool { @entries.any(entry => entry.key == key) }
+
+fn Legend.free_key(self, label: Str, wish: Key?, reserved: [Key]) -> Key {
+  claim not @has_key(result)
+
+  if wish is some(key) and not @has_key(key) { return key }
+  for key in keys_for(label) + readable_keys {
+    if not @has_key(key) and not reserved.has(key) { return key }
+  }
+
+  panic("a drawing has fewer parts than there are keys")
+}
+
+pub const readable_keys: List<Key> =
+  alphabet.bytes.flat_map(first => keys_from(first, alphabet.bytes))
+
+// The keys that would remind someone of a label, best first. They begin with its first letter, and
+// go on with another word's initial, or else a later letter.
+fn keys_for(label: Str) -> List<Key> {
+  plain = braille.simplified(label)
+  initials = plain.words().list().filter_map(word => word.bytes.first_where(is_letter))
+  letters = plain.bytes.filter(is_letter)
+  first = letters.first() else return []
+  keys_from(first, concat([initials[1..], letters[1..], alphabet]))
+}
+
+fn keys_from(first: u8, seconds: [u8]) -> List<Key> {
+  seconds
+    .filter_map(second => Key.of("{Char(first)}{Char(second)}"))
+    .filter(key => is_readable(key))
+}
+
+fn is_letter(byte: u8) -> Bool { byte is 'a'..='z' }
+
+// The letters a to j have no dot in the bottom row, so a finger that met two of them alone couldn't
+// tell how high in their cells they stood.
+fn is_readable(key: Str) -> Bool {
+  key.bytes.any(letter => letter > 'j') and not short_forms.contains(key)
+}

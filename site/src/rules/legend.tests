@@ -1,0 +1,24 @@
+fn keys_of(names: [Str], wishes: Map<Text, Key> = Map()) -> List<Key> {
+  Legend(names.map(name => label_of(name)), wishes).entries.map(entry => entry.key)
+}
+
+test "a key comes from a name's initials, or its first letters" {
+  expect keys_of(["Waiting room", "Stairs", "Store", "Étage"]) == ["wr", "st", "so", "et"]
+}
+
+test "a name that's repeated has one entry" {
+  expect keys_of(["Fire exit", "Lift", " FIRE  exit "]) == ["fx", "li"]
+}
+
+test "a key has a dot in the bottom row, and isn't a braille short form" {
+  expect keys_of(["Bed", "Blue", "Front"]) == ["bk", "bu", "fo"]
+}
+
+test "a name with no letters still gets a key" { expect keys_of(["101", "出口"]) == ["ak", "am"] }
+
+test "a key that's chosen by hand is kept for its label, but never given twice" {
+  var wishes = Map<Text, Key>()
+  wishes["store"] = "st"
+  wishes["studio"] = "st"
+  expect keys_of(["Stairs", "Store", "Studio"], wishes) == ["sa", "st", "su"]
+}
