@@ -1,0 +1,120 @@
+// Geometry in floating point, for measuring and for proposing where things might go.
+import ./grid { Point, Rect }
+
+pub data Vec { x: F64, y: F64 }
+pub Vec is vector
+
+pub fn Vec.new(x: F64, y: F64) -> Vec { Vec { x, y } }
+
+pub fn Vec.of(point: Point) -> Vec { Vec(F64(point.x), F64(point.y)) }
+
+// The vector of length 1 that's this many radians clockwise from the right.
+pub fn Vec.toward(angle: F64) -> Vec { Vec(angle.cos(), angle.sin()) }
+
+pub fn Vec.point(self) -> Point {
+  Point { x: @x.round().to_int_clamped(), y: @y.round().to_int_clamped() }
+}
+
+pub fn Vec.dot(self, other: Vec) -> F64 { @x * other.x + @y * other.y }
+
+pub fn Vec.length(self) -> F64 { @dot(self).sqrt() }
+
+pub fn Vec.distance_to(self, other: Vec) -> F64 { (self - other).length() }
+
+// The same vector, turned by a right angle.
+pub fn Vec.turned(self) -> Vec { Vec(-@y, @x) }
+
+pub const full_turn = (360.0).to_radians()
+
+// The corners of a regular polygon, from the top. With enough of them, it's an ellipse.
+pub fn ring(centre: Vec, radius: Vec, corners: Int = 36) -> List<Vec> {
+  List.filled_by(corners, corner => {
+    way = Vec.toward(full_turn * (F64(corner) / F64(corners) - 0.25))
+    centre + Vec(way.x * radius.x, way.y * radius.y)
+  })
+}
+
+pub fn rectangle(at: Vec, size: Vec) -> List<Vec> {
+  [at, at + Vec(size.x, 0.0), at + size, at + Vec(0.0, size.y)]
+}
+
+// The top left and bottom right corners of the box round some points.
+pub fn extent(points: [Vec]) -> (Vec, Vec) {
+  var low = points.first() else Vec(0.0, 0.0)
+  var high = low
+  for point in points {
+    low = Vec(min(low.x, point.x), min(low.y, point.y))
+    high = Vec(max(high.x, point.x), max(high.y, point.y))
+  }
+
+  (low, high)
+}
+
+pub fn bounds_of(points: [Vec]) -> Rect {
+  (low, high) = extent(points)
+  (first, last) = (low.point(), high.point())
+  Rect { left: first.x, top: first.y, right: last.x, bottom: last.y }
+}
+
+pub fn centre_of(rect: Rect) -> Vec {
+  Vec(F64(rect.left + rect.right), F64(rect.top + rect.bottom)) / 2.0
+}
+
+pub data Segment { from: Vec, to: Vec }
+
+pub fn Segment.new(from: Vec, to: Vec) -> Segment { Segment { from, to } }
+
+pub fn Segment.length(self) -> F64 { @from.distance_to(@to) }
+
+pub fn Segment.at(self, fraction: F64) -> Vec { @from + (@to - @from) * fraction }
+
+pub fn Segment.part(self, start: F64, end: F64) -> Segment { Segment(@at(start), @at(end)) }
+
+// A segment of no length is taken to point right.
+pub fn Segment.direction(self) -> Vec {
+  if @from == @to { Vec(1.0, 0.0) } else { (@to - @from) / @length() }
+}
+
+pub fn Segment.nearest_to(self, point: Vec) -> Vec {
+  if @from == @to { return @from }
+  along = @to - @from
+  @at(((point - @from).dot(along) / along.dot(along)).clamp(0.0, 1.0))
+}
+
+pub fn Segment.distance_to(self, point: Vec) -> F64 { @nearest_to(point).distance_to(point) }
+
+fn Segment.separates(self, other: Segment) -> Bool {
+  across = (@to - @from).turned()
+  (other.from - @from).dot(across) * (other.to - @from).dot(across) < 0.0
+}
+
+pub fn Segment.gap_to(self, other: Segment) -> F64 {
+  if @separates(other) and other.separates(self) { return 0.0 }
+  to_its_ends = min(@distance_to(other.from), @distance_to(other.to))
+  min(to_its_ends, min(other.distance_to(@from), other.distance_to(@to)))
+}
+
+// Evenly spaced points that are at most `step` apart, with one at each end.
+pub fn Segment.samples(self, step: F64) -> List<Vec> {
+  count = (@length() / step).ceil().to_int_clamped(1)
+  List.filled_by(count + 1, index => @at(F64(index) / F64(count)))
+}
+
+pub fn edges(points: [Vec], is_closed: Bool) -> List<Segment> {
+  count = if is_closed { points.size } else { points.size - 1 }
+  List.filled_by(count, index => Segment(points[index], points[(index + 1) % points.size]))
+}
+
+// A point is inside if a ray from it crosses the outline an odd number of times.
+pub fn encloses(outline: [Segment], point: Vec) -> Bool {
+  crossings = outline.count(edge => {
+    (edge.from.y > point.y) != (edge.to.y > point.y)
+      and point.x < edge.at((point.y - edge.from.y) / (edge.to.y - edge.from.y)).x
+  })
+
+  crossings % 2 == 1
+}
+
+pub fn area(outline: [Segment]) -> F64 {
+  outline.sum(edge => edge.from.turned().dot(edge.to)).abs() / 2.0
+}
