@@ -1,0 +1,38 @@
+import ../rules/drawing { Part }
+
+fn parts_of(text: Str) -> List<Part> { shapes.to_parts(read(text)) }
+
+fn complaint(text: Str) -> Text {
+  _ = parts_of(text) catch e { return e.message }
+  "none"
+}
+
+test "shapes are moved and scaled onto the grid together" {
+  parts = parts_of("# A flat\nrect -10 5 50 20 Room 1\n\nDoorway line 40,5 90,30")
+  expect parts.map(it => (it.name, it.role, it.is_kept))
+    == [("Room 1", :area, false), ("", :doorway, true)]
+  expect parts[0].corners.map(it => (it.x, it.y))
+    == [(0, 0), (50_000, 0), (50_000, 20_000), (0, 20_000)]
+  expect parts[1].corners.map(it => (it.x, it.y)) == [(50_000, 0), (100_000, 25_000)]
+}
+
+test "a line is only an area if it comes back to its start" {
+  parts = parts_of("line 0,0 9,0 9,9 0,0\narea line 0,0 9,0 9,9")
+  expect parts.map(it => (it.role, it.corners.size)) == [(:area, 3), (:wall, 3)]
+}
+
+test "a mistake is explained, with its line" {
+  expect complaint("\nblob 1 2") == "Line 2 needs a shape: rect, circle, line or polygon."
+  expect complaint("area") == "Line 1 needs a shape: rect, circle, line or polygon."
+  expect complaint("rect 0 0 5 Hall") == "Line 1 should look like “rect 0 0 40 30 Kitchen”."
+  expect complaint("circle 0 0 -1") == "Line 1 should look like “circle 20 15 5 Table”."
+  expect complaint("line 0,0 5,5 7, 9") == "Line 1 should look like “line 0,0 40,0 40,30 Fence”."
+}
+
+test "a drawing that's empty or too large is refused" {
+  expect complaint(each("", "line 3,3 3,3")) == "There are no shapes in that."
+  expect complaint("rect 1e308 0 1e308 1") == "That has a number which is too large."
+  expect complaint("rect 0 0 1 1\n".repeat(500)) == "none"
+  expect complaint("rect 0 0 1 1\n".repeat(501))
+    == "That has over 500 shapes. Try a simpler drawing."
+}

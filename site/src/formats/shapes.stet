@@ -1,0 +1,60 @@
+// What the readers of both formats produce, and how that becomes a drawing's parts.
+import ../geometry/grid { Point }
+import ../geometry/plane { Vec }
+import ../rules/drawing { Corners, Part, Role }
+
+// With more than this, the page would be too slow to type in.
+pub const max_points = 20_000
+
+// A shape in its source's own units. It has a role if the source says to keep it.
+pub data Shape { points: List<Vec>, is_closed: Bool, name: Text = "", role: Role? = none }
+
+pub data Unreadable { message: Text }
+
+pub fn check_size(shapes: [Shape]) {
+  if shapes.size > drawing.max_parts {
+    fail Unreadable { message: "That has over {drawing.max_parts} shapes. Try a simpler drawing." }
+  }
+
+  if shapes.sum(shape => shape.points.size) > max_points {
+    fail Unreadable { message: "That has too many corners and curves. Try a simpler drawing." }
+  }
+}
+
+// Shapes that have no size are left out.
+pub fn to_parts(shapes: [Shape]) -> List<Part> {
+  check_size(shapes)
+  points = shapes.flat_map(shape => shape.points)
+  if not points.all(point => point.length().is_finite()) {
+    fail Unreadable { message: "That has a number which is too large." }
+  }
+
+  (low, high) = plane.extent(points)
+  size = max(high.x - low.x, high.y - low.y)
+  parts = if size > 0.0 { shapes.filter_map(shape => to_part(shape, low, size)) } else { [] }
+  if parts.is_empty() { fail Unreadable { message: "There are no shapes in that." } }
+  parts
+}
+
+fn to_part(shape: Shape, origin: Vec, size: F64) -> Part? {
+  var corners = List<Point>()
+  for point in shape.points {
+    corner = ((point - origin) / size * F64(drawing.span)).point()
+    if corners.last() != corner { corners.push(corner) }
+  }
+
+  comes_back = corners.size > 2 and corners.first() == corners.last()
+  if comes_back { corners.truncate(corners.size - 1) }
+  is_closed = (shape.is_closed or comes_back) and corners.size > 2
+  Part {
+    corners: try Corners.of(corners),
+    is_closed,
+    name: shape.name,
+    role: role_for(shape.role else :area, is_closed),
+    is_kept: shape.role is not none,
+  }
+}
+
+fn role_for(wanted: Role, is_closed: Bool) -> Role {
+  if wanted == :area and not is_closed { :wall } else { wanted }
+}

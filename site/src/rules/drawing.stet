@@ -1,0 +1,76 @@
+// A drawing, with all that the trainer has chosen about it. Everything else is worked out from
+// this.
+import json { Json }
+import ../geometry/grid { Point, Rect }
+import ../geometry/plane { Vec }
+import ./legend { Key }
+import ./texture { Texture }
+
+// Each part may need a key of its own, and there are only so many keys.
+pub const max_parts = 500
+expect max_parts <= legend.readable_keys.size
+
+// Whatever units a drawing came in, it's kept on a grid that's this wide.
+pub const span = 100_000
+
+// What a part becomes on the raised sheet.
+pub table Role | title: Str {
+  area         | "Area"
+  wall         | "Wall"
+  route        | "Route"
+  doorway      | "Doorway"
+  landmark     | "Landmark"
+}
+
+pub table Paper | title: Str     | short_side: Int | long_side: Int {
+  a4            | "A4"           | 2100            | 2970
+  letter        | "US Letter"    | 2159            | 2794
+  braille       | "11 × 11.5 in" | 2794            | 2921
+  a3            | "A3"           | 2970            | 4200
+}
+
+pub type Corners = List<Point>
+  where it.size >= 2 and it.all(p => 0 <= p.x <= span and 0 <= p.y <= span)
+
+pub data Part { corners: Corners, is_closed: Bool, name: Text, role: Role, is_kept: Bool }
+
+pub fn Part.points(self) -> List<Vec> { @corners.map(corner => Vec.of(corner)) }
+
+// This is empty if the part has no name.
+pub fn Part.label(self) -> Text { legend.label_of(@name) }
+
+// An open line has no inside to fill.
+pub fn Part.can_be(self, role: Role) -> Bool { @is_closed or role != :area }
+
+// This is a percentage of the largest size that fits the paper.
+pub type Scale = Int where 30 <= it <= 100
+
+// This is in whole millimetres.
+pub type FingerSpacing = Int where 2 <= it <= 12
+
+pub data Drawing {
+  title: Text,
+  parts: List<Part>,
+  paper: Paper = :a4,
+  is_landscape: Bool = true,
+  scale: Scale = 100,
+  finger_spacing: FingerSpacing = 4,
+
+  // These were chosen by hand, and are listed by label.
+  textures: Map<Text, Texture> = Map(),
+  keys: Map<Text, Key> = Map(),
+} where parts.size <= max_parts
+
+pub Drawing is Json
+
+pub fn Drawing.page(self) -> Rect {
+  (short, long) = (@paper.short_side, @paper.long_side)
+  (right, bottom) = if @is_landscape { (long, short) } else { (short, long) }
+  Rect { left: 0, top: 0, right, bottom }
+}
+
+// What to call a part in a message, even if it has no name.
+pub fn Drawing.describe(self, index: Int) -> Text {
+  part = @parts[index]
+  if part.label().is_empty() { "{part.role.title} {index + 1}" } else { part.name.trim() }
+}
