@@ -1,0 +1,79 @@
+// A feature is a part that's kept, at its place and size on the sheet.
+import ../geometry/band { Band }
+import ../geometry/grid { Rect, mm }
+import ../geometry/plane { Segment, Vec }
+import ../rules/drawing { Drawing, Role }
+import ../rules/sheet { Stroke }
+import ./pen { Symbol }
+
+// A doorway opens any wall that's this near it, so it needn't be drawn exactly on one.
+const door_reach = F64(2 * mm)
+
+pub data Feature {
+  key part: Int,
+  label: Text,
+  role: Role,
+  symbol: Symbol?,
+  outline: List<Segment>,
+  bounds: Rect,
+
+  // This is the outline without its doorways.
+  lines: List<Segment>,
+}
+
+pub fn Feature.width(self) -> Int { pen.width(@role) }
+
+pub fn Feature.strokes(self) -> List<Stroke> { pen.strokes(@lines, @role) }
+
+pub fn Feature.has_walls(self) -> Bool { @role is :area | :wall }
+
+// A wall's round end reaches past its line, so an opening is a little longer than its door.
+pub fn Feature.opening(self) -> Band {
+  Band.covering(@outline).grown(F64(pen.width(:wall)) / 2.0, door_reach)
+}
+
+// Fits the kept parts to a frame, so dropping an outlying part makes the rest larger.
+pub fn arrange(source: Drawing, frame: Rect) -> List<Feature> {
+  kept = source.parts.filter(part => part.is_kept)
+  (low, high) = plane.extent(kept.flat_map(part => part.points()))
+  factor = largest_factor(high - low, frame) * F64(source.scale) / 100.0
+  shift = plane.centre_of(frame) - (low + high) / 2.0 * factor
+
+  var features = List<Feature>(), symbols = Map<Text, Symbol>()
+  for index, part in source.parts {
+    if not part.is_kept { continue }
+    (label, role) = (part.label(), part.role)
+    points = part.points().map(point => point * factor + shift)
+    symbol: Symbol? = if role == :landmark { symbol_for(label, edit symbols) } else { none }
+    outline = match symbol {
+      some(shape) => shape.outline(plane.centre_of(plane.bounds_of(points)))
+      none => plane.edges(points, part.is_closed)
+    }
+
+    bounds = plane.bounds_of(outline.flat_map(edge => [edge.from, edge.to]))
+    features.push(Feature { part: index, label, role, symbol, outline, bounds, lines: outline })
+  }
+
+  open_doorways(edit features)
+  features
+}
+
+fn largest_factor(size: Vec, frame: Rect) -> F64 {
+  min(F64(frame.width()) / max(size.x, 1.0), F64(frame.height()) / max(size.y, 1.0))
+}
+
+// Once the symbols have all been used they come round again, and only their keys differ.
+fn symbol_for(label: Str, edit symbols: Map<Text, Symbol>) -> Symbol {
+  next = Symbol.all[symbols.size % Symbol.all.size]
+  symbols.get_or_insert(label, next)
+}
+
+fn open_doorways(edit features: List<Feature>) {
+  openings = features.filter(it => it.role == :doorway).map(door => door.opening())
+  for edit feature in features {
+    if feature.role == :doorway { feature.lines = [] }
+    if feature.has_walls() {
+      feature.lines = feature.outline.flat_map(edge => band.rub_out(edge, openings))
+    }
+  }
+}

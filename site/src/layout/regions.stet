@@ -1,0 +1,55 @@
+// A region is a feature that's shown as an area. Where regions overlap the smaller one lies on
+// top, so that a room is never lost under the building that it's in.
+import ../geometry/plane { Vec }
+import ./features { Feature }
+
+// The regions, from the top one down.
+pub type Regions { pub readonly stack: List<Feature> }
+
+pub fn Regions.new(all: [Feature]) -> Regions {
+  areas = all.filter(it => it.role == :area)
+  Regions { stack: areas.sorted_by(region => plane.area(region.outline)) }
+}
+
+// The part whose texture a finger would find at this point.
+pub fn Regions.part_at(self, point: Vec) -> Int? {
+  @stack.first_where(region => covers(region, point))?.part
+}
+
+fn covers(region: Feature, point: Vec) -> Bool {
+  near = region.bounds.grown(1)
+  F64(near.left) <= point.x <= F64(near.right)
+    and F64(near.top) <= point.y <= F64(near.bottom)
+    and plane.encloses(region.outline, point)
+}
+
+// Lists the pairs that touch, by their places in the stack.
+pub fn Regions.touching(self, spacing: F64) -> List<(Int, Int)> {
+  var pairs = List<(Int, Int)>()
+  for lower in 0..@stack.size {
+    for upper in 0..lower {
+      if @touches(upper, lower, spacing) { pairs.push((upper, lower)) }
+    }
+  }
+
+  pairs
+}
+
+// Regions touch if a finger couldn't feel the gap between them, or if one lies in the other with no
+// third region all the way round it.
+fn Regions.touches(self, upper: Int, lower: Int, spacing: F64) -> Bool {
+  (small, large) = (@stack[upper], @stack[lower])
+  if outlines_meet(small, large, spacing) { return true }
+
+  corner = small.outline[0].from
+  covers(large, corner)
+    and not @stack[upper + 1..lower].any(
+      it => covers(it, corner) and not outlines_meet(small, it, spacing)
+    )
+}
+
+fn outlines_meet(a: Feature, b: Feature, spacing: F64) -> Bool {
+  reach = spacing + F64(a.width())
+  if a.bounds.grown(reach.to_int_clamped() + 2).is_apart_from(b.bounds) { return false }
+  a.outline.any(edge => b.outline.any(other => edge.gap_to(other) < reach))
+}
