@@ -1,0 +1,119 @@
+// Turns a texture into real strokes. A fill pattern would be less work, but then the sheet couldn't
+// check that the texture keeps away from the braille.
+import ../geometry/band { Band }
+import ../geometry/grid { Rect }
+import ../geometry/plane { Segment, Vec }
+import ../rules/sheet { Sheet, Stroke, clearance }
+import ../rules/texture { Texture }
+import ./features { Feature }
+import ./pen
+import ./placing { Surroundings, Tag }
+
+// A texture stops this far short of a line, so that the line can be followed.
+const margin = 15
+
+// A piece of line that's shorter than this would feel like a dot.
+const shortest = 15.0
+
+// Neither kind of dot has braille's size or spacing, so that it isn't taken for writing.
+table thickness(of: Texture) -> Int {
+  :dots   => 20
+  :sand   => 8
+  :dashes => 8
+  else    => 5
+}
+
+// The marks are counted from the paper's corner, so two rooms of one texture line up.
+fn marks(of: Texture, bounds: Rect) -> List<Segment> {
+  match of {
+    :dots => staggered(bounds, 60, 52).map(at => Segment(at, at))
+    :sand => staggered(bounds, 22, 19).map(at => Segment(at, at))
+    :dashes => staggered(bounds, 50, 60).map(at => Segment(at, at + Vec(0, 35)))
+    :rows => ruled(bounds, Vec(1, 0), 35.0)
+    :slants => ruled(bounds, Vec.toward(-plane.full_turn / 8.0), 60.0)
+    :grid => ruled(bounds, Vec(1, 0), 55.0) + ruled(bounds, Vec(0, 1), 55.0)
+    :smooth => []
+  }
+}
+
+fn staggered(bounds: Rect, across: Int, down: Int) -> List<Vec> {
+  var points = List<Vec>()
+  for row in bounds.top / down..=bounds.bottom / down {
+    for column in bounds.left / across..=bounds.right / across {
+      points.push(Vec(F64(column * across + row % 2 * across / 2), F64(row * down)))
+    }
+  }
+
+  points
+}
+
+fn ruled(bounds: Rect, along: Vec, pitch: F64) -> List<Segment> {
+  (middle, across) = (plane.centre_of(bounds), along.turned())
+  radius = Vec(F64(bounds.width()), F64(bounds.height())).length() / 2.0
+  count = (radius / pitch).ceil().to_int_clamped() + 1
+  List.filled_by(2 * count + 1, index => {
+    centre = middle + across * (F64(index - count) * pitch - middle.dot(across).floor_mod(pitch))
+    Segment(centre - along * radius, centre + along * radius)
+  })
+}
+
+// The bands have to cover every border. Then each piece that's left is wholly inside or wholly
+// outside, and its middle tells which.
+pub fn hatch(of: Texture, bounds: Rect, bands: [Band], is_inside: fn(Vec) -> Bool) -> List<Stroke> {
+  reach = F64(thickness(of)) / 2.0
+  wider = bands.map(it => it.grown(reach, reach))
+  var strokes = List<Stroke>()
+  for mark in marks(of, bounds) {
+    for piece in band.rub_out(mark, wider) {
+      is_whole_enough = piece.length() >= min(shortest, mark.length())
+      if is_whole_enough and is_inside(piece.at(0.5)) {
+        strokes.push(pen.stroke(piece, thickness(of)))
+      }
+    }
+  }
+
+  strokes
+}
+
+pub fn margins_round(lines: [Segment], width: Int) -> List<Band> {
+  lines.map(line => Band.around(line, F64(margin + width / 2)))
+}
+
+fn margins_of(feature: Feature) -> List<Band> {
+  match feature.role {
+    :landmark => [Band.of(feature.bounds.grown(2 * margin))]
+    :area => margins_round(feature.outline, feature.width())
+    :route => margins_round(feature.lines, 2 * feature.width())
+    :wall | :doorway => margins_round(feature.lines, feature.width())
+  }
+}
+
+// Returns how many strokes there was room for.
+pub fn fill(
+  edit page: Sheet,
+  region: Feature,
+  of: Texture,
+  around: Surroundings,
+  tags: [Tag],
+) -> Int {
+  reach = region.bounds.grown(4 * margin)
+  nearby = around.all.filter(it => not it.bounds.is_apart_from(reach))
+
+  // The extra 2 allows for rounding a stroke's ends and its width.
+  halos = page.words.map(word => word.bounds().grown(clearance + 2))
+  bands = nearby.flat_map(margins_of)
+    + halos.filter(halo => not halo.is_apart_from(reach)).map(halo => Band.of(halo))
+    + margins_round(tags.filter_map(tag => tag.lead), placing.lead_width)
+
+  var count = 0
+  for stroke in hatch(
+    of,
+    region.bounds,
+    bands,
+    point => around.regions.part_at(point) == region.part,
+  ) {
+    if page.draw(stroke) { count += 1 }
+  }
+
+  count
+}
