@@ -1,0 +1,41 @@
+import ./fixtures { in_millimetres }
+
+// The gaps that are under 4 mm, in tenths of a millimetre.
+fn gaps_in(lines: [Str]) -> List<F64> { pinches(in_millimetres(lines), 40.0).map(it => it.gap) }
+
+test "a gap is measured between the edges of the lines" {
+  expect gaps_in(["area rect 0 0 20 20", "area rect 23 0 20 20"]) == [20.0]
+  expect gaps_in(["area rect 0 0 20 20", "area rect 24.9 0 20 20"]) == [39.0]
+  expect gaps_in(["area rect 0 0 20 20", "area rect 25 0 20 20"]) == []
+  expect gaps_in(["wall line 0,0 50,0", "wall line 25,3 25,40"]) == [14.0]
+}
+
+test "features that meet or cross aren't crowded" {
+  expect gaps_in(["area rect 0 0 20 20", "area rect 20 2 20 30"]) == []
+  expect gaps_in(["wall line 0,0 50,0", "route line 0,-25 50,25"]) == []
+  expect gaps_in(["wall line 0,0 50,0", "area circle 25 0 15"]) == []
+}
+
+test "features that meet in one place can still be crowded in another" {
+  expect gaps_in(["area rect 0 0 90 90", "area rect 3 0 30 60"]) == [20.0]
+  expect gaps_in(["wall line 0,0 90,0", "route line 5,-20 5,3 80,3"]) == [13.0]
+}
+
+test "a route needs a doorway that's wide enough" {
+  expect gaps_in(["wall line 0,0 60,0", "route line 30,-20 30,20", "doorway line 24,0 36,0"]) == []
+  expect gaps_in(["wall line 0,0 60,0", "route line 30,-20 30,20", "doorway line 27,0 33,0"])
+    == [21.0]
+}
+
+test "the gap between two squares is what Pythagoras says" (x: u8, y: u8) {
+  (across, down) = (F64(x % 6 + 2), F64(y % 6))
+  gap = (across.hypot(down) * 10.0 - 10.0).round()
+  expected: List<F64> = if gap < 40.0 { [gap] } else { [] }
+  expect gaps_in(["area rect 0 0 20 20", "area rect {20.0 + across} {20.0 + down} 20 20"])
+    == expected
+}
+
+test "a symbol may meet a route, but not a wall" {
+  expect gaps_in(["route line 0,0 50,0", "landmark circle 50 0 1"]) == []
+  expect gaps_in(["wall line 0,0 50,0", "landmark circle 25 1 1"]) == [0.0]
+}
