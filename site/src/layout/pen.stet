@@ -19,7 +19,7 @@ pub fn stroke(line: Segment, thickness: Int) -> Stroke {
 }
 
 pub fn strokes(lines: [Segment], role: Role) -> List<Stroke> {
-  pieces: List<Segment> = if role == :route { dashed(lines) } else { lines }
+  pieces: List<Segment> = if role == :route { dashed(lines) } else { copy lines }
   pieces.map(line => stroke(line, width(role)))
 }
 

@@ -1,0 +1,88 @@
+// Lays out the legend. Each row has a sample to feel, then a key, and then the name in full.
+import ../geometry/grid { Point, Rect, mm }
+import ../geometry/plane { Segment, Vec }
+import ../rules/legend { Key }
+import ../rules/sheet { Stroke, line_pitch }
+import ../rules/texture { Texture }
+import ./hatching
+import ./pages { Caption, Page, margin }
+import ./pen { Symbol }
+
+pub const swatch_size = Vec(280, 140)
+
+const key_left = margin + 35 * mm
+pub const name_left = key_left + 18 * mm
+
+// How a label feels on the diagram.
+pub type Swatch = area(Texture) | landmark(Symbol) | wall | route | doorway
+
+pub data Row { key label: Text, key: Key, name: Text, swatch: Swatch }
+
+pub fn Swatch.strokes(self, at: Vec) -> List<Stroke> {
+  middle = Segment(at + Vec(0.0, swatch_size.y / 2.0), at + Vec(swatch_size.x, swatch_size.y / 2.0))
+  match self {
+    :area(fill) => textured_box(fill, at)
+    :landmark(symbol) => pen.strokes(symbol.outline(middle.at(0.5)), :landmark)
+    :wall => pen.strokes([middle], :wall)
+    :route => pen.strokes([middle], :route)
+    :doorway => pen.strokes([middle.part(0.0, 0.3), middle.part(0.7, 1.0)], :area)
+  }
+}
+
+fn textured_box(fill: Texture, at: Vec) -> List<Stroke> {
+  corners = plane.rectangle(at, swatch_size)
+  outline = plane.edges(corners, true)
+  bands = hatching.margins_round(outline, pen.width(:area))
+  pen.strokes(outline, :area)
+    + hatching.hatch(fill, plane.bounds_of(corners), bands, point => plane.encloses(outline, point))
+}
+
+pub fn lay_out(paper: Rect, title: Str, rows: [Row]) -> List<Page> {
+  (blank, top) = pages.with_heading(paper, if title.is_blank() { "Key" } else { "Key: {title}" })
+  paginate(paper, rows, paper.bottom - margin + 4 * mm - top).map(group => {
+    var page = blank, y = top
+    for row in group {
+      add_row(edit page, row, y)
+      y += row_height(paper, row)
+    }
+
+    page
+  })
+}
+
+fn row_height(paper: Rect, row: Row) -> Int {
+  max(pages.line_count(paper, row.name, name_left), 1) * line_pitch + 9 * mm
+}
+
+fn paginate(paper: Rect, rows: [Row], room: Int) -> List<List<Row>> {
+  // No row is lost or repeated at the turn of a page.
+  claim result.flat_map(group => group) == rows
+
+  var groups = List<List<Row>>(), current = List<Row>(), used = 0
+  for row in rows {
+    height = row_height(paper, row)
+    if used + height > room {
+      groups.push(replace(edit current, []))
+      used = 0
+    }
+
+    current.push(row)
+    used += height
+  }
+
+  if not current.is_empty() { groups.push(current) }
+  groups
+}
+
+fn add_row(edit page: Page, row: Row, top: Int) {
+  for stroke in row.swatch.strokes(Vec(F64(margin), F64(top))) {
+    if not page.raised.draw(stroke) { panic("no room was left for a swatch") }
+  }
+
+  page.write(row.key, Point { x: key_left, y: top + 1 * mm })
+  page.write(row.name, Point { x: name_left, y: top + 1 * mm })
+
+  baseline = top + row_height(page.raised.paper, row) - 55
+  page.captions.push(Caption { at: Point { x: key_left, y: baseline }, text: row.key })
+  page.captions.push(Caption { at: Point { x: name_left, y: baseline }, text: row.name })
+}

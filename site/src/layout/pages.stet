@@ -1,0 +1,56 @@
+// A page is a raised sheet, with a little ordinary print for the trainer.
+import ../geometry/grid { Point, Rect, mm }
+import ../rules/braille
+import ../rules/sheet { Sheet, Stroke, Word, cell_pitch, dot_width, line_pitch, word_width }
+
+pub const margin = 13 * mm
+pub const caption_size = 32
+
+// A title or a name is cut off after this many lines of braille.
+const max_lines = 4
+
+// `at` is the left end of the text's baseline.
+pub data Caption { at: Point, text: Text }
+
+pub data Page { raised: Sheet, captions: List<Caption> = [] }
+
+// Returns a page that has only a heading, and how far down the room under that begins.
+pub fn with_heading(paper: Rect, heading: Str) -> (Page, Int) {
+  var page = Page { raised: Sheet(paper) }
+  page.captions.push(Caption { at: Point { x: margin, y: margin - 4 * mm }, text: heading })
+  page.write(heading, Point { x: margin, y: margin })
+  (page, margin + line_count(paper, heading, margin) * line_pitch + 3 * mm)
+}
+
+fn wrapped(paper: Rect, text: Str, left: Int) -> List<List<braille.Cell>> {
+  braille.wrap(text, (paper.right - margin - left - word_width(1)) / cell_pitch + 1)
+}
+
+pub fn line_count(paper: Rect, text: Str, left: Int) -> Int {
+  min(wrapped(paper, text, left).size, max_lines)
+}
+
+pub fn is_cut_off(paper: Rect, text: Str, left: Int) -> Bool {
+  wrapped(paper, text, left).size > max_lines
+}
+
+// Writes braille from `at` to the right margin, in a space that the caller has left for it.
+pub fn Page.write(edit self, text: Str, at: Point) {
+  for index, cells in wrapped(@raised.paper, text, at.x) {
+    if index == max_lines { break }
+    word = Word { at: Point { x: at.x, y: at.y + index * line_pitch }, cells }
+    if not @raised.write(word) { panic("no room was left for some braille") }
+  }
+}
+
+// All that's raised, braille too, grouped by the width of the pen that draws it.
+pub fn Page.inks(self) -> Map<Int, List<Stroke>> {
+  var inks = Map<Int, List<Stroke>>()
+  for stroke in @raised.strokes { inks.get_or_insert(stroke.width, []).push(stroke) }
+
+  for dot in @raised.words.flat_map(word => word.dots()) {
+    inks.get_or_insert(dot_width, []).push(Stroke { from: dot, to: dot, width: dot_width })
+  }
+
+  inks
+}
