@@ -37,6 +37,8 @@ pub fn Band.covering(outline: [Segment]) -> Band {
 
 pub fn Band.length(self) -> F64 { 2.0 * @half_length }
 
+pub fn Band.width(self) -> F64 { 2.0 * @half_width }
+
 pub fn Band.grown(self, ends: F64, sides: F64) -> Band {
   Band { ..self, half_length: @half_length + ends, half_width: @half_width + sides }
 }

@@ -1,0 +1,65 @@
+import ../geometry/plane { Segment, Vec }
+import ../rules/braille
+import ../rules/drawing { Role, Scale }
+import ../samples/samples { Sample }
+import ./fixtures { drawing_of }
+
+// Measures with a ruler what the sheet proves with rectangles.
+fn expect_rules(plan: Plan) {
+  for page in [plan.diagram] + plan.legend {
+    for dot in page.raised.words.flat_map(word => word.dots()) {
+      expect page.raised.strokes.all(it => {
+        Segment(Vec.of(it.from), Vec.of(it.to)).distance_to(Vec.of(dot))
+          >= 37.5 + F64(it.width) / 2.0
+      })
+    }
+  }
+
+  for tag in plan.tags {
+    feature = plan.around.all.first_where(it => it.part == tag.part) else panic("no such feature")
+    expect plan.rows.filter(row => row.key == tag.key).map(row => row.label) == [feature.label]
+    expect plan.diagram.raised.words.any(
+      it => it.bounds() == tag.bounds and it.cells == braille.translate(tag.key)
+    )
+  }
+}
+
+test "the clinic's legend is in the order of its keys, and every named part has a key" {
+  plan = Plan(Sample.clinic.open())
+  expect plan.rows.map(row => row.key)
+    == ["er", "hl", "re", "st", "tk", "to", "wc", "wr", "ya", "yo"]
+  expect plan.tags.size == 11 and plan.texturing.clashes.is_empty()
+}
+
+test "the samples keep the rules at any scale" {
+  expect_rules(Plan(Drawing { ..Sample.all[each(0..3)].open(), scale: each(30, 60, 100) }))
+}
+
+test "an area with no name clashes with a neighbor that's made smooth" {
+  var source = drawing_of(["area rect 0 0 50 50 Hall", "area rect 50 0 50 50"])
+  expect Plan(source).texturing.clashes.is_empty()
+  source.textures["hall"] = :smooth
+  expect Plan(source).texturing.clashes == [Border { a: "", b: "hall" }]
+}
+
+type Form = rect | circle | line | triangle
+data Scribble { role: Role, form: Form, x: u8, y: u8, width: u8, height: u8, name: u8 }
+
+fn Scribble.line(self) -> Text {
+  (x, y, w, h) = (Int(@x), Int(@y), Int(@width) + 1, Int(@height) + 1)
+  shape = match @form {
+    :rect => "rect {x} {y} {w} {h}"
+    :circle => "circle {x} {y} {w}"
+    :line => "line {x},{y} {x + w},{y + h - 1}"
+    :triangle => "polygon {x},{y} {x + w},{y + h} {x - h},{y + w}"
+  }
+
+  name = ["", "Hall", "Hut", "Store", "Stairs", "Lift", "Loo", "9", "Shop"][Int(@name) % 9]
+  "{@role.name} {shape} {name}"
+}
+
+test "any drawing keeps the rules" (first: Scribble, rest: List<Scribble>, scale: Scale) {
+  set_time_limit(120s)
+  lines = ([first] + rest[..min(rest.size, 9)]).map(it => it.line())
+  expect_rules(Plan(Drawing { ..drawing_of(lines.map(line => line[..])), scale }))
+}
