@@ -1,0 +1,62 @@
+// Shows the sheet and its legend, with notes over them that don't print.
+import extra/zoomable { Zoomable }
+import widgets/tabs
+import ./editor
+import ./paper { Paper }
+
+table Side | title: Str {
+  diagram  | "Diagram"
+  legend   | "Legend"
+}
+
+var side = Side.diagram
+
+pub view Preview() {
+  <section class="preview" aria-label="The raised sheet">
+    <header>
+      <h2><span class="step">"3"</span>"See it raised"</h2>
+      <tabs.Tabs
+        id="sides"
+        aria-label="Sheets"
+        items={Side.all}
+        selected={@side}
+        on.select={@side = value}
+      >
+        view label(tab) { {tab.title} }
+      </tabs.Tabs>
+    </header>
+    <tabs.Panel id="sides">
+      match @side {
+        :diagram => <Diagram/>
+        :legend => <LegendPages/>
+      }
+    </tabs.Panel>
+  </section>
+}
+
+view Diagram() {
+  <Zoomable label="Zoom the sheet" class="mount" class.upright={not editor.current.is_landscape}>
+    <Paper page={editor.layout.diagram} label="The raised diagram">
+      for tag in editor.layout.tags {
+        <text
+          class="reading"
+          x={(tag.bounds.left + tag.bounds.right) / 2}
+          y={tag.bounds.bottom + 29}
+        >
+          {tag.key}
+        </text>
+      }
+    </Paper>
+  </Zoomable>
+}
+
+view LegendPages() {
+  if editor.layout.legend.is_empty() {
+    <p class="empty">"Name a part, and it will be listed here."</p>
+  }
+  for index, page in editor.layout.legend key index {
+    <div class="mount" class.upright={not editor.current.is_landscape}>
+      <Paper page={page} label="Legend, page {index + 1}"/>
+    </div>
+  }
+}
