@@ -5,5 +5,5 @@ with test_tabs
 test "the page opens on the clinic, with a key on each named part" {
   tab = open_tab("/")
   expect tab.texts(css(".reading")).sorted()
-    == ["er", "er", "hl", "re", "st", "tk", "to", "wc", "wr", "ya", "yo"]
+    == ["er", "er", "hl", "re", "ro", "st", "tk", "to", "wr", "ya"]
 }

@@ -28,7 +28,7 @@ fn marks(of: Texture, bounds: Rect) -> List<Segment> {
   match of {
     :dots => staggered(bounds, 60, 52).map(at => Segment(at, at))
     :sand => staggered(bounds, 22, 19).map(at => Segment(at, at))
-    :dashes => staggered(bounds, 50, 60).map(at => Segment(at, at + Vec(0, 35)))
+    :dashes => staggered(bounds, 50, 60).map(at => Segment(at - Vec(0, 17), at + Vec(0, 17)))
     :rows => ruled(bounds, Vec(1, 0), 35.0)
     :slants => ruled(bounds, Vec.toward(-plane.full_turn / 8.0), 60.0)
     :grid => ruled(bounds, Vec(1, 0), 55.0) + ruled(bounds, Vec(0, 1), 55.0)

@@ -10,6 +10,9 @@ import ./pen { Symbol }
 
 pub const swatch_size = Vec(280, 140)
 
+// A swatch is cut from this place in its texture, where at least two rows of each one show.
+const swatch_source = Vec(-50, -42)
+
 const key_left = margin + 35 * mm
 pub const name_left = key_left + 18 * mm
 
@@ -30,11 +33,14 @@ pub fn Swatch.strokes(self, at: Vec) -> List<Stroke> {
 }
 
 fn textured_box(fill: Texture, at: Vec) -> List<Stroke> {
-  corners = plane.rectangle(at, swatch_size)
+  corners = plane.rectangle(swatch_source, swatch_size)
   outline = plane.edges(corners, true)
   bands = hatching.margins_round(outline, pen.width(:area))
-  pen.strokes(outline, :area)
-    + hatching.hatch(fill, plane.bounds_of(corners), bands, point => plane.encloses(outline, point))
+  marks = hatching.hatch(fill, plane.bounds_of(corners), bands, it => plane.encloses(outline, it))
+  shift = at - swatch_source
+  (pen.strokes(outline, :area) + marks).map(
+    it => pen.stroke(Segment(Vec.of(it.from) + shift, Vec.of(it.to) + shift), it.width)
+  )
 }
 
 pub fn lay_out(paper: Rect, title: Str, rows: [Row]) -> List<Page> {

@@ -41,3 +41,8 @@ test "each key is written once, however long the names are" (
   expect words.filter(it => it.at.x == key_left).map(it => it.cells)
     == rows.map(row => braille.translate(row.key))
 }
+
+test "a swatch of coarse dots has two rows of them, wherever it is" {
+  dots = Swatch.area(:dots).strokes(Vec(130, F64(each(0..52)))).filter(it => it.from == it.to)
+  expect Set.of(dots.map(dot => dot.from.y)).size == 2
+}

@@ -68,19 +68,22 @@ fn write_key(edit page: Sheet, part: Int, key: Key, place: Place) -> Tag {
   Tag { part, key, bounds, lead: place.lead }
 }
 
-// Finds the free place that's nearest the middle of an area, with elbow room if there is any.
+// Finds the place in an area with the most elbow room, up to three times the usual. Of those, it
+// takes the one that's nearest the middle.
 fn Surroundings.place_inside(self, page: Sheet, feature: Feature) -> Place? {
   if feature.role != :area { return none }
 
-  var tight: Place? = none
+  var best: Place? = none, best_room = -1
   for centre in outward_from_middle(feature.bounds) {
     place = Place { centre }
-    if @regions.part_at(centre) != feature.part or not page.has_room(place.bounds()) { continue }
-    if page.has_room(place.bounds().grown(elbow_room)) { return place }
-    if tight is none { tight = place }
+    if @regions.part_at(centre) != feature.part { continue }
+    while page.has_room(place.bounds().grown((best_room + 1) * elbow_room)) {
+      (best, best_room) = (place, best_room + 1)
+      if best_room == 3 { return best }
+    }
   }
 
-  tight
+  best
 }
 
 // The centres at which a key and its margin would be within these bounds.

@@ -26,9 +26,8 @@ fn expect_rules(plan: Plan) {
 
 test "the clinic's legend is in the order of its keys, and every named part has a key" {
   plan = Plan(Sample.clinic.open())
-  expect plan.rows.map(row => row.key)
-    == ["er", "hl", "re", "st", "tk", "to", "wc", "wr", "ya", "yo"]
-  expect plan.tags.size == 11 and plan.texturing.clashes.is_empty()
+  expect plan.rows.map(row => row.key) == ["er", "hl", "re", "ro", "st", "tk", "to", "wr", "ya"]
+  expect plan.tags.size == 10 and plan.texturing.clashes.is_empty()
 }
 
 test "the samples keep the rules at any scale" {

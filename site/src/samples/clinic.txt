@@ -10,8 +10,7 @@ area polygon 0,58 252,58 252,96 146,96 146,156 96,156 96,96 0,96 Hall
 
 # The way in
 landmark circle 121 142 3 You are here
-route line 121,137 121,77 162,77 162,46 Your route
-landmark circle 245 77 3 Water cooler
+route line 121,137 121,77 162,77 162,46 Route
 
 # Doors
 doorway line 108,156 134,156
@@ -24,6 +23,7 @@ doorway line 153,58 171,58
 doorway line 212,58 228,58
 
 # What a sighted visitor's plan has too
+circle 245 77 4 Fountain
 rect 6 143 42 9 Chairs
 rect 52 143 38 9 Chairs
 rect 4 102 9 36 Chairs
