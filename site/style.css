@@ -6,10 +6,11 @@
   --font-size: 14px;
   --font-heading: "Iowan Old Style", Charter, Georgia, "Liberation Serif", serif;
   --desk: light-dark(#ece6da, #262320);
+  --key: light-dark(#b4380c, #ffab80);
   --amber: #f5a623;
 }
 
-h2 { display: flex; align-items: center; gap: 0.5rem; margin: 0; font-size: 1.2rem }
+h2 { display: flex; align-items: center; gap: 0.5rem; margin: 0; font: 700 1.15rem var(--font-heading) }
 
 .step {
   display: grid;
@@ -23,3 +24,24 @@ h2 { display: flex; align-items: center; gap: 0.5rem; margin: 0; font-size: 1.2r
 }
 
 .ink { fill: none; stroke: #000; stroke-linecap: round }
+.hint { margin: 0; color: var(--muted-foreground); font-size: 0.8rem }
+.choice { display: grid; padding-block: 0.2rem; text-align: start }
+.choice small { color: var(--muted-foreground) }
+
+.workbench { display: grid; grid-template-columns: minmax(0, 1fr); padding: 0 }
+.workbench > * { display: flex; flex-direction: column; gap: 1.1rem; min-width: 0; padding: 1rem 1.1rem }
+.desk { background: var(--desk) }
+
+@media screen and (min-width: 800px) {
+  .workbench { grid-template-columns: minmax(340px, 2fr) minmax(0, 3fr) }
+  .source { grid-row: span 2 }
+}
+
+/* With room for all three columns, each scrolls by itself and the sheet stays in view. */
+@media screen and (min-width: 1180px) {
+  .app { display: grid; grid-template-rows: auto minmax(0, 1fr); height: 100dvh }
+  .workbench { grid-template: minmax(0, 1fr) / minmax(380px, 28%) minmax(0, 1fr) 290px }
+  .workbench > * { position: relative; overflow-y: auto }
+  .source { grid-row: auto; padding-bottom: 0 }
+  .desk { padding-inline: 1.5rem }
+}

@@ -1,5 +1,34 @@
+import widgets/shortcuts { Command }
+import widgets/tooltips
+import ./ui/editor
+import ./ui/part_list { PartList }
+import ./ui/picker { Picker }
 import ./ui/preview { Preview }
+import ./ui/toolbar { Toolbar }
+
+type Shortcut = undo | redo
+
+const commands = [
+  Command { id: Shortcut.undo, label: "Undo", keys: "mod+z" },
+  Command { id: Shortcut.redo, label: "Redo", keys: "mod+shift+z" },
+]
 
 view Page() {
-  <main class="workbench"><Preview/></main>
+  var listener = shortcuts.Listener()
+
+  <div
+    on.keydown={match @listener.press(event, commands) else return {
+      :undo => editor.undo_change()
+      :redo => editor.redo_change()
+    }}
+  >
+    <div class="app">
+      <Toolbar/>
+      <main class="workbench">
+        <div class="source"><Picker/><PartList/></div>
+        <div class="desk"><Preview/></div>
+      </main>
+      <tooltips.Tooltips/>
+    </div>
+  </div>
 }

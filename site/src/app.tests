@@ -1,9 +1,68 @@
 import test_tabs { css, open_tab }
+import ./ui/steps { clinic_keys, keys_shown, open_sample }
 
 with test_tabs
 
 test "the page opens on the clinic, with a key on each named part" {
   tab = open_tab("/")
-  expect tab.texts(css(".reading")).sorted()
-    == ["er", "er", "hl", "re", "ro", "st", "tk", "to", "wr", "ya"]
+  expect keys_shown(tab) == clinic_keys
+  expect tab.is_visible("18 of 41 kept") and tab.is_disabled("Undo")
+}
+
+test "a part is picked, named and dropped in the drawing" {
+  tab = open_tab("/")
+  open_sample(tab, "New flat")
+  expect keys_shown(tab) == "" and tab.is_visible("0 of 21 kept")
+  tab.click(css("#shape-1"))
+  expect keys_shown(tab) == "ki" and tab.is_focused("Name of part 2")
+  tab.type("Name of part 2", "Music room")
+  expect keys_shown(tab) == "mr" and tab.texts(css(".selected .part-key")) == ["mr"]
+  tab.click(css("#shape-1"))
+  expect keys_shown(tab) == "" and not tab.is_checked("Keep part 2")
+}
+
+test "naming a part keeps it, and the typing is undone in one step" {
+  tab = open_tab("/")
+  tab.click("Drop all")
+  tab.type("Name of part 1", "Lo")
+  tab.type("Name of part 1", "Lounge")
+  expect keys_shown(tab) == "lo"
+  tab.click("Undo")
+  expect keys_shown(tab) == "" and tab.value("Name of part 1") == "Waiting room"
+  tab.press("ctrl+z")
+  expect keys_shown(tab) == clinic_keys
+  tab.click("Redo")
+  tab.click("Redo")
+  expect keys_shown(tab) == "lo"
+}
+
+test "opening a sample can be undone, and work outlasts a reload" {
+  tab = open_tab("/")
+  tab.type("Name of part 1", "Lounge")
+  open_sample(tab, "Mill Park")
+  tab.click("Undo")
+  tab.reload()
+  expect tab.value("Name of part 1") == "Lounge"
+}
+
+test "Undo can't erase what another tab has done" {
+  (first, second) = (open_tab("/"), open_tab("/"))
+  first.type("Name of part 1", "Lounge")
+  second.type("Name of part 2", "Office")
+  expect first.value("Name of part 2") == "Office" and second.value("Name of part 1") == "Lounge"
+  expect first.is_disabled("Undo") and second.is_enabled("Undo")
+}
+
+test "damaged storage gives the first drawing again" {
+  tab = open_tab("/")
+  tab.store(:local, "drawing", `{"title":"x","parts":[],"scale":0}`)
+  tab.reload()
+  expect keys_shown(tab) == clinic_keys
+}
+
+test "work goes on when the browser's storage is full" {
+  tab = open_tab("/")
+  tab.set_storage_full(true)
+  tab.click("Drop all")
+  expect keys_shown(tab) == ""
 }

@@ -10,6 +10,8 @@ import ./texture { Texture }
 pub const max_parts = 500
 expect max_parts <= legend.readable_keys.size
 
+pub const max_name_length = 80
+
 // Whatever units a drawing came in, it's kept on a grid that's this wide.
 pub const span = 100_000
 

@@ -1,6 +1,82 @@
-// The drawing that's open, and what follows from it.
+// The drawing that's open, what follows from it, and every way to change it.
+import storage
+import extra/undo
 import ../layout/plan { Plan }
+import ../rules/drawing { Drawing, Part, Role }
 import ../samples/samples { Sample }
 
-pub var current = Sample.clinic.open()
+// Changes that come in a run, from one field or slider, are undone together.
+type Run = naming(Int)
+
+const first_drawing = Sample.clinic.open()
+
+var history = undo.History<Drawing>.new(max_steps: 100)
+var run: Run? = none
+
+// The parts that are lit up in the drawing, in the list and on the sheet.
+pub var selected: List<Int> = []
+
+live saved = storage.slot("drawing", first_drawing, on.outside_change: forget_history())
+
+pub live current = @saved.value
 pub live layout = Plan(@current)
+pub live can_undo = @history.can_undo()
+pub live can_redo = @history.can_redo()
+
+// Undo would otherwise erase what another tab has just saved.
+fn forget_history() {
+  @history.clear()
+  (@run, @selected) = (none, [])
+}
+
+fn change(make_change: fn(edit Drawing), part_of: Run? = none) {
+  var next = copy @current
+  make_change(edit next)
+  if next == @current { return }
+
+  if part_of is none or part_of != @run { @history.record(@current) }
+  @run = part_of
+  @saved.set(next)
+}
+
+pub fn end_run() { @run = none }
+
+pub fn undo_change() {
+  var earlier = copy @current
+  if @history.undo(edit earlier) { restore(earlier) }
+}
+
+pub fn redo_change() {
+  var later = copy @current
+  if @history.redo(edit later) { restore(later) }
+}
+
+fn restore(version: Drawing) {
+  (@run, @selected) = (none, [])
+  @saved.set(version)
+}
+
+pub fn open(other: Drawing) {
+  change(it => it = other)
+  @selected = []
+}
+
+pub fn select(parts: [Int]) { @selected = parts }
+
+pub fn keep(index: Int, is_kept: Bool) { change(it => it.parts[index].is_kept = is_kept) }
+
+pub fn keep_all(is_kept: Bool) {
+  change(it => {
+    for edit part in it.parts { part.is_kept = is_kept }
+  })
+}
+
+// Nobody names a part that they don't want, so this keeps it too.
+pub fn rename(index: Int, name: Str) {
+  change(
+    it => it.parts[index] = Part { ..it.parts[index], name, is_kept: true },
+    part_of: :naming(index),
+  )
+}
+
+pub fn set_role(index: Int, role: Role) { change(it => it.parts[index].role = role) }

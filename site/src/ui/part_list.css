@@ -1,0 +1,30 @@
+section { display: flex; flex-direction: column; gap: 0.4rem; min-height: 14rem }
+header { display: flex; align-items: center; flex-wrap: wrap }
+.tally { margin-inline: 0.7rem auto }
+
+ul {
+  max-height: 60vh;
+  margin: 0 -0.4rem;
+  padding: 0;
+  overflow-y: auto;
+  list-style: none;
+  border-top: 1px solid var(--border);
+}
+
+li {
+  display: grid;
+  grid-template-columns: auto minmax(0, 1fr) 7.2rem 1.6rem;
+  align-items: center;
+  gap: 0.35rem;
+  padding: 0.15rem 0.4rem;
+  border-bottom: 1px solid var(--border);
+}
+
+li.selected { background: #f5a62324; box-shadow: inset 3px 0 var(--amber) }
+
+.name, select { width: 100%; min-width: 0 }
+li:not(:hover, .selected) :is(.name, select) { border-color: transparent; background-color: transparent; box-shadow: none }
+.name { font-weight: 600 }
+.name::placeholder { font-weight: 400; font-style: italic }
+.dropped :is(.name, select) { color: var(--muted-foreground); font-weight: 400 }
+.part-key { color: var(--key); font-weight: 700 }
