@@ -7,12 +7,14 @@ import ../rules/texturing { Border, Texturing }
 import ./features { Feature }
 import ./hatching
 import ./legend_pages { Row, Swatch }
-import ./pages { Page, margin }
+import ./pages { Page }
 import ./placing { Surroundings, Tag }
 import ./regions { Regions }
 
-// This much paper is left round the drawing, for keys that don't fit inside it.
-const verge = 6 * mm
+// The drawing keeps further from the paper's edge than a key must, which leaves room for the keys
+// that don't fit inside it.
+const drawing_margin = 19 * mm
+const key_margin = 7 * mm
 
 pub data Plan {
   diagram: Page,
@@ -22,6 +24,9 @@ pub data Plan {
   tags: List<Tag>,
   texturing: Texturing,
 
+  // For each border, two regions that meet there, by their places in the stack.
+  contacts: Map<Border, (Int, Int)>,
+
   // How many strokes of texture each region got, by its part.
   stroke_counts: Map<Int, Int>,
 }
@@ -29,11 +34,12 @@ pub data Plan {
 pub fn Plan.new(source: Drawing) -> Plan {
   paper = source.page()
   (blank, top) = pages.with_heading(paper, source.title)
-  frame = Rect { ..paper.grown(-margin), top }
-  all = features.arrange(source, frame.grown(-verge))
+  all = features.arrange(source, Rect { ..paper.grown(-drawing_margin), top: top + 6 * mm })
+  frame = Rect { ..paper.grown(-key_margin), top }
   around = Surroundings { all, regions: Regions(all), frame }
   keys = Legend(all.map(it => it.label).filter(label => not label.is_empty()), source.keys)
-  fills = choose_textures(source, around.regions)
+  contacts = find_contacts(around.regions, F64(source.finger_spacing * mm))
+  fills = choose_textures(source, around.regions, contacts.keys())
 
   var diagram = blank
   for stroke in all.flat_map(feature => feature.strokes()) {
@@ -49,23 +55,28 @@ pub fn Plan.new(source: Drawing) -> Plan {
 
   rows = legend_rows(keys, source, all, fills)
   sheets = legend_pages.lay_out(paper, source.title, rows)
-  Plan { diagram, legend: sheets, rows, around, tags, texturing: fills, stroke_counts }
+  Plan { diagram, legend: sheets, rows, around, tags, texturing: fills, contacts, stroke_counts }
 }
 
 pub fn Plan.row_for(self, label: Str) -> Row? { @rows.first_where(row => row.label == label) }
 
-// An area with no name is smooth, since the legend couldn't explain a texture there.
-fn choose_textures(source: Drawing, areas: Regions) -> Texturing {
-  labels = areas.stack.sorted_by(region => region.part).map(region => region.label)
-  var borders = Set<Border>()
-  for (upper, lower) in areas.touching(F64(source.finger_spacing * mm)) {
+fn find_contacts(areas: Regions, spacing: F64) -> Map<Border, (Int, Int)> {
+  var contacts = Map<Border, (Int, Int)>()
+  for (upper, lower) in areas.touching(spacing) {
     (a, b) = (areas.stack[upper].label, areas.stack[lower].label)
-    borders.add(if a < b { Border { a, b } } else { Border { a: b, b: a } })
+    border = if a < b { Border { a, b } } else { Border { a: b, b: a } }
+    contacts[border] = (upper, lower)
   }
 
+  contacts
+}
+
+// An area with no name is smooth, since the legend couldn't explain a texture there.
+fn choose_textures(source: Drawing, areas: Regions, borders: [Border]) -> Texturing {
+  labels = areas.stack.sorted_by(region => region.part).map(region => region.label)
   var wishes = source.textures
   wishes[""] = :smooth
-  Texturing(labels, borders.keys(), wishes)
+  Texturing(labels, borders, wishes)
 }
 
 // The rows are in the order of their keys, since a key is what the reader looks up.

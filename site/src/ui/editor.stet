@@ -2,7 +2,7 @@
 import storage
 import extra/undo
 import ../layout/plan { Plan }
-import ../rules/drawing { Drawing, Part, Role }
+import ../rules/drawing { Drawing, Role }
 import ../samples/samples { Sample }
 
 // Changes that come in a run, from one field or slider, are undone together.
@@ -74,7 +74,7 @@ pub fn keep_all(is_kept: Bool) {
 // Nobody names a part that they don't want, so this keeps it too.
 pub fn rename(index: Int, name: Str) {
   change(
-    it => it.parts[index] = Part { ..it.parts[index], name, is_kept: true },
+    it => (it.parts[index].name, it.parts[index].is_kept) = (name, true),
     part_of: :naming(index),
   )
 }

@@ -53,6 +53,7 @@ view Outline(index: Int, part: Part) {
     + if part.is_closed { "Z" } else { "" }
 
   <g
+    role="presentation"
     id="shape-{index}"
     class="shape as-{part.role.name}"
     class.kept={part.is_kept}

@@ -1,0 +1,143 @@
+// Lists whatever in a plan would be hard to read by touch, with the worst kinds first.
+import ../geometry/band { Band }
+import ../geometry/grid { mm }
+import ../geometry/plane { Vec }
+import ../rules/braille
+import ../rules/drawing { Drawing }
+import ../rules/texturing { Border }
+import ./crowding { Pinch }
+import ./features { Feature }
+import ./legend_pages
+import ./pages
+import ./plan { Plan }
+
+// Fewer marks than this don't feel like a pattern.
+const least_strokes = 3
+
+pub table Kind | title: Str                 | advice: Str {
+  clash        | "Same texture"             | "Give one of them another texture."
+  no_room      | "No room for a key"        | "Try larger paper, or drop something near it."
+  crowded      | "Too close"                | "Drop one of them, or try larger paper."
+  too_small    | "Too small"                | "Make it a landmark, or try larger paper."
+  narrow_door  | "Narrow doorway"           | "Try larger paper."
+  idle_door    | "Stray doorway"            | "Keep the wall that it's in, or drop it."
+  unnamed      | "No name"                  | "Name it, or drop it."
+  wording      | "Missing from the braille" | "Word it another way."
+}
+
+// `at` is the place on the diagram, if there is one.
+pub data Warning { kind: Kind, message: Text, parts: List<Int> = [], at: Vec? = none }
+
+pub fn find(source: Drawing, layout: Plan) -> List<Warning> {
+  // Every clash reaches the list.
+  claim result.size >= layout.texturing.clashes.size
+  claim every i in 0..layout.texturing.clashes.size {
+    identical(result[i], about_clash(layout.texturing.clashes[i], source, layout))
+  }
+
+  clashes = layout.texturing.clashes.map(clash => about_clash(clash, source, layout))
+  clashes + other_warnings(source, layout).sorted_by(warning => Int(warning.kind))
+}
+
+fn other_warnings(source: Drawing, layout: Plan) -> List<Warning> {
+  pinches = crowding.pinches(layout.around.all, F64(source.finger_spacing * mm))
+  pinches.map(pinch => about_pinch(pinch, source))
+    + layout.around.all.flat_map(feature => about_feature(feature, source, layout))
+    + about_wording(source, layout)
+}
+
+fn millimetres(length: F64) -> Text { "{(length / F64(mm)).to_fixed(1)} mm" }
+
+fn about_clash(clash: Border, source: Drawing, layout: Plan) -> Warning {
+  (upper, lower) = layout.contacts[clash]
+  (small, large) = (layout.around.regions.stack[upper], layout.around.regions.stack[lower])
+  shared = layout.texturing.textures[clash.a].title.lower_ascii()
+  Warning {
+    kind: :clash,
+    message: "{source.describe(small.part)} touches {source.describe(large.part)}, and both are {shared}.",
+    parts: [small.part, large.part],
+    at: meeting_place(small, large),
+  }
+}
+
+fn meeting_place(small: Feature, large: Feature) -> Vec? {
+  middles = small.outline.map(edge => edge.at(0.5))
+  middles.min_by(point => large.outline.map(edge => edge.distance_to(point)).sorted()[0])
+}
+
+fn about_pinch(pinch: Pinch, source: Drawing) -> Warning {
+  names = "{source.describe(pinch.a)} and {source.describe(pinch.b)}"
+  message = if pinch.gap > 0.0 {
+    "{names} are {millimetres(pinch.gap)} apart."
+  } else {
+    "{names} overlap."
+  }
+
+  Warning { kind: :crowded, message, parts: [pinch.a, pinch.b], at: pinch.at }
+}
+
+fn about_feature(feature: Feature, source: Drawing, layout: Plan) -> List<Warning> {
+  spacing = F64(source.finger_spacing * mm)
+  faults = [
+    key_fault(feature, layout),
+    area_fault(feature, layout, spacing),
+    door_fault(feature, layout, spacing),
+  ]
+  faults.filter_map(fault => {
+    (kind, what) = try fault
+    message = "{source.describe(feature.part)} {what}."
+    Warning { kind, message, parts: [feature.part], at: plane.centre_of(feature.bounds) }
+  })
+}
+
+fn key_fault(feature: Feature, layout: Plan) -> (Kind, Text)? {
+  if feature.label.is_empty() {
+    // Walls and doorways explain themselves.
+    if feature.role is :wall | :doorway { return none }
+    return (:unnamed, "isn't in the legend")
+  }
+
+  if layout.tags.any(tag => tag.part == feature.part) { return none }
+  (:no_room, "has no key on the diagram")
+}
+
+fn area_fault(feature: Feature, layout: Plan, spacing: F64) -> (Kind, Text)? {
+  if feature.role != :area { return none }
+
+  inside = max(Band.covering(feature.outline).width() - F64(feature.width()), 0.0).round()
+  if inside < spacing { return (:too_small, "is {millimetres(inside)} across") }
+
+  is_smooth = layout.texturing.textures[feature.label] == :smooth
+  if is_smooth or layout.stroke_counts[feature.part] >= least_strokes { return none }
+  (:too_small, "has no room for its texture")
+}
+
+fn door_fault(feature: Feature, layout: Plan, spacing: F64) -> (Kind, Text)? {
+  if feature.role != :doorway { return none }
+
+  opening = feature.opening()
+  opens_wall = layout.around.all.any(
+    it => it.has_walls() and it.outline.any(edge => opening.crossing(edge) is not none)
+  )
+  if not opens_wall { return (:idle_door, "opens no wall") }
+
+  width = Band.covering(feature.outline).length().round()
+  if width < spacing { (:narrow_door, "is {millimetres(width)} wide") } else { none }
+}
+
+fn about_wording(source: Drawing, layout: Plan) -> List<Warning> {
+  var found = List<Warning>()
+  for (text, left) in [(source.title, pages.margin)]
+      + layout.rows.map(row => (row.name, legend_pages.name_left)) {
+    missing = braille.unwritable(text)
+    if not missing.is_empty() {
+      found.push(Warning { kind: :wording, message: "“{text}” is written without {missing}." })
+    }
+
+    if pages.is_cut_off(source.page(), text, left) {
+      found.push(Warning { kind: :wording, message: "“{text}” is cut short." })
+    }
+  }
+
+  found
+}

@@ -1,0 +1,48 @@
+import ../samples/samples { Sample }
+import ./fixtures { drawing_of }
+import ../rules/texture
+
+// The frame on A4 is 259 mm wide, so this wall makes the numbers millimetres.
+const ruler = "wall line 0,120 259,120"
+
+fn messages(source: Drawing) -> List<Text> { find(source, Plan(source)).map(it => it.message) }
+
+fn about(lines: [Str]) -> List<Text> { messages(drawing_of(lines + [ruler])) }
+
+test "the samples open with nothing to mend" {
+  expect messages(Sample.all[each(0..3)].open()) == []
+}
+
+test "a clash names both rooms, and is marked on the wall between them" {
+  var source = drawing_of(["area rect 0 0 50 50 Hall", "area rect 50 0 60 50 Shop", ruler])
+  source.textures = Map.of(["hall", "shop"], label => (Text(label), texture.Texture.dots))
+  expect messages(source) == ["Hall touches Shop, and both are coarse dots."]
+  expect find(source, Plan(source))[0].at?.point().x == 690
+}
+
+test "a crowded pair is given with its gap" {
+  expect about(["area rect 0 0 50 50 Hall", "wall line 53,0 53,50"])
+    == ["Hall and Wall 2 are 1.7 mm apart."]
+}
+
+test "an area may be too thin for a finger, or too small for its texture" {
+  expect about(["area rect 50 0 4 50 Shelf"]) == ["Shelf is 3.0 mm across."]
+  expect about(["area rect 50 0 8 8 Bin"]) == ["Bin has no room for its texture."]
+}
+
+test "a doorway may be narrow, or in no wall" {
+  expect about(["doorway line 9,120 12,120"]) == ["Doorway 1 is 3.0 mm wide."]
+  expect about(["doorway line 9,0 30,0"]) == ["Doorway 1 opens no wall."]
+}
+
+test "a part with no key is reported, whether it lacks a name or room" {
+  expect about(["area rect 0 0 50 50"]) == ["Area 1 isn't in the legend."]
+  expect about(["landmark circle 59 10 1 Tap", "wall rect 50 1 18 18"])
+    == ["Tap has no key on the diagram."]
+}
+
+test "whatever the braille leaves out is reported" {
+  expect about(["area rect 0 0 50 50 £ shop"]) == ["“£ shop” is written without £."]
+  name = "a/".repeat(60)
+  expect about(["area rect 0 0 50 50 {name}"]) == ["“{name}” is cut short."]
+}
