@@ -7,6 +7,7 @@
   --font-heading: "Iowan Old Style", Charter, Georgia, "Liberation Serif", serif;
   --desk: light-dark(#ece6da, #262320);
   --key: light-dark(#b4380c, #ffab80);
+  --alarm: #c8281a;
   --amber: #f5a623;
 }
 
@@ -25,6 +26,7 @@ h2 { display: flex; align-items: center; gap: 0.5rem; margin: 0; font: 700 1.15r
 
 .ink { fill: none; stroke: #000; stroke-linecap: round }
 .hint { margin: 0; color: var(--muted-foreground); font-size: 0.8rem }
+.spread { display: flex; align-items: center; justify-content: space-between; gap: 0.5rem }
 .choice { display: grid; padding-block: 0.2rem; text-align: start }
 .choice small { color: var(--muted-foreground) }
 

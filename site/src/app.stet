@@ -1,9 +1,11 @@
 import widgets/shortcuts { Command }
 import widgets/tooltips
+import ./ui/checks { Checks }
 import ./ui/editor
 import ./ui/part_list { PartList }
 import ./ui/picker { Picker }
 import ./ui/preview { Preview }
+import ./ui/settings { Settings }
 import ./ui/toolbar { Toolbar }
 
 type Shortcut = undo | redo
@@ -27,6 +29,7 @@ view Page() {
       <main class="workbench">
         <div class="source"><Picker/><PartList/></div>
         <div class="desk"><Preview/></div>
+        <div class="controls"><Checks/><Settings/></div>
       </main>
       <tooltips.Tooltips/>
     </div>

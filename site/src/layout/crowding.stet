@@ -21,6 +21,8 @@ pub fn pinches(all: [Feature], spacing: F64) -> List<Pinch> {
 }
 
 fn tightest(a: Feature, b: Feature, spacing: F64) -> Pinch? {
+  if a.leads_to(b) or b.leads_to(a) { return none }
+
   ink = F64(a.width() + b.width()) / 2.0
   if a.bounds.grown((spacing + ink).to_int_clamped() + 2).is_apart_from(b.bounds) { return none }
 
@@ -35,9 +37,8 @@ fn tightest(a: Feature, b: Feature, spacing: F64) -> Pinch? {
 
   joins = near.filter(it => it.gap <= 0.0)
 
-  // A symbol is known by its shape, which anything but a route to it would spoil.
-  roles = [a.role, b.role]
-  if joins.first() is some(join) and roles.has(:landmark) and not roles.has(:route) {
+  // A symbol that touches a line can't be recognized.
+  if joins.first() is some(join) and (a.role == :landmark or b.role == :landmark) {
     return Pinch { ..join, gap: 0.0 }
   }
 

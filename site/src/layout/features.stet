@@ -17,7 +17,7 @@ pub data Feature {
   outline: List<Segment>,
   bounds: Rect,
 
-  // This is the outline without its doorways.
+  // This is what's drawn of the outline, once doorways and landmarks have cut it.
   lines: List<Segment>,
 }
 
@@ -26,6 +26,12 @@ pub fn Feature.width(self) -> Int { pen.width(@role) }
 pub fn Feature.strokes(self) -> List<Stroke> { pen.strokes(@lines, @role) }
 
 pub fn Feature.has_walls(self) -> Bool { @role is :area | :wall }
+
+pub fn Feature.leads_to(self, other: Feature) -> Bool {
+  @role == :route
+    and other.role == :landmark
+    and @outline.any(edge => Band.of(other.bounds).crossing(edge) is not none)
+}
 
 // A wall's round end reaches past its line, so an opening is a little longer than its door.
 pub fn Feature.opening(self) -> Band {
@@ -55,6 +61,7 @@ pub fn arrange(source: Drawing, frame: Rect) -> List<Feature> {
   }
 
   open_doorways(edit features)
+  stop_routes_at_landmarks(edit features)
   features
 }
 
@@ -74,6 +81,16 @@ fn open_doorways(edit features: List<Feature>) {
     if feature.role == :doorway { feature.lines = [] }
     if feature.has_walls() {
       feature.lines = feature.outline.flat_map(edge => band.rub_out(edge, openings))
+    }
+  }
+}
+
+// A symbol is known by its shape, which a line through it would spoil.
+fn stop_routes_at_landmarks(edit features: List<Feature>) {
+  symbols = features.filter(it => it.role == :landmark).map(it => Band.of(it.bounds.grown(1 * mm)))
+  for edit feature in features {
+    if feature.role == :route {
+      feature.lines = feature.outline.flat_map(edge => band.rub_out(edge, symbols))
     }
   }
 }

@@ -28,3 +28,8 @@ test "landmarks share a symbol if they share a name, and it has a fixed size" {
   expect found.filter_map(it => it.symbol) == [:ring, :triangle, :ring]
   expect found[0].bounds.width() == 70 and found[2].bounds.width() == 70
 }
+
+test "a route stops at the edge of the symbol that it leads to" {
+  found = in_millimetres(["route line 0,0 50,0", "landmark circle 50 0 1"])
+  expect found[0].lines.map(line => line.to.point().x) == [455]
+}

@@ -10,7 +10,7 @@ area polygon 0,58 252,58 252,96 146,96 146,156 96,156 96,96 0,96 Hall
 
 # The way in
 landmark circle 121 142 3 You are here
-route line 121,138 121,77 162,77 162,46 Route
+route line 121,142 121,77 162,77 162,46 Route
 
 # Doors
 doorway line 108,156 134,156

@@ -5,7 +5,7 @@ area polygon 150,62 156,44 170,32 190,28 208,34 220,50 222,70 216,90 204,106 186
 area polygon 0,88 62,88 62,150 0,150 Playground
 area polygon 62,88 110,88 110,150 62,150 Scented garden
 area circle 76 32 19 Bandstand
-route line 121,148 121,77 -8,77 Main path
+route line 121,151 121,77 -11,77 Main path
 landmark circle 121 151 3 South gate
 landmark circle -11 77 3 Bus stop
 

@@ -2,11 +2,12 @@
 import storage
 import extra/undo
 import ../layout/plan { Plan }
-import ../rules/drawing { Drawing, Role }
+import ../layout/warnings
+import ../rules/drawing { Drawing, FingerSpacing, Paper, Role, Scale }
 import ../samples/samples { Sample }
 
 // Changes that come in a run, from one field or slider, are undone together.
-type Run = naming(Int)
+type Run = naming(Int) | titling | scaling | spacing
 
 const first_drawing = Sample.clinic.open()
 
@@ -20,6 +21,8 @@ live saved = storage.slot("drawing", first_drawing, on.outside_change: forget_hi
 
 pub live current = @saved.value
 pub live layout = Plan(@current)
+pub live problems = warnings.find(@current, @layout)
+pub live is_blank = @layout.around.all.is_empty()
 pub live can_undo = @history.can_undo()
 pub live can_redo = @history.can_redo()
 
@@ -80,3 +83,15 @@ pub fn rename(index: Int, name: Str) {
 }
 
 pub fn set_role(index: Int, role: Role) { change(it => it.parts[index].role = role) }
+
+pub fn set_title(title: Str) { change(it => it.title = title, part_of: :titling) }
+
+pub fn set_paper(paper: Paper) { change(it => it.paper = paper) }
+
+pub fn set_landscape(is_landscape: Bool) { change(it => it.is_landscape = is_landscape) }
+
+pub fn set_scale(scale: Scale) { change(it => it.scale = scale, part_of: :scaling) }
+
+pub fn set_finger_spacing(spacing: FingerSpacing) {
+  change(it => it.finger_spacing = spacing, part_of: :spacing)
+}

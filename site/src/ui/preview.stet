@@ -2,6 +2,7 @@
 import extra/zoomable { Zoomable }
 import widgets/tabs
 import ./editor
+import ./overlay { Overlay }
 import ./paper { Paper }
 
 table Side | title: Str {
@@ -37,15 +38,7 @@ pub view Preview() {
 view Diagram() {
   <Zoomable label="Zoom the sheet" class="mount" class.upright={not editor.current.is_landscape}>
     <Paper page={editor.layout.diagram} label="The raised diagram">
-      for tag in editor.layout.tags {
-        <text
-          class="reading"
-          x={(tag.bounds.left + tag.bounds.right) / 2}
-          y={tag.bounds.bottom + 29}
-        >
-          {tag.key}
-        </text>
-      }
+      <Overlay/>
     </Paper>
   </Zoomable>
 }

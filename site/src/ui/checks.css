@@ -1,0 +1,43 @@
+section { display: grid; gap: 0.7rem }
+
+.verdict {
+  display: flex;
+  align-items: center;
+  gap: 0.5rem;
+  margin: 0;
+  padding: 0.6rem 0.7rem;
+  border-radius: 8px;
+  background: light-dark(#e1f2e4, #17321f);
+  color: light-dark(#175c2c, #9be0ae);
+  font-weight: 600;
+}
+
+.verdict.idle { background: var(--muted); color: var(--muted-foreground) }
+.verdict.troubled { background: light-dark(#fde8e4, #43201b); color: light-dark(#9c2114, #ffb4a8) }
+
+ol { max-height: 36vh; margin: 0; padding: 0; overflow-y: auto; list-style: none }
+li { border-bottom: 1px solid var(--border) }
+
+button {
+  display: grid;
+  grid-template-columns: auto minmax(0, 1fr);
+  align-items: start;
+  gap: 0 0.6rem;
+  width: 100%;
+  padding: 0.5rem 0.3rem;
+  text-align: start;
+  overflow-wrap: anywhere;
+  outline-offset: -2px;
+}
+
+button:hover { background: var(--muted) }
+
+.pin {
+  grid-row: span 3;
+  width: 1.35rem;
+  border-radius: 50%;
+  background: var(--alarm);
+  color: #fff;
+  font: 700 0.75rem/1.35rem var(--font-sans);
+  text-align: center;
+}

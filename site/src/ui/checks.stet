@@ -1,0 +1,58 @@
+// The finger spacing, and the warnings that follow from it.
+import icons { Icon }
+import ../layout/warnings { Warning }
+import ./editor
+
+// Past this many, the list and the sheet would be too busy to help.
+const max_shown = 30
+
+pub live shown: List<Warning> = editor.problems[..min(editor.problems.size, max_shown)]
+
+pub view Checks() {
+  count = editor.problems.size
+
+  <section aria-label="Checks">
+    <h2><span class="step">"4"</span>"Check it"</h2>
+    <label>
+      <span class="spread">"Finger spacing"<b>"{editor.current.finger_spacing} mm"</b></span>
+      <input
+        type="range"
+        aria-label="Finger spacing"
+        min="2"
+        max="12"
+        value={editor.current.finger_spacing}
+        on.input={editor.set_finger_spacing(value)}
+        on.change={editor.end_run()}
+      />
+      <small>"The narrowest gap that your client can feel. A new reader needs more."</small>
+    </label>
+    <p class="verdict" class.troubled={count > 0} class.idle={editor.is_blank} role="status">
+      if count > 0 {
+        <Icon name={icons.triangle_alert}/>"{count.with_noun("thing", "things")} to look at"
+      } else if editor.is_blank {
+        "Nothing to check yet"
+      } else {
+        <Icon name={icons.circle_check}/>"No crowding and no clashes"
+      }
+    </p>
+    if count > 0 {
+      <ol>
+        for index, warning in @shown key index { <Item number={index + 1} warning={warning}/> }
+      </ol>
+    }
+    if count > max_shown {
+      <p class="hint">"These are the first {max_shown}. Try keeping fewer parts."</p>
+    }
+  </section>
+}
+
+view Item(number: Int, warning: Warning) {
+  <li>
+    <button class="plain" on.click={editor.select(warning.parts)}>
+      <span class="pin">"{number}"</span>
+      <strong>{warning.kind.title}</strong>
+      <span class="message">{warning.message}</span>
+      <span class="hint">{warning.kind.advice}</span>
+    </button>
+  </li>
+}

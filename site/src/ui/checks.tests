@@ -1,0 +1,35 @@
+import test_tabs { css, open_tab }
+import ./steps { messages, open_sample }
+
+with test_tabs
+
+test "a wider finger spacing finds the route's doorway too tight" {
+  tab = open_tab("/")
+  tab.type("Finger spacing", "8")
+  expect tab.is_visible("No crowding and no clashes")
+
+  // The door is 18 units wide, at 159 mm to 156. Half of that is 9.2 mm, and the lines take 0.6.
+  tab.type("Finger spacing", "9")
+  expect messages(tab)
+    == ["Training kitchen and Route are 8.6 mm apart.", "Hall and Route are 8.6 mm apart."]
+  expect tab.is_visible("2 things to look at") and tab.texts(css(".marker")) == ["1", "2"]
+}
+
+test "a warning lights up its parts, and goes when its advice is taken" {
+  tab = open_tab("/")
+  tab.click("Keep part 19")
+  expect messages(tab)
+    == ["Hall and Fountain are 2.1 mm apart.", "Fountain has no room for its texture."]
+  tab.click(css("ol li:first-child button"))
+  expect tab.texts(css(".selected .part-key")) == ["hl", "fo"] and tab.count(css(".glow")) == 2
+  tab.type("Kind of part 19", "Landmark")
+  expect messages(tab) == ["Hall and Fountain are 2.3 mm apart."]
+  tab.type("Paper", "A3")
+  expect messages(tab) == [] and tab.count(css(".marker")) == 0
+}
+
+test "an empty sheet isn't called a good one" {
+  tab = open_tab("/")
+  open_sample(tab, "New flat")
+  expect tab.texts(css(".verdict")) == ["Nothing to check yet"]
+}

@@ -1,0 +1,45 @@
+import ../rules/drawing { Paper }
+import ./editor
+
+pub view Settings() {
+  live current = editor.current
+
+  <section class="stack" aria-label="The sheet">
+    <h2>"The sheet"</h2>
+    <label>
+      "Title"
+      <input
+        maxlength={drawing.max_name_length}
+        value={@current.title}
+        on.input={editor.set_title(value)}
+        on.blur={editor.end_run()}
+      />
+    </label>
+    <div class="spread">
+      <select aria-label="Paper" value={@current.paper} on.change={editor.set_paper(value)}>
+        for paper in Paper.all { <option value={paper.name}>{paper.title}</option> }
+      </select>
+      <div class="segmented" role="group" aria-label="Which way round">
+        <button aria-pressed={@current.is_landscape} on.click={editor.set_landscape(true)}>
+          "Wide"
+        </button>
+        <button aria-pressed={not @current.is_landscape} on.click={editor.set_landscape(false)}>
+          "Tall"
+        </button>
+      </div>
+    </div>
+    <label>
+      <span class="spread">"Drawing size"<b>"{@current.scale}%"</b></span>
+      <input
+        type="range"
+        aria-label="Drawing size"
+        min="30"
+        max="100"
+        value={@current.scale}
+        on.input={editor.set_scale(value)}
+        on.change={editor.end_run()}
+      />
+      <small>"Braille, lines and textures stay the same size."</small>
+    </label>
+  </section>
+}
