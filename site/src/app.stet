@@ -2,6 +2,7 @@ import widgets/shortcuts { Command }
 import widgets/tooltips
 import ./ui/checks { Checks }
 import ./ui/editor
+import ./ui/key_cards { KeyCards }
 import ./ui/part_list { PartList }
 import ./ui/picker { Picker }
 import ./ui/preview { Preview }
@@ -28,7 +29,7 @@ view Page() {
       <Toolbar/>
       <main class="workbench">
         <div class="source"><Picker/><PartList/></div>
-        <div class="desk"><Preview/></div>
+        <div class="desk"><Preview/><KeyCards/></div>
         <div class="controls"><Checks/><Settings/></div>
       </main>
       <tooltips.Tooltips/>

@@ -45,12 +45,13 @@ pub fn Page.write(edit self, text: Str, at: Point) {
 
 // All that's raised, braille too, grouped by the width of the pen that draws it.
 pub fn Page.inks(self) -> Map<Int, List<Stroke>> {
-  var inks = Map<Int, List<Stroke>>()
-  for stroke in @raised.strokes { inks.get_or_insert(stroke.width, []).push(stroke) }
+  dots = @raised.words.flat_map(word => word.dots())
+  by_width(@raised.strokes + dots.map(dot => Stroke { from: dot, to: dot, width: dot_width }))
+}
 
-  for dot in @raised.words.flat_map(word => word.dots()) {
-    inks.get_or_insert(dot_width, []).push(Stroke { from: dot, to: dot, width: dot_width })
-  }
+pub fn by_width(strokes: [Stroke]) -> Map<Int, List<Stroke>> {
+  var groups = Map<Int, List<Stroke>>()
+  for stroke in strokes { groups.get_or_insert(stroke.width, []).push(stroke) }
 
-  inks
+  groups
 }

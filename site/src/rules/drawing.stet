@@ -76,3 +76,30 @@ pub fn Drawing.describe(self, index: Int) -> Text {
   part = @parts[index]
   if part.label().is_empty() { "{part.role.title} {index + 1}" } else { part.name.trim() }
 }
+
+// Nobody names a part that they don't want, so this keeps it too. If no other part has either name,
+// the key and the texture that were chosen for it come along.
+pub fn Drawing.rename(edit self, index: Int, name: Str) {
+  (before, after) = (@parts[index].label(), legend.label_of(name))
+  @parts[index].name = name
+  @parts[index].is_kept = true
+  sharers = @parts.count(it => it.is_kept and (it.label() == before or it.label() == after))
+  if sharers > 1 or after.is_empty() { return }
+
+  move_wish(edit @textures, before, after)
+  move_wish(edit @keys, before, after)
+}
+
+fn move_wish<T: Copy>(edit wishes: Map<Text, T>, from: Str, to: Str) {
+  wish = wishes.swap_remove(from)
+  set_wish(edit wishes, to, wish)
+}
+
+pub fn set_wish<T: Copy>(edit wishes: Map<Text, T>, label: Str, wish: T?) {
+  from wish
+
+  match wish {
+    some(choice) => wishes[label] = choice
+    none => _ = wishes.swap_remove(label)
+  }
+}

@@ -4,6 +4,8 @@ import extra/undo
 import ../layout/plan { Plan }
 import ../layout/warnings
 import ../rules/drawing { Drawing, FingerSpacing, Paper, Role, Scale }
+import ../rules/legend { Key }
+import ../rules/texture { Texture }
 import ../samples/samples { Sample }
 
 // Changes that come in a run, from one field or slider, are undone together.
@@ -13,6 +15,7 @@ const first_drawing = Sample.clinic.open()
 
 var history = undo.History<Drawing>.new(max_steps: 100)
 var run: Run? = none
+var run_start = first_drawing
 
 // The parts that are lit up in the drawing, in the list and on the sheet.
 pub var selected: List<Int> = []
@@ -32,13 +35,19 @@ fn forget_history() {
   (@run, @selected) = (none, [])
 }
 
+// Each change in a run starts again from where the run began. So a name that's half typed leaves no
+// trace, even if it was another part's name for a moment.
 fn change(make_change: fn(edit Drawing), part_of: Run? = none) {
-  var next = copy @current
+  is_new_step = part_of is none or part_of != @run
+  var next = copy if is_new_step { @current } else { @run_start }
   make_change(edit next)
   if next == @current { return }
 
-  if part_of is none or part_of != @run { @history.record(@current) }
-  @run = part_of
+  if is_new_step {
+    @history.record(@current)
+    (@run, @run_start) = (part_of, @current)
+  }
+
   @saved.set(next)
 }
 
@@ -74,12 +83,8 @@ pub fn keep_all(is_kept: Bool) {
   })
 }
 
-// Nobody names a part that they don't want, so this keeps it too.
 pub fn rename(index: Int, name: Str) {
-  change(
-    it => (it.parts[index].name, it.parts[index].is_kept) = (name, true),
-    part_of: :naming(index),
-  )
+  change(it => it.rename(index, name), part_of: :naming(index))
 }
 
 pub fn set_role(index: Int, role: Role) { change(it => it.parts[index].role = role) }
@@ -95,3 +100,10 @@ pub fn set_scale(scale: Scale) { change(it => it.scale = scale, part_of: :scalin
 pub fn set_finger_spacing(spacing: FingerSpacing) {
   change(it => it.finger_spacing = spacing, part_of: :spacing)
 }
+
+// With none, the page chooses the texture.
+pub fn set_texture(label: Str, wish: Texture?) {
+  change(it => drawing.set_wish(edit it.textures, label, wish))
+}
+
+pub fn set_key(label: Str, wish: Key?) { change(it => drawing.set_wish(edit it.keys, label, wish)) }

@@ -1,0 +1,53 @@
+import test_tabs { BrowserTab, css, open_tab }
+import ./steps { clinic_keys, keys_shown, messages }
+
+with test_tabs
+
+fn enter_key(tab: BrowserTab, name: Str, key: Str) {
+  tab.type("Key for {name}", key)
+  tab.press("enter")
+}
+
+test "the page works round one chosen texture, and reports a clash between two" {
+  tab = open_tab("/")
+  tab.type("Texture for Toilet", "Grid")
+  expect messages(tab) == []
+  tab.type("Texture for Reception", "Grid")
+  expect messages(tab) == ["Toilet touches Reception, and both are grid."]
+  tab.type("Texture for Toilet", "Auto")
+  expect messages(tab) == []
+}
+
+test "a chosen key shows on the diagram and once in the legend, until it's cleared" {
+  tab = open_tab("/")
+  enter_key(tab, "Toilet", "WC")
+  expect keys_shown(tab) == "er er hl re ro st tk wc wr ya"
+  tab.click("Legend")
+  expect tab.texts(css(".preview .caption")).join("|")
+    == "Key: Eye clinic|er|Exam room|hl|Hall|"
+      + "re|Reception|ro|Route|st|Stairs|tk|Training kitchen|wc|Toilet|wr|Waiting room|ya|You are here"
+  tab.click("Diagram")
+  enter_key(tab, "Toilet", "")
+  expect keys_shown(tab) == clinic_keys
+}
+
+test "a key that's taken, unreadable or half typed is refused, with the reason" {
+  tab = open_tab("/")
+  enter_key(tab, "Toilet", "st")
+  expect tab.is_visible("“st” is the key for Stairs.")
+  enter_key(tab, "Toilet", "ab")
+  expect tab.is_visible("“ab” is easy to misread in braille.")
+  enter_key(tab, "Toilet", "t")
+  expect tab.is_visible("A key is two letters, from a to z.")
+  expect tab.value("Key for Toilet") == "to" and keys_shown(tab) == clinic_keys
+}
+
+test "choices follow a part that's renamed, even by way of another's name" {
+  tab = open_tab("/")
+  enter_key(tab, "Hall", "xx")
+  for name in ["", "Stairs", "Stairs hall"] { tab.type("Name of part 8", name) }
+
+  expect tab.value("Texture for Stairs hall") == "smooth"
+    and tab.value("Key for Stairs hall") == "xx"
+  expect tab.value("Texture for Stairs") == "rows"
+}
