@@ -5,10 +5,16 @@
 :root {
   --font-size: 14px;
   --font-heading: "Iowan Old Style", Charter, Georgia, "Liberation Serif", serif;
-  --desk: light-dark(#ece6da, #262320);
-  --key: light-dark(#b4380c, #ffab80);
+  --desk: #ece6da;
+  --key: #b4380c;
   --alarm: #c8281a;
   --amber: #f5a623;
+  --good: #175c2c;
+  --bad: #9c2114;
+}
+
+@media (prefers-color-scheme: dark) {
+  :root { --desk: #262320; --key: #ffab80; --good: #9be0ae; --bad: #ffb4a8 }
 }
 
 h2 { display: flex; align-items: center; gap: 0.5rem; margin: 0; font: 700 1.15rem var(--font-heading) }

@@ -8,7 +8,7 @@ import ./features { Feature }
 import ./pen
 import ./regions { Regions }
 
-pub const lead_width = 5
+pub const lead_width = 7
 
 const key_size = Vec(F64(word_width(2)), F64(word_height))
 const search_step = 15
@@ -106,13 +106,20 @@ fn Surroundings.place_beside(self, page: Sheet, feature: Feature) -> Place? {
       anchor => directions.filter_map(way => @place_off(feature, anchor, way, gap))
     )
 
-    // Bare paper is best, since a key that's in an area could be taken for that area's own.
-    for place in places.sorted_by(it => @regions.part_at(it.centre) is not none) {
+    for place in places.sorted_by(it => @awkwardness(feature, it)) {
       if @frame.encloses(place.bounds()) and fits(page, place) { return place }
     }
   }
 
   none
+}
+
+// Bare paper is best, since a key that's in an area could be taken for that area's own. After that,
+// a lead line should point squarely at its feature.
+fn Surroundings.awkwardness(self, feature: Feature, place: Place) -> (Bool, F64) {
+  outward = Segment(plane.centre_of(feature.bounds), place.centre).direction()
+  aim = place.lead.map(lead => lead.direction().dot(outward)) else 1.0
+  (@regions.part_at(place.centre) is not none, -aim)
 }
 
 // Points spread along a feature, from its middle outward.

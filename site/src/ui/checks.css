@@ -7,13 +7,13 @@ section { display: grid; gap: 0.7rem }
   margin: 0;
   padding: 0.6rem 0.7rem;
   border-radius: 8px;
-  background: light-dark(#e1f2e4, #17321f);
-  color: light-dark(#175c2c, #9be0ae);
+  background: #2fa85024;
+  color: var(--good);
   font-weight: 600;
 }
 
 .verdict.idle { background: var(--muted); color: var(--muted-foreground) }
-.verdict.troubled { background: light-dark(#fde8e4, #43201b); color: light-dark(#9c2114, #ffb4a8) }
+.verdict.troubled { background: #f0503824; color: var(--bad) }
 
 ol { max-height: 36vh; margin: 0; padding: 0; overflow-y: auto; list-style: none }
 li { border-bottom: 1px solid var(--border) }

@@ -1,8 +1,27 @@
 // Notes for the trainer's eyes, which are drawn over the diagram and never printed.
 import ../formats/svg_writer
+import ../geometry/plane { Vec }
 import ../layout/pen
+import ../layout/warnings { Warning }
 import ./checks
 import ./editor
+
+const pin_radius = 38.0
+
+// A ring round a warning's place, and a pin on its rim that has the warning's number.
+data Marker { key number: Int, at: Vec, pin: Vec }
+
+fn markers_for(listed: [Warning]) -> List<Marker> {
+  var markers = List<Marker>()
+  for index, warning in listed {
+    at = warning.at else continue
+    rim = plane.ring(at, Vec(90, 90), corners: 8)
+    free = rim.first_where(pin => markers.all(it => it.pin.distance_to(pin) > 2.0 * pin_radius))
+    markers.push(Marker { number: index + 1, at, pin: free else rim[0] })
+  }
+
+  markers
+}
 
 pub view Overlay() {
   for feature in editor.layout.around.all {
@@ -15,16 +34,11 @@ pub view Overlay() {
       {tag.key}
     </text>
   }
-  for index, warning in checks.shown key index {
-    at = warning.at else continue
-
-    // Warnings about one place are set side by side, so that each number shows.
-    earlier =
-      checks.shown[..index].count(it => it.at is some(other) and other.distance_to(at) < 60.0)
-    <g class="marker" transform="translate({at.x} {at.y})">
-      <circle class="ring" r="55"/>
-      <circle class="pin" cx={62 + 70 * earlier} cy="-62" r="38"/>
-      <text x={62 + 70 * earlier} y="-47">"{index + 1}"</text>
+  for marker in markers_for(checks.shown) {
+    <g class="marker">
+      <circle class="ring" cx={marker.at.x} cy={marker.at.y} r="55"/>
+      <circle class="pin" cx={marker.pin.x} cy={marker.pin.y} r={pin_radius}/>
+      <text x={marker.pin.x} y={marker.pin.y + 15.0}>"{marker.number}"</text>
     </g>
   }
   if editor.is_blank {

@@ -4,3 +4,7 @@ header { display: flex; align-items: center; justify-content: space-between; gap
 .mount { margin: 0 auto; border-radius: 3px; box-shadow: 0 1px 2px #0003, 0 8px 24px #3b2a0a26 }
 .mount + .mount { margin-top: 1rem }
 .mount.upright { max-width: 56vh }
+
+/* The zoom buttons go under the sheet, where they hide none of it. */
+.mount :global(div:has(> button)) { inset: calc(100% + 0.4rem) 0 auto auto }
+.preview { padding-bottom: 0.3rem }
