@@ -53,3 +53,34 @@ h2 { display: flex; align-items: center; gap: 0.5rem; margin: 0; font: 700 1.15r
   .source { grid-row: auto; padding-bottom: 0 }
   .desk { padding-inline: 1.5rem }
 }
+
+.printout { display: none }
+
+/* Each sheet prints at its true size, with no margin that would make the browser shrink it. */
+@page { margin: 0 }
+@page a4 { size: 210mm 297mm }
+@page a4-wide { size: 297mm 210mm }
+@page letter { size: 8.5in 11in }
+@page letter-wide { size: 11in 8.5in }
+@page braille { size: 11in 11.5in }
+@page braille-wide { size: 11.5in 11in }
+@page a3 { size: 297mm 420mm }
+@page a3-wide { size: 420mm 297mm }
+
+@media print {
+  .app { display: none }
+  .printout { display: block }
+
+  /* A leaf is a millimetre short of its paper, so that rounding never spills onto a blank page. */
+  .leaf { overflow: hidden }
+  .leaf + .leaf { break-before: page }
+
+  .on-a4 { page: a4 }
+  .on-a4.landscape { page: a4-wide }
+  .on-letter { page: letter }
+  .on-letter.landscape { page: letter-wide }
+  .on-braille { page: braille }
+  .on-braille.landscape { page: braille-wide }
+  .on-a3 { page: a3 }
+  .on-a3.landscape { page: a3-wide }
+}

@@ -1,8 +1,10 @@
+import widgets/dialog
 import widgets/shortcuts { Command }
 import widgets/tooltips
 import ./ui/checks { Checks }
 import ./ui/editor
 import ./ui/key_cards { KeyCards }
+import ./ui/output { Printout }
 import ./ui/part_list { PartList }
 import ./ui/picker { Picker }
 import ./ui/preview { Preview }
@@ -33,6 +35,8 @@ view Page() {
         <div class="controls"><Checks/><Settings/></div>
       </main>
       <tooltips.Tooltips/>
+      <dialog.ConfirmDialog/>
     </div>
+    <Printout/>
   </div>
 }

@@ -54,9 +54,16 @@ pub fn Plan.new(source: Drawing) -> Plan {
   }
 
   rows = legend_rows(keys, source, all, fills)
-  sheets = legend_pages.lay_out(paper, source.title, rows)
+  var sheets = legend_pages.lay_out(paper, source.title, rows)
+  if not source.has_captions {
+    diagram.captions.clear()
+    for edit page in sheets { page.captions.clear() }
+  }
+
   Plan { diagram, legend: sheets, rows, around, tags, texturing: fills, contacts, stroke_counts }
 }
+
+pub fn Plan.pages(self) -> List<Page> { [@diagram] + @legend }
 
 pub fn Plan.row_for(self, label: Str) -> Row? { @rows.first_where(row => row.label == label) }
 

@@ -57,6 +57,7 @@ pub data Drawing {
   is_landscape: Bool = true,
   scale: Scale = 100,
   finger_spacing: FingerSpacing = 4,
+  has_captions: Bool = true,
 
   // These were chosen by hand, and are listed by label.
   textures: Map<Text, Texture> = Map(),

@@ -95,6 +95,8 @@ pub fn set_paper(paper: Paper) { change(it => it.paper = paper) }
 
 pub fn set_landscape(is_landscape: Bool) { change(it => it.is_landscape = is_landscape) }
 
+pub fn set_captions(has_captions: Bool) { change(it => it.has_captions = has_captions) }
+
 pub fn set_scale(scale: Scale) { change(it => it.scale = scale, part_of: :scaling) }
 
 pub fn set_finger_spacing(spacing: FingerSpacing) {

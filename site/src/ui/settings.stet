@@ -41,5 +41,19 @@ pub view Settings() {
       />
       <small>"Braille, lines and textures stay the same size."</small>
     </label>
+    <label>
+      <input
+        type="checkbox"
+        role="switch"
+        aria-label="Captions in print"
+        checked={@current.has_captions}
+        on.change={editor.set_captions(checked)}
+      />
+      "Captions in print"
+      <small>"They're blue, which shouldn't swell. Turn them off if you print in black."</small>
+    </label>
+    <p class="hint">
+      "Print on swell paper at 100%, and never “fit to page”. Then heat it, and the black rises."
+    </p>
   </section>
 }

@@ -2,6 +2,7 @@ import icons { Icon }
 import widgets/menus
 import ../samples/samples { Sample }
 import ./editor
+import ./output { OutputButtons }
 
 pub view Toolbar() {
   <header>
@@ -30,6 +31,7 @@ pub view Toolbar() {
         <Icon name={icons.redo_2}/>
       </button>
       <SampleMenu/>
+      <OutputButtons/>
     </div>
   </header>
 }
