@@ -1,0 +1,141 @@
+// Takes the shapes and their names from an SVG. None of its markup is ever put in the page.
+import html { Tag }
+import ../geometry/plane { Vec }
+import ./shapes { Shape }
+import ./svg_numbers
+import ./svg_path
+import ./svg_transform { Transform }
+
+// Of these, a shape's own title names it best, then any text that's written in it, and then its id.
+type Found { shape: Shape, title: Text, writing: Text = "", id: Text }
+
+type Element { name: Text, transform: Transform, is_hidden: Bool, first_found: Int }
+
+type Writing { at: Vec, text: Text }
+
+type Reader {
+  open: List<Element> = [],
+  found: List<Found> = [],
+  writings: List<Writing> = [],
+  title: Text = "",
+  skipped: Int = 0,
+}
+
+// `skipped` counts the things that would show in a browser, but couldn't be read as shapes.
+pub data Picture { title: Text = "", shapes: List<Shape>, skipped: Int = 0 }
+
+pub fn read(source: Str) -> Picture {
+  var reader = Reader {}
+  for token in html.tokens(source) {
+    match token {
+      :start(tag) => reader.enter(tag)
+      :end(name) =>
+        reader.open.truncate(reader.open.find_last_where(it => it.name == name) else continue)
+      :text(text) => reader.hear(text)
+      :comment(_) => {}
+    }
+  }
+
+  shapes.check_size(reader.found.map(it => it.shape))
+  reader.share_out_writing()
+  Picture { title: tidy(reader.title), shapes: reader.found.map(named), skipped: reader.skipped }
+}
+
+fn Reader.enter(edit self, tag: Tag) {
+  own = svg_transform.read(tag.get("transform") else "")
+  transform = (@open.last()?.transform else Transform {}).after(own else Transform {})
+  var is_hidden = (@open.last()?.is_hidden else false) or hides(tag)
+  is_nested = tag.name == "svg" and @open.any(it => it.name == "svg")
+  first_found = @found.size
+  if not is_hidden and (own is none or is_nested or not @collect(tag, transform)) {
+    @skipped += 1
+    is_hidden = true
+  }
+
+  if not tag.is_self_closing {
+    @open.push(Element { name: tag.name, transform, is_hidden, first_found })
+  }
+}
+
+fn hides(tag: Tag) -> Bool {
+  tag.name is "defs" | "symbol" | "clippath" | "mask" | "pattern" | "marker" | "metadata"
+    or tag.get("display") == "none"
+    or (tag.get("style") else "").replace(" ", "").contains("display:none")
+}
+
+// Returns false if the element can't be read.
+fn Reader.collect(edit self, tag: Tag, transform: Transform) -> Bool {
+  if tag.name == "text" { @writings.push(Writing { at: transform.origin, text: "" }) }
+  if tag.name is "text" | "tspan" and tag.get("y") is not none and pair(tag, "x", "y") is some(at) {
+    @writings.push(Writing { at: transform.apply(at), text: "" })
+  }
+
+  title = tag.get("aria-label") else tag.get("inkscape:label") else tag.get("data-name") else ""
+  for shape in outlines(tag) else return false {
+    points = shape.points.map(point => transform.apply(point))
+    @found.push(Found { shape: Shape { ..shape, points }, title, id: spoken_id(tag) })
+  }
+
+  true
+}
+
+fn outlines(tag: Tag) -> List<Shape>? {
+  points: List<Vec> = match tag.name {
+    "rect" => plane.rectangle(try pair(tag, "x", "y"), try pair(tag, "width", "height"))
+    "circle" => plane.ring(try pair(tag, "cx", "cy"), try pair(tag, "r", "r"))
+    "ellipse" => plane.ring(try pair(tag, "cx", "cy"), try pair(tag, "rx", "ry"))
+    "line" => [try pair(tag, "x1", "y1"), try pair(tag, "x2", "y2")]
+    "polyline" => return svg_path.read("M{try tag.get("points")}")
+    "polygon" => return svg_path.read("M{try tag.get("points")}Z")
+    "path" => return svg_path.read(try tag.get("d"))
+    "use" | "image" => return none
+    else => return []
+  }
+
+  [Shape { points, is_closed: tag.name != "line" }]
+}
+
+fn pair(tag: Tag, x: Str, y: Str) -> Vec? { Vec(try length(tag, x), try length(tag, y)) }
+
+fn length(tag: Tag, name: Str) -> F64? {
+  text = (tag.get(name) else "0").trim()
+  (text.strip_suffix("px") else text).to_float()
+}
+
+// Editors make up ids such as "rect812", which would be no use as names.
+fn spoken_id(tag: Tag) -> Text {
+  id = tag.get("id") else ""
+  is_made_up = id.strip_prefix(tag.name) is some(rest) and rest.bytes.any(it => it.is_digit())
+  if is_made_up { "" } else { id.replace("_", " ").replace("-", " ") }
+}
+
+fn Reader.hear(edit self, text: Str) {
+  if @open.last()?.is_hidden != false { return }
+
+  if @open is [.., owner, inner] and inner.name == "title" {
+    match owner.name {
+      "svg" => @title.add(text)
+      else => for index in owner.first_found..@found.size { @found[index].title = text }
+    }
+  } else if @open.any(it => it.name == "text") {
+    @writings[@writings.size - 1].text.add(" {text}")
+  }
+}
+
+// Each piece of writing goes to the smallest shape that it's in.
+fn Reader.share_out_writing(edit self) {
+  rims = @found.map(it => plane.edges(it.shape.points, true))
+  closed = List.filled_by(rims.size, index => index).filter(index => @found[index].shape.is_closed)
+  small_first = closed.sorted_by(index => plane.area(rims[index]))
+  for writing in @writings {
+    owner = small_first.first_where(index => plane.encloses(rims[index], writing.at)) else continue
+    @found[owner].writing.add(writing.text)
+  }
+}
+
+fn named(found: Found) -> Shape {
+  name = [found.title, found.writing, found.id].first_where(it => not it.is_blank()) else ""
+  Shape { ..found.shape, name: tidy(name) }
+}
+
+fn tidy(text: Str) -> Text { text.words().list().join(" ") }
