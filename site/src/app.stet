@@ -1,5 +1,6 @@
 import widgets/dialog
 import widgets/shortcuts { Command }
+import widgets/toasts
 import widgets/tooltips
 import ./ui/checks { Checks }
 import ./ui/editor
@@ -35,6 +36,7 @@ view Page() {
         <div class="controls"><Checks/><Settings/></div>
       </main>
       <tooltips.Tooltips/>
+      <toasts.ToastList/>
       <dialog.ConfirmDialog/>
     </div>
     <Printout/>

@@ -66,3 +66,8 @@ test "work goes on when the browser's storage is full" {
   tab.click("Drop all")
   expect keys_shown(tab) == ""
 }
+
+test "the page survives random use" {
+  set_time_limit(120s)
+  open_tab("/").run_random_steps(80)
+}

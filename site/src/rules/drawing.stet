@@ -72,6 +72,16 @@ pub fn Drawing.page(self) -> Rect {
   Rect { left: 0, top: 0, right, bottom }
 }
 
+// The printer and the client are likely to be the same from one drawing to the next.
+pub fn Drawing.with_setup_of(take self, other: Drawing) -> Drawing {
+  Drawing {
+    ..self,
+    paper: other.paper,
+    finger_spacing: other.finger_spacing,
+    has_captions: other.has_captions,
+  }
+}
+
 // What to call a part in a message, even if it has no name.
 pub fn Drawing.describe(self, index: Int) -> Text {
   part = @parts[index]

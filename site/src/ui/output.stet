@@ -1,6 +1,7 @@
 // The ways that a diagram leaves the page: to the printer, or as a file.
 import browser
 import icons { Icon }
+import json
 import widgets/dialog
 import widgets/menus
 import ../formats/pdf_writer
@@ -40,6 +41,10 @@ fn download_svg(sheet: Page, name: Str) {
   Files.download(File([svg_writer.document(sheet)], "{name}.svg"))
 }
 
+fn download_working_copy() {
+  Files.download(File([json.encode(editor.current)], "{@file_name}.json"))
+}
+
 pub view OutputButtons() {
   <menus.Menu disabled={editor.is_blank}>
     view label() { <Icon name={icons.download}/>"Download" }
@@ -52,6 +57,9 @@ pub view OutputButtons() {
         "SVG of legend page {index + 1}"
       </menus.MenuItem>
     }
+    <menus.MenuItem on.click={download_working_copy()}>
+      "Working copy, to open later"
+    </menus.MenuItem>
   </menus.Menu>
   <button class="primary" disabled={editor.is_blank} on.click={print_pages()}>
     <Icon name={icons.printer}/>"Print"

@@ -3,6 +3,7 @@ import widgets/menus
 import ../samples/samples { Sample }
 import ./editor
 import ./output { OutputButtons }
+import ./paste { PasteButton }
 
 pub view Toolbar() {
   <header>
@@ -31,6 +32,7 @@ pub view Toolbar() {
         <Icon name={icons.redo_2}/>
       </button>
       <SampleMenu/>
+      <PasteButton/>
       <OutputButtons/>
     </div>
   </header>
@@ -40,7 +42,10 @@ view SampleMenu() {
   <menus.Menu>
     view label() { <Icon name={icons.map}/>"Samples" }
     for sample in Sample.all {
-      <menus.MenuItem aria-label="Open {sample.title}" on.click={editor.open(sample.open())}>
+      <menus.MenuItem
+        aria-label="Open {sample.title}"
+        on.click={editor.open(sample.open().with_setup_of(editor.current))}
+      >
         <span class="choice">{sample.title}<small>{sample.hint}</small></span>
       </menus.MenuItem>
     }

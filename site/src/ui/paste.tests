@@ -1,0 +1,63 @@
+import test_tabs { BrowserTab, css, open_tab }
+import ./steps { clinic_keys, keys_shown, messages, open_sample }
+
+with test_tabs
+
+fn paste(tab: BrowserTab, text: Str) {
+  tab.click("Paste shapes")
+  tab.type("Shapes", text)
+  tab.click("Use these shapes")
+}
+
+fn drop_file(tab: BrowserTab, contents: [u8]) {
+  tab.click("Paste shapes")
+  tab.add_file("plan", "text/plain", contents)
+  tab.drop_files(css(".drop-zone"), ["plan"])
+}
+
+test "the example makes a clean diagram, on the paper that was in use" {
+  tab = open_tab("/")
+  tab.type("Paper", "US Letter")
+  tab.click("Paste shapes")
+  tab.click("Show an example")
+  tab.click("Use these shapes")
+  expect keys_shown(tab) == "cl co en yd" and messages(tab) == []
+  expect tab.value("Paper") == "letter"
+}
+
+test "pasted SVG is ready to pick from, and the page says what it left out" {
+  tab = open_tab("/")
+  paste(tab, `<svg><rect id="Gym" width="9" height="9"/><image href="a.png"/></svg>`)
+  expect tab.is_visible("0 of 1 kept")
+  expect tab.is_visible("Left out 1 thing that couldn't be read as simple shapes.")
+  tab.click("Keep all")
+  expect keys_shown(tab) == "gy"
+}
+
+test "a mistake changes nothing, and what was typed is still there later" {
+  tab = open_tab("/")
+  paste(tab, "\nrect 1 2")
+  expect tab.is_visible("Line 2 should look like “rect 0 0 40 30 Kitchen”.")
+  tab.click("Cancel")
+  expect keys_shown(tab) == clinic_keys and tab.is_disabled("Undo")
+  tab.click("Paste shapes")
+  expect tab.value("Shapes") == "\nrect 1 2"
+}
+
+test "a working copy brings everything back" {
+  tab = open_tab("/")
+  tab.type("Finger spacing", "7")
+  tab.click("Download")
+  tab.click("Working copy, to open later")
+  open_sample(tab, "New flat")
+  tab.type("Finger spacing", "3")
+  drop_file(tab, tab.downloads()[0].body)
+  expect keys_shown(tab) == clinic_keys
+  expect tab.value("Finger spacing") == "7" and tab.value("Texture for Hall") == "smooth"
+}
+
+test "a photo is refused" {
+  tab = open_tab("/")
+  drop_file(tab, [0xff, 0xd8, 0xff])
+  expect tab.is_visible("That file isn't SVG or text. A photo or a PDF has to be traced first.")
+}
