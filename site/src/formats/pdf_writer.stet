@@ -37,7 +37,7 @@ fn commands(page: Page) -> Text {
   for width, strokes in page.inks() {
     text.add("{width} w\n")
     for stroke in strokes {
-      text.add("{stroke.from.x} {stroke.from.y} m {stroke.to.x} {stroke.to.y} l S\n")
+      text.add("{stroke.from.x} {stroke.from.y} m {pages.written_end(stroke)} l S\n")
     }
   }
 

@@ -4,9 +4,8 @@ import ../geometry/grid { mm }
 import ../layout/pages { Page, caption_size }
 import ../rules/sheet { Stroke }
 
-// With round caps, a stroke of no length is drawn as a dot.
 pub fn path_data(strokes: [Stroke]) -> Text {
-  strokes.map(it => "M{it.from.x} {it.from.y}L{it.to.x} {it.to.y}").join("")
+  strokes.map(it => "M{it.from.x} {it.from.y}L{pages.written_end(it)}").join("")
 }
 
 pub fn document(page: Page) -> Text {

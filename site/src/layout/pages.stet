@@ -55,3 +55,10 @@ pub fn by_width(strokes: [Stroke]) -> Map<Int, List<Stroke>> {
 
   groups
 }
+
+// Where a stroke ends, as SVG and PDF both write it. A dot is given a hundredth of a millimetre of
+// length, since some PDF viewers stretch one that has none into an oval.
+pub fn written_end(stroke: Stroke) -> Text {
+  nudge = if stroke.from == stroke.to { ".1" } else { "" }
+  "{stroke.to.x}{nudge} {stroke.to.y}"
+}

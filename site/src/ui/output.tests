@@ -16,7 +16,7 @@ test "the PDF has both pages on A4, with the strokes that are on the screen" {
   expect file.name == "Eye clinic.pdf" and text.contains("/Kids [4 0 R 6 0 R] /Count 2")
   expect text.contains("[0 0 841.89 595.28]")
     and text.contains("0.2834646 0 0 -0.2834646 0 595.28 cm")
-  dots = strokes_shown(tab, 15).map(it => "{it[0]} {it[1]} m {it[2]} {it[3]} l S\n")
+  dots = strokes_shown(tab, 15).map(it => "{it[0]} {it[1]} m {it[2]}.1 {it[3]} l S\n")
   expect text.contains("\n15 w\n" + dots.join(""))
 
   offsets = text.lines().filter_map(line => line.strip_suffix(" 00000 n ")?.to_int())

@@ -13,11 +13,11 @@ pub fn open_sample(tab: BrowserTab, title: Str) {
 
 pub fn messages(tab: BrowserTab) -> List<Text> { tab.texts(css(".message")) }
 
-// The strokes of one width that are on the screen, each as its four numbers.
+// The strokes of one width that are on the screen, each as four whole numbers.
 pub fn strokes_shown(tab: BrowserTab, width: Int) -> List<List<Int>> {
   path = tab.attribute(css(".preview .ink path[stroke-width='{width}']"), "d") else panic("no path")
   path.replace("L", " ")
     .split('M')
     .list()[1..]
-    .map(line => line.words().list().filter_map(it => it.to_int()))
+    .map(line => line.words().list().filter_map(it => it.cut('.').0.to_int()))
 }
