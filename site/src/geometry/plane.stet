@@ -118,3 +118,23 @@ pub fn encloses(outline: [Segment], point: Vec) -> Bool {
 pub fn area(outline: [Segment]) -> F64 {
   outline.sum(edge => edge.from.turned().dot(edge.to)).abs() / 2.0
 }
+
+// Leaves out the points that move a line by less than `tolerance`, as Douglas and Peucker do.
+pub fn simplified(points: [Vec], tolerance: F64) -> List<Vec> {
+  var kept: List<Vec> = [points[0]], start = 0
+  var ends: List<Int> = [points.size - 1]
+  while ends.last() is some(end) {
+    chord = Segment(points[start], points[end])
+    between = List.filled_by(end - start - 1, step => start + 1 + step)
+    farthest = between.max_by(index => chord.distance_to(points[index]))
+    if farthest is some(index) and chord.distance_to(points[index]) > tolerance {
+      ends.push(index)
+    } else {
+      kept.push(points[end])
+      start = end
+      _ = ends.pop()
+    }
+  }
+
+  kept
+}

@@ -14,3 +14,8 @@ test "an L-shaped room doesn't enclose its notch" {
   expect not encloses(room, Vec(8, 2)) and not encloses(room, Vec(-1, 6))
   expect area(room) == 64.0
 }
+
+test "simplifying drops a wobble and keeps a corner" {
+  path = [Vec(0, 0), Vec(5, 0.5), Vec(10, 0), Vec(10.5, 5), Vec(10, 10)]
+  expect simplified(path, 1.0) == [Vec(0, 0), Vec(10, 0), Vec(10, 10)]
+}

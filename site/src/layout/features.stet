@@ -9,6 +9,9 @@ import ./pen { Symbol }
 // A doorway opens any wall that's this near it, so it needn't be drawn exactly on one.
 const door_reach = F64(2 * mm)
 
+// No finger could feel a bend that's smaller than this.
+const finest_detail = 1.5
+
 pub data Feature {
   key part: Int,
   label: Text,
@@ -53,7 +56,7 @@ pub fn arrange(source: Drawing, frame: Rect) -> List<Feature> {
     symbol: Symbol? = if role == :landmark { symbol_for(label, edit symbols) } else { none }
     outline = match symbol {
       some(shape) => shape.outline(plane.centre_of(plane.bounds_of(points)))
-      none => plane.edges(points, part.is_closed)
+      none => plane.edges(plane.simplified(points, finest_detail), part.is_closed)
     }
 
     bounds = plane.bounds_of(outline.flat_map(edge => [edge.from, edge.to]))

@@ -16,7 +16,11 @@ const max_anchors = 40
 
 // A key is this far from the middle of a line that it's beside. Any farther needs a lead line.
 const close_gap = 42.0
-const gaps = [close_gap, 90.0, 140.0, 200.0, 280.0]
+const longest_lead = 28 * mm
+const gaps = [close_gap, 90.0, 140.0, 200.0, F64(longest_lead)]
+
+// An area's lead line goes this far into it, so that it doesn't seem to name the wall.
+const lead_depth = 15.0
 
 // A key feels as if it belongs to any line that's this near, beyond its own bare margin.
 const elbow_room = 3 * mm
@@ -100,15 +104,18 @@ fn outward_from_middle(bounds: Rect) -> List<Vec> {
 }
 
 fn Surroundings.place_beside(self, page: Sheet, feature: Feature) -> Place? {
-  anchors = anchors_of(feature)
+  exits = @exits_from(feature)
+  obstacles = obstacles_near(page, feature.bounds)
   for gap in gaps {
-    places = anchors.flat_map(
-      anchor => directions.filter_map(way => @place_off(feature, anchor, way, gap))
-    )
+    places = exits.map(((anchor, way)) => place_off(feature, anchor, way, gap))
+    usable = places.filter(place => {
+      @frame.encloses(place.bounds())
+        and place.lead_avoids(obstacles)
+        and @plainly_names(feature, place)
+        and place.fits(page)
+    })
 
-    for place in places.sorted_by(it => @awkwardness(feature, it)) {
-      if @frame.encloses(place.bounds()) and fits(page, place) { return place }
-    }
+    if usable.min_by(place => @awkwardness(feature, place)) is some(best) { return best }
   }
 
   none
@@ -122,6 +129,13 @@ fn Surroundings.awkwardness(self, feature: Feature, place: Place) -> (Bool, F64)
   (@regions.part_at(place.centre) is not none, -aim)
 }
 
+// The points from which to leave a feature, each with a way to go. From an area, that's outward.
+fn Surroundings.exits_from(self, feature: Feature) -> List<(Vec, Vec)> {
+  exits = anchors_of(feature).flat_map(anchor => directions.map(way => (anchor, way)))
+  if feature.role != :area { return exits }
+  exits.filter(((anchor, way)) => @regions.part_at(anchor - way * lead_depth) == feature.part)
+}
+
 // Points spread along a feature, from its middle outward.
 fn anchors_of(feature: Feature) -> List<Vec> {
   lines = if feature.role == :doorway { feature.outline } else { feature.lines }
@@ -133,18 +147,18 @@ fn anchors_of(feature: Feature) -> List<Vec> {
     .sorted_by(it => it.distance_to(middle))
 }
 
-// The place that's `gap` from a point of a feature, if a key there would plainly be that feature's.
-fn Surroundings.place_off(self, feature: Feature, anchor: Vec, way: Vec, gap: F64) -> Place? {
+// The place that's `gap` from a point of a feature.
+fn place_off(feature: Feature, anchor: Vec, way: Vec, gap: F64) -> Place {
   centre = anchor + way * gap + Vec(way.x * key_size.x, way.y * key_size.y) / 2.0
-  if gap == close_gap {
-    place = Place { centre }
-    return if feature.role == :area or @has_rival(feature, place) { none } else { place }
-  }
+  if gap == close_gap { return Place { centre } }
 
-  // An area's lead line goes a little way into it, so that it doesn't seem to name the wall.
-  tip = if feature.role == :area { anchor - way * 15.0 } else { anchor }
-  if feature.role == :area and @regions.part_at(tip) != feature.part { return none }
-  Place { centre, lead: Segment(tip, anchor + way * (gap - F64(clearance + 7))) }
+  tip = if feature.role == :area { anchor - way * lead_depth } else { anchor }
+  Place { centre, lead: Segment(tip, anchor + way * (gap - F64(clearance + lead_width))) }
+}
+
+// Whether a reader would take a key that's outside this feature to be its own.
+fn Surroundings.plainly_names(self, feature: Feature, place: Place) -> Bool {
+  place.lead is not none or (feature.role != :area and not @has_rival(feature, place))
 }
 
 fn Surroundings.has_rival(self, feature: Feature, place: Place) -> Bool {
@@ -157,14 +171,24 @@ fn Surroundings.has_rival(self, feature: Feature, place: Place) -> Bool {
   })
 }
 
-// Once a lead line has left its feature, it may not touch any line, or a finger would lose it.
-fn fits(page: Sheet, place: Place) -> Bool {
-  if not page.has_room(place.bounds()) { return false }
+// The lines that a lead line from these bounds might meet. The nearest come first, since they're
+// the likeliest to end the search.
+fn obstacles_near(page: Sheet, bounds: Rect) -> List<Segment> {
+  (reach, middle) = (bounds.grown(longest_lead), plane.centre_of(bounds))
+  page.strokes
+    .filter(it => not reach.is_missed_by(it.from, it.to))
+    .map(it => Segment(Vec.of(it.from), Vec.of(it.to)))
+    .sorted_by(line => line.distance_to(middle))
+}
 
-  lead = place.lead else return true
-  free_part = Segment(lead.from + lead.direction() * 40.0, lead.to)
-  page.allows(pen.stroke(lead, lead_width))
-    and page.strokes.all(
-      it => free_part.gap_to(Segment(Vec.of(it.from), Vec.of(it.to))) > F64(it.width)
-    )
+// Once a lead line has left its feature, it may not touch any line, or a finger would lose it.
+fn Place.lead_avoids(self, obstacles: [Segment]) -> Bool {
+  lead = @lead else return true
+  free_part = Segment(lead.from + lead.direction() * F64(4 * mm), lead.to)
+  obstacles.all(line => free_part.gap_to(line) > F64(pen.width(:wall)))
+}
+
+fn Place.fits(self, page: Sheet) -> Bool {
+  if @lead is some(lead) and not page.allows(pen.stroke(lead, lead_width)) { return false }
+  page.has_room(@bounds())
 }

@@ -62,3 +62,10 @@ test "any drawing keeps the rules" (first: Scribble, rest: List<Scribble>, scale
   lines = ([first] + rest[..min(rest.size, 9)]).map(it => it.line())
   expect_rules(Plan(Drawing { ..drawing_of(lines.map(line => line[..])), scale }))
 }
+
+test "the largest drawing has a key of its own for every name" {
+  set_time_limit(120s)
+  lines = List.filled_by(500, i => "area rect {i % 25 * 10} {i / 25 * 10} 10 10 Room {i}")
+  plan = Plan(drawing_of(lines.map(line => line[..])))
+  expect Set.of(plan.rows.map(row => row.key)).size == 500 and plan.texturing.clashes.is_empty()
+}
