@@ -3,10 +3,11 @@ import icons { Icon }
 import ../layout/warnings { Warning }
 import ./editor
 
-// Past this many, the list and the sheet would be too busy to help.
+// Past this many, the list and the sheet would be too busy to help. But every clash is shown.
 const max_shown = 30
 
-pub live shown: List<Warning> = editor.problems[..min(editor.problems.size, max_shown)]
+live limit = max(max_shown, editor.layout.texturing.clashes.size)
+pub live shown: List<Warning> = editor.problems[..min(editor.problems.size, @limit)]
 
 pub view Checks() {
   count = editor.problems.size
@@ -40,8 +41,8 @@ pub view Checks() {
         for index, warning in @shown key index { <Item number={index + 1} warning={warning}/> }
       </ol>
     }
-    if count > max_shown {
-      <p class="hint">"These are the first {max_shown}. Try keeping fewer parts."</p>
+    if count > @limit {
+      <p class="hint">"These are the first {@limit}. Try keeping fewer parts."</p>
     }
   </section>
 }

@@ -1,4 +1,7 @@
+import json
 import test_tabs { css, open_tab }
+import ../layout/fixtures
+import ../rules/texture { Texture }
 import ./steps { messages, open_sample }
 
 with test_tabs
@@ -32,4 +35,14 @@ test "an empty sheet isn't called a good one" {
   tab = open_tab("/")
   open_sample(tab, "New flat")
   expect tab.texts(css(".verdict")) == ["Nothing to check yet"]
+}
+
+test "a long list of warnings is cut short, but not before its last clash" {
+  rooms = List.filled_by(33, i => "area rect {i * 4} 0 4 4 r{i}").join("\n")
+  var source = fixtures.drawing_of([rooms])
+  source.textures = Map.of(source.parts, part => (part.name, Texture.dots))
+  tab = open_tab("/")
+  tab.store(:local, "drawing", json.encode(source))
+  expect messages(tab).count(it => it.contains("touches")) == 32
+  expect tab.is_visible("These are the first 32. Try keeping fewer parts.")
 }
