@@ -40,18 +40,26 @@ h2 { display: flex; align-items: center; gap: 0.5rem; margin: 0; font: 700 1.15r
 .workbench > * { display: flex; flex-direction: column; gap: 1.1rem; min-width: 0; padding: 1rem 1.1rem }
 .desk { background: var(--desk) }
 
+/* In fewer columns, the checks come straight after the sheet that they're about. */
+@media screen and (width < 1180px) {
+  .desk { display: contents }
+  .desk > section { padding: 1rem 1.1rem; background: var(--desk) }
+  .desk > .preview { padding-bottom: 3.2rem }
+  .desk > .preview + section { order: 1 }
+}
+
 @media screen and (min-width: 800px) {
   .workbench { grid-template-columns: minmax(340px, 2fr) minmax(0, 3fr) }
-  .source { grid-row: span 2 }
+  .source { position: sticky; top: 0; grid-row: span 3; max-height: 100dvh }
 }
 
 /* With room for all three columns, each scrolls by itself and the sheet stays in view. */
 @media screen and (min-width: 1180px) {
   .app { display: grid; grid-template-rows: auto minmax(0, 1fr); height: 100dvh }
   .workbench { grid-template: minmax(0, 1fr) / minmax(380px, 28%) minmax(0, 1fr) 290px }
-  .workbench > * { position: relative; overflow-y: auto }
+  .workbench > div { position: relative; overflow-y: auto; scrollbar-width: thin }
   .source { grid-row: auto; padding-bottom: 0 }
-  .desk { padding-inline: 1.5rem }
+  .desk { gap: 1.4rem; padding-inline: 1.5rem }
 }
 
 .printout { display: none }

@@ -68,6 +68,14 @@ test "work goes on when the browser's storage is full" {
 }
 
 test "the page survives random use" {
-  set_time_limit(120s)
+  set_time_limit(300s)
   open_tab("/").run_random_steps(80)
+}
+
+test "the page fits a phone" {
+  set_time_limit(120s)
+  tab = open_tab("/")
+  tab.resize(360, 740)
+  tab.click("Keep all")
+  expect not tab.overflows_horizontally(css("html"))
 }

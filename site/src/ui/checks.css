@@ -1,4 +1,4 @@
-section { display: grid; gap: 0.7rem }
+section { display: flex; flex-direction: column; gap: 0.7rem }
 
 .verdict {
   display: flex;
@@ -15,8 +15,8 @@ section { display: grid; gap: 0.7rem }
 .verdict.idle { background: var(--muted); color: var(--muted-foreground) }
 .verdict.troubled { background: #f0503824; color: var(--bad) }
 
-ol { max-height: 36vh; margin: 0; padding: 0; overflow-y: auto; list-style: none }
-li { border-bottom: 1px solid var(--border) }
+ol { max-height: 60vh; margin: 0; padding: 0; overflow-y: auto; scrollbar-width: thin; list-style: none }
+li + li { border-top: 1px solid var(--border) }
 
 button {
   display: grid;
@@ -40,4 +40,9 @@ button:hover { background: var(--muted) }
   color: #fff;
   font: 700 0.75rem/1.35rem var(--font-sans);
   text-align: center;
+}
+
+/* The list has its own room, so that a slider below doesn't move as warnings come and go. */
+@media (min-width: 1180px) {
+  section { flex: 1 0 24rem; min-height: 0 }
 }

@@ -36,7 +36,11 @@ pub view Checks() {
         <Icon name={icons.circle_check}/>"No crowding and no clashes"
       }
     </p>
-    if count > 0 {
+    if count == 0 {
+      <p class="hint">
+        "Gaps that are too tight, neighbors that share a texture and keys with no room will be listed here, and ringed on the sheet."
+      </p>
+    } else {
       <ol>
         for index, warning in @shown key index { <Item number={index + 1} warning={warning}/> }
       </ol>

@@ -7,6 +7,7 @@ ul {
   margin: 0 -0.4rem;
   padding: 0;
   overflow-y: auto;
+  scrollbar-width: thin;
   list-style: none;
   border-top: 1px solid var(--border);
 }

@@ -58,7 +58,7 @@ view PasteDialog() {
       <p>
         "Paste SVG from a drawing program, drop a file here, or type one shape to a line, in any units."
       </p>
-      <CodeField aria-label="Shapes" autofocus rows="9" value={edit @draft}/>
+      <CodeField aria-label="Shapes" autofocus value={edit @draft}/>
       if @complaint is some(complaint) { <p role="alert" class="alert danger">{complaint}</p> }
       <Syntax/>
       <footer class="row">

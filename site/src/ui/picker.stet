@@ -5,7 +5,10 @@ import ../rules/drawing { Part }
 import ./editor
 
 // The first click keeps a part and offers to name it, and a second drops it.
-fn pick(index: Int, is_touch: Bool) {
+fn pick(index: Int, click: PointerEvent) {
+  // A double click zooms, and shouldn't drop the part as well.
+  if click.click_count > 1 { return }
+
   if editor.selected == [index] and editor.current.parts[index].is_kept {
     editor.keep(index, false)
     editor.select([])
@@ -16,7 +19,7 @@ fn pick(index: Int, is_touch: Bool) {
   editor.select([index])
 
   // On a phone, the keyboard would cover the drawing.
-  if not is_touch { Window.focus("name-{index}") }
+  if not click.touch { Window.focus("name-{index}") }
 }
 
 // Large shapes go at the back and lines in front, so that every part can be reached.
@@ -32,7 +35,7 @@ pub view Picker() {
 
   <section aria-label="The drawing">
     <h2><span class="step">"1"</span>"Pick what matters"</h2>
-    <Zoomable label="Zoom the drawing" class="blueprint">
+    <Zoomable key={@parts.size} label="Zoom the drawing" class="blueprint">
       <svg
         viewBox="{@frame.left} {@frame.top} {@frame.width()} {@frame.height()}"
         role="img"
@@ -43,7 +46,7 @@ pub view Picker() {
         }
       </svg>
     </Zoomable>
-    <p class="hint">"Click a part to keep it. Click it again to drop it."</p>
+    <p class="hint">"Click a part to keep and name it. Click it again to drop it."</p>
   </section>
 }
 
@@ -59,7 +62,7 @@ view Outline(index: Int, part: Part) {
     class.kept={part.is_kept}
     class.closed={part.is_closed}
     class.selected={editor.selected.has(index)}
-    on.click={pick(index, event.touch)}
+    on.click={pick(index, event)}
   >
     <title>{part.name}</title>
     <path class="reach" d={@path}/>

@@ -7,4 +7,3 @@ header { display: flex; align-items: center; justify-content: space-between; gap
 
 /* The zoom buttons go under the sheet, where they hide none of it. */
 .mount :global(div:has(> button)) { inset: calc(100% + 0.4rem) 0 auto auto }
-.preview { padding-bottom: 0.3rem }

@@ -39,7 +39,7 @@ pub view Settings() {
         on.input={editor.set_scale(value)}
         on.change={editor.end_run()}
       />
-      <small>"Braille, lines and textures stay the same size."</small>
+      <small>"Braille and textures keep their size."</small>
     </label>
     <label>
       <input
