@@ -36,3 +36,10 @@ test "a drawing that's empty or too large is refused" {
   expect complaint("rect 0 0 1 1\n".repeat(501))
     == "That has over 500 shapes. Try a simpler drawing."
 }
+
+test "a short line along a room's edge is taken for a doorway, unless it says otherwise" {
+  parts = parts_of(
+    "rect 0 0 100 50\nline 10,0 20,0\nline 10,0 10,9\nline 0,50 90,50\nwall line 30,0 40,0"
+  )
+  expect parts.map(it => it.role) == [:area, :doorway, :wall, :wall, :wall]
+}

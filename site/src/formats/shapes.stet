@@ -6,6 +6,9 @@ import ../rules/drawing { Corners, Part, Role }
 // With more than this, the page would be too slow to type in.
 pub const max_points = 20_000
 
+const longest_door = F64(drawing.span) / 8.0
+const door_slack = F64(drawing.span) / 500.0
+
 // A shape in its source's own units. It has a role if the source says to keep it.
 pub data Shape { points: List<Vec>, is_closed: Bool, name: Text = "", role: Role? = none }
 
@@ -33,7 +36,23 @@ pub fn to_parts(shapes: [Shape]) -> List<Part> {
   size = max(high.x - low.x, high.y - low.y)
   parts = if size > 0.0 { shapes.filter_map(shape => to_part(shape, low, size)) } else { [] }
   if parts.is_empty() { fail Unreadable { message: "There are no shapes in that." } }
-  parts
+  parts.map(part => if looks_like_door(part, parts) {
+    Part { ..part, role: :doorway }
+  } else {
+    part
+  })
+}
+
+// A short line that lies along a room's edge would add nothing as a wall.
+fn looks_like_door(part: Part, all: [Part]) -> Bool {
+  [a, b] = part.points() else return false
+  if part.is_kept or a.distance_to(b) > longest_door { return false }
+
+  all.any(room => {
+    room.is_closed
+      and plane.edges(room.points(), true)
+        .any(edge => max(edge.distance_to(a), edge.distance_to(b)) < door_slack)
+  })
 }
 
 fn to_part(shape: Shape, origin: Vec, size: F64) -> Part? {

@@ -21,6 +21,7 @@ path { fill: none; vector-effect: non-scaling-stroke; stroke-linejoin: round }
 .closed .reach { fill: transparent; stroke-width: 0 }
 
 .line { stroke: #6f9bc2; stroke-width: 1; transition: fill 0.12s }
+.as-doorway .line { stroke-width: 4 }
 .kept .line { stroke: #fff; stroke-width: 2 }
 .kept.as-area .line { fill: #ffffff17 }
 .kept.as-route .line { stroke-dasharray: 6 4 }
