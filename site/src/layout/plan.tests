@@ -1,6 +1,7 @@
 import ../geometry/plane { Segment, Vec }
 import ../rules/braille
 import ../rules/drawing { Role, Scale }
+import ../rules/sheet { Stroke }
 import ../samples/samples { Sample }
 import ./fixtures { drawing_of }
 
@@ -68,4 +69,24 @@ test "the largest drawing has a key of its own for every name" {
   lines = List.filled_by(500, i => "area rect {i % 25 * 10} {i / 25 * 10} 10 10 Room {i}")
   plan = Plan(drawing_of(lines.map(line => line[..])))
   expect Set.of(plan.rows.map(row => row.key)).size == 500 and plan.texturing.clashes.is_empty()
+}
+
+// How some strokes feel: each one's width, and whether it runs across and down.
+fn feel(strokes: [Stroke]) -> Set<(Int, Bool, Bool)> {
+  marks = strokes.filter(it => it.width is 5 | 8 | 20)
+  Set.of(marks.map(it => (it.width, it.from.x != it.to.x, it.from.y != it.to.y)))
+}
+
+test "each room feels like its swatch in the legend, and unlike every other room" {
+  plan = Plan(Sample.clinic.open())
+  var feels = List<Set<(Int, Bool, Bool)>>()
+  for room in plan.around.regions.stack {
+    inside =
+      feel(plan.diagram.raised.strokes.filter(it => plane.encloses(room.outline, Vec.of(it.from))))
+    expect inside == feel((plan.row_for(room.label) else panic("no row")).swatch.strokes(Vec(0, 0)))
+    if not feels.has(inside) { feels.push(inside) }
+  }
+
+  // There are eight rooms, and two of them share a name.
+  expect feels.size == 7
 }
