@@ -46,3 +46,10 @@ test "a swatch of coarse dots has two rows of them, wherever it is" {
   dots = Swatch.area(:dots).strokes(Vec(130, F64(each(0..52)))).filter(it => it.from == it.to)
   expect Set.of(dots.map(dot => dot.from.y)).size == 2
 }
+
+test "each row's own swatch is drawn beside it" {
+  var rows = rows_named(["Hall", "Way in"])
+  rows[1].swatch = :route
+  expected = Swatch.area(:rows).strokes(Vec(130, 260)) + Swatch.route.strokes(Vec(130, 450))
+  expect lay_out(a4, "", rows)[0].raised.strokes == expected
+}

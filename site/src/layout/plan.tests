@@ -90,3 +90,9 @@ test "each room feels like its swatch in the legend, and unlike every other room
   // There are eight rooms, and two of them share a name.
   expect feels.size == 7
 }
+
+test "rooms that are 6 mm apart only touch for a wider finger" {
+  source = drawing_of(["area rect 0 0 126 50 Hall", "area rect 133 0 126 50 Shop"])
+  expect Plan(Drawing { ..source, finger_spacing: 5 }).texturing.borders.is_empty()
+  expect Plan(Drawing { ..source, finger_spacing: 7 }).texturing.borders.size == 1
+}

@@ -27,6 +27,10 @@ test "a warning lights up its parts, and goes when its advice is taken" {
   expect tab.texts(css(".selected .part-key")) == ["hl", "fo"] and tab.count(css(".glow")) == 2
   tab.type("Kind of part 19", "Landmark")
   expect messages(tab) == ["Hall and Fountain are 2.3 mm apart."]
+
+  // The east wall is 277 mm across the sheet, and the fountain is 110 mm down it.
+  expect tab.attribute(css(".ring"), "cx")?.to_float() is some(x) and x.is_near(2752.0, 2.0)
+  expect tab.attribute(css(".ring"), "cy")?.to_float() is some(y) and y.is_near(1105.0, 35.0)
   tab.type("Paper", "A3")
   expect messages(tab) == [] and tab.count(css(".marker")) == 0
 }
