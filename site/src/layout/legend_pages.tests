@@ -1,5 +1,6 @@
 import ../rules/braille
 import ../rules/drawing { Drawing, Paper }
+import ../rules/patterns
 
 fn rows_named(names: [Text]) -> List<Row> {
   List.filled_by(names.size, i => Row {
@@ -11,7 +12,7 @@ fn rows_named(names: [Text]) -> List<Row> {
 }
 
 fn words_on(page: Page) -> List<Text> {
-  page.raised.words.map(word => braille.to_unicode(word.cells))
+  page.raised.words.map(word => patterns.to_unicode(word.cells))
 }
 
 const a4 = Rect { left: 0, top: 0, right: 2970, bottom: 2100 }

@@ -99,11 +99,3 @@ pub fn wrap(text: Str, width: Int) -> List<List<Cell>> {
   lines.push(line)
   lines.map(each => translate(each)).filter(cells => not cells.is_empty())
 }
-
-// Spells cells with Unicode's braille patterns, for the screen.
-pub fn to_unicode(cells: [Cell]) -> Text {
-  var text = ""
-  for cell in cells { text.push_char(Char(0x2800 + cell)) }
-
-  text
-}

@@ -1,3 +1,5 @@
+import ./patterns { to_unicode }
+
 fn spelled(text: Str) -> Text { to_unicode(translate(text)) }
 
 test "the alphabet" {
