@@ -15,6 +15,8 @@ const margin = 15
 // A piece of line that's shorter than this would feel like a dot.
 const shortest = 15.0
 
+const grid_pitch = 55.0
+
 // Neither kind of dot has braille's size or spacing, so that it isn't taken for writing.
 table thickness(of: Texture) -> Int {
   :dots   => 20
@@ -31,7 +33,7 @@ fn marks(of: Texture, bounds: Rect) -> List<Segment> {
     :dashes => staggered(bounds, 50, 60).map(at => Segment(at - Vec(0, 17), at + Vec(0, 17)))
     :rows => ruled(bounds, Vec(1, 0), 35.0)
     :slants => ruled(bounds, Vec.toward(-plane.full_turn / 8.0), 60.0)
-    :grid => ruled(bounds, Vec(1, 0), 55.0) + ruled(bounds, Vec(0, 1), 55.0)
+    :grid => ruled(bounds, Vec(1, 0), grid_pitch) + ruled(bounds, Vec(0, 1), grid_pitch)
     :smooth => []
   }
 }
@@ -60,19 +62,94 @@ fn ruled(bounds: Rect, along: Vec, pitch: F64) -> List<Segment> {
 // The bands have to cover every border. Then each piece that's left is wholly inside or wholly
 // outside, and its middle tells which.
 pub fn hatch(of: Texture, bounds: Rect, bands: [Band], is_inside: fn(Vec) -> Bool) -> List<Stroke> {
-  reach = F64(thickness(of)) / 2.0
+  // However little room there is, no part of a grid is left as plain lines.
+  claim if of == :grid { is_woven(result) }
+
+  width = thickness(of)
+  reach = F64(width) / 2.0
   wider = bands.map(it => it.grown(reach, reach))
+  strokes = trimmed(marks(of, bounds), width, wider, is_inside)
+  if of != :grid { return strokes }
+
+  woven(strokes, loose => trimmed([crossbar(loose)], width, wider, is_inside))
+}
+
+fn trimmed(
+  lines: [Segment],
+  width: Int,
+  bands: [Band],
+  is_inside: fn(Vec) -> Bool,
+) -> List<Stroke> {
   var strokes = List<Stroke>()
-  for mark in marks(of, bounds) {
-    for piece in band.rub_out(mark, wider) {
-      is_whole_enough = piece.length() >= min(shortest, mark.length())
-      if is_whole_enough and is_inside(piece.at(0.5)) {
-        strokes.push(pen.stroke(piece, thickness(of)))
-      }
+  for line in lines {
+    for piece in band.rub_out(line, bands) {
+      is_whole_enough = piece.length() >= min(shortest, line.length())
+      if is_whole_enough and is_inside(piece.at(0.5)) { strokes.push(pen.stroke(piece, width)) }
     }
   }
 
   strokes
+}
+
+// A narrow place may catch only the grid's level lines, or only its upright ones, and those would
+// feel like another texture. So a line that meets no other gets a crossbar, or else is left out.
+fn woven(strokes: [Stroke], bars_for: fn(Stroke) -> List<Stroke>) -> List<Stroke> {
+  claim is_woven(result)
+  claim every a in strokes {
+    every b in strokes {
+      if meet(a, b) { result.has(a) }
+    }
+  }
+
+  var kept = List<Stroke>()
+  for at, stroke in strokes {
+    // A line's partner may be one that the loop hasn't reached yet.
+    invariant every done in strokes[..at] {
+      every other in strokes {
+        if meet(done, other) { kept.has(done) }
+      }
+    }
+
+    invariant every line in kept {
+      (any other in kept { meet(line, other) })
+        or (strokes.has(line) and any other in strokes { meet(line, other) })
+    }
+
+    if strokes.any(other => meet(stroke, other)) {
+      kept.push(stroke)
+    } else if bars_for(stroke).first_where(other => meet(stroke, other)) is some(bar) {
+      kept.extend([stroke, bar])
+    }
+  }
+
+  kept
+}
+
+// It reaches halfway to the next line, so the crossbars along a corridor join up.
+fn crossbar(stroke: Stroke) -> Segment {
+  line = Segment(Vec.of(stroke.from), Vec.of(stroke.to))
+  arm = line.direction().turned() * grid_pitch / 2.0
+  Segment(line.at(0.5) - arm, line.at(0.5) + arm)
+}
+
+spec fn is_woven(strokes: [Stroke]) -> Bool {
+  every stroke in strokes {
+    any other in strokes { meet(stroke, other) }
+  }
+}
+
+// Whether one stroke is level, the other is upright, and they have a point in common.
+fn meet(a: Stroke, b: Stroke) -> Bool { runs_into(a, b) or runs_into(b, a) }
+
+fn runs_into(level: Stroke, upright: Stroke) -> Bool {
+  level.from.y == level.to.y
+    and upright.from.x == upright.to.x
+    and spans(level.from.x, level.to.x, upright.from.x)
+    and spans(upright.from.y, upright.to.y, level.from.y)
+}
+
+fn spans(from: Int, to: Int, at: Int) -> Bool {
+  from != to and min(from, to) <= at <= max(from, to)
 }
 
 pub fn margins_round(lines: [Segment], width: Int) -> List<Band> {

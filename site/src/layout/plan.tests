@@ -3,10 +3,13 @@ import ../rules/braille
 import ../rules/drawing { Role, Scale }
 import ../rules/sheet { Stroke }
 import ../samples/samples { Sample }
+import ./fingertip
 import ./fixtures { drawing_of }
 
 // Measures with a ruler what the sheet proves with rectangles.
-fn expect_rules(plan: Plan) {
+fn expect_rules(source: Drawing) {
+  plan = Plan(source)
+  fingertip.expect_textures_as_in_legend(source, plan)
   for page in [plan.diagram] + plan.legend {
     for dot in page.raised.words.flat_map(word => word.dots()) {
       expect page.raised.strokes.all(it => {
@@ -32,7 +35,7 @@ test "the clinic's legend is in the order of its keys, and every named part has 
 }
 
 test "the samples keep the rules at any scale" {
-  expect_rules(Plan(Drawing { ..Sample.all[each(0..3)].open(), scale: each(30, 60, 100) }))
+  expect_rules(Drawing { ..Sample.all[each(0..3)].open(), scale: each(30, 60, 100) })
 }
 
 test "an area with no name clashes with a neighbor that's made smooth" {
@@ -61,7 +64,7 @@ fn Scribble.line(self) -> Text {
 test "any drawing keeps the rules" (first: Scribble, rest: List<Scribble>, scale: Scale) {
   set_time_limit(120s)
   lines = ([first] + rest[..min(rest.size, 9)]).map(it => it.line())
-  expect_rules(Plan(Drawing { ..drawing_of(lines.map(line => line[..])), scale }))
+  expect_rules(Drawing { ..drawing_of(lines.map(line => line[..])), scale })
 }
 
 test "the largest drawing has a key of its own for every name" {

@@ -1,0 +1,90 @@
+// Reads each room's texture back from the finished sheet, knowing nothing of how it was drawn.
+import ../geometry/plane { Segment, Vec }
+import ../rules/drawing { Drawing }
+import ../rules/sheet { Stroke }
+import ../rules/texture { Texture }
+import ./fixtures { drawing_of }
+import ./legend_pages { Swatch }
+import ./plan { Plan }
+import ./warnings
+
+fn line_of(stroke: Stroke) -> Segment { Segment(Vec.of(stroke.from), Vec.of(stroke.to)) }
+
+// Walls, routes, symbols and lead lines have other widths.
+fn marks_among(strokes: [Stroke]) -> List<Stroke> { strokes.filter(it => it.width is 5 | 8 | 20) }
+
+// What a finger would take one mark for. A line is only part of a grid if another runs into it.
+fn feel_of(mark: Stroke, marks: [Stroke]) -> Texture {
+  (is_level, is_upright) = (mark.from.y == mark.to.y, mark.from.x == mark.to.x)
+  if is_level and is_upright {
+    return if mark.width > 15 { :dots } else { :sand }
+  }
+
+  if not is_level and not is_upright { return :slants }
+
+  is_crossed =
+    marks.any(it => (it.from.y == it.to.y) != is_level and line_of(it).gap_to(line_of(mark)) < 0.5)
+  if is_crossed { :grid } else if is_level { :rows } else { :dashes }
+}
+
+fn feels(marks: [Stroke]) -> Set<Texture> { Set.of(marks.map(mark => feel_of(mark, marks))) }
+
+fn marks_in(layout: Plan, part: Int) -> List<Stroke> {
+  marks_among(layout.diagram.raised.strokes)
+    .filter(it => layout.around.regions.part_at(line_of(it).at(0.5)) == part)
+}
+
+// No room has a mark of any texture but the legend's, and one that has too few is reported.
+pub fn expect_textures_as_in_legend(source: Drawing, layout: Plan) {
+  reported = warnings.find(source, layout).filter(it => it.kind == :too_small)
+  for room in layout.around.regions.stack {
+    :area(listed) = (layout.row_for(room.label)?.swatch else Swatch.area(:smooth))
+      else panic("a room's swatch isn't a texture")
+    marks = marks_in(layout, room.part)
+    for felt in feels(marks) { expect felt == listed }
+
+    expect listed == :smooth or marks.size >= 3 or reported.any(it => it.parts == [room.part])
+  }
+}
+
+test "each swatch feels like the texture that it stands for" {
+  of = texture.raised[each(0..6)]
+  expect feels(marks_among(Swatch.area(of).strokes(Vec(130, 260)))) == Set.of([of])
+}
+
+test "a corridor that falls between the grid's upright lines still feels like a grid" {
+  source = drawing_of([
+    "area rect 0 0 60 120 Office",
+    "area rect 60 0 62 120 Kitchen",
+    "area rect 122 0 9 120 Corridor",
+    "area rect 131 0 128 120 Gym",
+  ])
+  layout = Plan(source)
+  expect layout.row_for("kitchen")?.swatch == Swatch.area(:rows)
+  expect layout.row_for("corridor")?.swatch == Swatch.area(:grid)
+  expect feels(marks_in(layout, 1)) == Set.of([Texture.rows])
+  expect feels(marks_in(layout, 2)) == Set.of([Texture.grid])
+  expect warnings.find(source, layout).is_empty()
+}
+
+// The frame on A4 is 259 by 159 mm, so these walls make the numbers millimetres.
+fn corridor(shape: Str, of: Texture) -> Drawing {
+  var source = drawing_of(["area {shape} Corridor", "wall line 0,0 0,150 259,150"])
+  source.textures["corridor"] = of
+  source
+}
+
+test "a narrow room has the legend's texture or a warning, whatever its shape and place" {
+  (at, width) = (40 + each(0..6), each(5, 7, 9, 12))
+  (side, end) = (at + width, at + 60)
+  shape = [
+    "rect {at} {at} {width} 60",
+    "rect {at} {at} 60 {width}",
+    "rect {at} {at} {width} {width}",
+    "polygon {at},{at} {side},{at} {end + width},{end} {end},{end}",
+    "polygon {at},{at} {end},{at} {end},{side} {side},{side} {side},{end} {at},{end}",
+    "polygon {at},10 {end},10 {end},{at} {side},{at} {side},{end} {at},{end}",
+  ][each(0..6)]
+  source = corridor(shape, texture.raised[each(0..6)])
+  expect_textures_as_in_legend(source, Plan(source))
+}
