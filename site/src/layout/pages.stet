@@ -45,11 +45,38 @@ pub fn Page.write(edit self, text: Str, at: Point) {
 
 // All that's raised, braille too, grouped by the width of the pen that draws it.
 pub fn Page.inks(self) -> Map<Int, List<Stroke>> {
+  // Every line and every dot is there, a dot is 1.5 mm wide, and there's nothing else.
+  claim every stroke in @raised.strokes { is_inked(result, stroke) }
+  claim every word in @raised.words {
+    every dot in word.dots() { is_inked(result, Stroke { from: dot, to: dot, width: 15 }) }
+  }
+
+  claim every width, strokes in result {
+    every stroke in strokes {
+      stroke.width == width and (@raised.strokes.has(stroke) or is_braille(@raised, stroke))
+    }
+  }
+
   dots = @raised.words.flat_map(word => word.dots())
   by_width(@raised.strokes + dots.map(dot => Stroke { from: dot, to: dot, width: dot_width }))
 }
 
+spec fn is_inked(inks: Map<Int, List<Stroke>>, stroke: Stroke) -> Bool {
+  inks.get(stroke.width) is some(group) and group.has(stroke)
+}
+
+spec fn is_braille(raised: Sheet, stroke: Stroke) -> Bool {
+  stroke.width == 15
+    and stroke.from == stroke.to
+    and any word in raised.words { word.dots().has(stroke.from) }
+}
+
 pub fn by_width(strokes: [Stroke]) -> Map<Int, List<Stroke>> {
+  claim every stroke in strokes { is_inked(result, stroke) }
+  claim every width, group in result {
+    every stroke in group { stroke.width == width and strokes.has(stroke) }
+  }
+
   var groups = Map<Int, List<Stroke>>()
   for stroke in strokes { groups.get_or_insert(stroke.width, []).push(stroke) }
 

@@ -55,14 +55,73 @@ spec fn is_wholly_in(bounds: Rect, dot: Point) -> Bool {
     and 2 * min(dot.y - bounds.top, bounds.bottom - dot.y) >= dot_width
 }
 
+// Braille numbers a cell's places 1 to 3 down the left, and 4 to 6 down the right.
+spec fn is_in_place(word: Word, index: Int, number: Int, dot: Point) -> Bool {
+  (across, down) = (dot.x - word.at.x - 8 - 60 * index, dot.y - word.at.y - 8)
+  if number <= 3 {
+    across == 0 and down == 25 * (number - 1)
+  } else {
+    across == 25 and down == 25 * (number - 4)
+  }
+}
+
+spec fn is_raised(cell: Cell, number: Int) -> Bool {
+  match number {
+    1 => cell % 2 >= 1
+    2 => cell % 4 >= 2
+    3 => cell % 8 >= 4
+    4 => cell % 16 >= 8
+    5 => cell % 32 >= 16
+    6 => cell >= 32
+    else => false
+  }
+}
+
+spec fn is_missing(word: Word, index: Int, number: Int, dots: [Point]) -> Bool {
+  is_raised(word.cells[index], number)
+    and not any dot in dots { is_in_place(word, index, number, dot) }
+}
+
+spec fn is_called_for(word: Word, dot: Point) -> Bool {
+  any index in 0..word.cells.size {
+    any number in 1..=6 {
+      is_raised(word.cells[index], number) and is_in_place(word, index, number, dot)
+    }
+  }
+}
+
 // The centres of the raised dots.
 pub fn Word.dots(self) -> List<Point> {
   claim every dot in result { is_standard(self, dot) and is_wholly_in(@bounds(), dot) }
 
+  // Each dot that a cell calls for is in its own place, and there's no other.
+  claim every i in 0..@cells.size {
+    every n in 1..=6 { not is_missing(self, i, n, result) }
+  }
+
+  claim every dot in result { is_called_for(self, dot) }
+
   var dots = List<Point>()
   for index, cell in @cells {
+    invariant every i in 0..index {
+      every n in 1..=6 { not is_missing(self, i, n, dots) }
+    }
+
+    invariant every it in dots { is_called_for(self, it) }
+
     for dot in 0..6 {
-      if ((cell >> dot) & 1) == 1 { dots.push(@place(index, dot)) }
+      invariant every i in 0..index {
+        every n in 1..=6 { not is_missing(self, i, n, dots) }
+      }
+
+      invariant every n in 1..=dot { not is_missing(self, index, n, dots) }
+      invariant every it in dots { is_called_for(self, it) }
+
+      prove is_raised(cell, dot + 1) == (((cell >> dot) & 1) == 1) by { cases dot }
+      if ((cell >> dot) & 1) == 1 {
+        dots.push(@place(index, dot))
+        prove is_in_place(self, index, dot + 1, dots[dots.size - 1])
+      }
     }
   }
 
@@ -140,4 +199,39 @@ pub proof fn no_ink_near_braille(
   claim not grid.reaches(stroke.from, stroke.to, step, steps, near)
 
   grid.a_miss_is_a_miss(near, stroke.from, stroke.to, step, steps)
+}
+
+// The same, measured from the dots themselves, so that a slip in a word's bounds can't hide. The
+// point is more than a dot's radius, 3 mm and half the line's width from the dot's centre.
+pub proof fn no_ink_near_a_dot(
+  sheet: Sheet,
+  word: Word,
+  dot: Point,
+  stroke: Stroke,
+  step: Int,
+  steps: Int,
+) {
+  require sheet.words.has(word) and word.dots().has(dot) and sheet.strokes.has(stroke)
+  require 0 <= step <= steps and steps > 0
+
+  require stroke.is_clear_of(word.bounds()) returns _  // Its numbers don't overflow.
+
+  spec across = stroke.from.x * (steps - step) + stroke.to.x * step - dot.x * steps
+  spec down = stroke.from.y * (steps - step) + stroke.to.y * step - dot.y * steps
+  claim 2 * max(across.abs(), down.abs()) > (15 + 60 + stroke.width) * steps
+
+  near = word.bounds().grown(30 + (stroke.width + 1) / 2)
+  no_ink_near_braille(sheet, word, stroke, near, step, steps)
+  prove is_wholly_in(word.bounds(), dot)
+  prove 2 * (dot.x - near.left) * steps >= (75 + stroke.width) * steps
+  prove 2 * (near.right - dot.x) * steps >= (75 + stroke.width) * steps
+  prove 2 * (dot.y - near.top) * steps >= (75 + stroke.width) * steps
+  prove 2 * (near.bottom - dot.y) * steps >= (75 + stroke.width) * steps
+}
+
+// Dots of two different words have more than 3 mm of bare paper between them.
+pub proof fn no_word_near_another(sheet: Sheet, earlier: Int, later: Int, a: Point, b: Point) {
+  require 0 <= earlier < later < sheet.words.size
+  require sheet.words[earlier].dots().has(a) and sheet.words[later].dots().has(b)
+  claim max((a.x - b.x).abs(), (a.y - b.y).abs()) > 15 + 30
 }
