@@ -41,8 +41,26 @@ pub fn Feature.opening(self) -> Band {
   Band.covering(@outline).grown(F64(pen.width(:wall)) / 2.0, door_reach)
 }
 
+// Each kept part has a feature, with its label and its role, and there are no other features.
+pub spec fn are_kept_parts(all: [Feature], source: Drawing) -> Bool {
+  (every index in 0..source.parts.size {
+    if source.parts[index].is_kept {
+      any feature in all { feature.part == index }
+    }
+  }) and every feature in all { is_kept_part(feature, source) }
+}
+
+pub spec fn is_kept_part(feature: Feature, source: Drawing) -> Bool {
+  source.parts.get(feature.part) is some(part)
+    and part.is_kept
+    and feature.label == part.label()
+    and feature.role == part.role
+}
+
 // Fits the kept parts to a frame, so dropping an outlying part makes the rest larger.
 pub fn arrange(source: Drawing, frame: Rect) -> List<Feature> {
+  claim are_kept_parts(result, source)
+
   kept = source.parts.filter(part => part.is_kept)
   (low, high) = plane.extent(kept.flat_map(part => part.points()))
   factor = largest_factor(high - low, frame) * F64(source.scale) / 100.0
@@ -50,6 +68,13 @@ pub fn arrange(source: Drawing, frame: Rect) -> List<Feature> {
 
   var features = List<Feature>(), symbols = Map<Text, Symbol>()
   for index, part in source.parts {
+    invariant every feature in features { is_kept_part(feature, source) }
+    invariant every i in 0..index {
+      if source.parts[i].is_kept {
+        any feature in features { feature.part == i }
+      }
+    }
+
     if not part.is_kept { continue }
     (label, role) = (part.label(), part.role)
     points = part.points().map(point => point * factor + shift)
@@ -78,7 +103,17 @@ fn symbol_for(label: Str, edit symbols: Map<Text, Symbol>) -> Symbol {
   symbols.get_or_insert(label, next)
 }
 
+spec fn are_same_parts(after: [Feature], before: [Feature]) -> Bool {
+  after.size == before.size and every i in 0..after.size {
+    after[i].part == before[i].part
+      and after[i].label == before[i].label
+      and after[i].role == before[i].role
+  }
+}
+
 fn open_doorways(edit features: List<Feature>) {
+  claim are_same_parts(features, old features)
+
   openings = features.filter(it => it.role == :doorway).map(door => door.opening())
   for edit feature in features {
     if feature.role == :doorway { feature.lines = [] }
@@ -90,6 +125,8 @@ fn open_doorways(edit features: List<Feature>) {
 
 // A symbol is known by its shape, which a line through it would spoil.
 fn stop_routes_at_landmarks(edit features: List<Feature>) {
+  claim are_same_parts(features, old features)
+
   symbols = features.filter(it => it.role == :landmark).map(it => Band.of(it.bounds.grown(1 * mm)))
   for edit feature in features {
     if feature.role == :route {

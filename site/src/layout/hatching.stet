@@ -173,6 +173,8 @@ pub fn fill(
   around: Surroundings,
   tags: [Tag],
 ) -> Int {
+  claim page.words == old page.words
+
   reach = region.bounds.grown(4 * margin)
   nearby = around.all.filter(it => not it.bounds.is_apart_from(reach))
 

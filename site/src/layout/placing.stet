@@ -42,10 +42,35 @@ fn Place.bounds(self) -> Rect {
 // What's on the sheet, and the part of the paper that keys may use.
 pub data Surroundings { all: List<Feature>, regions: Regions, frame: Rect }
 
+// The last words on the sheet are the tags' keys, each in its tag's place.
+pub spec fn are_written(tags: [Tag], words: [Word]) -> Bool {
+  tags.size <= words.size
+    and every i in 0..tags.size { spells(words[words.size - tags.size + i], tags[i]) }
+}
+
+spec fn spells(word: Word, tag: Tag) -> Bool {
+  word.at.x == tag.bounds.left
+    and word.at.y == tag.bounds.top
+    and word.cells == braille.translate(tag.key)
+}
+
+spec fn is_own_key(part: Int, key: Str, all: [Feature], keys: Legend) -> Bool {
+  any feature in all {
+    feature.part == part
+      and any entry in keys.entries { entry.label == feature.label and entry.key == key }
+  }
+}
+
 // Areas choose first, since a key says most when it's inside. A part that has no room gets no tag.
 pub fn place_keys(edit page: Sheet, around: Surroundings, keys: Legend) -> List<Tag> {
+  claim every tag in result { is_own_key(tag.part, tag.key, around.all, keys) }
+  claim page.words.size == old page.words.size + result.size and are_written(result, page.words)
+
   var tags = List<Tag>(), waiting = List<(Feature, Key)>()
   for feature in around.all {
+    invariant every tag in tags { is_own_key(tag.part, tag.key, around.all, keys) }
+    invariant every it in waiting { is_own_key(it.0.part, it.1, around.all, keys) }
+
     key = keys.entries[keys.position(feature.label) else continue].key
     match around.place_inside(page, feature) {
       some(place) => tags.push(write_key(edit page, feature.part, key, place))
@@ -54,6 +79,8 @@ pub fn place_keys(edit page: Sheet, around: Surroundings, keys: Legend) -> List<
   }
 
   for (feature, key) in waiting {
+    invariant every tag in tags { is_own_key(tag.part, tag.key, around.all, keys) }
+
     place = around.place_beside(page, feature) else continue
     tags.push(write_key(edit page, feature.part, key, place))
   }
@@ -62,6 +89,11 @@ pub fn place_keys(edit page: Sheet, around: Surroundings, keys: Legend) -> List<
 }
 
 fn write_key(edit page: Sheet, part: Int, key: Key, place: Place) -> Tag {
+  claim result.part == part and result.key == key
+  claim page.words.last() is some(written)
+    and page.words == old page.words + [written]
+    and spells(written, result)
+
   bounds = place.bounds()
   word = Word { at: Point { x: bounds.left, y: bounds.top }, cells: braille.translate(key) }
   if not page.write(word) { panic("the place was checked") }

@@ -32,6 +32,33 @@ pub data Plan {
 }
 
 pub fn Plan.new(source: Drawing) -> Plan {
+  claim features.are_kept_parts(result.around.all, source)
+
+  // Every kept name has a row in the legend, no other name has one, and no two rows share a label
+  // or a key.
+  claim every part in source.parts {
+    if part.is_kept and not part.label().is_empty() {
+      any row in result.rows { row.label == part.label() }
+    }
+  }
+
+  claim every row in result.rows {
+    any part in source.parts {
+      part.is_kept and row.label == part.label() and row.name == part.name.trim()
+    }
+  }
+
+  claim are_distinct(result.rows)
+
+  // The key that's written for a part is its label's key in the legend.
+  claim every tag in result.tags {
+    any row in result.rows {
+      row.label == source.parts[tag.part].label() and row.key == tag.key
+    }
+  }
+
+  claim placing.are_written(result.tags, result.diagram.raised.words)
+
   paper = source.page()
   (blank, top) = pages.with_heading(paper, source.title)
   all = features.arrange(source, Rect { ..paper.grown(-drawing_margin), top: top + 6 * mm })
@@ -63,6 +90,14 @@ pub fn Plan.new(source: Drawing) -> Plan {
   Plan { diagram, legend: sheets, rows, around, tags, texturing: fills, contacts, stroke_counts }
 }
 
+spec fn are_distinct(rows: [Row]) -> Bool {
+  every later in 0..rows.size {
+    every earlier in 0..later {
+      rows[earlier].key != rows[later].key and rows[earlier].label != rows[later].label
+    }
+  }
+}
+
 pub fn Plan.pages(self) -> List<Page> { [@diagram] + @legend }
 
 pub fn Plan.row_for(self, label: Str) -> Row? { @rows.first_where(row => row.label == label) }
@@ -88,7 +123,25 @@ fn choose_textures(source: Drawing, areas: Regions, borders: [Border]) -> Textur
 
 // The rows are in the order of their keys, since a key is what the reader looks up.
 fn legend_rows(keys: Legend, source: Drawing, all: [Feature], fills: Texturing) -> List<Row> {
+  proved require every entry in keys.entries {
+    any feature in all { feature.label == entry.label }
+  }
+
   claim is_permutation(result.map(row => Entry { label: row.label, key: row.key }), keys.entries)
+  claim are_distinct(result)
+  claim every entry in keys.entries {
+    any row in result { row.label == entry.label and row.key == entry.key }
+  }
+
+  claim every row in result {
+    any entry in keys.entries { row.label == entry.label }
+  }
+
+  claim every row in result {
+    any feature in all {
+      feature.label == row.label and row.name == source.describe(feature.part)
+    }
+  }
 
   keys.entries.sorted_by(entry => entry.key).map(entry => {
     feature = example_of(entry.label, all)
@@ -103,6 +156,13 @@ fn legend_rows(keys: Legend, source: Drawing, all: [Feature], fills: Texturing) 
 
 // If parts of several kinds share a name, it's the texture that most needs explaining.
 fn example_of(label: Str, all: [Feature]) -> Feature {
+  claim any feature in all { identical(feature, result) }
+  claim every feature in all {
+    if feature.label == label {
+      result.label == label and (feature.role != :area or result.role == :area)
+    }
+  }
+
   all.min_by(it => (it.label != label, it.role != :area)) else panic("a label has a feature")
 }
 
