@@ -9,6 +9,10 @@ import ./hatching
 import ./legend_pages { Row, Swatch }
 import ./pages { Page }
 import ./placing { Surroundings, Tag }
+import ./promises {
+  are_contacts, are_distinct, are_kept_areas, is_as_wished, is_explained, leads_to_own_row,
+  lists_every_name, names_a_kept_part,
+}
 import ./regions { Regions }
 
 // The drawing keeps further from the paper's edge than a key must, which leaves room for the keys
@@ -32,31 +36,30 @@ pub data Plan {
 }
 
 pub fn Plan.new(source: Drawing) -> Plan {
+  spec areas = result.around.regions
   claim features.are_kept_parts(result.around.all, source)
+  claim are_kept_areas(areas.stack, source)
 
-  // Every kept name has a row in the legend, no other name has one, and no two rows share a label
-  // or a key.
-  claim every part in source.parts {
-    if part.is_kept and not part.label().is_empty() {
-      any row in result.rows { row.label == part.label() }
-    }
+  // The texturing is given every pair that touches at the trainer's finger spacing, and no other.
+  claim are_contacts(result.contacts, areas, F64(source.finger_spacing * 10))
+  claim result.texturing.borders == result.contacts.keys()
+
+  // Each region is filled once, with the texture that was checked for clashes. That's the one in
+  // the legend, and the one that was chosen by hand, if any was.
+  claim hatching.fill.calls.size == areas.stack.size
+  claim every hatching.fill(_, filled, drawn, _, _) returned _ {
+    result.texturing.textures.get(filled.label) == drawn
   }
 
-  claim every row in result.rows {
-    any part in source.parts {
-      part.is_kept and row.label == part.label() and row.name == part.name.trim()
-    }
-  }
+  claim every region in areas.stack { is_explained(region.label, result.rows, result.texturing) }
+  claim every region in areas.stack { is_as_wished(region.label, source, result.texturing) }
 
-  claim are_distinct(result.rows)
+  // Every kept name is in the legend once, with a key of its own.
+  claim lists_every_name(result.rows, source) and are_distinct(result.rows)
+  claim every row in result.rows { names_a_kept_part(row, source) }
 
   // The key that's written for a part is its label's key in the legend.
-  claim every tag in result.tags {
-    any row in result.rows {
-      row.label == source.parts[tag.part].label() and row.key == tag.key
-    }
-  }
-
+  claim every tag in result.tags { leads_to_own_row(tag, result.rows, source) }
   claim placing.are_written(result.tags, result.diagram.raised.words)
 
   paper = source.page()
@@ -90,19 +93,13 @@ pub fn Plan.new(source: Drawing) -> Plan {
   Plan { diagram, legend: sheets, rows, around, tags, texturing: fills, contacts, stroke_counts }
 }
 
-spec fn are_distinct(rows: [Row]) -> Bool {
-  every later in 0..rows.size {
-    every earlier in 0..later {
-      rows[earlier].key != rows[later].key and rows[earlier].label != rows[later].label
-    }
-  }
-}
-
 pub fn Plan.pages(self) -> List<Page> { [@diagram] + @legend }
 
 pub fn Plan.row_for(self, label: Str) -> Row? { @rows.first_where(row => row.label == label) }
 
 fn find_contacts(areas: Regions, spacing: F64) -> Map<Border, (Int, Int)> {
+  claim are_contacts(result, areas, spacing)
+
   var contacts = Map<Border, (Int, Int)>()
   for (upper, lower) in areas.touching(spacing) {
     (a, b) = (areas.stack[upper].label, areas.stack[lower].label)
@@ -115,6 +112,9 @@ fn find_contacts(areas: Regions, spacing: F64) -> Map<Border, (Int, Int)> {
 
 // An area with no name is smooth, since the legend couldn't explain a texture there.
 fn choose_textures(source: Drawing, areas: Regions, borders: [Border]) -> Texturing {
+  claim result.borders == borders
+  claim every region in areas.stack { is_as_wished(region.label, source, result) }
+
   labels = areas.stack.sorted_by(region => region.part).map(region => region.label)
   var wishes = source.textures
   wishes[""] = :smooth
@@ -129,6 +129,10 @@ fn legend_rows(keys: Legend, source: Drawing, all: [Feature], fills: Texturing) 
 
   claim is_permutation(result.map(row => Entry { label: row.label, key: row.key }), keys.entries)
   claim are_distinct(result)
+  claim every feature in all {
+    if feature.role == :area { is_explained(feature.label, result, fills) }
+  }
+
   claim every entry in keys.entries {
     any row in result { row.label == entry.label and row.key == entry.key }
   }

@@ -7,6 +7,16 @@ import ./features { Feature }
 pub type Regions { pub readonly stack: List<Feature> }
 
 pub fn Regions.new(all: [Feature]) -> Regions {
+  claim every feature in all {
+    if feature.role == :area {
+      any region in result.stack { identical(region, feature) }
+    }
+  }
+
+  claim every region in result.stack {
+    region.role == :area and any feature in all { identical(region, feature) }
+  }
+
   areas = all.filter(it => it.role == :area)
   Regions { stack: areas.sorted_by(region => plane.area(region.outline)) }
 }
@@ -25,9 +35,19 @@ fn covers(region: Feature, point: Vec) -> Bool {
 
 // Lists the pairs that touch, by their places in the stack.
 pub fn Regions.touching(self, spacing: F64) -> List<(Int, Int)> {
+  claim every lower in 0..@stack.size { @are_listed(result, lower, lower, spacing) }
+  claim every pair in result {
+    0 <= pair.0 < pair.1 < @stack.size and @touches(pair.0, pair.1, spacing)
+  }
+
   var pairs = List<(Int, Int)>()
   for lower in 0..@stack.size {
+    invariant every done in 0..lower { @are_listed(pairs, done, done, spacing) }
+
     for upper in 0..lower {
+      invariant every done in 0..lower { @are_listed(pairs, done, done, spacing) }
+      invariant @are_listed(pairs, upper, lower, spacing)
+
       if @touches(upper, lower, spacing) { pairs.push((upper, lower)) }
     }
   }
@@ -35,9 +55,22 @@ pub fn Regions.touching(self, spacing: F64) -> List<(Int, Int)> {
   pairs
 }
 
+// Whether `lower` is paired with each of the top `count` regions that touches it.
+spec fn Regions.are_listed(
+  self,
+  pairs: [(Int, Int)],
+  count: Int,
+  lower: Int,
+  spacing: F64,
+) -> Bool {
+  every upper in 0..count {
+    if @touches(upper, lower, spacing) { pairs.has((upper, lower)) }
+  }
+}
+
 // Regions touch if a finger couldn't feel the gap between them, or if one lies in the other with no
 // third region all the way round it.
-fn Regions.touches(self, upper: Int, lower: Int, spacing: F64) -> Bool {
+pub fn Regions.touches(self, upper: Int, lower: Int, spacing: F64) -> Bool {
   (small, large) = (@stack[upper], @stack[lower])
   if outlines_meet(small, large, spacing) { return true }
 

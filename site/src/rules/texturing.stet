@@ -6,6 +6,10 @@ import ./texture_search
 // The labels of two regions that touch.
 pub data Border { a: Text, b: Text }
 
+pub spec fn Border.joins(self, one: Str, other: Str) -> Bool {
+  (@a == one and @b == other) or (@a == other and @b == one)
+}
+
 pub type Texturing {
   pub readonly borders: List<Border>,
   pub readonly textures: Map<Text, Texture>,
