@@ -20,20 +20,21 @@ import ./regions { Regions }
 const drawing_margin = 19 * mm
 const key_margin = 7 * mm
 
-pub data Plan {
-  diagram: Page,
-  legend: List<Page>,
-  rows: List<Row>,
-  around: Surroundings,
-  tags: List<Tag>,
-  texturing: Texturing,
+pub type Plan {
+  pub readonly diagram: Page,
+  pub readonly legend: List<Page>,
+  pub readonly rows: List<Row>,
+  pub readonly around: Surroundings,
+  pub readonly tags: List<Tag>,
+  pub readonly texturing: Texturing,
 
   // For each border, two regions that meet there, by their places in the stack.
-  contacts: Map<Border, (Int, Int)>,
+  pub readonly contacts: Map<Border, (Int, Int)>,
 
   // How many strokes of texture each region got, by its part.
-  stroke_counts: Map<Int, Int>,
+  pub readonly stroke_counts: Map<Int, Int>,
 }
+  claim every border, pair in @contacts { promises.lies_between(border, pair, @around.regions) }
 
 pub fn Plan.new(source: Drawing) -> Plan {
   spec areas = result.around.regions

@@ -14,6 +14,9 @@ import ./plan { Plan }
 // Fewer marks than this don't feel like a pattern.
 const least_strokes = 3
 
+// Past this many, the list and the sheet would be too busy to help.
+const max_shown = 30
+
 pub table Kind | title: Str                 | advice: Str {
   clash        | "Same texture"             | "Give one of them another texture."
   no_room      | "No room for a key"        | "Try larger paper, or drop something near it."
@@ -29,14 +32,79 @@ pub table Kind | title: Str                 | advice: Str {
 pub data Warning { kind: Kind, message: Text, parts: List<Int> = [], at: Vec? = none }
 
 pub fn find(source: Drawing, layout: Plan) -> List<Warning> {
-  // Every clash reaches the list.
+  // Every clash reaches the list, as a clash, with the right parts and the right names.
   claim result.size >= layout.texturing.clashes.size
   claim every i in 0..layout.texturing.clashes.size {
     identical(result[i], about_clash(layout.texturing.clashes[i], source, layout))
   }
 
+  claim every i in 0..layout.texturing.clashes.size {
+    reports(result[i], layout.texturing.clashes[i], layout)
+  }
+
+  claim every i in 0..layout.texturing.clashes.size {
+    explains(result[i], layout.texturing.clashes[i], source, layout)
+  }
+
   clashes = layout.texturing.clashes.map(clash => about_clash(clash, source, layout))
   clashes + other_warnings(source, layout).sorted_by(warning => Int(warning.kind))
+}
+
+// Whether this is a clash's warning, which picks out a region on each side of the border.
+spec fn reports(warning: Warning, clash: Border, layout: Plan) -> Bool {
+  (upper, lower) = layout.contacts.get(clash) else return false
+  (a, b) = (layout.around.regions.stack[upper], layout.around.regions.stack[lower])
+  warning.kind == :clash and warning.parts == [a.part, b.part] and clash.joins(a.label, b.label)
+}
+
+// Whether its message names the parts that it picks out, and the texture that they share.
+spec fn explains(warning: Warning, clash: Border, source: Drawing, layout: Plan) -> Bool {
+  [a, b] = warning.parts else return false
+  shared = layout.texturing.textures.get(clash.a) else return false
+  warning.message
+    == "{source.describe(a)} touches {source.describe(b)}, and both are {shared.title.lower_ascii()}."
+}
+
+// The warnings that the page lists and rings. A long list is cut short, but never before a clash.
+pub fn shown(all: [Warning]) -> List<Warning> {
+  claim min(all.size, 30) <= result.size <= all.size
+  claim every i in 0..result.size { identical(result[i], all[i]) }
+  claim every i in result.size..all.size { all[i].kind != :clash }
+
+  through_clashes = (all.find_last_where(it => it.kind == :clash) else -1) + 1
+  all[..max(min(all.size, max_shown), through_clashes)]
+}
+
+// This is the whole rule, from the drawing to the list that the page shows. If two regions touch
+// and have different labels but one texture, a warning picks out two parts that have those labels.
+pub proof fn no_clash_goes_unshown(source: Drawing, upper: Int, lower: Int, a: Str, b: Str) {
+  spec layout = Plan(source)
+  spec areas = layout.around.regions
+
+  require 0 <= upper < lower < areas.stack.size
+  require areas.touches(upper, lower, F64(source.finger_spacing * 10))
+  require a == areas.stack[upper].label and b == areas.stack[lower].label
+  require a != b and layout.texturing.textures.get(a) == layout.texturing.textures.get(b)
+
+  require find(source, layout) returns _
+
+  claim any warning in shown(find(source, layout)) { is_clash_of(warning, a, b, source) }
+
+  found = find(source, layout)
+  prove any clash in layout.texturing.clashes { clash.joins(a, b) }
+  if layout.texturing.clashes.find_where(it => it.joins(a, b)) is some(i) {
+    prove reports(found[i], layout.texturing.clashes[i], layout)
+    prove is_clash_of(found[i], a, b, source)
+    prove i < shown(found).size
+    prove is_clash_of(shown(found)[i], a, b, source)
+  }
+}
+
+spec fn is_clash_of(warning: Warning, a: Str, b: Str, source: Drawing) -> Bool {
+  [one, other] = warning.parts else return false
+  labels = (source.parts.get(one)?.label(), source.parts.get(other)?.label())
+  warning.kind == :clash
+    and ((labels.0 == a and labels.1 == b) or (labels.0 == b and labels.1 == a))
 }
 
 fn other_warnings(source: Drawing, layout: Plan) -> List<Warning> {
@@ -49,6 +117,9 @@ fn other_warnings(source: Drawing, layout: Plan) -> List<Warning> {
 fn millimetres(length: F64) -> Text { "{(length / F64(mm)).to_fixed(1)} mm" }
 
 fn about_clash(clash: Border, source: Drawing, layout: Plan) -> Warning {
+  claim reports(result, clash, layout)
+  claim explains(result, clash, source, layout)
+
   (upper, lower) = layout.contacts[clash]
   (small, large) = (layout.around.regions.stack[upper], layout.around.regions.stack[lower])
   shared = layout.texturing.textures[clash.a].title.lower_ascii()

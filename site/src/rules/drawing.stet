@@ -84,6 +84,8 @@ pub fn Drawing.with_setup_of(take self, other: Drawing) -> Drawing {
 
 // What to call a part in a message, even if it has no name.
 pub fn Drawing.describe(self, index: Int) -> Text {
+  claim @parts[index].label().is_empty() or result == @parts[index].name.trim()
+
   part = @parts[index]
   if part.label().is_empty() { "{part.role.title} {index + 1}" } else { part.name.trim() }
 }

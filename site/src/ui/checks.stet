@@ -3,11 +3,7 @@ import icons { Icon }
 import ../layout/warnings { Warning }
 import ./editor
 
-// Past this many, the list and the sheet would be too busy to help. But every clash is shown.
-const max_shown = 30
-
-live limit = max(max_shown, editor.layout.texturing.clashes.size)
-pub live shown: List<Warning> = editor.problems[..min(editor.problems.size, @limit)]
+pub live shown = warnings.shown(editor.problems)
 
 pub view Checks() {
   count = editor.problems.size
@@ -45,8 +41,8 @@ pub view Checks() {
         for index, warning in @shown key index { <Item number={index + 1} warning={warning}/> }
       </ol>
     }
-    if count > @limit {
-      <p class="hint">"These are the first {@limit}. Try keeping fewer parts."</p>
+    if count > @shown.size {
+      <p class="hint">"These are the first {@shown.size}. Try keeping fewer parts."</p>
     }
   </section>
 }
