@@ -1,8 +1,9 @@
 // Lays out the legend. Each row has a sample to feel, then a key, and then the name in full.
 import ../geometry/grid { Point, Rect, mm }
 import ../geometry/plane { Segment, Vec }
+import ../rules/braille { Cell }
 import ../rules/legend { Key }
-import ../rules/sheet { Stroke, line_pitch }
+import ../rules/sheet { Stroke, Word, line_pitch }
 import ../rules/texture { Texture }
 import ./hatching
 import ./pages { Caption, Page, margin }
@@ -43,17 +44,40 @@ fn textured_box(fill: Texture, at: Vec) -> List<Stroke> {
   )
 }
 
-pub fn lay_out(paper: Rect, title: Str, rows: [Row]) -> List<Page> {
-  (blank, top) = pages.with_heading(paper, if title.is_blank() { "Key" } else { "Key: {title}" })
-  paginate(paper, rows, paper.bottom - margin + 4 * mm - top).map(group => {
-    var page = blank, y = top
-    for row in group {
-      add_row(edit page, row, y)
-      y += row_height(paper, row)
-    }
+// What a finger finds as it runs down a page's column of keys.
+pub spec fn keys_on(page: Page) -> [[Cell]] {
+  page.raised.words.filter(word => word.at.x == key_left).map(word => word.cells[..])
+}
 
-    page
-  })
+pub spec fn keys_of(rows: [Row]) -> [[Cell]] { rows.map(row => legend.spelled(row.key)[..]) }
+
+pub fn lay_out(paper: Rect, title: Str, rows: [Row]) -> List<Page> {
+  claim result.flat_map(page => keys_on(page)) == keys_of(rows)
+
+  (blank, top) = pages.with_heading(paper, if title.is_blank() { "Key" } else { "Key: {title}" })
+  groups = paginate(paper, rows, paper.bottom - margin + 4 * mm - top)
+  var sheets = List<Page>()
+  for at, group in groups {
+    invariant sheets.flat_map(page => keys_on(page)) == keys_of(groups[..at].flat_map(it => it))
+
+    sheets.push(with_rows(blank, group, top))
+  }
+
+  sheets
+}
+
+fn with_rows(blank: Page, rows: [Row], top: Int) -> Page {
+  claim keys_on(result) == keys_on(blank) + keys_of(rows)
+
+  var page = blank, y = top
+  for at, row in rows {
+    invariant keys_on(page) == keys_on(blank) + keys_of(rows[..at])
+
+    add_row(edit page, row, y)
+    y += row_height(page.raised.paper, row)
+  }
+
+  page
 }
 
 fn row_height(paper: Rect, row: Row) -> Int {
@@ -81,12 +105,20 @@ fn paginate(paper: Rect, rows: [Row], room: Int) -> List<List<Row>> {
 }
 
 fn add_row(edit page: Page, row: Row, top: Int) {
+  claim keys_on(page) == keys_on(old page) + keys_of([row])
+
   for stroke in row.swatch.strokes(Vec(F64(margin), F64(top))) {
     if not page.raised.draw(stroke) { panic("no room was left for a swatch") }
   }
 
-  page.write(row.key, Point { x: key_left, y: top + 1 * mm })
+  key = Word { at: Point { x: key_left, y: top + 1 * mm }, cells: legend.spelled(row.key) }
+  if not page.raised.write(key) { panic("no room was left for a key") }
+  spec keyed = page.raised.words
+  prove keyed == old page.raised.words + [key]
+  prove keys_on(page) == keys_on(old page) + keys_of([row])
   page.write(row.name, Point { x: name_left, y: top + 1 * mm })
+  prove page.raised.words == keyed + page.raised.words[keyed.size..]
+  prove page.raised.words[keyed.size..].filter(word => word.at.x == key_left).is_empty()
 
   baseline = top + row_height(page.raised.paper, row) - 55
   page.captions.push(Caption { at: Point { x: key_left, y: baseline }, text: row.key })

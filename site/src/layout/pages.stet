@@ -16,6 +16,8 @@ pub data Page { raised: Sheet, captions: List<Caption> = [] }
 
 // Returns a page that has only a heading, and how far down the room under that begins.
 pub fn with_heading(paper: Rect, heading: Str) -> (Page, Int) {
+  claim every word in result.0.raised.words { word.at.x == margin }
+
   var page = Page { raised: Sheet(paper) }
   page.captions.push(Caption { at: Point { x: margin, y: margin - 4 * mm }, text: heading })
   page.write(heading, Point { x: margin, y: margin })
@@ -36,6 +38,10 @@ pub fn is_cut_off(paper: Rect, text: Str, left: Int) -> Bool {
 
 // Writes braille from `at` to the right margin, in a space that the caller has left for it.
 pub fn Page.write(edit self, text: Str, at: Point) {
+  spec before = old @raised.words
+  claim @raised.words.size >= before.size and @raised.words[..before.size] == before
+  claim every i in before.size..@raised.words.size { @raised.words[i].at.x == at.x }
+
   for index, cells in wrapped(@raised.paper, text, at.x) {
     if index == max_lines { break }
     word = Word { at: Point { x: at.x, y: at.y + index * line_pitch }, cells }

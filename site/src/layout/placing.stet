@@ -1,7 +1,6 @@
 // Looks for a place for each key. This only proposes places, and the sheet decides.
 import ../geometry/grid { Point, Rect, mm }
 import ../geometry/plane { Segment, Vec }
-import ../rules/braille
 import ../rules/legend { Key, Legend }
 import ../rules/sheet { Sheet, Word, clearance, word_height, word_width }
 import ./features { Feature }
@@ -51,7 +50,7 @@ pub spec fn are_written(tags: [Tag], words: [Word]) -> Bool {
 spec fn spells(word: Word, tag: Tag) -> Bool {
   word.at.x == tag.bounds.left
     and word.at.y == tag.bounds.top
-    and word.cells == braille.translate(tag.key)
+    and word.cells == legend.spelled(tag.key)
 }
 
 spec fn is_own_key(part: Int, key: Str, all: [Feature], keys: Legend) -> Bool {
@@ -95,7 +94,7 @@ fn write_key(edit page: Sheet, part: Int, key: Key, place: Place) -> Tag {
     and spells(written, result)
 
   bounds = place.bounds()
-  word = Word { at: Point { x: bounds.left, y: bounds.top }, cells: braille.translate(key) }
+  word = Word { at: Point { x: bounds.left, y: bounds.top }, cells: legend.spelled(key) }
   if not page.write(word) { panic("the place was checked") }
   if place.lead is some(lead) and not page.draw(pen.stroke(lead, lead_width)) {
     panic("a lead line stops short of its key")

@@ -6,7 +6,7 @@ import ../rules/legend { Entry, Legend }
 import ../rules/texturing { Border, Texturing }
 import ./features { Feature }
 import ./hatching
-import ./legend_pages { Row, Swatch }
+import ./legend_pages { Row, Swatch, keys_of, keys_on }
 import ./pages { Page }
 import ./placing { Surroundings, Tag }
 import ./promises {
@@ -58,6 +58,7 @@ pub fn Plan.new(source: Drawing) -> Plan {
   // Every kept name is in the legend once, with a key of its own.
   claim lists_every_name(result.rows, source) and are_distinct(result.rows)
   claim every row in result.rows { names_a_kept_part(row, source) }
+  claim result.legend.flat_map(page => keys_on(page)) == keys_of(result.rows)
 
   // The key that's written for a part is its label's key in the legend.
   claim every tag in result.tags { leads_to_own_row(tag, result.rows, source) }

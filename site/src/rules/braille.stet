@@ -37,6 +37,12 @@ fn cell_of(dots: Str) -> Cell { dots.bytes.sum(dot => 1 << Int(dot - '1')) }
 
 fn cells_of(dots: Str) -> List<Cell> { dots.words().list().map(cell_of) }
 
+pub fn letter(character: u8) -> Cell {
+  require character is 'a'..='z'
+
+  letters[Int(character - 'a')]
+}
+
 // Lowers the case, takes off the accents and leaves single spaces between the words.
 pub fn simplified(text: Str) -> Text {
   var plain = ""

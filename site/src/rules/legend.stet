@@ -5,6 +5,15 @@ import ./braille
 // A key is two letters, so it's always two cells.
 pub type Key = Text where it.size == 2 and it.bytes.all(letter => letter is 'a'..='z')
 
+// The diagram and the legend both write a key with this.
+pub fn spelled(key: Key) -> [braille.Cell; 2] { [braille.letter(key[0]), braille.letter(key[1])] }
+
+// Keys that differ in print differ under the finger too.
+pub proof fn keys_feel_different(a: Key, b: Key) {
+  require a != b
+  claim spelled(a) != spelled(b)
+}
+
 // Contracted braille reads these as whole words, such as "about" and "blind".
 const short_forms = "ab ac af ag al bl cd ei fr gd hm ll lr pd qk sd td tm tn wd xf xs yr"
 

@@ -22,3 +22,8 @@ test "a key that's chosen by hand is kept for its label, but never given twice" 
   wishes["studio"] = "st"
   expect keys_of(["Stairs", "Store", "Studio"], wishes) == ["sa", "st", "su"]
 }
+
+test "every key is spelled as its two letters are in a name" {
+  key: Key = "{Char(alphabet[each(0..26)])}{Char(alphabet[each(0..26)])}"
+  expect braille.translate(key) == spelled(key)
+}
