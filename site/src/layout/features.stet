@@ -79,9 +79,12 @@ pub fn arrange(source: Drawing, frame: Rect) -> List<Feature> {
     (label, role) = (part.label(), part.role)
     points = part.points().map(point => point * factor + shift)
     symbol: Symbol? = if role == :landmark { symbol_for(label, edit symbols) } else { none }
+
+    // A working copy may call an open line an area, and its texture would leak out.
+    is_closed = part.is_closed or role == :area
     outline = match symbol {
       some(shape) => shape.outline(plane.centre_of(plane.bounds_of(points)))
-      none => plane.edges(plane.simplified(points, finest_detail), part.is_closed)
+      none => plane.edges(plane.simplified(points, finest_detail), is_closed)
     }
 
     bounds = plane.bounds_of(outline.flat_map(edge => [edge.from, edge.to]))

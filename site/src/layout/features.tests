@@ -33,3 +33,9 @@ test "a route stops at the edge of the symbol that it leads to" {
   found = in_millimetres(["route line 0,0 50,0", "landmark circle 50 0 1"])
   expect found[0].lines.map(line => line.to.point().x) == [455]
 }
+
+test "an open line that a working copy calls an area is closed" {
+  var source = drawing_of(["wall line 0,0 10,10 20,0 Hall"])
+  source.parts[0].role = :area
+  expect spans(arrange(source, frame)[0]) == [(0, 1000), (1000, 2000), (2000, 0)]
+}

@@ -1,4 +1,4 @@
-// Reads each room's texture back from the finished sheet, knowing nothing of how it was drawn.
+// Reads the finished sheet as a finger would, knowing nothing of how it was drawn.
 import ../geometry/plane { Segment, Vec }
 import ../rules/drawing { Drawing }
 import ../rules/sheet { Stroke }
@@ -34,16 +34,62 @@ fn marks_in(layout: Plan, part: Int) -> List<Stroke> {
     .filter(it => layout.around.regions.part_at(line_of(it).at(0.5)) == part)
 }
 
+// An area with no name has no row, and is smooth.
+fn listed_for(label: Str, layout: Plan) -> Texture {
+  row = layout.row_for(label) else return :smooth
+  :area(listed) = row.swatch else panic("a room's swatch isn't a texture")
+  listed
+}
+
 // No room has a mark of any texture but the legend's, and one that has too few is reported.
 pub fn expect_textures_as_in_legend(source: Drawing, layout: Plan) {
   reported = warnings.find(source, layout).filter(it => it.kind == :too_small)
   for room in layout.around.regions.stack {
-    :area(listed) = (layout.row_for(room.label)?.swatch else Swatch.area(:smooth))
-      else panic("a room's swatch isn't a texture")
+    listed = listed_for(room.label, layout)
     marks = marks_in(layout, room.part)
     for felt in feels(marks) { expect felt == listed }
 
     expect listed == :smooth or marks.size >= 3 or reported.any(it => it.parts == [room.part])
+  }
+}
+
+// Steps across and down the sheet by the finger spacing. Wherever a step goes from one label to
+// another that has the same swatch, the page has to show a clash between them.
+pub fn expect_neighbors_told_apart(source: Drawing, layout: Plan) {
+  (paper, step) = (source.page(), source.finger_spacing * 10)
+  var neighbors = Set<(Int, Int)>()
+  for y in 0..paper.bottom by 50 {
+    for x in 0..paper.right by 50 {
+      here = Vec(F64(x), F64(y))
+      part = layout.around.regions.part_at(here) else continue
+      for way in [Vec(1, 0), Vec(0, 1), Vec(-1, 0), Vec(0, -1)] {
+        other = layout.around.regions.part_at(here + way * F64(step)) else continue
+        _ = neighbors.add((part, other))
+      }
+    }
+  }
+
+  clashes = warnings.shown(warnings.find(source, layout)).filter(it => it.kind == :clash)
+  reported = clashes.map(it => it.parts.map(part => source.parts[part].label()).sorted())
+  for (part, other) in neighbors {
+    labels = [part, other].map(it => source.parts[it].label()).sorted()
+    is_clash =
+      labels[0] != labels[1] and listed_for(labels[0], layout) == listed_for(labels[1], layout)
+    expect reported.has(labels) == is_clash
+  }
+}
+
+// A named part has one key or a warning, and a room's key is in that room or leads into it.
+pub fn expect_keys_at_their_parts(source: Drawing, layout: Plan) {
+  keyless = warnings.find(source, layout).filter(it => it.kind == :no_room)
+  for index, part in source.parts {
+    tags = layout.tags.filter(tag => tag.part == index)
+    wanted = if part.is_kept and not part.label().is_empty() { 1 } else { 0 }
+    expect tags.size + keyless.count(it => it.parts == [index]) == wanted
+    if part.role == :area and tags.first() is some(tag) {
+      tip = tag.lead?.from else plane.centre_of(tag.bounds)
+      expect layout.around.regions.part_at(tip) == index
+    }
   }
 }
 

@@ -1,7 +1,8 @@
 import ../geometry/plane { Segment, Vec }
 import ../rules/braille
-import ../rules/drawing { Role, Scale }
+import ../rules/drawing { FingerSpacing, Paper, Role, Scale }
 import ../rules/sheet { Stroke }
+import ../rules/texture { Texture }
 import ../samples/samples { Sample }
 import ./fingertip
 import ./fixtures { drawing_of }
@@ -10,6 +11,8 @@ import ./fixtures { drawing_of }
 fn expect_rules(source: Drawing) {
   plan = Plan(source)
   fingertip.expect_textures_as_in_legend(source, plan)
+  fingertip.expect_neighbors_told_apart(source, plan)
+  fingertip.expect_keys_at_their_parts(source, plan)
   for page in [plan.diagram] + plan.legend {
     for dot in page.raised.words.flat_map(word => word.dots()) {
       expect page.raised.strokes.all(it => {
@@ -57,14 +60,63 @@ fn Scribble.line(self) -> Text {
     :triangle => "polygon {x},{y} {x + w},{y + h} {x - h},{y + w}"
   }
 
-  name = ["", "Hall", "Hut", "Store", "Stairs", "Lift", "Loo", "9", "Shop"][Int(@name) % 9]
-  "{@role.name} {shape} {name}"
+  "{@role.name} {shape} {name_of(@name)}"
+}
+
+fn name_of(number: u8) -> Text {
+  ["", "Hall", "Hut", "Store", "Stairs", "Lift", "Loo", "9", "Shop"][Int(number) % 9]
 }
 
 test "any drawing keeps the rules" (first: Scribble, rest: List<Scribble>, scale: Scale) {
   set_time_limit(120s)
   lines = ([first] + rest[..min(rest.size, 9)]).map(it => it.line())
   expect_rules(Drawing { ..drawing_of(lines.map(line => line[..])), scale })
+}
+
+data Setup {
+  paper: Paper,
+  is_landscape: Bool,
+  scale: Scale,
+  finger_spacing: FingerSpacing,
+  has_captions: Bool,
+}
+
+// The choices are few, so that they often collide.
+data Choice { name: u8, texture: u8, key: u8 }
+
+test "rooms keep the rules on any paper, whatever is chosen by hand" (
+  first: Scribble,
+  rest: List<Scribble>,
+  setup: Setup,
+  title: u8,
+  choices: List<Choice>,
+) {
+  set_time_limit(120s)
+  lines = ([first] + rest[..min(rest.size, 9)]).map(it => Scribble { ..it, role: :area }.line())
+  parts = drawing_of(lines.map(line => line[..])).parts
+  Setup { paper, is_landscape, scale, finger_spacing, has_captions } = setup
+  var source = Drawing {
+    title: "plan ".repeat(Int(title) % 40),
+    parts,
+    paper,
+    is_landscape,
+    scale,
+    finger_spacing,
+    has_captions,
+  }
+
+  for choice in choices {
+    label = legend.label_of(name_of(choice.name))
+    source.textures[label] = [Texture.grid, :rows, :smooth][Int(choice.texture) % 3]
+    source.keys[label] = ["st", "hl", "zz"][Int(choice.key) % 3]
+  }
+
+  expect_rules(source)
+}
+
+test "any drawing that a working copy could hold keeps the rules" (source: Drawing) {
+  set_time_limit(120s)
+  expect_rules(source)
 }
 
 test "the largest drawing has a key of its own for every name" {
