@@ -15,6 +15,11 @@ const margin = 15
 // A piece of line that's shorter than this would feel like a dot.
 const shortest = 15.0
 
+// Parallel lines, which are `pitch` apart.
+type Ruling { along: Vec, pitch: F64 }
+
+const level_lines = Ruling { along: Vec(1, 0), pitch: 35.0 }
+const slanting_lines = Ruling { along: Vec.toward(-plane.full_turn / 8.0), pitch: 60.0 }
 const grid_pitch = 55.0
 
 // Neither kind of dot has braille's size or spacing, so that it isn't taken for writing.
@@ -31,9 +36,10 @@ fn marks(of: Texture, bounds: Rect) -> List<Segment> {
     :dots => staggered(bounds, 60, 52).map(at => Segment(at, at))
     :sand => staggered(bounds, 22, 19).map(at => Segment(at, at))
     :dashes => staggered(bounds, 50, 60).map(at => Segment(at - Vec(0, 17), at + Vec(0, 17)))
-    :rows => ruled(bounds, Vec(1, 0), 35.0)
-    :slants => ruled(bounds, Vec.toward(-plane.full_turn / 8.0), 60.0)
-    :grid => ruled(bounds, Vec(1, 0), grid_pitch) + ruled(bounds, Vec(0, 1), grid_pitch)
+    :rows => ruled(bounds, level_lines)
+    :slants => ruled(bounds, slanting_lines)
+    :grid =>
+      [Vec(1, 0), Vec(0, 1)].flat_map(along => ruled(bounds, Ruling { along, pitch: grid_pitch }))
     :smooth => []
   }
 }
@@ -49,7 +55,8 @@ fn staggered(bounds: Rect, across: Int, down: Int) -> List<Vec> {
   points
 }
 
-fn ruled(bounds: Rect, along: Vec, pitch: F64) -> List<Segment> {
+fn ruled(bounds: Rect, ruling: Ruling) -> List<Segment> {
+  Ruling { along, pitch } = ruling
   (middle, across) = (plane.centre_of(bounds), along.turned())
   radius = Vec(F64(bounds.width()), F64(bounds.height())).length() / 2.0
   count = (radius / pitch).ceil().to_int_clamped() + 1
@@ -165,7 +172,7 @@ fn margins_of(feature: Feature) -> List<Band> {
   }
 }
 
-// Returns how many strokes there was room for.
+// Returns how many marks there was room for.
 pub fn fill(
   edit page: Sheet,
   region: Feature,
@@ -184,15 +191,29 @@ pub fn fill(
     + halos.filter(halo => not halo.is_apart_from(reach)).map(halo => Band.of(halo))
     + margins_round(tags.filter_map(tag => tag.lead), placing.lead_width)
 
-  var count = 0
+  var drawn = List<Stroke>()
   for stroke in hatch(
     of,
     region.bounds,
     bands,
     point => around.regions.part_at(point) == region.part,
   ) {
-    if page.draw(stroke) { count += 1 }
+    if page.draw(stroke) { drawn.push(stroke) }
   }
 
-  count
+  mark_count(of, drawn)
+}
+
+// One line doesn't make a pattern, however many pieces it's cut into.
+fn mark_count(of: Texture, strokes: [Stroke]) -> Int {
+  match of {
+    :rows => line_count(strokes, level_lines)
+    :slants => line_count(strokes, slanting_lines)
+    else => strokes.size
+  }
+}
+
+fn line_count(strokes: [Stroke], ruling: Ruling) -> Int {
+  across = ruling.along.turned() / ruling.pitch
+  Set.of(strokes.map(it => Vec.of(it.from).dot(across).round().to_int_clamped())).size
 }

@@ -36,3 +36,9 @@ test "lines are cut round a key, and not dropped" {
 test "no two textures are drawn alike" {
   expect Set.of(Texture.all.map(it => filled(["area rect 0 0 30 30 Hall"], it))).size == 7
 }
+
+test "the pieces of a line count as one mark" {
+  (of, room) = (each(Texture.rows, Texture.slants), ["area rect 0 0 100 100 Hall"])
+  key = Word { at: Point { x: 450, y: 470 }, cells: [1, 2] }
+  expect mark_count(of, filled(room, of, [key])) == filled(room, of).size
+}

@@ -31,8 +31,8 @@ pub type Plan {
   // For each border, two regions that meet there, by their places in the stack.
   pub readonly contacts: Map<Border, (Int, Int)>,
 
-  // How many strokes of texture each region got, by its part.
-  pub readonly stroke_counts: Map<Int, Int>,
+  // How many marks of texture each region got, by its part.
+  pub readonly mark_counts: Map<Int, Int>,
 }
   claim every border, pair in @contacts { promises.lies_between(border, pair, @around.regions) }
 
@@ -79,10 +79,10 @@ pub fn Plan.new(source: Drawing) -> Plan {
   }
 
   tags = placing.place_keys(edit diagram.raised, around, keys)
-  var stroke_counts = Map<Int, Int>()
+  var mark_counts = Map<Int, Int>()
   for region in around.regions.stack {
     fill = fills.textures[region.label]
-    stroke_counts[region.part] = hatching.fill(edit diagram.raised, region, fill, around, tags)
+    mark_counts[region.part] = hatching.fill(edit diagram.raised, region, fill, around, tags)
   }
 
   rows = legend_rows(keys, source, all, fills)
@@ -92,7 +92,7 @@ pub fn Plan.new(source: Drawing) -> Plan {
     for edit page in sheets { page.captions.clear() }
   }
 
-  Plan { diagram, legend: sheets, rows, around, tags, texturing: fills, contacts, stroke_counts }
+  Plan { diagram, legend: sheets, rows, around, tags, texturing: fills, contacts, mark_counts }
 }
 
 pub fn Plan.pages(self) -> List<Page> { [@diagram] + @legend }

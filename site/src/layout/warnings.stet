@@ -12,7 +12,7 @@ import ./pages
 import ./plan { Plan }
 
 // Fewer marks than this don't feel like a pattern.
-const least_strokes = 3
+const least_marks = 3
 
 // Past this many, the list and the sheet would be too busy to help.
 const max_shown = 30
@@ -179,7 +179,7 @@ fn area_fault(feature: Feature, layout: Plan, spacing: F64) -> (Kind, Text)? {
   if inside < spacing { return (:too_small, "is {millimetres(inside)} across") }
 
   is_smooth = layout.texturing.textures[feature.label] == :smooth
-  if is_smooth or layout.stroke_counts[feature.part] >= least_strokes { return none }
+  if is_smooth or layout.mark_counts[feature.part] >= least_marks { return none }
   (:too_small, "has no room for its texture")
 }
 

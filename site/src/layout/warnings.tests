@@ -30,6 +30,14 @@ test "an area may be too thin for a finger, or too small for its texture" {
   expect about(["area rect 50 0 8 8 Bin"]) == ["Bin has no room for its texture."]
 }
 
+test "one level line isn't a texture, even when two routes cut it in three" {
+  routes = ["route line 50,0 50,50 Way", "route line 110,0 110,50 Way", ruler]
+  var source = drawing_of(["area rect 10 22 150 7 Hall"] + routes)
+  source.textures["hall"] = :rows
+  expect Plan(source).diagram.raised.strokes.count(it => it.width == 5) == 3
+  expect messages(source) == ["Hall has no room for its texture."]
+}
+
 test "a doorway may be narrow, or in no wall" {
   expect about(["doorway line 9,120 12,120"]) == ["Doorway 1 is 3.0 mm wide."]
   expect about(["doorway line 9,0 30,0"]) == ["Doorway 1 opens no wall."]
