@@ -105,18 +105,40 @@ pub fn edges(points: [Vec], is_closed: Bool) -> List<Segment> {
   List.filled_by(count, index => Segment(points[index], points[(index + 1) % points.size]))
 }
 
-// A point is inside if a ray from it crosses the outline an odd number of times.
-pub fn encloses(outline: [Segment], point: Vec) -> Bool {
-  crossings = outline.count(edge => {
-    (edge.from.y > point.y) != (edge.to.y > point.y)
-      and point.x < edge.at((point.y - edge.from.y) / (edge.to.y - edge.from.y)).x
-  })
-
-  crossings % 2 == 1
+// Where a segment passes through this height, if it does.
+fn Segment.x_at(self, y: F64) -> F64? {
+  if (@from.y > y) == (@to.y > y) { return none }
+  @at((y - @from.y) / (@to.y - @from.y)).x
 }
 
+// A point is inside if a ray from it crosses the outline an odd number of times.
+pub fn encloses(outline: [Segment], point: Vec) -> Bool {
+  outline.count(edge => edge.x_at(point.y) is some(x) and point.x < x) % 2 == 1
+}
+
+// This is exact unless the outline crosses itself.
 pub fn area(outline: [Segment]) -> F64 {
-  outline.sum(edge => edge.from.turned().dot(edge.to)).abs() / 2.0
+  outline.sum(edge => edge.from.turned().dot(edge.to)).abs() / 2.0 + cancelled_area(outline)
+}
+
+const strip_count = 16
+
+// The lobes of a figure of eight run opposite ways round, and so cancel out in the usual sum. This
+// estimates how much is lost, a strip at a time.
+fn cancelled_area(outline: [Segment]) -> F64 {
+  (low, high) = extent(outline.map(edge => edge.from))
+  height = (high.y - low.y) / F64(strip_count)
+  var clockwise = 0.0, anticlockwise = 0.0
+  for strip in 0..strip_count {
+    y = low.y + (F64(strip) + 0.5) * height
+    crossings = outline.filter_map(edge => (try edge.x_at(y), edge.from.y > y))
+    for pair in crossings.sorted_by(it => it.0).chunks(2) {
+      [(left, is_rising), (right, _)] = pair else panic("an area's outline is closed")
+      if is_rising { clockwise += right - left } else { anticlockwise += right - left }
+    }
+  }
+
+  2.0 * min(clockwise, anticlockwise) * height
 }
 
 // Leaves out the points that move a line by less than `tolerance`, as Douglas and Peucker do.

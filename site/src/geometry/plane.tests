@@ -19,3 +19,8 @@ test "simplifying drops a wobble and keeps a corner" {
   path = [Vec(0, 0), Vec(5, 0.5), Vec(10, 0), Vec(10.5, 5), Vec(10, 10)]
   expect simplified(path, 1.0) == [Vec(0, 0), Vec(10, 0), Vec(10, 10)]
 }
+
+test "both lobes of a figure of eight count toward its area" {
+  expect area(edges([Vec(0, 0), Vec(20, 10), Vec(20, 0), Vec(0, 10)], true)).is_near(100.0, 1.0)
+  expect area(edges([Vec(0, 0), Vec(20, 0), Vec(0, 10), Vec(20, 10)], true)).is_near(100.0, 1.0)
+}

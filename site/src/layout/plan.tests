@@ -48,7 +48,7 @@ test "an area with no name clashes with a neighbor that's made smooth" {
   expect Plan(source).texturing.clashes == [Border { a: "", b: "hall" }]
 }
 
-type Form = rect | circle | line | triangle
+type Form = rect | circle | line | triangle | bow_tie
 data Scribble { role: Role, form: Form, x: u8, y: u8, width: u8, height: u8, name: u8 }
 
 fn Scribble.line(self) -> Text {
@@ -58,6 +58,7 @@ fn Scribble.line(self) -> Text {
     :circle => "circle {x} {y} {w}"
     :line => "line {x},{y} {x + w},{y + h - 1}"
     :triangle => "polygon {x},{y} {x + w},{y + h} {x - h},{y + w}"
+    :bow_tie => "polygon {x},{y} {x + w},{y + h} {x + w},{y} {x},{y + h}"
   }
 
   "{@role.name} {shape} {name_of(@name)}"

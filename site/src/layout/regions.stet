@@ -17,8 +17,8 @@ pub fn Regions.new(all: [Feature]) -> Regions {
     region.role == :area and any feature in all { identical(region, feature) }
   }
 
-  areas = all.filter(it => it.role == :area)
-  Regions { stack: areas.sorted_by(region => plane.area(region.outline)) }
+  measured = all.filter(it => it.role == :area).map(it => (plane.area(it.outline), it))
+  Regions { stack: measured.sorted_by(it => it.0).map(it => it.1) }
 }
 
 // The part whose texture a finger would find at this point.

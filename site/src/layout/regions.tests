@@ -33,6 +33,12 @@ test "the smaller region is on top, in whatever order they were drawn" {
   expect regions.part_at(Vec(950, 50)) is none
 }
 
+test "a hut in one lobe of a figure of eight is on top of it, and touches it" {
+  lines = ["area polygon 0,0 200,100 200,0 0,100 b", "area rect 10 35 30 30 a"]
+  expect Regions(in_millimetres(lines)).part_at(Vec(250, 500)) == 1
+  expect touching_in(lines) == ["ab"]
+}
+
 test "two rectangles touch just when plain arithmetic says so" (x: u8, y: u8, w: u8, h: u8) {
   (left, top, width, height) = (Int(x) % 70, Int(y) % 70, Int(w) % 70 + 1, Int(h) % 70 + 1)
   across = max(max(left - 50, 20 - left - width), 0)
