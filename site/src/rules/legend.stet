@@ -62,7 +62,8 @@ fn Legend.has_key(self, key: Str) -> Bool { @entries.any(entry => entry.key == k
 fn Legend.free_key(self, label: Str, wish: Key?, reserved: [Key]) -> Key {
   claim not @has_key(result)
 
-  if wish is some(key) and not @has_key(key) { return key }
+  // The page refuses a key that's easy to misread, but a working copy might still hold one.
+  if wish is some(key) and is_readable(key) and not @has_key(key) { return key }
   for key in keys_for(label) + readable_keys {
     if not @has_key(key) and not reserved.has(key) { return key }
   }

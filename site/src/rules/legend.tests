@@ -27,3 +27,13 @@ test "every key is spelled as its two letters are in a name" {
   key: Key = "{Char(alphabet[each(0..26)])}{Char(alphabet[each(0..26)])}"
   expect braille.translate(key) == spelled(key)
 }
+
+test "a wish for a key that's easy to misread is passed over" {
+  var wishes = Map<Text, Key>()
+  wishes["hall"] = each("ha", "bl")
+  expect keys_of(["Hall"], wishes) == ["hl"]
+}
+
+test "every key that can be given has dot 3 or dot 6" {
+  expect readable_keys.all(key => spelled(key).any(cell => (cell & 0b100_100) != 0))
+}
