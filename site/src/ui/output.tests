@@ -1,4 +1,6 @@
 import test_tabs { BrowserTab, TestFile, css, open_tab }
+import ../layout/plan { Plan }
+import ../samples/samples { Sample }
 import ./steps { strokes_shown }
 
 with test_tabs
@@ -22,6 +24,56 @@ test "the PDF has both pages on A4, with the strokes that are on the screen" {
   offsets = text.lines().filter_map(line => line.strip_suffix(" 00000 n ")?.to_int())
   expect offsets.size == 7
   for index, offset in offsets { expect file.body[offset..].starts_with("{index + 1} 0 obj") }
+}
+
+// All that should be raised, as each stroke's width and ends, in order of size.
+fn strokes_of(sheets: [Page]) -> List<List<Int>> {
+  lines = sheets.flat_map(it => it.raised.strokes)
+  dots = sheets.flat_map(it => it.raised.words).flat_map(word => word.dots())
+  strokes: List<List<Int>> = lines.map(it => [it.width, it.from.x, it.from.y, it.to.x, it.to.y])
+  (strokes + dots.map(it => [15, it.x, it.y, it.x, it.y])).sorted()
+}
+
+fn numbers_in(text: Str) -> List<Int> {
+  text.replace("L", " ").words().list().filter_map(it => it.cut('.').0.to_int())
+}
+
+fn strokes_in_path(width: Str, path: Str) -> List<List<Int>> {
+  path.split('M').list()[1..].map(it => numbers_in("{width} {it}"))
+}
+
+fn strokes_in_svg(text: Str) -> List<List<Int>> {
+  paths = text.split_text("<path ").list()[1..].map(it => it.split('\'').list())
+  paths.flat_map(it => strokes_in_path(it[1], it[3])).sorted()
+}
+
+fn strokes_in_pdf(text: Str) -> List<List<Int>> {
+  var strokes = List<List<Int>>(), width = ""
+  for line in text.lines() {
+    if line.ends_with(" w") { width = line }
+    if line.ends_with(" l S") { strokes.push(numbers_in("{width} {line}")) }
+  }
+
+  strokes.sorted()
+}
+
+test "the files and the printout have each line and dot of the plan, and nothing else" {
+  sheets = Plan(Sample.clinic.open())
+  tab = open_tab("/")
+  both = strokes_of([sheets.diagram] + sheets.legend)
+  expect strokes_in_pdf(download(tab, "PDF of the diagram and legend").text()) == both
+  expect strokes_in_svg(download(tab, "SVG of the diagram").text()) == strokes_of([sheets.diagram])
+  expect strokes_in_svg(download(tab, "SVG of legend page 1").text()) == strokes_of(sheets.legend)
+
+  for index, sheet in [sheets.diagram] + sheets.legend {
+    var printed = List<List<Int>>()
+    for width in Set.of(both.map(it => it[0])) {
+      path = css(".leaf:nth-child({index + 1}) path[stroke-width='{width}']")
+      printed.append(strokes_in_path("{width}", tab.attribute(path, "d") else ""))
+    }
+
+    expect printed.sorted() == strokes_of([sheet])
+  }
 }
 
 test "an SVG has its size in millimetres, and escapes its captions or leaves them out" {

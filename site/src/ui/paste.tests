@@ -1,5 +1,5 @@
 import test_tabs { BrowserTab, css, open_tab }
-import ./steps { clinic_keys, keys_shown, messages, open_sample }
+import ./steps { clinic_keys, keys_shown, messages, open_sample, strokes_shown }
 
 with test_tabs
 
@@ -23,6 +23,18 @@ test "the example makes a clean diagram, on the paper that was in use" {
   tab.click("Use these shapes")
   expect keys_shown(tab) == "cl co en yd" and messages(tab) == []
   expect tab.value("Paper") == "letter"
+}
+
+test "a pasted corridor shows the grid that its card names" {
+  tab = open_tab("/")
+  rooms = ["0 0 60 120 Office", "60 0 62 120 Kitchen", "122 0 9 120 Corridor", "131 0 128 120 Gym"]
+  paste(tab, rooms.map(room => "area rect {room}").join("\n"))
+  expect tab.texts(css("[aria-label='Texture for Corridor'] option"))[0] == "Auto: grid"
+
+  // The corridor is from 141 to 150 mm across the sheet, and has 20 crosses down it.
+  marks = strokes_shown(tab, 5).filter(it => 1410 < it[0] < 1500)
+  expect marks.count(it => it[1] == it[3]) == 20 and marks.count(it => it[0] == it[2]) == 20
+  expect tab.is_visible("No crowding and no clashes")
 }
 
 test "pasted SVG is ready to pick from, and the page says what it left out" {
