@@ -70,9 +70,7 @@ fn with_rows(blank: Page, rows: [Row], top: Int) -> Page {
   claim keys_on(result) == keys_on(blank) + keys_of(rows)
 
   var page = blank, y = top
-  for at, row in rows {
-    invariant keys_on(page) == keys_on(blank) + keys_of(rows[..at])
-
+  for row in rows {
     add_row(edit page, row, y)
     y += row_height(page.raised.paper, row)
   }

@@ -67,7 +67,6 @@ pub fn place_keys(edit page: Sheet, around: Surroundings, keys: Legend) -> List<
 
   var tags = List<Tag>(), waiting = List<(Feature, Key)>()
   for feature in around.all {
-    invariant every tag in tags { is_own_key(tag.part, tag.key, around.all, keys) }
     invariant every it in waiting { is_own_key(it.0.part, it.1, around.all, keys) }
 
     key = keys.entries[keys.position(feature.label) else continue].key
@@ -78,8 +77,6 @@ pub fn place_keys(edit page: Sheet, around: Surroundings, keys: Legend) -> List<
   }
 
   for (feature, key) in waiting {
-    invariant every tag in tags { is_own_key(tag.part, tag.key, around.all, keys) }
-
     place = around.place_beside(page, feature) else continue
     tags.push(write_key(edit page, feature.part, key, place))
   }

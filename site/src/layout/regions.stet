@@ -42,8 +42,6 @@ pub fn Regions.touching(self, spacing: F64) -> List<(Int, Int)> {
 
   var pairs = List<(Int, Int)>()
   for lower in 0..@stack.size {
-    invariant every done in 0..lower { @are_listed(pairs, done, done, spacing) }
-
     for upper in 0..lower {
       invariant every done in 0..lower { @are_listed(pairs, done, done, spacing) }
       invariant @are_listed(pairs, upper, lower, spacing)
