@@ -89,6 +89,10 @@ pub fn expect_keys_at_their_parts(source: Drawing, layout: Plan) {
     if part.role == :area and tags.first() is some(tag) {
       tip = tag.lead?.from else plane.centre_of(tag.bounds)
       expect layout.around.regions.part_at(tip) == index
+      word = layout.diagram.raised.words.first_where(it => it.bounds() == tag.bounds)
+        else panic("no word")
+      expect tag.lead is not none
+        or word.dots().all(dot => layout.around.regions.part_at(Vec.of(dot)) == index)
     }
   }
 }

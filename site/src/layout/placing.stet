@@ -110,12 +110,21 @@ fn Surroundings.place_inside(self, page: Sheet, feature: Feature) -> Place? {
     place = Place { centre }
     if @regions.part_at(centre) != feature.part { continue }
     while page.has_room(place.bounds().grown((best_room + 1) * elbow_room)) {
+      if not @holds_key(feature, place) { break }
       (best, best_room) = (place, best_room + 1)
       if best_room == 3 { return best }
     }
   }
 
   best
+}
+
+// Where a doorway has opened a wall, no line keeps a key from reaching out of its area.
+fn Surroundings.holds_key(self, feature: Feature, place: Place) -> Bool {
+  bounds = place.bounds()
+  fullest = Word { at: Point { x: bounds.left, y: bounds.top }, cells: [63, 63] }
+  points = fullest.dots().map(dot => Vec.of(dot)) + [plane.centre_of(bounds)]
+  points.all(point => @regions.part_at(point) == feature.part)
 }
 
 // The centres at which a key and its margin would be within these bounds.

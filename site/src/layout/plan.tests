@@ -48,6 +48,15 @@ test "an area with no name clashes with a neighbor that's made smooth" {
   expect Plan(source).texturing.clashes == [Border { a: "", b: "hall" }]
 }
 
+test "a key isn't written across its room's edge, where a doorway has taken the wall away" {
+  lines = [
+    "doorway polygon 7,7 15,15 15,7 7,15",
+    "area polygon 7,0 15,8 15,0 7,8 Hall",
+    "route circle 0 1 1",
+  ]
+  expect_rules(Drawing { ..drawing_of(lines), scale: 34 })
+}
+
 type Form = rect | circle | line | triangle | bow_tie
 data Scribble { role: Role, form: Form, x: u8, y: u8, width: u8, height: u8, name: u8 }
 
