@@ -146,7 +146,22 @@ spec fn is_woven(strokes: [Stroke]) -> Bool {
 }
 
 // Whether one stroke is level, the other is upright, and they have a point in common.
-fn meet(a: Stroke, b: Stroke) -> Bool { runs_into(a, b) or runs_into(b, a) }
+fn meet(a: Stroke, b: Stroke) -> Bool {
+  claim result == (is_junction(a, b) or is_junction(b, a))
+
+  runs_into(a, b) or runs_into(b, a)
+}
+
+// Each stroke's ends aren't both on one side of the other.
+spec fn is_junction(level: Stroke, upright: Stroke) -> Bool {
+  (x, y) = (upright.to.x, level.to.y)
+  level.from.y == y
+    and level.from.x != level.to.x
+    and (level.from.x - x) * (level.to.x - x) <= 0
+    and upright.from.x == x
+    and upright.from.y != upright.to.y
+    and (upright.from.y - y) * (upright.to.y - y) <= 0
+}
 
 fn runs_into(level: Stroke, upright: Stroke) -> Bool {
   level.from.y == level.to.y
