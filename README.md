@@ -23,29 +23,43 @@ braille. The browser keeps the open drawing, and a downloaded working copy keeps
 
 ## The rules
 
+The page draws everything from `Plan.new`, so its claims, in layout/plan.stet, are the place to start.
+
 **Touching regions with different labels never share a texture, or the clash is reported.**
-- *Proved:* of the pairs that were found to touch, each has one label, has two textures, or is listed
-  as a clash. Every listed clash is real, and becomes a warning. A texture that was chosen by hand is
-  kept.
-- *Only tested:* finding which regions touch, that the search avoids a clash where it can, and that
-  the texture which is drawn is the one in the legend.
+- *Proved:* every two kept areas are checked for touching, at the chosen finger spacing. If they're
+  found to touch, and have two labels but one texture, then the list that the page is given has a
+  "Same texture" warning, however long that list is. It picks out a touching pair with those labels,
+  and gives their names and the texture. No other pair counts as a clash.
+- *Proved:* the texture that's checked for clashes is the one that's passed on to be drawn in the area,
+  and the one in its label's row of the legend. One that was chosen by hand is kept. When a grid is cut
+  to fit an area, each line that's left meets another at a right angle.
+- *Only tested:* measuring whether two areas touch, and that the search avoids a clash where it can.
+  That an area's marks on the sheet feel like its swatch and like no other texture, or that you're
+  warned if it has too few, is tested on narrow rooms and on generated drawings.
 
 **Braille cells keep their size when the drawing is scaled, and never overlap a line.**
-- *Proved:* every dot is on braille's standard grid, with dots 2.5 mm apart and cells 6 mm. On any
-  sheet, every point of every line and texture is over 3 mm from all braille, and so is other braille.
-  The sheet checks each word and stroke as it's added, and refuses one that would break this.
-- *Only tested:* that a key finds a place (you're warned if it doesn't), that the cells spell the right
-  thing, and that the screen, the printout and the files show the sheet at its true size.
+- *Proved:* each dot that a cell calls for is in its own place, and there's no other. Dots are 1.5 mm
+  wide and 2.5 mm apart, and cells 6 mm. On any sheet, every point of every line and texture is over
+  3 mm from every dot, and so is every dot of another word. The ink that's given to the screen and the
+  files has all of a sheet's lines and dots, and nothing else.
+- *Checked at run time:* the sheet keeps that distance by checking each word and stroke as it's added.
+  A texture's mark that it refuses is left out. Any other refusal would be a bug, and panics.
+- *Only tested:* that the cells spell the right thing, and that the screen, the printout and the files
+  show that ink at its true size.
 
 **Every key is unique and appears once in the legend.**
-- *Proved:* each label that's given to the legend has just one entry, and no two have the same key.
-  Sorting the rows and splitting them into pages loses none and repeats none.
-- *Only tested:* collecting the labels, that there are enough keys for the largest drawing, and
-  writing the right key on each row and each part.
+- *Proved:* each kept part that has a name has just one row in the legend, and each row has a kept
+  part's name. No two rows have the same key, in print or in braille. The column of keys on the
+  legend's pages has each row's key once, in the rows' order. Any key that's written for a part on the
+  diagram is the one in that part's row.
+- *Checked at run time:* running out of keys would panic. A test shows that the largest drawing has
+  enough.
+- *Only tested:* which names count as one label, that a named part gets a key or else a warning, that
+  its key is in it or beside it, and that a row's name and swatch are drawn beside its key.
 
-The crowding warnings, the readers of both formats, undo and saving are only tested. The proofs are
-about calls that return, and don't rule out a panic. Nobody has yet read a printed sheet by touch, so
-have a braille reader try your first one.
+The other warnings, the readers of both formats, undo, saving and all that the views do are only
+tested. The proofs are about calls that return, and don't rule out a panic. Nobody has yet read a
+printed sheet by touch, so have a braille reader try your first one.
 
 ## What the brief left open
 
@@ -53,9 +67,15 @@ have a braille reader try your first one.
   under the finger spacing. Where they overlap, the smaller is on top. An area with no name is smooth.
 - There are six raised textures and four symbols. With more labels than that, some are used again, and
   their keys tell them apart.
+- Where an area is too narrow to catch a grid's lines both ways, each line gets a crossbar, or else is
+  left out. You're warned of an area that has fewer than three marks, where level or slanting lines
+  count once however they're cut. A thin arm of a larger area may be left bare with no warning.
+- Two labels that clash get one warning, however many of their areas touch. The list stops after 30
+  warnings, or after the last clash if that's later, and says how many there are.
 - Two features are *crowded* if there's bare paper between them, but less than the finger spacing.
   Lines that meet aren't crowded near where they meet. A line that doubles back on itself isn't checked.
-- A key is two letters, with a dot in the bottom row, and isn't one of braille's short forms.
+- A key is two letters, with a dot in the bottom row, and isn't one of braille's short forms. Any
+  other in a working copy is passed over, or refused if it isn't two letters.
 - Braille is uncontracted Unified English Braille, with no capitals or accents. You're warned of any
   other character that's left out, and of a name that's cut off at four lines.
 - A drawing may have 500 shapes. With hundreds kept at once, each change takes seconds.
