@@ -43,3 +43,16 @@ test "a wall's key is right beside it, on the side that's away from another wall
 test "a landmark that's walled in gets no key" {
   expect tags_for(["landmark circle 8 8 1 Tap", "wall rect 0 0 16 16"]).is_empty()
 }
+
+test "the keys of a row of small rooms don't run together into one word" {
+  rooms = List.filled_by(6, i => "area rect {F64(i) * 13.3} 0 13.3 12 Room {i}")
+  keys = tags_for([rooms.join("\n")]).map(it => it.bounds).sorted_by(it => it.left)
+  expect keys.size == 6
+
+  // A blank cell between two words leaves 7.9 mm.
+  for index, key in keys {
+    for earlier in keys[..index].filter(it => it.top == key.top) {
+      expect key.left - earlier.right >= 79
+    }
+  }
+}
