@@ -229,9 +229,10 @@ pub proof fn no_ink_near_a_dot(
   prove 2 * (near.bottom - dot.y) * steps >= (75 + stroke.width) * steps
 }
 
-// Dots of two different words have more than 3 mm of bare paper between them.
+// Two words are never read as one. Their dots have more than 3 mm of bare paper between them down
+// the sheet, or else a whole blank cell across it.
 pub proof fn no_word_near_another(sheet: Sheet, earlier: Int, later: Int, a: Point, b: Point) {
   require 0 <= earlier < later < sheet.words.size
   require sheet.words[earlier].dots().has(a) and sheet.words[later].dots().has(b)
-  claim max((a.x - b.x).abs(), (a.y - b.y).abs()) > 15 + 30
+  claim (a.y - b.y).abs() > 15 + 30 or (a.x - b.x).abs() >= 2 * 60 - 25
 }
