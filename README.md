@@ -40,8 +40,8 @@ The page draws everything from `Plan.new`, so its claims, in layout/plan.stet, a
 **Braille cells keep their size when the drawing is scaled, and never overlap a line.**
 - *Proved:* each dot that a cell calls for is in its own place, and there's no other. Dots are 1.5 mm
   wide and 2.5 mm apart, and cells 6 mm. On any sheet, every point of every line and texture is over
-  3 mm from every dot, and so is every dot of another word. The ink that's given to the screen and the
-  files has all of a sheet's lines and dots, and nothing else.
+  3 mm from every dot. Another word is over 3 mm above or below, or else a blank cell to one side. The
+  ink that's given to the screen and the files has all of a sheet's lines and dots, and nothing else.
 - *Checked at run time:* the sheet keeps that distance by checking each word and stroke as it's added.
   A texture's mark that it refuses is left out. Any other refusal would be a bug, and panics.
 - *Only tested:* that the cells spell the right thing, and that the screen, the printout and the files

@@ -15,6 +15,9 @@ const dot_reach = 8
 // A finger needs this much bare paper round braille to read it.
 pub const clearance = 3 * mm
 
+// This is the bare paper that a blank cell leaves between two words.
+const word_gap = 2 * cell_pitch - dot_pitch - 2 * dot_reach
+
 // A straight line with round ends. A texture's dot is a stroke of no length.
 pub data Stroke { from: Point, to: Point, width: Int }
 
@@ -147,7 +150,11 @@ pub type Sheet {
   }
   claim every word in @words { @paper.encloses(word.bounds().grown(clearance)) }
 
-fn are_apart(a: Rect, b: Rect) -> Bool { a.grown(clearance).is_apart_from(b) }
+// Words that are side by side need a blank cell between them, or they'd be read as one.
+fn are_apart(a: Rect, b: Rect) -> Bool {
+  max(b.top - a.bottom, a.top - b.bottom) > clearance
+    or max(b.left - a.right, a.left - b.right) >= word_gap
+}
 
 pub fn Sheet.new(paper: Rect) -> Sheet { Sheet { paper } }
 

@@ -32,8 +32,8 @@ test "braille is refused on a line, by other braille and at the edge" {
   var sheet = Sheet(card)
   expect sheet.draw(line(500, 0, 500, 900)) and sheet.write(word_at(100, 200))
   expect not sheet.write(word_at(450, 600))
-  expect not sheet.write(word_at(231, 200))
+  expect not sheet.write(word_at(279, 200))
   expect not sheet.write(word_at(880, 200))
-  expect sheet.write(word_at(232, 200))
+  expect sheet.write(word_at(280, 200))
   expect sheet.write(word_at(100, 200 + line_pitch))
 }
