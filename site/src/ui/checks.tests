@@ -1,5 +1,5 @@
 import json
-import test_tabs { css, open_tab }
+import test_tabs { BrowserTab, css, open_tab }
 import ../layout/fixtures
 import ../rules/texture { Texture }
 import ./steps { messages, open_sample }
@@ -49,4 +49,17 @@ test "a long list of warnings is cut short, but not before its last clash" {
   tab.store(:local, "drawing", json.encode(source))
   expect messages(tab).count(it => it.contains("touches")) == 32
   expect tab.is_visible("These are the first 32. Try keeping fewer parts.")
+}
+
+fn every_message(tab: BrowserTab) -> List<Text> {
+  while tab.is_visible("Show more") { tab.click("Show more") }
+
+  messages(tab)
+}
+
+test "a missing texture can be found behind thirty other warnings" {
+  tab = open_tab("/")
+  tab.click("Keep all")
+  expect messages(tab).size == 30
+  expect every_message(tab).has("Fountain has no room for its texture.")
 }
