@@ -63,3 +63,12 @@ test "a missing texture can be found behind thirty other warnings" {
   expect messages(tab).size == 30
   expect every_message(tab).has("Fountain has no room for its texture.")
 }
+
+test "every warning that's counted can be read, and is then ringed" {
+  count = each(1, 30, 31, 60, 61)
+  posts = List.filled_by(count, i => "landmark circle {i % 10 * 9} {i / 10 * 9} 1").join("\n")
+  tab = open_tab("/")
+  tab.store(:local, "drawing", json.encode(fixtures.drawing_of([posts])))
+  expect every_message(tab) == List.filled_by(count, i => "Landmark {i + 1} isn't in the legend.")
+  expect tab.count(css(".marker")) == count
+}
