@@ -71,7 +71,7 @@ printed sheet by touch, so have a braille reader try your first one.
   left out. You're warned of an area that has fewer than three marks, where level or slanting lines
   count once however they're cut. A thin arm of a larger area may be left bare with no warning.
 - Two labels that clash get one warning, however many of their areas touch. The list stops after 30
-  warnings, or after the last clash if that's later, and says how many there are.
+  warnings, or after the last clash if that's later, and **Show more** lists the next 30.
 - Two features are *crowded* if there's bare paper between them, but less than the finger spacing.
   Lines that meet aren't crowded near where they meet. A line that doubles back on itself isn't checked.
 - A key is two letters, with a dot in the bottom row, and isn't one of braille's short forms. Any

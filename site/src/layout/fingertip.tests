@@ -69,7 +69,7 @@ pub fn expect_neighbors_told_apart(source: Drawing, layout: Plan) {
     }
   }
 
-  clashes = warnings.shown(warnings.find(source, layout)).filter(it => it.kind == :clash)
+  clashes = warnings.shown(warnings.find(source, layout), 0).filter(it => it.kind == :clash)
   reported = clashes.map(it => it.parts.map(part => source.parts[part].label()).sorted())
   for (part, other) in neighbors {
     labels = [part, other].map(it => source.parts[it].label()).sorted()

@@ -14,9 +14,6 @@ import ./plan { Plan }
 // Fewer marks than this don't feel like a pattern.
 const least_marks = 3
 
-// Past this many, the list and the sheet would be too busy to help.
-const max_shown = 30
-
 pub table Kind | title: Str                 | advice: Str {
   clash        | "Same texture"             | "Give one of them another texture."
   no_room      | "No room for a key"        | "Try larger paper, or drop something near it."
@@ -66,18 +63,25 @@ spec fn explains(warning: Warning, clash: Border, source: Drawing, layout: Plan)
 }
 
 // The warnings that the page lists and rings. A long list is cut short, but never before a clash.
-pub fn shown(all: [Warning]) -> List<Warning> {
-  claim min(all.size, 30) <= result.size <= all.size
+pub fn shown(all: [Warning], wanted: Int) -> List<Warning> {
+  claim min(all.size, wanted) <= result.size <= all.size
   claim every i in 0..result.size { identical(result[i], all[i]) }
   claim every i in result.size..all.size { all[i].kind != :clash }
 
   through_clashes = (all.find_last_where(it => it.kind == :clash) else -1) + 1
-  all[..max(min(all.size, max_shown), through_clashes)]
+  all[..max(min(all.size, wanted), through_clashes)]
 }
 
 // This is the whole rule, from the drawing to the list that the page shows. If two regions touch
 // and have different labels but one texture, a warning picks out two parts that have those labels.
-pub proof fn no_clash_goes_unshown(source: Drawing, upper: Int, lower: Int, a: Str, b: Str) {
+pub proof fn no_clash_goes_unshown(
+  source: Drawing,
+  upper: Int,
+  lower: Int,
+  a: Str,
+  b: Str,
+  wanted: Int,
+) {
   spec layout = Plan(source)
   spec areas = layout.around.regions
 
@@ -88,15 +92,15 @@ pub proof fn no_clash_goes_unshown(source: Drawing, upper: Int, lower: Int, a: S
 
   require find(source, layout) returns _
 
-  claim any warning in shown(find(source, layout)) { is_clash_of(warning, a, b, source) }
+  claim any warning in shown(find(source, layout), wanted) { is_clash_of(warning, a, b, source) }
 
   found = find(source, layout)
   prove any clash in layout.texturing.clashes { clash.joins(a, b) }
   if layout.texturing.clashes.find_where(it => it.joins(a, b)) is some(i) {
     prove reports(found[i], layout.texturing.clashes[i], layout)
     prove is_clash_of(found[i], a, b, source)
-    prove i < shown(found).size
-    prove is_clash_of(shown(found)[i], a, b, source)
+    prove i < shown(found, wanted).size
+    prove is_clash_of(shown(found, wanted)[i], a, b, source)
   }
 }
 

@@ -18,7 +18,7 @@ section { display: flex; flex-direction: column; gap: 0.7rem }
 ol { max-height: 60vh; margin: 0; padding: 0; overflow-y: auto; scrollbar-width: thin; list-style: none }
 li + li { border-top: 1px solid var(--border) }
 
-button {
+li button {
   display: grid;
   grid-template-columns: auto minmax(0, 1fr);
   align-items: start;
@@ -30,7 +30,7 @@ button {
   outline-offset: -2px;
 }
 
-button:hover { background: var(--muted) }
+li button:hover { background: var(--muted) }
 
 .pin {
   grid-row: span 3;

@@ -3,7 +3,12 @@ import icons { Icon }
 import ../layout/warnings { Warning }
 import ./editor
 
-pub live shown = warnings.shown(editor.problems)
+// With more than this at once, the list and the sheet would be too busy to help.
+const batch_size = 30
+
+var wanted = batch_size
+
+pub live shown = warnings.shown(editor.problems, @wanted)
 
 pub view Checks() {
   count = editor.problems.size
@@ -43,6 +48,7 @@ pub view Checks() {
     }
     if count > @shown.size {
       <p class="hint">"These are the first {@shown.size}. Try keeping fewer parts."</p>
+      <button class="small" on.click={@wanted = @shown.size + batch_size}>"Show more"</button>
     }
   </section>
 }
