@@ -1,7 +1,9 @@
 import ./fixtures { in_millimetres }
 
-// The gaps that are under 4 mm, in tenths of a millimetre.
-fn gaps_in(lines: [Str]) -> List<F64> { pinches(in_millimetres(lines), 40.0).map(it => it.gap) }
+// The gaps that are under the spacing, in tenths of a millimetre.
+fn gaps_in(lines: [Str], spacing: F64 = 40.0) -> List<F64> {
+  pinches(in_millimetres(lines), spacing).map(it => it.gap)
+}
 
 test "a gap is measured between the edges of the lines" {
   expect gaps_in(["area rect 0 0 20 20", "area rect 23 0 20 20"]) == [20.0]
@@ -38,4 +40,13 @@ test "the gap between two squares is what Pythagoras says" (x: u8, y: u8) {
 test "a symbol may meet a route, but not a wall" {
   expect gaps_in(["route line 0,0 50,0", "landmark circle 50 0 1"]) == []
   expect gaps_in(["wall line 0,0 50,0", "landmark circle 25 1 1"]) == [0.0]
+}
+
+test "the slit beside a cupboard is too tight for a wide finger too" {
+  lines = ["area rect 0 0 90 90", "area rect 3 0 20 20"]
+  expect gaps_in(lines, spacing: each(40.0, 100.0)) == [20.0]
+}
+
+test "a route that leads to a symbol is crowded where it passes it again" {
+  expect gaps_in(["route line 0,0 50,0 50,40 56,40 56,-20", "landmark circle 50 0 1"]) == [11.0]
 }
