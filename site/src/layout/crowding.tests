@@ -1,3 +1,4 @@
+import ../rules/drawing { FingerSpacing }
 import ./fixtures { in_millimetres }
 
 // The gaps that are under the spacing, in tenths of a millimetre.
@@ -49,4 +50,23 @@ test "the slit beside a cupboard is too tight for a wide finger too" {
 
 test "a route that leads to a symbol is crowded where it passes it again" {
   expect gaps_in(["route line 0,0 50,0 50,40 56,40 56,-20", "landmark circle 50 0 1"]) == [11.0]
+}
+
+type Kind = area | wall | route | landmark
+
+// These are small and near each other, so that they often meet or crowd.
+data Doodle { kind: Kind, x: u8, y: u8, width: u8, height: u8 }
+
+fn Doodle.line(self) -> Text {
+  "{@kind.name} rect {@x % 12} {@y % 12} {@width % 30 + 1} {@height % 30 + 1}"
+}
+
+test "whatever is crowded for one finger is crowded for a wider one" (
+  a: Doodle,
+  b: Doodle,
+  spacing: FingerSpacing,
+) {
+  all = in_millimetres([a.line(), b.line()])
+  for_widest = pinches(all, 120.0).map(it => (it.a, it.b))
+  for pinch in pinches(all, F64(spacing * 10)) { expect for_widest.has((pinch.a, pinch.b)) }
 }
