@@ -21,8 +21,6 @@ pub fn pinches(all: [Feature], spacing: F64) -> List<Pinch> {
 }
 
 fn tightest(a: Feature, b: Feature, spacing: F64) -> Pinch? {
-  if a.leads_to(b) or b.leads_to(a) { return none }
-
   ink = F64(a.width() + b.width()) / 2.0
   if a.bounds.grown((spacing + ink).to_int_clamped() + 2).is_apart_from(b.bounds) { return none }
 
@@ -36,17 +34,20 @@ fn tightest(a: Feature, b: Feature, spacing: F64) -> Pinch? {
   })
 
   joins = near.filter(it => it.gap <= 0.0)
+  stops = a.stops_at(b) + b.stops_at(a)
 
-  // A symbol that touches a line can't be recognized.
-  if joins.first() is some(join) and (a.role == :landmark or b.role == :landmark) {
+  // A symbol that touches a line can't be recognized, unless that's a route which stops at it.
+  has_symbol = a.role == :landmark or b.role == :landmark
+  if has_symbol and stops.is_empty() and joins.first() is some(join) {
     return Pinch { ..join, gap: 0.0 }
   }
 
-  // Lines that meet are bound to be close for a short way on either side.
+  // Lines that meet are bound to be close there, and only count if they're slow to part.
+  meetings = joins.map(it => it.at) + stops
   near
     .filter(it => 0.0 < it.gap < spacing)
     .sorted_by(it => it.gap)
-    .first_where(it => joins.all(join => join.at.distance_to(it.at) > 2.0 * (spacing + ink)))
+    .first_where(it => meetings.all(meeting => meeting.distance_to(it.at) > 2.0 * (it.gap + ink)))
 }
 
 // From points all along one feature, the shortest ways to the other that are within reach.

@@ -9,6 +9,9 @@ import ./pen { Symbol }
 // A doorway opens any wall that's this near it, so it needn't be drawn exactly on one.
 const door_reach = F64(2 * mm)
 
+// A route stops this far short of a symbol.
+const symbol_margin = 1 * mm
+
 // No finger could feel a bend that's smaller than this.
 const finest_detail = 1.5
 
@@ -30,10 +33,19 @@ pub fn Feature.strokes(self) -> List<Stroke> { pen.strokes(@lines, @role) }
 
 pub fn Feature.has_walls(self) -> Bool { @role is :area | :wall }
 
-pub fn Feature.leads_to(self, other: Feature) -> Bool {
+fn Feature.leads_to(self, other: Feature) -> Bool {
   @role == :route
     and other.role == :landmark
     and @outline.any(edge => Band.of(other.bounds).crossing(edge) is not none)
+}
+
+// Where a route that leads to a landmark is broken off, to make way for the symbol.
+pub fn Feature.stops_at(self, other: Feature) -> List<Vec> {
+  if not @leads_to(other) { return [] }
+  clearing = other.bounds.grown(symbol_margin)
+  @lines
+    .flat_map(line => [line.from, line.to])
+    .filter(end => clearing.encloses(plane.bounds_of([end])))
 }
 
 // A wall's round end reaches past its line, so an opening is a little longer than its door.
@@ -130,7 +142,7 @@ fn open_doorways(edit features: List<Feature>) {
 fn stop_routes_at_landmarks(edit features: List<Feature>) {
   claim are_same_parts(features, old features)
 
-  symbols = features.filter(it => it.role == :landmark).map(it => Band.of(it.bounds.grown(1 * mm)))
+  symbols = features.filter(it => it.role == :landmark).map(it => Band.of(it.bounds.grown(symbol_margin)))
   for edit feature in features {
     if feature.role == :route {
       feature.lines = feature.outline.flat_map(edge => band.rub_out(edge, symbols))
