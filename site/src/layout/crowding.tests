@@ -70,3 +70,8 @@ test "whatever is crowded for one finger is crowded for a wider one" (
   for_widest = pinches(all, 120.0).map(it => (it.a, it.b))
   for pinch in pinches(all, F64(spacing * 10)) { expect for_widest.has((pinch.a, pinch.b)) }
 }
+
+test "a passage is too tight even if one line draws both of its sides" {
+  expect gaps_in(["wall line 0,0 100,0 100,3 0,3"]) == [14.0]
+  expect gaps_in(["area polygon 0,0 50,0 50,20 200,20 200,23 50,23 50,50 0,50"]) == [20.0]
+}
