@@ -75,3 +75,34 @@ test "a passage is too tight even if one line draws both of its sides" {
   expect gaps_in(["wall line 0,0 100,0 100,3 0,3"]) == [14.0]
   expect gaps_in(["area polygon 0,0 50,0 50,20 200,20 200,23 50,23 50,50 0,50"]) == [20.0]
 }
+
+// Turns some corners about the origin, and writes them as a shape's points.
+fn turned(corners: [Vec], degrees: u16) -> Text {
+  way = Vec.toward(F64(degrees).to_radians())
+  corners.map(it => way * it.x + way.turned() * it.y).map(it => "{it.x},{it.y}").join(" ")
+}
+
+test "a hairpin is crowded by the paper between its sides, however it's drawn" (
+  across: u8,
+  degrees: u16,
+  spacing: FingerSpacing,
+) {
+  (form, ink) = each(("area polygon", 10.0), ("wall polygon", 16.0), ("route line", 18.0))
+  width = F64(across % 14) + 2.3
+  points = turned([Vec(0, 0), Vec(80, 0), Vec(80, width), Vec(0, width)], degrees)
+  gap = (width * 10.0 - ink).round()
+  expected: List<F64> = if gap < F64(spacing * 10) { [gap] } else { [] }
+  expect gaps_in(["{form} {points}"], spacing: F64(spacing * 10)) == expected
+}
+
+test "a corner, a curve, a crossing or a doorway isn't a line crowding itself" {
+  shape = each(
+    "area rect 0 0 40 30",
+    "area polygon 0,0 60,0 0,40",
+    "area circle 0 0 3",
+    "area circle 0 0 60",
+    "area polygon 0,0 60,60 60,0 0,60",
+    "area rect 0 0 40 30\ndoorway line 0,0 9,0",
+  )
+  expect gaps_in([shape], spacing: each(20.0, 120.0)) == []
+}
