@@ -6,13 +6,13 @@ import ./features { Feature }
 // This is no more than any line's width, so no crossing can slip between two samples.
 const sample_step = 10.0
 
-// The tightest place between two parts. `gap` is the bare paper between their lines.
+// The tightest place between two parts, or between one and itself. `gap` is the bare paper there.
 pub data Pinch { a: Int, b: Int, at: Vec, gap: F64 }
 
 pub fn pinches(all: [Feature], spacing: F64) -> List<Pinch> {
   var found = List<Pinch>()
   for index, b in all {
-    for a in all[..index] {
+    for a in all[..index + 1] {
       if tightest(a, b, spacing) is some(pinch) { found.push(pinch) }
     }
   }
@@ -25,8 +25,7 @@ fn tightest(a: Feature, b: Feature, spacing: F64) -> Pinch? {
   if a.bounds.grown((spacing + ink).to_int_clamped() + 2).is_apart_from(b.bounds) { return none }
 
   // Gaps are rounded to the sheet's unit, so that one of just the chosen spacing passes.
-  bridges = bridges_from(a, b, spacing + ink) + bridges_from(b, a, spacing + ink)
-  near = bridges.map(it => Pinch {
+  near = bridges_between(a, b, spacing + ink).map(it => Pinch {
     a: a.part,
     b: b.part,
     at: it.at(0.5),
@@ -50,6 +49,11 @@ fn tightest(a: Feature, b: Feature, spacing: F64) -> Pinch? {
     .first_where(it => meetings.all(meeting => meeting.distance_to(it.at) > 2.0 * (it.gap + ink)))
 }
 
+fn bridges_between(a: Feature, b: Feature, reach: F64) -> List<Segment> {
+  if a.part == b.part { return bridges_back(a, reach) }
+  bridges_from(a, b, reach) + bridges_from(b, a, reach)
+}
+
 // From points all along one feature, the shortest ways to the other that are within reach.
 fn bridges_from(feature: Feature, other: Feature, reach: F64) -> List<Segment> {
   var bridges = List<Segment>()
@@ -65,4 +69,53 @@ fn bridges_from(feature: Feature, other: Feature, reach: F64) -> List<Segment> {
   }
 
   bridges
+}
+
+// The same, from a feature to itself. A line has only come back if it took a long way round, or else
+// every corner and curve would count.
+fn bridges_back(feature: Feature, reach: F64) -> List<Segment> {
+  if feature.role == :landmark { return [] }
+
+  walk = Walk(feature)
+  var bridges = List<Segment>()
+  for leg in walk.legs {
+    facing = walk.legs.filter(it => it.line.gap_to(leg.line) < reach)
+    for point in leg.line.samples(sample_step) {
+      shortcuts = facing.filter_map(other => {
+        bridge = Segment(point, other.line.nearest_to(point))
+        way_round = walk.between(leg.reaches(point), other.reaches(bridge.to))
+        if way_round > 4.0 * max(bridge.length(), F64(feature.width())) { bridge } else { none }
+      })
+
+      shortest = shortcuts.min_by(it => it.length()) else continue
+      if shortest.length() < reach { bridges.push(shortest) }
+    }
+  }
+
+  bridges
+}
+
+// A finger's way along a feature, straight over any gaps. It has a `lap` if it ends where it began.
+type Walk { legs: List<Leg>, lap: F64? }
+
+// `start` is how far the finger has come when it gets to this line.
+type Leg { line: Segment, start: F64 }
+
+fn Leg.reaches(self, point: Vec) -> F64 { @start + @line.from.distance_to(point) }
+
+fn Walk.new(feature: Feature) -> Walk {
+  var legs = List<Leg>(), travelled = 0.0
+  for index, line in feature.lines {
+    legs.push(Leg { line, start: travelled })
+    next = feature.lines[(index + 1) % feature.lines.size]
+    travelled += line.length() + line.to.distance_to(next.from)
+  }
+
+  is_loop = feature.outline.first()?.from == feature.outline.last()?.to
+  Walk { legs, lap: if is_loop { travelled } else { none } }
+}
+
+fn Walk.between(self, one: F64, other: F64) -> F64 {
+  direct = (one - other).abs()
+  if @lap is some(lap) { min(direct, lap - direct) } else { direct }
 }

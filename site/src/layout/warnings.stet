@@ -17,7 +17,7 @@ const least_marks = 3
 pub table Kind | title: Str                 | advice: Str {
   clash        | "Same texture"             | "Give one of them another texture."
   no_room      | "No room for a key"        | "Try larger paper, or drop something near it."
-  crowded      | "Too close"                | "Drop one of them, or try larger paper."
+  crowded      | "Too close"                | "Drop something there, or try larger paper."
   too_small    | "Too small"                | "Make it a landmark, or try larger paper."
   narrow_door  | "Narrow doorway"           | "Try larger paper."
   idle_door    | "Stray doorway"            | "Keep the wall that it's in, or drop it."
@@ -112,8 +112,12 @@ spec fn is_clash_of(warning: Warning, a: Str, b: Str, source: Drawing) -> Bool {
 }
 
 fn other_warnings(source: Drawing, layout: Plan) -> List<Warning> {
-  pinches = crowding.pinches(layout.around.all, F64(source.finger_spacing * mm))
-  pinches.map(pinch => about_pinch(pinch, source))
+  spacing = F64(source.finger_spacing * mm)
+  pinches = crowding.pinches(layout.around.all, spacing)
+
+  // An area that's thin all over has a warning of its own.
+  thin = layout.around.regions.stack.filter(it => room_across(it) < spacing).map(it => it.part)
+  pinches.filter(it => it.a != it.b or not thin.has(it.a)).map(it => about_pinch(it, source))
     + layout.around.all.flat_map(feature => about_feature(feature, source, layout))
     + about_wording(source, layout)
 }
@@ -142,7 +146,9 @@ fn meeting_place(small: Feature, large: Feature) -> Vec? {
 
 fn about_pinch(pinch: Pinch, source: Drawing) -> Warning {
   names = "{source.describe(pinch.a)} and {source.describe(pinch.b)}"
-  message = if pinch.gap > 0.0 {
+  message = if pinch.a == pinch.b {
+    "{source.describe(pinch.a)} comes within {millimetres(pinch.gap)} of itself."
+  } else if pinch.gap > 0.0 {
     "{names} are {millimetres(pinch.gap)} apart."
   } else {
     "{names} overlap."
@@ -176,10 +182,14 @@ fn key_fault(feature: Feature, layout: Plan) -> (Kind, Text)? {
   (:no_room, "has no key on the diagram")
 }
 
+fn room_across(area: Feature) -> F64 {
+  max(Band.covering(area.outline).width() - F64(area.width()), 0.0).round()
+}
+
 fn area_fault(feature: Feature, layout: Plan, spacing: F64) -> (Kind, Text)? {
   if feature.role != :area { return none }
 
-  inside = max(Band.covering(feature.outline).width() - F64(feature.width()), 0.0).round()
+  inside = room_across(feature)
   if inside < spacing { return (:too_small, "is {millimetres(inside)} across") }
 
   is_smooth = layout.texturing.textures[feature.label] == :smooth

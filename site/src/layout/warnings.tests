@@ -23,6 +23,7 @@ test "a clash names both rooms, and is marked on the wall between them" {
 test "a crowded pair is given with its gap" {
   expect about(["area rect 0 0 50 50 Hall", "wall line 53,0 53,50"])
     == ["Hall and Wall 2 are 1.7 mm apart."]
+  expect about(["wall line 0,0 50,0 50,3 0,3"]) == ["Wall 1 comes within 1.4 mm of itself."]
 }
 
 test "an area may be too thin for a finger, or too small for its texture" {
