@@ -25,12 +25,8 @@ fn tightest(a: Feature, b: Feature, spacing: F64) -> Pinch? {
   if a.bounds.grown((spacing + ink).to_int_clamped() + 2).is_apart_from(b.bounds) { return none }
 
   // Gaps are rounded to the sheet's unit, so that one of just the chosen spacing passes.
-  near = bridges_between(a, b, spacing + ink).map(it => Pinch {
-    a: a.part,
-    b: b.part,
-    at: it.at(0.5),
-    gap: (it.length() - ink).round(),
-  })
+  near = bridges_between(a, b, spacing + ink)
+    .map(it => Pinch { a: a.part, b: b.part, at: it.at(0.5), gap: (it.length() - ink).round() })
 
   joins = near.filter(it => it.gap <= 0.0)
   stops = a.stops_at(b) + b.stops_at(a)
@@ -71,8 +67,8 @@ fn bridges_from(feature: Feature, other: Feature, reach: F64) -> List<Segment> {
   bridges
 }
 
-// The same, from a feature to itself. A line has only come back if it took a long way round, or else
-// every corner and curve would count.
+// The same, from a feature to itself. A line has only come back if it took a long way round, or
+// else every corner and curve would count.
 fn bridges_back(feature: Feature, reach: F64) -> List<Segment> {
   if feature.role == :landmark { return [] }
 

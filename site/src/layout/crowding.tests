@@ -106,3 +106,8 @@ test "a corner, a curve, a crossing or a doorway isn't a line crowding itself" {
   )
   expect gaps_in([shape], spacing: each(20.0, 120.0)) == []
 }
+
+test "a route that runs along a wall, or back over itself, is lost in it" {
+  expect gaps_in(["wall line 0,0 100,0", "route line 10,30 10,0 90,0 90,30"]) == [0.0]
+  expect gaps_in(["route line 0,0 100,0 5,0"]) == [0.0]
+}
