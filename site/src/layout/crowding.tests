@@ -111,3 +111,18 @@ test "a route that runs along a wall, or back over itself, is lost in it" {
   expect gaps_in(["wall line 0,0 100,0", "route line 10,30 10,0 90,0 90,30"]) == [0.0]
   expect gaps_in(["route line 0,0 100,0 5,0"]) == [0.0]
 }
+
+test "a route beside any line is crowded at every gap under the spacing, down to none" (
+  across: u8,
+  degrees: u16,
+  spacing: FingerSpacing,
+) {
+  (form, ink) = each(("area polygon", 14.0), ("wall line", 17.0), ("route line", 18.0))
+  offset = F64(across % 28) / 2.0
+  other = "{form} {turned([Vec(0, 0), Vec(90, 0), Vec(45, -60)], degrees)}"
+  route = "route line {turned([Vec(30, offset), Vec(45, offset)], degrees)}"
+  gap = max(offset * 10.0 - ink, 0.0)
+  expected: List<F64> = if gap < F64(spacing * 10) { [gap] } else { [] }
+  expect gaps_in([other, route], spacing: F64(spacing * 10)) == expected
+  expect gaps_in([route, other], spacing: F64(spacing * 10)) == expected
+}
