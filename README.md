@@ -74,7 +74,8 @@ printed sheet by touch, so have a braille reader try your first one.
   warnings, or after the last clash if that's later, and **Show more** lists the next 30.
 - Two features are *crowded* if there's bare paper between them, but less than the finger spacing.
   Where lines meet, a gap only counts if it's over twice its own width from there, as in a slit or a very
-  sharp corner. A line that doubles back can crowd itself.
+  sharp corner. A line that doubles back can crowd itself. A route that touches any line for over
+  10 mm is reported too, since its dashes are lost there.
 - A key is two letters, with a dot in the bottom row, and isn't one of braille's short forms. Any
   other in a working copy is passed over, or refused if it isn't two letters.
 - Braille is uncontracted Unified English Braille, with no capitals or accents. You're warned of any

@@ -1,10 +1,13 @@
 // Finds where two features are too close for a finger to tell apart. Features that meet, as rooms
-// do at a shared wall, are meant to, so it's only the gaps that count.
+// do at a shared wall, are meant to, so it's mostly the gaps that count.
 import ../geometry/plane { Segment, Vec }
 import ./features { Feature }
 
 // This is no more than any line's width, so no crossing can slip between two samples.
 const sample_step = 10.0
+
+// A route that touches a line for longer than this has lost a whole dash in it.
+const longest_touch = 100.0
 
 // The tightest place between two parts, or between one and itself. `gap` is the bare paper there.
 pub data Pinch { a: Int, b: Int, at: Vec, gap: F64 }
@@ -37,12 +40,27 @@ fn tightest(a: Feature, b: Feature, spacing: F64) -> Pinch? {
     return Pinch { ..join, gap: 0.0 }
   }
 
+  if (a.role == :route or b.role == :route) and long_touch(joins) is some(join) {
+    return Pinch { ..join, gap: 0.0 }
+  }
+
   // Lines that meet are bound to be close there, and only count if they're slow to part.
   meetings = joins.map(it => it.at) + stops
   near
     .filter(it => 0.0 < it.gap < spacing)
     .sorted_by(it => it.gap)
     .first_where(it => meetings.all(meeting => meeting.distance_to(it.at) > 2.0 * (it.gap + ink)))
+}
+
+// The joins come in order along a line, so a jump between two of them begins a new stretch.
+fn long_touch(joins: [Pinch]) -> Pinch? {
+  var start = 0
+  for index in 1..joins.size {
+    if joins[index].at.distance_to(joins[index - 1].at) > 2.0 * sample_step { start = index }
+    if joins[index].at.distance_to(joins[start].at) > longest_touch { return joins[index] }
+  }
+
+  none
 }
 
 fn bridges_between(a: Feature, b: Feature, reach: F64) -> List<Segment> {

@@ -145,13 +145,12 @@ fn meeting_place(small: Feature, large: Feature) -> Vec? {
 }
 
 fn about_pinch(pinch: Pinch, source: Drawing) -> Warning {
-  names = "{source.describe(pinch.a)} and {source.describe(pinch.b)}"
-  message = if pinch.a == pinch.b {
-    "{source.describe(pinch.a)} comes within {millimetres(pinch.gap)} of itself."
-  } else if pinch.gap > 0.0 {
-    "{names} are {millimetres(pinch.gap)} apart."
-  } else {
-    "{names} overlap."
+  (a, b) = (source.describe(pinch.a), source.describe(pinch.b))
+  message = match (pinch.a == pinch.b, pinch.gap > 0.0) {
+    (false, true) => "{a} and {b} are {millimetres(pinch.gap)} apart."
+    (false, false) => "{a} and {b} overlap."
+    (true, true) => "{a} comes within {millimetres(pinch.gap)} of itself."
+    (true, false) => "{a} runs back over itself."
   }
 
   Warning { kind: :crowded, message, parts: [pinch.a, pinch.b], at: pinch.at }

@@ -24,6 +24,8 @@ test "a crowded pair is given with its gap" {
   expect about(["area rect 0 0 50 50 Hall", "wall line 53,0 53,50"])
     == ["Hall and Wall 2 are 1.7 mm apart."]
   expect about(["wall line 0,0 50,0 50,3 0,3"]) == ["Wall 1 comes within 1.4 mm of itself."]
+  expect about(["route line 0,0 50,0 9,0 Way"]) == ["Way runs back over itself."]
+  expect about(["route line 9,0 9,120 50,120 Way"]) == ["Way and Wall 2 overlap."]
 }
 
 test "an area may be too thin for a finger, or too small for its texture" {
