@@ -57,3 +57,8 @@ test "whatever the braille leaves out is reported" {
   name = "a/".repeat(60)
   expect about(["area rect 0 0 50 50 {name}"]) == ["“{name}” is cut short."]
 }
+
+test "a doorway that's drawn across its wall is as wide as the gap that it cuts" {
+  expect about(["wall line 0,20 100,20", "doorway line 50,10 50,30"])
+    == ["Doorway 2 is 2.4 mm wide."]
+}
