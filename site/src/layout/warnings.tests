@@ -62,3 +62,21 @@ test "a doorway that's drawn across its wall is as wide as the gap that it cuts"
   expect about(["wall line 0,20 100,20", "doorway line 50,10 50,30"])
     == ["Doorway 2 is 2.4 mm wide."]
 }
+
+test "a doorway is called narrow just when the gap on the sheet is" (
+  degrees: u16,
+  length: u8,
+  finger_spacing: drawing.FingerSpacing,
+) {
+  arm = Vec.toward(F64(degrees).to_radians()) * (F64(length % 20) + 0.5) / 2.0
+  door = "doorway line {50.0 - arm.x},{120.0 - arm.y} {50.0 + arm.x},{120.0 + arm.y}"
+  source = Drawing { ..drawing_of([door, ruler]), finger_spacing }
+  layout = Plan(source)
+  [left, right] = layout.diagram.raised.strokes else panic("the wall isn't in two")
+  spare = right.from.x - left.to.x - left.width - finger_spacing * 10
+
+  // The ends of the wall are rounded to the sheet's unit.
+  if spare.abs() > 1 {
+    expect find(source, layout).any(it => it.kind == :narrow_door) == (spare < 0)
+  }
+}
