@@ -52,6 +52,15 @@ pub fn Band.crossing(self, segment: Segment) -> (F64, F64)? {
   if enters < leaves { (enters, leaves) } else { none }
 }
 
+// If a segment crosses the band, this is how it would if it ran on both ways.
+pub fn Band.chord(self, segment: Segment) -> Segment? {
+  _ = try @crossing(segment)
+  extra = segment.direction() * (@length() + @width())
+  longer = Segment(segment.from - extra, segment.to + extra)
+  (enters, leaves) = try @crossing(longer)
+  longer.part(enters, leaves)
+}
+
 // The fractions between which `start + change * fraction` is within `limit` of zero.
 fn within(start: F64, change: F64, limit: F64) -> (F64, F64)? {
   if change == 0.0 {

@@ -9,6 +9,7 @@ import ./crowding { Pinch }
 import ./features { Feature }
 import ./legend_pages
 import ./pages
+import ./pen
 import ./plan { Plan }
 
 // Fewer marks than this don't feel like a pattern.
@@ -19,7 +20,7 @@ pub table Kind | title: Str                 | advice: Str {
   no_room      | "No room for a key"        | "Try larger paper, or drop something near it."
   crowded      | "Too close"                | "Drop something there, or try larger paper."
   too_small    | "Too small"                | "Make it a landmark, or try larger paper."
-  narrow_door  | "Narrow doorway"           | "Try larger paper."
+  narrow_door  | "Narrow doorway"           | "Draw it along its wall, or try larger paper."
   idle_door    | "Stray doorway"            | "Keep the wall that it's in, or drop it."
   unnamed      | "No name"                  | "Name it, or drop it."
   wording      | "Missing from the braille" | "Word it another way."
@@ -200,12 +201,11 @@ fn door_fault(feature: Feature, layout: Plan, spacing: F64) -> (Kind, Text)? {
   if feature.role != :doorway { return none }
 
   opening = feature.opening()
-  opens_wall = layout.around.all.any(
-    it => it.has_walls() and it.outline.any(edge => opening.crossing(edge) is not none)
-  )
-  if not opens_wall { return (:idle_door, "opens no wall") }
+  walls = layout.around.all.filter(it => it.has_walls()).flat_map(it => it.outline)
+  cuts = walls.filter_map(edge => opening.chord(edge))
+  widest = cuts.max_by(cut => cut.length()) else return (:idle_door, "opens no wall")
 
-  width = Band.covering(feature.outline).length().round()
+  width = max(widest.length() - F64(pen.width(:wall)), 0.0).round()
   if width < spacing { (:narrow_door, "is {millimetres(width)} wide") } else { none }
 }
 
