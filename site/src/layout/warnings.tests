@@ -80,3 +80,10 @@ test "a doorway is called narrow just when the gap on the sheet is" (
     expect find(source, layout).any(it => it.kind == :narrow_door) == (spare < 0)
   }
 }
+
+test "a hall's corridor that falls between two rows of dots is reported" {
+  hall = "area polygon 0,0 50,0 50,20 200,20 200,26 50,26 50,50 0,50 Hall"
+  dots = Plan(drawing_of([hall, ruler])).diagram.raised.strokes.filter(it => it.width == 20)
+  expect dots.all(dot => dot.from.x < 700)
+  expect about([hall]) == ["Hall has a stretch with no texture."]
+}
