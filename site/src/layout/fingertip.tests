@@ -138,3 +138,21 @@ test "a narrow room has the legend's texture or a warning, whatever its shape an
   source = corridor(shape, texture.raised[each(0..6)])
   expect_textures_as_in_legend(source, Plan(source))
 }
+
+test "a room's arm has its texture all the way along, or else a warning that points into it" {
+  (top, width, drop) = (10 + each(0..4), each(4, 6, 8, 10, 14), each(0, 4, 60))
+  arm = "40,{top} 140,{top + drop} 140,{top + drop + width} 40,{top + width}"
+  source = corridor("polygon 0,0 40,0 {arm} 40,40 0,40", texture.raised[each(0..6)])
+  layout = Plan(source)
+
+  // The drawing's corner is 19 mm across the sheet, and 36.5 mm down it.
+  start = Vec(590.0, 365.0 + F64(top * 10 + width * 5))
+  middle = Segment(start, start + Vec(1000.0, F64(drop * 10)))
+  marks = marks_in(layout, 0).map(line_of)
+  farthest = middle.samples(20.0).filter_map(at => marks.map(it => it.distance_to(at)).min()).max()
+    else panic("the room has no marks")
+  places = warnings.find(source, layout).filter(it => it.message.ends_with("with no texture."))
+  expect farthest < 320.0 or places.size == 1
+  expect farthest > 150.0 or places.is_empty()
+  expect places.all(it => it.at is some(at) and middle.distance_to(at) <= F64(width * 5))
+}
