@@ -69,7 +69,8 @@ printed sheet by touch, so have a braille reader try your first one.
   their keys tell them apart.
 - Where an area is too narrow to catch a grid's lines both ways, each line gets a crossbar, or else is
   left out. You're warned of an area that has fewer than three marks, where level or slanting lines
-  count once however they're cut. A thin arm of a larger area may be left bare with no warning.
+  count once however they're cut. You're also warned if some of an area, such as a thin arm, is more
+  than 20 to 30 mm from all of its marks.
 - Two labels that clash get one warning, however many of their areas touch. The list stops after 30
   warnings, or after the last clash if that's later, and **Show more** lists the next 30.
 - Two features are *crowded* if there's bare paper between them, but less than the finger spacing.

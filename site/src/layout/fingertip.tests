@@ -151,7 +151,7 @@ test "a room's arm has its texture all the way along, or else a warning that poi
   marks = marks_in(layout, 0).map(line_of)
   farthest = middle.samples(20.0).filter_map(at => marks.map(it => it.distance_to(at)).min()).max()
     else panic("the room has no marks")
-  places = warnings.find(source, layout).filter(it => it.message.ends_with("with no texture."))
+  places = warnings.find(source, layout).filter(it => it.kind == :bare)
   expect farthest < 320.0 or places.size == 1
   expect farthest > 150.0 or places.is_empty()
   expect places.all(it => it.at is some(at) and middle.distance_to(at) <= F64(width * 5))

@@ -1,19 +1,25 @@
 // Turns a texture into real strokes. A fill pattern would be less work, but then the sheet couldn't
 // check that the texture keeps away from the braille.
 import ../geometry/band { Band }
-import ../geometry/grid { Rect }
+import ../geometry/grid { Point, Rect }
 import ../geometry/plane { Segment, Vec }
 import ../rules/sheet { Sheet, Stroke, clearance }
 import ../rules/texture { Texture }
 import ./features { Feature }
 import ./pen
 import ./placing { Surroundings, Tag }
+import ./regions { Regions }
 
 // A texture stops this far short of a line, so that the line can be followed.
 const margin = 15
 
 // A piece of line that's shorter than this would feel like a dot.
 const shortest = 15.0
+
+// A place is bare if there's no mark within four tiles of it, which is about 20 mm.
+const tile_size = 50
+const nearby_tiles = [0, -1, 1, -2, 2, -3, 3, -4, 4]
+const quarters = [Vec(-0.25, -0.25), Vec(0.25, -0.25), Vec(-0.25, 0.25), Vec(0.25, 0.25)]
 
 // Parallel lines, which are `pitch` apart.
 type Ruling { along: Vec, pitch: F64 }
@@ -187,14 +193,16 @@ fn margins_of(feature: Feature) -> List<Band> {
   }
 }
 
-// Returns how many marks there was room for.
+// How many marks a region had room for, and a place in it that's far from all of them, if any is.
+pub data Coverage { marks: Int, bare_spot: Vec? }
+
 pub fn fill(
   edit page: Sheet,
   region: Feature,
   of: Texture,
   around: Surroundings,
   tags: [Tag],
-) -> Int {
+) -> Coverage {
   claim page.words == old page.words
 
   reach = region.bounds.grown(4 * margin)
@@ -216,7 +224,31 @@ pub fn fill(
     if page.draw(stroke) { drawn.push(stroke) }
   }
 
-  mark_count(of, drawn)
+  Coverage { marks: mark_count(of, drawn), bare_spot: bare_spot(region, around.regions, drawn) }
+}
+
+// The sheet is cut into tiles, since measuring to every mark from every place would be slow.
+fn bare_spot(region: Feature, regions: Regions, drawn: [Stroke]) -> Vec? {
+  lines = drawn.map(it => Segment(Vec.of(it.from), Vec.of(it.to)))
+  marked = Set.of(lines.flat_map(line => line.samples(F64(tile_size))).map(tile_at))
+  Rect { left, top, right, bottom } = region.bounds
+  for y in top / tile_size..=bottom.ceil_div(tile_size) {
+    for x in left / tile_size..=right.ceil_div(tile_size) {
+      if has_mark_near(Point { x, y }, marked) { continue }
+      places = quarters.map(offset => (Vec(F64(x), F64(y)) + offset) * F64(tile_size))
+      if places.first_where(it => regions.part_at(it) == region.part) is some(spot) { return spot }
+    }
+  }
+
+  none
+}
+
+fn tile_at(place: Vec) -> Point { (place / F64(tile_size)).point() }
+
+fn has_mark_near(tile: Point, marked: Set<Point>) -> Bool {
+  nearby_tiles.any(down => {
+    nearby_tiles.any(across => marked.has(Point { x: tile.x + across, y: tile.y + down }))
+  })
 }
 
 // One line doesn't make a pattern, however many pieces it's cut into.

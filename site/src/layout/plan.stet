@@ -5,7 +5,7 @@ import ../rules/drawing { Drawing }
 import ../rules/legend { Entry, Legend }
 import ../rules/texturing { Border, Texturing }
 import ./features { Feature }
-import ./hatching
+import ./hatching { Coverage }
 import ./legend_pages { Row, Swatch, keys_of, keys_on }
 import ./pages { Page }
 import ./placing { Surroundings, Tag }
@@ -31,8 +31,8 @@ pub type Plan {
   // For each border, two regions that meet there, by their places in the stack.
   pub readonly contacts: Map<Border, (Int, Int)>,
 
-  // How many marks of texture each region got, by its part.
-  pub readonly mark_counts: Map<Int, Int>,
+  // How well its texture covers each region, by its part.
+  pub readonly coverage: Map<Int, Coverage>,
 }
   claim every border, pair in @contacts { promises.lies_between(border, pair, @around.regions) }
 
@@ -79,10 +79,10 @@ pub fn Plan.new(source: Drawing) -> Plan {
   }
 
   tags = placing.place_keys(edit diagram.raised, around, keys)
-  var mark_counts = Map<Int, Int>()
+  var coverage = Map<Int, Coverage>()
   for region in around.regions.stack {
     fill = fills.textures[region.label]
-    mark_counts[region.part] = hatching.fill(edit diagram.raised, region, fill, around, tags)
+    coverage[region.part] = hatching.fill(edit diagram.raised, region, fill, around, tags)
   }
 
   rows = legend_rows(keys, source, all, fills)
@@ -92,7 +92,7 @@ pub fn Plan.new(source: Drawing) -> Plan {
     for edit page in sheets { page.captions.clear() }
   }
 
-  Plan { diagram, legend: sheets, rows, around, tags, texturing: fills, contacts, mark_counts }
+  Plan { diagram, legend: sheets, rows, around, tags, texturing: fills, contacts, coverage }
 }
 
 pub fn Plan.pages(self) -> List<Page> { [@diagram] + @legend }

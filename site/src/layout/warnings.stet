@@ -20,6 +20,7 @@ pub table Kind | title: Str                 | advice: Str {
   no_room      | "No room for a key"        | "Try larger paper, or drop something near it."
   crowded      | "Too close"                | "Drop something there, or try larger paper."
   too_small    | "Too small"                | "Make it a landmark, or try larger paper."
+  bare         | "Left bare"                | "Try fine dots, or larger paper."
   narrow_door  | "Narrow doorway"           | "Draw it along its wall, or try larger paper."
   idle_door    | "Stray doorway"            | "Keep the wall that it's in, or drop it."
   unnamed      | "No name"                  | "Name it, or drop it."
@@ -120,6 +121,7 @@ fn other_warnings(source: Drawing, layout: Plan) -> List<Warning> {
   thin = layout.around.regions.stack.filter(it => room_across(it) < spacing).map(it => it.part)
   pinches.filter(it => it.a != it.b or not thin.has(it.a)).map(it => about_pinch(it, source))
     + layout.around.all.flat_map(feature => about_feature(feature, source, layout))
+    + layout.around.regions.stack.filter_map(region => about_bare_spot(region, source, layout))
     + about_wording(source, layout)
 }
 
@@ -193,8 +195,17 @@ fn area_fault(feature: Feature, layout: Plan, spacing: F64) -> (Kind, Text)? {
   if inside < spacing { return (:too_small, "is {millimetres(inside)} across") }
 
   is_smooth = layout.texturing.textures[feature.label] == :smooth
-  if is_smooth or layout.mark_counts[feature.part] >= least_marks { return none }
+  if is_smooth or layout.coverage[feature.part].marks >= least_marks { return none }
   (:too_small, "has no room for its texture")
+}
+
+// An area that has hardly any marks is either smooth or too small, and that has its own warning.
+fn about_bare_spot(region: Feature, source: Drawing, layout: Plan) -> Warning? {
+  coverage = layout.coverage[region.part]
+  if coverage.marks < least_marks { return none }
+
+  message = "{source.describe(region.part)} has a stretch with no texture."
+  Warning { kind: :bare, message, parts: [region.part], at: try coverage.bare_spot }
 }
 
 fn door_fault(feature: Feature, layout: Plan, spacing: F64) -> (Kind, Text)? {
