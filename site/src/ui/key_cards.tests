@@ -1,5 +1,5 @@
 import test_tabs { BrowserTab, css, open_tab }
-import ./steps { clinic_keys, keys_shown, messages }
+import ./steps { clinic_keys, keys_shown, messages, open_sample }
 
 with test_tabs
 
@@ -50,4 +50,32 @@ test "choices follow a part that's renamed, even by way of another's name" {
   expect tab.value("Texture for Stairs hall") == "smooth"
     and tab.value("Key for Stairs hall") == "xx"
   expect tab.value("Texture for Stairs") == "rows"
+}
+
+test "a dropped part keeps its texture when its twin is renamed" {
+  tab = open_tab("/")
+  tab.type("Texture for Exam room", "Grid")
+  tab.click("Keep part 6")
+  tab.type("Name of part 5", "Office")
+  tab.click("Keep part 6")
+  expect tab.value("Texture for Exam room") == "grid"
+}
+
+test "a name that's cleared and typed again has its texture back" {
+  tab = open_tab("/")
+  open_sample(tab, "Mill Park")
+  tab.type("Texture for Pond", "Grid")
+  tab.type("Name of part 3", "")
+  tab.focus("Title")
+  tab.type("Name of part 3", "Pond")
+  expect tab.value("Texture for Pond") == "grid"
+}
+
+test "a part that's kept again doesn't take back a key that has gone to another" {
+  tab = open_tab("/")
+  enter_key(tab, "Toilet", "zz")
+  tab.click("Keep part 4")
+  enter_key(tab, "Hall", "zz")
+  tab.click("Keep part 4")
+  expect tab.value("Key for Hall") == "zz" and tab.value("Key for Toilet") == "to"
 }
