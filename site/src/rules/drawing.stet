@@ -93,6 +93,15 @@ pub fn Drawing.describe(self, index: Int) -> Text {
 // Nobody names a part that they don't want, so this keeps it too. If no other part has either name,
 // the key and the texture that were chosen for it come along.
 pub fn Drawing.rename(edit self, index: Int, name: Str) {
+  // Every other part keeps its choices, even if it's dropped, and the new name isn't stripped of
+  // any.
+  claim every other in 0..@parts.size {
+    other == index or has_same_choices(self, old self, @parts[other].label())
+  }
+
+  claim if (old @textures).has(legend.label_of(name)) { @textures.has(legend.label_of(name)) }
+  claim if (old @keys).has(legend.label_of(name)) { @keys.has(legend.label_of(name)) }
+
   (before, after) = (@parts[index].label(), legend.label_of(name))
   @parts[index].name = name
   @parts[index].is_kept = true
@@ -101,6 +110,20 @@ pub fn Drawing.rename(edit self, index: Int, name: Str) {
 
   move_wish(edit @textures, before, after)
   move_wish(edit @keys, before, after)
+}
+
+spec fn has_same_choices(a: Drawing, b: Drawing, label: Str) -> Bool {
+  a.textures.get(label) == b.textures.get(label) and a.keys.get(label) == b.keys.get(label)
+}
+
+// With none, the page chooses the key.
+pub fn Drawing.choose_key(edit self, label: Str, wish: Key?) {
+  claim @keys.get(label) == wish
+
+  // No other label can come back and take it.
+  claim every other, key in @keys { other == label or wish != key }
+
+  set_wish(edit @keys, label, wish)
 }
 
 fn move_wish<T: Copy>(edit wishes: Map<Text, T>, from: Str, to: Str) {

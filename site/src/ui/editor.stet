@@ -108,4 +108,4 @@ pub fn set_texture(label: Str, wish: Texture?) {
   change(it => drawing.set_wish(edit it.textures, label, wish))
 }
 
-pub fn set_key(label: Str, wish: Key?) { change(it => drawing.set_wish(edit it.keys, label, wish)) }
+pub fn set_key(label: Str, wish: Key?) { change(it => it.choose_key(label, wish)) }
