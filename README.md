@@ -79,6 +79,9 @@ printed sheet by touch, so have a braille reader try your first one.
   10 mm is reported too, since its dashes are lost there.
 - A key is two letters, with a dot in the bottom row, and isn't one of braille's short forms. Any
   other in a working copy is passed over, or refused if it isn't two letters.
+- A key or a texture that's chosen by hand belongs to its name, even while that's dropped. It follows a
+  part that's renamed, unless another part has either name. Giving a key to one name takes it from any
+  dropped one.
 - Braille is uncontracted Unified English Braille, with no capitals or accents. You're warned of any
   other character that's left out, and of a name that's cut off at four lines.
 - A drawing may have 500 shapes. With hundreds kept at once, each change takes seconds.

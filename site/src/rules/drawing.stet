@@ -105,8 +105,10 @@ pub fn Drawing.rename(edit self, index: Int, name: Str) {
   (before, after) = (@parts[index].label(), legend.label_of(name))
   @parts[index].name = name
   @parts[index].is_kept = true
-  sharers = @parts.count(it => it.is_kept and (it.label() == before or it.label() == after))
-  if sharers > 1 or after.is_empty() { return }
+  if after.is_empty() { return }
+  for other, part in @parts {
+    if other != index and (part.label() == before or part.label() == after) { return }
+  }
 
   move_wish(edit @textures, before, after)
   move_wish(edit @keys, before, after)
@@ -123,12 +125,12 @@ pub fn Drawing.choose_key(edit self, label: Str, wish: Key?) {
   // No other label can come back and take it.
   claim every other, key in @keys { other == label or wish != key }
 
+  @keys.retain((_, key) => wish != key)
   set_wish(edit @keys, label, wish)
 }
 
 fn move_wish<T: Copy>(edit wishes: Map<Text, T>, from: Str, to: Str) {
-  wish = wishes.swap_remove(from)
-  set_wish(edit wishes, to, wish)
+  if wishes.swap_remove(from) is some(wish) { wishes[to] = wish }
 }
 
 pub fn set_wish<T: Copy>(edit wishes: Map<Text, T>, label: Str, wish: T?) {
