@@ -79,3 +79,11 @@ test "the page fits a phone" {
   tab.click("Keep all")
   expect not tab.overflows_horizontally(css("html"))
 }
+
+test "a slip in the Samples menu doesn't cost the work that's open" {
+  tab = open_tab("/")
+  tab.type("Name of part 1", "Lounge")
+  open_sample(tab, "Mill Park")
+  tab.reload()
+  expect tab.value("Name of part 1") == "Lounge"
+}
