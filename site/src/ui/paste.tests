@@ -73,3 +73,22 @@ test "a photo is refused" {
   drop_file(tab, [0xff, 0xd8, 0xff])
   expect tab.is_visible("That file isn't SVG or text. A photo or a PDF has to be traced first.")
 }
+
+type Source = sample | shapes | file
+
+test "however a drawing is opened, work is only saved over once that's agreed" {
+  set_time_limit(120s)
+  tab = open_tab("/")
+  tab.click("Drop all")
+  work = tab.stored(:local, "drawing")
+  match each(Source.sample, Source.shapes, Source.file) {
+    :sample => open_sample(tab, "New flat")
+    :shapes => paste(tab, "rect 0 0 5 5")
+    :file => drop_file(tab, "rect 0 0 5 5")
+  }
+
+  expect tab.stored(:local, "drawing") == work
+  answer = each("Keep this one", "Replace")
+  tab.click(answer)
+  expect (tab.stored(:local, "drawing") == work) == (answer == "Keep this one")
+}
