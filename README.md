@@ -19,7 +19,8 @@ Open a sample, or use **Paste shapes** for SVG or for lines such as `rect 0 0 40
 4. **Check it** against your client's finger spacing. Trouble spots are ringed on the sheet.
 
 Print on swell paper at 100%, or download a PDF or SVGs. "Fit to page" would change the size of the
-braille. The browser keeps the open drawing, and a downloaded working copy keeps any other.
+braille. The browser keeps the open drawing, and the page asks before it opens another over your work.
+A downloaded working copy keeps any other.
 
 ## The rules
 

@@ -40,6 +40,7 @@ test "opening a sample can be undone, and work outlasts a reload" {
   tab = open_tab("/")
   tab.type("Name of part 1", "Lounge")
   open_sample(tab, "Mill Park")
+  tab.click("Replace")
   tab.click("Undo")
   tab.reload()
   expect tab.value("Name of part 1") == "Lounge"

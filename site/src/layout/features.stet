@@ -142,7 +142,8 @@ fn open_doorways(edit features: List<Feature>) {
 fn stop_routes_at_landmarks(edit features: List<Feature>) {
   claim are_same_parts(features, old features)
 
-  symbols = features.filter(it => it.role == :landmark).map(it => Band.of(it.bounds.grown(symbol_margin)))
+  symbols =
+    features.filter(it => it.role == :landmark).map(it => Band.of(it.bounds.grown(symbol_margin)))
   for edit feature in features {
     if feature.role == :route {
       feature.lines = feature.outline.flat_map(edge => band.rub_out(edge, symbols))

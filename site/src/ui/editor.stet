@@ -1,6 +1,7 @@
 // The drawing that's open, what follows from it, and every way to change it.
 import storage
 import extra/undo
+import widgets/dialog
 import ../layout/plan { Plan }
 import ../layout/warnings
 import ../rules/drawing { Drawing, FingerSpacing, Paper, Role, Scale }
@@ -68,7 +69,21 @@ fn restore(version: Drawing) {
   @saved.set(version)
 }
 
-pub fn open(other: Drawing) {
+// The browser keeps only the open drawing, and Undo doesn't outlast the tab. So this asks first,
+// unless there's just an untouched sample to lose.
+pub action open(other: Drawing) {
+  restart if running
+
+  if Sample.all.all(it => it.open().with_setup_of(@current) != @current) {
+    is_agreed = await dialog.confirm(
+      "Replace the drawing that's open?",
+      detail: "The browser keeps only one. To come back to this one later, download a working copy first.",
+      accept: "Replace",
+      decline: "Keep this one",
+    )
+    if not is_agreed { return }
+  }
+
   change(it => it = other)
   @selected = []
 }

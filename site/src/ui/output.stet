@@ -46,12 +46,14 @@ fn download_working_copy() {
 }
 
 pub view OutputButtons() {
-  <menus.Menu disabled={editor.is_blank}>
+  <menus.Menu>
     view label() { <Icon name={icons.download}/>"Download" }
-    <menus.MenuItem on.click={download_pdf()}>"PDF of the diagram and legend"</menus.MenuItem>
-    <menus.MenuItem on.click={download_svg(editor.layout.diagram, @file_name)}>
-      "SVG of the diagram"
-    </menus.MenuItem>
+    if not editor.is_blank {
+      <menus.MenuItem on.click={download_pdf()}>"PDF of the diagram and legend"</menus.MenuItem>
+      <menus.MenuItem on.click={download_svg(editor.layout.diagram, @file_name)}>
+        "SVG of the diagram"
+      </menus.MenuItem>
+    }
     for index, sheet in editor.layout.legend key index {
       <menus.MenuItem on.click={download_svg(sheet, "{@file_name} legend {index + 1}")}>
         "SVG of legend page {index + 1}"

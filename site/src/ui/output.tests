@@ -107,5 +107,9 @@ test "printing asks first only if there are warnings, and needs something to pri
   expect tab.is_visible("Print with 2 warnings?")
   tab.click("Print anyway")
   tab.click("Drop all")
-  expect tab.is_disabled("Print") and tab.is_disabled("Download")
+  expect tab.is_disabled("Print")
+  tab.click("Download")
+  expect tab.is_visible("Working copy, to open later")
+  expect not tab.is_visible("PDF of the diagram and legend")
+  expect not tab.is_visible("SVG of the diagram")
 }
