@@ -52,3 +52,13 @@ test "jumbled markup is read or refused, and never panics" (picks: List<u8>) {
   parts = shapes.to_parts(read(source).shapes) catch _ { return }
   expect not parts.is_empty()
 }
+
+// There are four rooms, in two rows, and each is 50 wide.
+fn names_with(writing: Str) -> List<Text> {
+  rooms = List.filled_by(4, i => "<rect x='{i % 2 * 50}' y='{i / 2 * 50}' width='50' height='50'/>")
+  read("<svg>{rooms.join("")}{writing}</svg>").shapes.map(it => it.name)
+}
+
+test "writing that has a place for each letter names the room that it's in" {
+  expect names_with("<text x='60 65 70' y='10'>Gym</text>") == ["", "Gym", "", ""]
+}
