@@ -62,3 +62,26 @@ fn names_with(writing: Str) -> List<Text> {
 test "writing that has a place for each letter names the room that it's in" {
   expect names_with("<text x='60 65 70' y='10'>Gym</text>") == ["", "Gym", "", ""]
 }
+
+test "writing names the room that it starts in, however its place is given" {
+  room = each(0..4)
+  var on_text = "", on_span = ""
+  for (axis, at) in [("x", room % 2 * 50 + 30), ("y", room / 2 * 50 + 30)] {
+    attributes = [
+      " {axis}='{at}'",
+      " {axis}='{at}px, {at + 4}px'",
+      " d{axis}='{at}'",
+      " {axis}='{at - 35}' d{axis}='35 1'",
+    ][each(0..4)]
+    if each(true, false) { on_text.add(attributes) } else { on_span.add(attributes) }
+  }
+
+  var expected = List.filled(4, Text(""))
+  expected[room] = "Gym"
+  expect names_with("<text{on_text}> <tspan{on_span}>Gym</tspan></text>") == expected
+}
+
+test "writing whose place can't be worked out names nothing" {
+  writing = each("<text x='75%' y='9'>Gym</text>", "<text><textPath>Gym</textPath></text>")
+  expect names_with(writing) == ["", "", "", ""]
+}
