@@ -11,7 +11,8 @@ type Found { shape: Shape, title: Text, writing: Text = "", id: Text }
 
 type Element { name: Text, transform: Transform, is_hidden: Bool, first_found: Int }
 
-type Writing { at: Vec, text: Text }
+// `at` is none if its place can't be worked out.
+type Writing { at: Vec?, text: Text }
 
 type Reader {
   open: List<Element> = [],
@@ -19,6 +20,9 @@ type Reader {
   writings: List<Writing> = [],
   title: Text = "",
   skipped: Int = 0,
+
+  // Where the latest writing was put, before its transform.
+  cursor: Vec? = none,
 }
 
 // `skipped` counts the things that would show in a browser, but couldn't be read as shapes.
@@ -65,10 +69,7 @@ fn hides(tag: Tag) -> Bool {
 
 // Returns false if the element can't be read.
 fn Reader.collect(edit self, tag: Tag, transform: Transform) -> Bool {
-  if tag.name == "text" { @writings.push(Writing { at: transform.origin, text: "" }) }
-  if tag.name is "text" | "tspan" and tag.get("y") is not none and pair(tag, "x", "y") is some(at) {
-    @writings.push(Writing { at: transform.apply(at), text: "" })
-  }
+  if tag.name is "text" | "tspan" | "textpath" { @place_writing(tag, transform) }
 
   title = tag.get("aria-label") else tag.get("inkscape:label") else tag.get("data-name") else ""
   for shape in outlines(tag) else return false {
@@ -77,6 +78,29 @@ fn Reader.collect(edit self, tag: Tag, transform: Transform) -> Bool {
   }
 
   true
+}
+
+fn Reader.place_writing(edit self, tag: Tag, transform: Transform) {
+  @cursor = moved(if tag.name == "text" { Vec(0, 0) } else { @cursor }, tag)
+
+  // A span with no `y` of its own goes on with the writing before it.
+  has_begun = @writings.last() is some(last) and not last.text.is_blank()
+  if tag.name == "tspan" and tag.get("y") is none and has_begun { return }
+  @writings.push(Writing { at: @cursor.map(at => transform.apply(at)), text: "" })
+}
+
+fn moved(cursor: Vec?, tag: Tag) -> Vec? {
+  if tag.name == "textpath" { return none }
+  from = try cursor
+  at = Vec(try first_length(tag, "x", from.x), try first_length(tag, "y", from.y))
+  at + Vec(try first_length(tag, "dx", 0.0), try first_length(tag, "dy", 0.0))
+}
+
+// Writing may have a length for each letter. One in ems only moves it by a line or so.
+fn first_length(tag: Tag, name: Str, otherwise: F64) -> F64? {
+  lengths = (tag.get(name) else "").replace(",", " ")
+  first = lengths.words().list().first() else return otherwise
+  if first.ends_with("em") { otherwise } else { pixels(first) }
 }
 
 fn outlines(tag: Tag) -> List<Shape>? {
@@ -97,10 +121,9 @@ fn outlines(tag: Tag) -> List<Shape>? {
 
 fn pair(tag: Tag, x: Str, y: Str) -> Vec? { Vec(try length(tag, x), try length(tag, y)) }
 
-fn length(tag: Tag, name: Str) -> F64? {
-  text = (tag.get(name) else "0").trim()
-  (text.strip_suffix("px") else text).to_float()
-}
+fn length(tag: Tag, name: Str) -> F64? { pixels((tag.get(name) else "0").trim()) }
+
+fn pixels(text: Str) -> F64? { (text.strip_suffix("px") else text).to_float() }
 
 // Editors make up ids such as "rect812", which would be no use as names.
 fn spoken_id(tag: Tag) -> Text {
@@ -128,7 +151,8 @@ fn Reader.share_out_writing(edit self) {
   closed = List.filled_by(rims.size, index => index).filter(index => @found[index].shape.is_closed)
   small_first = closed.sorted_by(index => plane.area(rims[index]))
   for writing in @writings {
-    owner = small_first.first_where(index => plane.encloses(rims[index], writing.at)) else continue
+    at = writing.at else continue
+    owner = small_first.first_where(index => plane.encloses(rims[index], at)) else continue
     @found[owner].writing.add(writing.text)
   }
 }
