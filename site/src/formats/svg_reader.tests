@@ -85,3 +85,7 @@ test "writing whose place can't be worked out names nothing" {
   writing = each("<text x='75%' y='9'>Gym</text>", "<text><textPath>Gym</textPath></text>")
   expect names_with(writing) == ["", "", "", ""]
 }
+
+test "a transform in pixels moves a shape both ways" {
+  expect first_corners("<line x2='5' transform='translate(10px, 20px)'/>") == [(10, 20)]
+}
