@@ -89,3 +89,28 @@ test "writing whose place can't be worked out names nothing" {
 test "a transform in pixels moves a shape both ways" {
   expect first_corners("<line x2='5' transform='translate(10px, 20px)'/>") == [(10, 20)]
 }
+
+// Each of these takes the origin to (96, 96).
+const moves = [
+  "transform='translate(96 96)'",
+  "transform='translate(96px,96px)'",
+  "transform='translate(1in, 1in)'",
+  "transform='rotate(180deg 48 48)'",
+  "transform='rotate(0.5turn) translate(-96 -96)'",
+  "transform='rotate(180)' transform-origin='48 48'",
+  "transform='rotate(180)' style='transform-origin: 48px 48px'",
+  "style='fill: red; transform: translate(96px, 96px)'",
+]
+
+test "however a shape is moved, it's in its true place or else is counted as left out" {
+  move = moves[each(0..moves.size)]
+  source = if each(true, false) { "<line x2='5' {move}/>" } else { "<g {move}><line x2='5'/></g>" }
+  expected: List<(Int, Int)> = if read(source).skipped == 1 { [] } else { [(96, 96)] }
+  expect first_corners(source) == expected
+}
+
+test "a style that moves nothing leaves a shape in" {
+  style = each("text-transform: uppercase", "transform: none", "transform-origin: center")
+  expect first_corners("<line x2='5' style='{style}'/>") == [(0, 0)]
+  expect first_corners("<svg style='transform: scale(2)'><line x2='5'/></svg>") == [(0, 0)]
+}
