@@ -87,7 +87,8 @@ printed sheet by touch, so have a braille reader try your first one.
   other character that's left out, and of a name that's cut off at four lines.
 - A drawing may have 500 shapes. With hundreds kept at once, each change takes seconds.
 - In an SVG, a hole becomes a shape of its own, and a rounded rectangle gets square corners. Images,
-  `<use>` and lengths in units other than pixels are left out, and the page says how many.
+  `<use>`, shapes that CSS moves and lengths in units other than pixels are left out, and the page says
+  how many.
 
 ## The code
 

@@ -40,12 +40,13 @@ fn end_of_integer(bytes: [u8], start: Int) -> Int {
 
 pub fn Numbers.pair(edit self) -> Vec? { Vec(try @number(), try @number()) }
 
-// Stops at the first thing that isn't a number, such as a unit.
-pub fn all_in(text: Str) -> List<F64> {
+// This is none if there's anything but numbers, such as a unit.
+pub fn all_in(text: Str) -> List<F64>? {
   var numbers = Numbers(text), found = List<F64>()
-  while numbers.number() is some(value) { found.push(value) }
+  while numbers.peek() is not none { found.push(try numbers.number()) }
 
   found
 }
 
-expect all_in("1.5.5-2, +3e1 4em") == [1.5, 0.5, -2.0, 30.0, 4.0]
+expect (all_in("1.5.5-2, +3e1 4") else []) == [1.5, 0.5, -2.0, 30.0, 4.0]
+expect all_in("1 4em") is none

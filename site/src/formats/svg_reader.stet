@@ -46,7 +46,7 @@ pub fn read(source: Str) -> Picture {
 }
 
 fn Reader.enter(edit self, tag: Tag) {
-  own = svg_transform.read(tag.get("transform") else "")
+  own = own_transform(tag)
   transform = (@open.last()?.transform else Transform {}).after(own else Transform {})
   var is_hidden = (@open.last()?.is_hidden else false) or hides(tag)
   is_nested = tag.name == "svg" and @open.any(it => it.name == "svg")
@@ -65,6 +65,25 @@ fn hides(tag: Tag) -> Bool {
   tag.name is "defs" | "symbol" | "clippath" | "mask" | "pattern" | "marker" | "metadata"
     or tag.get("display") == "none"
     or (tag.get("style") else "").replace(" ", "").contains("display:none")
+}
+
+// CSS's transforms aren't followed. One on the whole picture does no harm.
+fn own_transform(tag: Tag) -> Transform? {
+  own = try svg_transform.read(tag.get("transform") else "")
+  pivot = styled(tag, "transform-origin") else tag.get("transform-origin") else "0"
+  is_at_origin = svg_numbers.all_in(pivot.replace("px", " "))?.all(it => it == 0.0) else false
+  is_plain =
+    (styled(tag, "transform") else "none") == "none" and (is_at_origin or own == Transform {})
+  if is_plain or tag.name == "svg" { own } else { none }
+}
+
+fn styled(tag: Tag, property: Str) -> Text? {
+  for declaration in (tag.get("style") else "").split(';') {
+    (name, some(value)) = declaration.cut(':') else continue
+    if name.trim() == property { return value.trim() }
+  }
+
+  none
 }
 
 // Returns false if the element can't be read.

@@ -21,7 +21,8 @@ pub fn read(text: Str) -> Transform? {
   var whole = Transform {}
   for call in text.split(')') {
     (name, some(arguments)) = call.cut('(') else continue
-    whole = whole.after(try read_one(name.replace(",", "").trim(), svg_numbers.all_in(arguments)))
+    numbers = try svg_numbers.all_in(arguments.replace("px", " ").replace("deg", " "))
+    whole = whole.after(try read_one(name.replace(",", "").trim(), numbers))
   }
 
   whole
