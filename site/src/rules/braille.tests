@@ -33,3 +33,5 @@ test "no line is too long" (text: Text, extra: u8) {
   width = 2 + Int(extra) % 20
   expect wrap(text, width).all(line => line.size <= width)
 }
+
+test "one and a half isn't a hundred and twelve" { expect spelled("1½") == spelled("1 1/2") }
