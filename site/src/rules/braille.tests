@@ -35,3 +35,15 @@ test "no line is too long" (text: Text, extra: u8) {
 }
 
 test "one and a half isn't a hundred and twelve" { expect spelled("1½") == spelled("1 1/2") }
+
+test "only a digit, a point or a comma can join two digits into one number" {
+  for code in 1..0x3400 {
+    between = "{Char(code)}"
+    if unicode.is_digit(Char(code)) or unicode.mark_category(Char(code)) is not none { continue }
+    if unicode.nfkd(between).bytes.all(it => it is '.' | ',') { continue }
+
+    written = spelled("7{between}7")
+    expect written.ends_with("⠼⠛") and written.size > "⠼⠛".size
+    expect not letters[..10].has(translate("7{between}7")[2])
+  }
+}
