@@ -13,23 +13,24 @@ const letters: List<Cell> = cells_of("1 12 14 145 15 124 1245 125 24 245")
   + cells_of("13 123 134 1345 135 1234 12345 1235 234 2345")
   + cells_of("136 1236 2456 1346 13456 1356")
 
+// U+2044 is the slash in a fraction such as ½.
 table punctuation(character: Char) -> Str? {
-  ','         => "2"
-  '.'         => "256"
-  ';'         => "23"
-  ':'         => "25"
-  '!'         => "235"
-  '?'         => "236"
-  '\'' or '’' => "3"
-  '-'         => "36"
-  '–' or '—'  => "6 36"
-  '/'         => "456 34"
-  '('         => "5 126"
-  ')'         => "5 345"
-  '&'         => "4 12346"
-  '+'         => "5 235"
-  '#'         => "456 1456"
-  else        => none
+  ','               => "2"
+  '.'               => "256"
+  ';'               => "23"
+  ':'               => "25"
+  '!'               => "235"
+  '?'               => "236"
+  '\'' or '’'       => "3"
+  '-'               => "36"
+  '–' or '—'        => "6 36"
+  '/' or '\u{2044}' => "456 34"
+  '('               => "5 126"
+  ')'               => "5 345"
+  '&'               => "4 12346"
+  '+'               => "5 235"
+  '#'               => "456 1456"
+  else              => none
 }
 
 // Reads a cell from its dot numbers, such as "145".
@@ -45,21 +46,43 @@ pub fn letter(character: u8) -> Cell {
 
 // Lowers the case, takes off the accents and leaves single spaces between the words.
 pub fn simplified(text: Str) -> Text {
-  var plain = ""
-  for character in unicode.lower(unicode.nfkd(text)).chars {
-    if unicode.mark_category(character) is none { plain.push_char(character) }
+  var plain = "", is_after_number = false, is_after_digit = false
+  for character in text.chars {
+    piece = unaccented("{character}")
+    if piece.is_empty() { continue }
+
+    // A sign such as ½ or ² is spelled with digits, which mustn't run into a number beside it.
+    (is_number, is_digit) = (piece.bytes.any(it => it.is_digit()), unicode.is_digit(character))
+    if is_number and is_after_number and not (is_digit and is_after_digit) { plain.add(" ") }
+    plain.add(piece)
+    (is_after_number, is_after_digit) = (is_number, is_digit)
   }
 
   plain.words().list().join(" ")
 }
 
+fn unaccented(text: Str) -> Text {
+  var plain = ""
+  for character in unicode.lower(unicode.nfkd(text)).chars {
+    if unicode.mark_category(character) is none { plain.push_char(character) }
+  }
+
+  plain
+}
+
 // A character that has no braille here is left out, and `unwritable` lists those.
 pub fn translate(text: Str) -> List<Cell> {
-  var cells = List<Cell>(), is_in_number = false
+  var cells = List<Cell>(), is_in_number = false, has_skipped = false
   for character in simplified(text).chars {
+    if not is_writable(character) {
+      has_skipped = true
+      continue
+    }
+
     match character {
       '0'..='9' => {
-        if not is_in_number { cells.push(number_sign) }
+        // What was left out came between two numbers, as in "3×4".
+        if not is_in_number or has_skipped { cells.push(number_sign) }
         cells.push(letters[(Int(character) - Int('0') + 9) % 10])
       }
       'a'..='z' => {
@@ -68,19 +91,24 @@ pub fn translate(text: Str) -> List<Cell> {
         cells.push(letters[Int(character) - Int('a')])
       }
       ' ' => cells.push(space)
-      else => cells.append(cells_of(punctuation(character) else continue))
+      else => cells.append(cells_of(punctuation(character) else panic("it's writable")))
     }
 
     is_in_number = character is '0'..='9' or (is_in_number and character is '.' | ',')
+    has_skipped = false
   }
 
   cells
 }
 
+fn is_writable(character: Char) -> Bool {
+  character is 'a'..='z' | '0'..='9' | ' ' or punctuation(character) is not none
+}
+
 pub fn unwritable(text: Str) -> Text {
   var missing = ""
   for character in simplified(text).chars {
-    if character is 'a'..='z' | '0'..='9' | ' ' or punctuation(character) is not none { continue }
+    if is_writable(character) { continue }
     if not missing.contains("{character}") { missing.push_char(character) }
   }
 
