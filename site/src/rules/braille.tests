@@ -47,3 +47,7 @@ test "only a digit, a point or a comma can join two digits into one number" {
     expect not letters[..10].has(translate("7{between}7")[2])
   }
 }
+
+test "a long run of characters that have no braille is wrapped in good time" {
+  expect wrap("1{"出".repeat(30_000)}2", 9).map(line => to_unicode(line)) == ["⠼⠁⠼⠃"]
+}
