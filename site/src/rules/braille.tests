@@ -51,3 +51,8 @@ test "only a digit, a point or a comma can join two digits into one number" {
 test "a long run of characters that have no braille is wrapped in good time" {
   expect wrap("1{"出".repeat(30_000)}2", 9).map(line => to_unicode(line)) == ["⠼⠁⠼⠃"]
 }
+
+test "a long text is wrapped in good time, whatever it's made of" {
+  piece = each("a", "7", "/", "½", "é", "\u{301}", "€", "出口", "出 ", "€\u{301}", "\u{200b}", "a€")
+  expect wrap(piece.repeat(20_000), 9).all(line => line.size <= 9)
+}
