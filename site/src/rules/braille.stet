@@ -71,9 +71,11 @@ fn unaccented(text: Str) -> Text {
 }
 
 // A character that has no braille here is left out, and `unwritable` lists those.
-pub fn translate(text: Str) -> List<Cell> {
+pub fn translate(text: Str) -> List<Cell> { spell(simplified(text)) }
+
+fn spell(plain: Str) -> List<Cell> {
   var cells = List<Cell>(), is_in_number = false, has_skipped = false
-  for character in simplified(text).chars {
+  for character in plain.trim().chars {
     if not is_writable(character) {
       has_skipped = true
       continue
@@ -122,14 +124,19 @@ pub fn wrap(text: Str, width: Int) -> List<List<Cell>> {
 
   var lines = List<Text>(), line = ""
   for word in simplified(text).words() {
-    if translate("{line} {word}").size > width { lines.push(replace(edit line, "")) }
+    if spell("{line} {word}").size > width { lines.push(replace(edit line, "")) }
     line.add(" ")
+    var has_skipped = false
     for character in word.chars {
-      if translate("{line}{character}").size > width { lines.push(replace(edit line, "")) }
+      // One character that's left out stands for a run of them, or a line could grow without end.
+      if has_skipped and not is_writable(character) { continue }
+      has_skipped = not is_writable(character)
+
+      if spell("{line}{character}").size > width { lines.push(replace(edit line, "")) }
       line.push_char(character)
     }
   }
 
   lines.push(line)
-  lines.map(each => translate(each)).filter(cells => not cells.is_empty())
+  lines.map(each => spell(each)).filter(cells => not cells.is_empty())
 }
