@@ -87,3 +87,10 @@ test "a hall's corridor that falls between two rows of dots is reported" {
   expect dots.all(dot => dot.from.x < 700)
   expect about([hall]) == ["Hall has a stretch with no texture."]
 }
+
+test "a title that fits the diagram, but not the legend's heading, is reported" {
+  title = "Rehabilitationseinrichtungen Verwaltungsgebäude Empfangsbereich Obergeschossplan"
+  source = Drawing { ..drawing_of(["area rect 0 0 9 9 Hall"]), title, is_landscape: false }
+  expect not pages.is_cut_off(source.page(), title, pages.margin)
+  expect messages(source) == ["“Key: {title}” is cut short."]
+}
