@@ -94,3 +94,27 @@ test "a title that fits the diagram, but not the legend's heading, is reported" 
   expect not pages.is_cut_off(source.page(), title, pages.margin)
   expect messages(source) == ["“Key: {title}” is cut short."]
 }
+
+test "braille is called cut short just when a page lacks some of it" {
+  (count, is_title) = (each(15..45), each(true, false))
+  (title, name) = if is_title {
+    ("qqqq ".repeat(count), "Hall")
+  } else {
+    ("Plan", "qqqq ".repeat(count))
+  }
+
+  source = Drawing {
+    ..drawing_of(["wall line 0,0 9,9 {name}"]),
+    title,
+    is_landscape: each(true, false),
+  }
+
+  layout = Plan(source)
+  sheets = if is_title { layout.pages() } else { copy layout.legend }
+  is_whole = sheets.all(sheet => {
+    words = sheet.raised.words.filter(word => word.cells.size > 2)
+    words.sum(word => word.cells.count(cell => cell == braille.letter('q'))) == 4 * count
+  })
+
+  expect find(source, layout).any(it => it.message.ends_with("is cut short.")) == not is_whole
+}
