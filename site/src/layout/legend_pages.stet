@@ -51,10 +51,12 @@ pub spec fn keys_on(page: Page) -> [[Cell]] {
 
 pub spec fn keys_of(rows: [Row]) -> [[Cell]] { rows.map(row => legend.spelled(row.key)[..]) }
 
+pub fn heading(title: Str) -> Text { if title.is_blank() { "Key" } else { "Key: {title}" } }
+
 pub fn lay_out(paper: Rect, title: Str, rows: [Row]) -> List<Page> {
   claim result.flat_map(page => keys_on(page)) == keys_of(rows)
 
-  (blank, top) = pages.with_heading(paper, if title.is_blank() { "Key" } else { "Key: {title}" })
+  (blank, top) = pages.with_heading(paper, heading(title))
   groups = paginate(paper, rows, paper.bottom - margin + 4 * mm - top)
   var sheets = List<Page>()
   for at, group in groups {

@@ -222,13 +222,22 @@ fn door_fault(feature: Feature, layout: Plan, spacing: F64) -> (Kind, Text)? {
 
 fn about_wording(source: Drawing, layout: Plan) -> List<Warning> {
   var found = List<Warning>()
-  for (text, left) in [(source.title, pages.margin)]
-      + layout.rows.map(row => (row.name, legend_pages.name_left)) {
+  names = layout.rows.map(row => row.name)
+  for text in [source.title] + names {
     missing = braille.unwritable(text)
     if not missing.is_empty() {
       found.push(Warning { kind: :wording, message: "“{text}” is written without {missing}." })
     }
+  }
 
+  // The legend's heading has the title in it, so it's the first to be cut.
+  heading = if layout.legend.is_empty() {
+    copy source.title
+  } else {
+    legend_pages.heading(source.title)
+  }
+
+  for (text, left) in [(heading, pages.margin)] + names.map(it => (it, legend_pages.name_left)) {
     if pages.is_cut_off(source.page(), text, left) {
       found.push(Warning { kind: :wording, message: "“{text}” is cut short." })
     }
