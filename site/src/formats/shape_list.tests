@@ -43,3 +43,7 @@ test "a short line along a room's edge is taken for a doorway, unless it says ot
   )
   expect parts.map(it => it.role) == [:area, :doorway, :wall, :wall, :wall]
 }
+
+test "shapes that were copied from a document may have no-break spaces" {
+  expect parts_of("\u{a0}rect\u{a0}0 0 5\u{a0}5 Hall") == parts_of("rect 0 0 5 5 Hall")
+}

@@ -37,3 +37,7 @@ test "a wish for a key that's easy to misread is passed over" {
 test "every key that can be given has dot 3 or dot 6" {
   expect readable_keys.all(key => spelled(key).any(cell => (cell & 0b100_100) != 0))
 }
+
+test "a no-break space doesn't make a name into another" {
+  expect keys_of(["Exam room", "Exam\u{a0}room", "Exam\u{2009} room"]) == ["er"]
+}
