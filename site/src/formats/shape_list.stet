@@ -1,5 +1,6 @@
 // Reads shapes that are typed one to a line, such as "rect 0 0 40 30 Kitchen". A line that begins
 // with a role, as in "doorway line 10,0 20,0", is kept from the start.
+import unicode
 import ../geometry/plane { Vec }
 import ../rules/drawing { Role }
 import ./shapes { Shape, Unreadable }
@@ -14,8 +15,8 @@ table Form | example: Str {
 pub fn read(text: Str) -> List<Shape> {
   var found = List<Shape>()
   for index, line in text.lines() {
-    if line.is_blank() or line.trim().starts_with("#") { continue }
-    found.push(read_line(line.words().list(), index + 1))
+    if line.is_blank() or unicode.trim(line).starts_with("#") { continue }
+    found.push(read_line(unicode.words(line), index + 1))
   }
 
   found

@@ -20,7 +20,7 @@ const short_forms = "ab ac af ag al bl cd ei fr gd hm ll lr pd qk sd td tm tn wd
 const alphabet = "abcdefghijklmnopqrstuvwxyz"
 
 // Names that differ only in capitals or spacing are one label.
-pub fn label_of(name: Str) -> Text { unicode.name_key(name).words().list().join(" ") }
+pub fn label_of(name: Str) -> Text { unicode.words(unicode.name_key(name)).join(" ") }
 
 pub data Entry { key label: Text, key: Key }
 
