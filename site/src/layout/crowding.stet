@@ -1,5 +1,6 @@
 // Finds where two features are too close for a finger to tell apart. Features that meet, as rooms
 // do at a shared wall, are meant to, so it's mostly the gaps that count.
+import ../geometry/grid { Rect }
 import ../geometry/plane { Segment, Vec }
 import ./features { Feature }
 
@@ -93,7 +94,7 @@ fn bridges_back(feature: Feature, reach: F64) -> List<Segment> {
   walk = Walk(feature)
   var bridges = List<Segment>()
   for leg in walk.legs {
-    facing = walk.legs.filter(it => it.line.gap_to(leg.line) < reach)
+    facing = walk.legs_near(leg.line, reach)
     for point in leg.line.samples(sample_step) {
       shortcuts = facing.filter_map(other => {
         bridge = Segment(point, other.line.nearest_to(point))
@@ -110,7 +111,15 @@ fn bridges_back(feature: Feature, reach: F64) -> List<Segment> {
 }
 
 // A finger's way along a feature, straight over any gaps. It has a `lap` if it ends where it began.
-type Walk { legs: List<Leg>, lap: F64? }
+type Walk {
+  legs: List<Leg>,
+  lap: F64?,
+
+  // The bounds of each batch of legs, since a traced outline has too many to compare every pair.
+  boxes: List<Rect>,
+}
+
+const legs_in_box = 16
 
 // `start` is how far the finger has come when it gets to this line.
 type Leg { line: Segment, start: F64 }
@@ -125,8 +134,25 @@ fn Walk.new(feature: Feature) -> Walk {
     travelled += line.length() + line.to.distance_to(next.from)
   }
 
+  var boxes = List<Rect>()
+  for batch in feature.lines.chunks(legs_in_box) {
+    boxes.push(plane.bounds_of(batch.flat_map(line => [line.from, line.to])))
+  }
+
   is_loop = feature.outline.first()?.from == feature.outline.last()?.to
-  Walk { legs, lap: if is_loop { travelled } else { none } }
+  Walk { legs, lap: if is_loop { travelled } else { none }, boxes }
+}
+
+fn Walk.legs_near(self, line: Segment, reach: F64) -> List<Leg> {
+  around = plane.bounds_of([line.from, line.to]).grown(reach.to_int_clamped() + 2)
+  var near = List<Leg>()
+  for index, box in @boxes {
+    if box.is_apart_from(around) { continue }
+    batch = @legs[index * legs_in_box..min((index + 1) * legs_in_box, @legs.size)]
+    near.append(batch.filter(it => it.line.gap_to(line) < reach))
+  }
+
+  near
 }
 
 fn Walk.between(self, one: F64, other: F64) -> F64 {
