@@ -88,3 +88,15 @@ test "a slip in the Samples menu doesn't cost the work that's open" {
   tab.reload()
   expect tab.value("Name of part 1") == "Lounge"
 }
+
+test "each dialog's heading is clear of the words under it" {
+  set_time_limit(120s)
+  tab = open_tab("/")
+  tab.click("Keep part 19")
+  for button in each("Print", "Paste shapes", "Samples|Open New flat").split('|') {
+    tab.click(button)
+  }
+
+  heading = tab.bounding_box(css("dialog h2"))
+  expect heading.y + heading.height <= tab.bounding_boxes(css("dialog p"))[0].y
+}

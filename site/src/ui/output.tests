@@ -113,12 +113,3 @@ test "printing asks first only if there are warnings, and needs something to pri
   expect not tab.is_visible("PDF of the diagram and legend")
   expect not tab.is_visible("SVG of the diagram")
 }
-
-test "a question's heading is clear of the words under it" {
-  set_time_limit(120s)
-  tab = open_tab("/")
-  tab.click("Keep part 19")
-  tab.click("Print")
-  (heading, words) = (tab.bounding_box(css("dialog h2")), tab.bounding_box(css("dialog p")))
-  expect heading.y + heading.height <= words.y
-}
