@@ -17,7 +17,8 @@
   :root { --desk: #262320; --key: #ffab80; --good: #9be0ae; --bad: #ffb4a8 }
 }
 
-h2 { display: flex; align-items: center; gap: 0.5rem; margin: 0; font: 700 1.15rem var(--font-heading) }
+h2 { display: flex; align-items: center; gap: 0.5rem; font: 700 1.15rem var(--font-heading) }
+main h2 { margin: 0 }
 
 .step {
   display: grid;
