@@ -13,7 +13,13 @@ fn expect_rules(source: Drawing) {
   fingertip.expect_textures_as_in_legend(source, plan)
   fingertip.expect_neighbors_told_apart(source, plan)
   fingertip.expect_keys_at_their_parts(source, plan)
+
+  // No claim says that a part's line reaches the sheet, or that ink stays on the paper.
+  lines = plan.around.all.flat_map(feature => feature.strokes())
+  expect plan.diagram.raised.strokes[..lines.size] == lines
   for page in [plan.diagram] + plan.legend {
+    ends = page.raised.strokes.flat_map(it => [Vec.of(it.from), Vec.of(it.to)])
+    expect ends.is_empty() or source.page().grown(-60).encloses(plane.bounds_of(ends))
     for dot in page.raised.words.flat_map(word => word.dots()) {
       expect page.raised.strokes.all(it => {
         Segment(Vec.of(it.from), Vec.of(it.to)).distance_to(Vec.of(dot))

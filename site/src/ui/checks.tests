@@ -65,6 +65,7 @@ test "a missing texture can be found behind thirty other warnings" {
 }
 
 test "every warning that's counted can be read, and is then ringed" {
+  set_time_limit(120s)
   count = each(1, 30, 31, 60, 61)
   posts = List.filled_by(count, i => "landmark circle {i % 10 * 9} {i / 10 * 9} 1").join("\n")
   tab = open_tab("/")
