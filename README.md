@@ -45,8 +45,8 @@ The page draws everything from `Plan.new`, so its claims, in layout/plan.stet, a
   ink that's given to the screen and the files has all of a sheet's lines and dots, and nothing else.
 - *Checked at run time:* the sheet keeps that distance by checking each word and stroke as it's added.
   A texture's mark that it refuses is left out. Any other refusal would be a bug, and panics.
-- *Only tested:* that the cells spell the right thing, and that the screen, the printout and the files
-  show that ink at its true size.
+- *Only tested:* that the cells spell the right thing, that each part's line is on the sheet and within
+  the paper, and that the screen, the printout and the files show that ink at its true size.
 
 **Every key is unique and appears once in the legend.**
 - *Proved:* each kept part that has a name has just one row in the legend, and each row has a kept
@@ -58,9 +58,29 @@ The page draws everything from `Plan.new`, so its claims, in layout/plan.stet, a
 - *Only tested:* which names count as one label, that a named part gets a key or else a warning, that
   its key is in it or beside it, and that a row's name and swatch are drawn beside its key.
 
+It's also proved that renaming a part leaves the key and the texture that were chosen for every other
+part, and that choosing a key takes it out of every other name's choices. That a chosen key is then the
+one in the legend is only tested.
+
 The other warnings, the readers of both formats, undo, saving and all that the views do are only
 tested. The proofs are about calls that return, and don't rule out a panic. Nobody has yet read a
 printed sheet by touch, so have a braille reader try your first one.
+
+## Questions for the owner
+
+In each of these the page gives no warning today.
+
+- **Should a key's lead line count as crowding?** It may pass within half a millimetre of another line,
+  and touch one in its first 4 mm. Keeping it a finger away would leave more parts with no key.
+- **Should two walls that merge be reported?** Walls and areas' edges whose ink touches are taken for one
+  wall, which suits a plan with thick walls. But a passage under about 1.5 mm vanishes, and so does a rail
+  along a wall.
+- **Should a name that's on two kinds of part show both in the legend?** Its row has one swatch, an
+  area's if it has one. So the symbol of a landmark with a room's name isn't explained.
+- **Should a hole in an SVG's shape stay a hole?** It becomes a part with the same name, so a courtyard
+  gets its building's texture unless it's kept and renamed.
+- **Should a symbol that's used again be reported?** A fifth name's landmarks have the first's symbol,
+  and only their keys differ.
 
 ## What the brief left open
 
@@ -78,6 +98,7 @@ printed sheet by touch, so have a braille reader try your first one.
   Where lines meet, a gap only counts if it's over twice its own width from there, as in a slit or a very
   sharp corner. A line that doubles back can crowd itself. A route that touches any line for over
   10 mm is reported too, since its dashes are lost there.
+- A doorway is as wide as the gap that it cuts, so one that's drawn across its wall is narrow.
 - A key is two letters, with a dot in the bottom row, and isn't one of braille's short forms. Any
   other in a working copy is passed over, or refused if it isn't two letters.
 - A key or a texture that's chosen by hand belongs to its name, even while that's dropped. It follows a
@@ -85,7 +106,8 @@ printed sheet by touch, so have a braille reader try your first one.
   dropped one.
 - Braille is uncontracted Unified English Braille, with no capitals or accents. You're warned of any
   other character that's left out, and of a name that's cut off at four lines.
-- A drawing may have 500 shapes. With hundreds kept at once, each change takes seconds.
+- A drawing may have 500 shapes. With hundreds kept at once, or thousands of corners, each change takes
+  seconds. Pasted shapes may have 20,000 corners, but a working copy isn't held to that.
 - In an SVG, a hole becomes a shape of its own, and a rounded rectangle gets square corners. Images,
   `<use>`, shapes that CSS moves and lengths in units other than pixels are left out, and the page says
   how many.
