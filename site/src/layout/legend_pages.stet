@@ -51,7 +51,9 @@ pub spec fn keys_on(page: Page) -> [[Cell]] {
 
 pub spec fn keys_of(rows: [Row]) -> [[Cell]] { rows.map(row => legend.spelled(row.key)[..]) }
 
-pub fn heading(title: Str) -> Text { if title.is_blank() { "Key" } else { "Key: {title}" } }
+pub fn heading(title: Str) -> Text {
+  if title.is_blank() { "Key" } else { "Key: {title}" }
+}
 
 pub fn lay_out(paper: Rect, title: Str, rows: [Row]) -> List<Page> {
   claim result.flat_map(page => keys_on(page)) == keys_of(rows)
