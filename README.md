@@ -66,38 +66,31 @@ The other warnings, the readers of both formats, undo, saving and all that the v
 tested. The proofs are about calls that return, and don't rule out a panic. Nobody has yet read a
 printed sheet by touch, so have a braille reader try your first one.
 
-## Questions for the owner
-
-In each of these the page gives no warning today.
-
-- **Should a key's lead line count as crowding?** It may pass within half a millimetre of another line,
-  and touch one in its first 4 mm. Keeping it a finger away would leave more parts with no key.
-- **Should two walls that merge be reported?** Walls and areas' edges whose ink touches are taken for one
-  wall, which suits a plan with thick walls. But a passage under about 1.5 mm vanishes, and so does a rail
-  along a wall.
-- **Should a name that's on two kinds of part show both in the legend?** Its row has one swatch, an
-  area's if it has one. So the symbol of a landmark with a room's name isn't explained.
-- **Should a hole in an SVG's shape stay a hole?** It becomes a part with the same name, so a courtyard
-  gets its building's texture unless it's kept and renamed.
-- **Should a symbol that's used again be reported?** A fifth name's landmarks have the first's symbol,
-  and only their keys differ.
-
 ## What the brief left open
 
 - Regions *touch* if they overlap, if one lies directly in the other, or if the gap between them is
   under the finger spacing. Where they overlap, the smaller is on top. An area with no name is smooth.
 - There are six raised textures and four symbols. With more labels than that, some are used again, and
-  their keys tell them apart.
+  their keys tell them apart. Each name whose landmarks have an earlier name's symbol gets one "Same
+  symbol" warning, which is ringed at its first landmark. Landmarks with no name use up a symbol too, but
+  are only warned of as having no name.
+- A name has one row in the legend, with a swatch for each kind of kept part that has the name. They're
+  at full size, one under another and at least 4 mm apart, with the key and the name beside the first. A
+  row is never split between pages.
 - Where an area is too narrow to catch a grid's lines both ways, each line gets a crossbar, or else is
   left out. You're warned of an area that has fewer than three marks, where level or slanting lines
   count once however they're cut. You're also warned if some of an area, such as a thin arm, is more
-  than 20 to 30 mm from all of its marks.
+  than 20 to 30 mm from all of its marks. A shorter bare stretch gets no warning.
 - Two labels that clash get one warning, however many of their areas touch. The list stops after 30
   warnings, or after the last clash if that's later, and **Show more** lists the next 30.
 - Two features are *crowded* if there's bare paper between them, but less than the finger spacing.
   Where lines meet, a gap only counts if it's over twice its own width from there, as in a slit or a very
   sharp corner. A line that doubles back can crowd itself. A route that touches any line for over
   10 mm is reported too, since its dashes are lost there.
+- A key's lead line doesn't count as crowding. It may pass within half a millimetre of another line, and
+  touch one in its first 4 mm.
+- Walls and areas' edges whose ink touches are one wall. So a passage under about 1.5 mm vanishes with no
+  warning, and so does a rail along a wall.
 - A doorway is as wide as the gap that it cuts, so one that's drawn across its wall is narrow.
 - A key is two letters, with a dot in the bottom row, and isn't one of braille's short forms. Any
   other in a working copy is passed over, or refused if it isn't two letters.
@@ -108,9 +101,12 @@ In each of these the page gives no warning today.
   other character that's left out, and of a name that's cut off at four lines.
 - A drawing may have 500 shapes. With hundreds kept at once, or thousands of corners, each change takes
   seconds. Pasted shapes may have 20,000 corners, but a working copy isn't held to that.
-- In an SVG, a hole becomes a shape of its own, and a rounded rectangle gets square corners. Images,
-  `<use>`, shapes that CSS moves and lengths in units other than pixels are left out, and the page says
-  how many.
+- In an SVG, a rounded rectangle gets square corners. Images, `<use>`, shapes that CSS moves and lengths
+  in units other than pixels are left out, and the page says how many.
+- A *hole*, such as a courtyard, is a closed piece of an SVG's path that lies wholly inside another closed
+  piece of that path, even if it touches that one's edge. It's a part of its own, and only writing inside
+  it can name it. Kept with no name, it's smooth. **If it's dropped, the building covers it,** texture
+  and all.
 
 ## The code
 
