@@ -114,3 +114,18 @@ test "a style that moves nothing leaves a shape in" {
   expect first_corners("<line x2='5' style='{style}'/>") == [(0, 0)]
   expect first_corners("<svg style='transform: scale(2)'><line x2='5'/></svg>") == [(0, 0)]
 }
+
+fn names_in(source: Str) -> List<Text> { read(source).shapes.map(it => it.name) }
+
+const old_layers = `<svg><style>.a, .old { display: none }</style>` + """
+  <rect width="130" height="120"/><rect x="130" width="129" height="120"/>
+  <text x="30" y="50">Office</text><text x="160" y="50">Gym</text>
+  <g class="layer old"><rect id="Cupboard" x="5" y="90" width="20" height="20"/><text x="30" y="70">Kitchen</text></g>
+  <g visibility="hidden"><rect id="Lift" x="220" y="90" width="20" height="20"/><text x="160" y="70">Store</text></g></svg>
+  """
+
+test "a layer that's hidden by a class or by visibility gives no parts and no names" {
+  expect names_in(old_layers) == ["Office", "Gym"] and read(old_layers).skipped == 0
+  with_lift = old_layers.replace(`id="Lift"`, `id="Lift" visibility="visible"`)
+  expect names_in(with_lift) == ["Office", "Gym", "Lift"] and read(with_lift).skipped == 0
+}
