@@ -129,3 +129,86 @@ test "a layer that's hidden by a class or by visibility gives no parts and no na
   with_lift = old_layers.replace(`id="Lift"`, `id="Lift" visibility="visible"`)
   expect names_in(with_lift) == ["Office", "Gym", "Lift"] and read(with_lift).skipped == 0
 }
+
+// Each is an element's attributes and a style sheet, which between them declare `name: value`.
+fn ways_to_declare(name: Str, value: Str, class: Str) -> List<(Text, Text)> {
+  (plain, classed) = ("{name}:{value}", "class='layer\t{class}'")
+  [
+    ("{name}='{value}'", ""),
+    ("style='{plain}'", ""),
+    ("style='fill: red;\n{name.upper_ascii()} :\t{value.upper_ascii()} !important;'", ""),
+    (classed, ".{class}\{{plain}\}"),
+    (classed, ".x,\n.{class} , g > .y \{ content: '\}'; {name}: /* for now */ {value} \}"),
+    (classed, "<![CDATA[ @import 'a.css'; @font-face \{ src: url(a) \} .{class} \{ {plain} \} ]]>"),
+    (classed, "@media screen \{ .{class} \{ {plain} \} \}"),
+  ]
+}
+
+fn any_hiding() -> (Text, Text) {
+  (name, value) = each(("display", "none"), ("visibility", "hidden"), ("visibility", "collapse"))
+  ways_to_declare(name, value, "Old")[each(0..7)]
+}
+
+// Attributes go in place of the star.
+const things = [
+  "<rect id='Lift' x='5' y='5' width='9' height='9' */>",
+  "<path d='M1 1h5v5z' *><title>Lift</title></path>",
+  "<text x='9' y='9' *>Lift<tspan>shaft</tspan></text>",
+  "<text x='9' y='9'><tspan *>Lift</tspan></text>",
+  "<image href='a.png' */>",
+  "<g style='transform: scale(2)'><circle r='2'/></g>",
+  "<svg *><circle r='2'/></svg>",
+]
+
+fn in_office(markup: Str, sheet: Str) -> Picture {
+  (style, office) = ("<defs><style>{sheet}</style></defs>", "<rect width='50' height='50'/>")
+  body = "{office}{markup}<text x='20' y='20'>Office</text>"
+  read(if each(true, false) { "<svg>{style}{body}</svg>" } else { "<svg>{body}{style}</svg>" })
+}
+
+test "whatever is hidden, in whichever way, might as well not be there" {
+  (attributes, sheet) = any_hiding()
+  thing = things[each(0..things.size)]
+  markup = if thing.has('*') and each(true, false) {
+    thing.replace("*", attributes)
+  } else {
+    inherited = each("", "visibility='inherit'", "style='visibility: unset' display='inline'")
+    "<g {attributes}><a>{thing.replace("*", inherited)}</a></g>"
+  }
+
+  expect in_office(markup, sheet) == read("<rect id='Office' width='50' height='50'/>")
+}
+
+test "what's made visible in a hidden group is read as usual, unless the group isn't displayed" {
+  (hiding, sheet) = any_hiding()
+  (showing, more) = ways_to_declare("visibility", "visible", "new")[each(0..7)]
+  thing = things.filter(it => it.has('*'))[each(0..6)]
+  is_displayed = not "{hiding}{sheet}".lower_ascii().contains("display")
+  expect in_office("<g {hiding}>{thing.replace("*", showing)}</g>", sheet + more)
+    == in_office(if is_displayed { thing.replace("*", "") } else { "" }, "")
+}
+
+test "what's made visible in a hidden group that can't be placed is counted" {
+  group = "<g visibility='hidden' style='transform: scale(2)'>"
+  picture = read("<svg>{group}<circle r='1'/><circle r='2' visibility='visible'/></g></svg>")
+  expect picture.shapes.is_empty() and picture.skipped == 1
+}
+
+test "where declarations disagree, the one that a browser follows decides" {
+  (name, off, on) = each(("display", "none", "inline"), ("visibility", "hidden", "visible"))
+  (loser, winner) = each((off, on), (on, off))
+  (lose, win) = ("{name}: {loser}", "{name}: {winner}")
+  (attributes, sheet) = [
+    ("{name}='{loser}'", ".a \{{win}\}"),
+    ("{name}='{loser}' style='{win}'", ".a \{{lose}\}"),
+    ("style='{lose}; {win}'", ""),
+    ("style='{win} !important; {lose}'", ".a \{{lose} !important\}"),
+    ("style='{lose}'", ".a \{{win} ! important\} .b \{{lose}\}"),
+    ("", ".a \{{lose}\} .b \{{win}\}"),
+    ("", ".a \{{lose}\} .b \{{lose}\}</style><style>.a \{{win}\}"),
+    ("", ".a \{{win}\} @media print \{ .a \{{lose}\} \}</style><style media='print'>.a \{{lose}\}"),
+    ("{name}='{winner}'", ".A, .ab, .c .a, .a.c, .a:hover, a \{{lose}\} /* .a \{{lose}\} */"),
+  ][each(0..9)]
+  picture = read("<svg><style>{sheet}</style><circle r='1' class='a b' {attributes}/></svg>")
+  expect picture.shapes.is_empty() == (winner == off)
+}
