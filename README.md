@@ -103,6 +103,11 @@ printed sheet by touch, so have a braille reader try your first one.
   seconds. Pasted shapes may have 20,000 corners, but a working copy isn't held to that.
 - In an SVG, a rounded rectangle gets square corners. Images, `<use>`, shapes that CSS moves and lengths
   in units other than pixels are left out, and the page says how many.
+- What an SVG hides with `display: none` or `visibility: hidden`, its own or a group's, gives no part and
+  no name, and isn't counted as left out. A child's `visibility: visible` undoes a group's `visibility`.
+  These are read from attributes, from `style`, and from a style sheet's rules for plain class names such
+  as `.a, .b`, and are ranked as in a browser. **No other selector is followed,** so what `#old` or `g.old`
+  hides still comes in. Nor are linked sheets, or rules inside anything but an `@media` for every screen.
 - A *hole*, such as a courtyard, is a closed piece of an SVG's path that lies wholly inside another closed
   piece of that path, even if it touches that one's edge. It's a part of its own, and only writing inside
   it can name it. Kept with no name, it's smooth. **If it's dropped, the building covers it,** texture

@@ -4,17 +4,29 @@ import ../geometry/plane { Vec }
 import ./shapes { Shape }
 import ./svg_numbers
 import ./svg_path
+import ./svg_style { StyleSheet }
 import ./svg_transform { Transform }
 
 // Of these, a shape's own title names it best, then any text that's written in it, and then its id.
 type Found { shape: Shape, title: Text, writing: Text = "", id: Text }
 
-type Element { name: Text, transform: Transform, is_hidden: Bool, first_found: Int }
+type Element {
+  name: Text,
+  first_found: Int,
+
+  // This is none if the place of what's in it can't be worked out.
+  transform: Transform?,
+
+  // Nothing in an element that's left out is read. What's in an invisible one may be made visible.
+  is_left_out: Bool,
+  is_visible: Bool,
+}
 
 // `at` is none if its place can't be worked out.
 type Writing { at: Vec?, text: Text }
 
 type Reader {
+  sheet: StyleSheet,
   open: List<Element> = [],
   found: List<Found> = [],
   writings: List<Writing> = [],
@@ -29,8 +41,9 @@ type Reader {
 pub data Picture { title: Text = "", shapes: List<Shape>, skipped: Int = 0 }
 
 pub fn read(source: Str) -> Picture {
-  var reader = Reader {}
-  for token in html.tokens(source) {
+  tokens = html.tokens(source)
+  var reader = Reader { sheet: StyleSheet(tokens) }
+  for token in tokens {
     match token {
       :start(tag) => reader.enter(tag)
       :end(name) =>
@@ -46,25 +59,41 @@ pub fn read(source: Str) -> Picture {
 }
 
 fn Reader.enter(edit self, tag: Tag) {
-  own = own_transform(tag)
-  transform = (@open.last()?.transform else Transform {}).after(own else Transform {})
-  var is_hidden = (@open.last()?.is_hidden else false) or hides(tag)
-  is_nested = tag.name == "svg" and @open.any(it => it.name == "svg")
+  transform = @transform_of(tag)
+  is_visible = @is_visible(tag)
+  var is_left_out = (@open.last()?.is_left_out else false) or not @is_displayed(tag)
   first_found = @found.size
-  if not is_hidden and (own is none or is_nested or not @collect(tag, transform)) {
-    @skipped += 1
-    is_hidden = true
+  if not is_left_out {
+    // Invisible writing still has a place, from which a visible span of it goes on.
+    if tag.name is "text" | "tspan" | "textpath" { @place_writing(tag, transform) }
+    if is_visible and not (transform is some(known) and @collect(tag, known)) {
+      @skipped += 1
+      is_left_out = true
+    }
   }
 
   if not tag.is_self_closing {
-    @open.push(Element { name: tag.name, transform, is_hidden, first_found })
+    @open.push(Element { name: tag.name, first_found, transform, is_left_out, is_visible })
   }
 }
 
-fn hides(tag: Tag) -> Bool {
-  tag.name is "defs" | "symbol" | "clippath" | "mask" | "pattern" | "marker" | "metadata"
-    or tag.get("display") == "none"
-    or (tag.get("style") else "").replace(" ", "").contains("display:none")
+fn Reader.is_displayed(self, tag: Tag) -> Bool {
+  tag.name is not "defs" | "symbol" | "clippath" | "mask" | "pattern" | "marker" | "metadata"
+    and @sheet.value(tag, "display") != "none"
+}
+
+fn Reader.is_visible(self, tag: Tag) -> Bool {
+  match @sheet.value(tag, "visibility") {
+    "hidden" | "collapse" => false
+    "visible" | "initial" => true
+    else => @open.last()?.is_visible else true
+  }
+}
+
+fn Reader.transform_of(self, tag: Tag) -> Transform? {
+  if tag.name == "svg" and @open.any(it => it.name == "svg") { return none }
+  outer = if @open.last() is some(parent) { try parent.transform } else { Transform {} }
+  outer.after(try own_transform(tag))
 }
 
 // CSS's transforms aren't followed. One on the whole picture does no harm.
@@ -88,8 +117,6 @@ fn styled(tag: Tag, property: Str) -> Text? {
 
 // Returns false if the element can't be read.
 fn Reader.collect(edit self, tag: Tag, transform: Transform) -> Bool {
-  if tag.name is "text" | "tspan" | "textpath" { @place_writing(tag, transform) }
-
   title = tag.get("aria-label") else tag.get("inkscape:label") else tag.get("data-name") else ""
   for shape in outlines(tag) else return false {
     points = shape.points.map(point => transform.apply(point))
@@ -99,13 +126,16 @@ fn Reader.collect(edit self, tag: Tag, transform: Transform) -> Bool {
   true
 }
 
-fn Reader.place_writing(edit self, tag: Tag, transform: Transform) {
+fn Reader.place_writing(edit self, tag: Tag, transform: Transform?) {
   @cursor = moved(if tag.name == "text" { Vec(0, 0) } else { @cursor }, tag)
 
   // A span with no `y` of its own goes on with the writing before it.
   has_begun = @writings.last() is some(last) and not last.text.is_blank()
   if tag.name == "tspan" and tag.get("y") is none and has_begun { return }
-  @writings.push(Writing { at: @cursor.map(at => transform.apply(at)), text: "" })
+  @writings.push(Writing {
+    at: if @cursor is some(at) { transform?.apply(at) } else { none },
+    text: "",
+  })
 }
 
 fn moved(cursor: Vec?, tag: Tag) -> Vec? {
@@ -152,7 +182,8 @@ fn spoken_id(tag: Tag) -> Text {
 }
 
 fn Reader.hear(edit self, text: Str) {
-  if @open.last()?.is_hidden != false { return }
+  element = @open.last() else return
+  if element.is_left_out or not element.is_visible { return }
 
   if @open is [.., owner, inner] and inner.name == "title" {
     match owner.name {

@@ -45,6 +45,8 @@ const scraps = [
   "<svg>", "</svg>", "<g transform='scale(1e200)'>", "<g transform='scale(0)'>", "</g>", "<title>",
   "</title>", "<text>", "<tspan y='1'>", "</text>", "é", "<rect width='5' height='5'>", "</rect>",
   "<path d='M0 0A1e-300 1 0 0 0 1e9 5z'/>", "<path d='M0 0A1e300 1e300 0 1 0 1 0'/>", "<circle/>",
+  "<style>", "</style>", ".a\{display:none", "@media all\{", "\}", "<g class='a'>",
+  "<text visibility='hidden'>", "<tspan visibility='visible'>",
 ]
 
 test "jumbled markup is read or refused, and never panics" (picks: List<u8>) {

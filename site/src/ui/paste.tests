@@ -46,6 +46,16 @@ test "pasted SVG is ready to pick from, and the page says what it left out" {
   expect keys_shown(tab) == "gy"
 }
 
+test "what an SVG hides isn't offered, and isn't said to be left out" {
+  tab = open_tab("/")
+  paste(
+    tab,
+    `<svg><style>.old { display: none }</style><rect id="Gym" width="9" height="9"/>`
+      + `<circle class="old" r="3"/><image visibility="hidden" href="a.png"/></svg>`,
+  )
+  expect tab.is_visible("0 of 1 kept") and not tab.screen().contains("Left out")
+}
+
 test "a mistake changes nothing, and what was typed is still there later" {
   tab = open_tab("/")
   paste(tab, "\nrect 1 2")
