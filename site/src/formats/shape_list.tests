@@ -47,3 +47,13 @@ test "a short line along a room's edge is taken for a doorway, unless it says ot
 test "shapes that were copied from a document may have no-break spaces" {
   expect parts_of("\u{a0}rect\u{a0}0 0 5\u{a0}5 Hall") == parts_of("rect 0 0 5 5 Hall")
 }
+
+test "a mistyped point is refused, and a name may still begin with a number" {
+  polygon = "Line 1 should look like “polygon 0,0 40,0 20,30 Lawn”."
+  expect complaint("area polygon 0,0 100,0 100,60 50,60 50 120 0,120 Hall") == polygon
+  expect complaint("area polygon 0,0 90,0 90,60 50.60 0,60 Hall") == polygon
+  expect complaint("route line 0,0 100,0 100 60 Route")
+    == "Line 1 should look like “line 0,0 40,0 40,30 Fence”."
+  expect parts_of("area polygon 0,0 90,0 90,60 101 Office").map(it => (it.name, it.corners.size))
+    == [("101 Office", 3)]
+}
