@@ -57,3 +57,30 @@ test "a mistyped point is refused, and a name may still begin with a number" {
   expect parts_of("area polygon 0,0 90,0 90,60 101 Office").map(it => (it.name, it.corners.size))
     == [("101 Office", 3)]
 }
+
+// These are slips for the point 5,-1.5.
+const slips = [
+  "5 -1.5", "5, -1.5", "5 ,-1.5", "5 , -1.5", "5.-1.5", "5;-1.5", "5-1.5", "S,-1.5", "5",
+]
+
+test "whichever point is mistyped, the line is refused and no corner is lost" {
+  var points: List<Text> = ["0,0", "9,0", "9.5,9", "-4,+9", "0,1e1"]
+  (index, slip) = (each(0..5), slips[each(0..slips.size)])
+  points[index] = slip
+
+  // At the very end, only two numbers can be told from the start of a name.
+  if index == 4 and slip != slips[0] { points.push("1,1") }
+  line = "{each("line", "area polygon")} {points.join(" ")} {each("", "Hall", "101 Office")}"
+  expect complaint("rect 0 0 5 5\n{line}").starts_with("Line 2 should look like")
+}
+
+test "a name that couldn't be a point is kept whole" {
+  name = each("7", "101 Office", "Room 1 2", "1st 2nd", "2 B 3", "Rooms 1, 2", "Tea,coffee", "A,1")
+  shape = each("line 0,0 9,0 9,9", "polygon 0,0 9,0 9,9")
+  expect parts_of("{shape} {name}").map(it => (it.name, it.corners.size)) == [(Text(name), 3)]
+}
+
+test "a rect or a circle may have any name" {
+  name = each("1 2 Hall", "Rooms 1,2")
+  expect parts_of("{each("rect 0 0 5 5", "circle 0 0 5")} {name}")[0].name == name
+}
