@@ -99,6 +99,9 @@ printed sheet by touch, so have a braille reader try your first one.
   dropped one.
 - Braille is uncontracted Unified English Braille, with no capitals or accents. You're warned of any
   other character that's left out, and of a name that's cut off at four lines.
+- A pasted line or polygon is refused, with its line's number, if what follows its points begins with two
+  numbers or has a point such as `0,60` anywhere in it, since a point was probably mistyped. "101 Office"
+  is still a name, and any name at all can be typed in the list of parts.
 - A drawing may have 500 shapes. With hundreds kept at once, or thousands of corners, each change takes
   seconds. Pasted shapes may have 20,000 corners, but a working copy isn't held to that.
 - In an SVG, a rounded rectangle gets square corners. Images, `<use>`, shapes that CSS moves and lengths

@@ -65,5 +65,14 @@ fn read_points(words: [Str], least: Int) -> (List<Vec>, Int)? {
     points.push(Vec(x, try after.to_float()))
   }
 
-  if points.size >= least { (points, points.size) } else { none }
+  if points.size < least or has_stray_point(words[points.size..]) { return none }
+  (points, points.size)
 }
+
+// Whether what would be the name has a point in it, or begins with one that has lost its comma.
+fn has_stray_point(words: [Str]) -> Bool {
+  (words is [x, y, ..] and are_numbers(x, y))
+    or words.any(word => word.cut(',') is (before, some(after)) and are_numbers(before, after))
+}
+
+fn are_numbers(x: Str, y: Str) -> Bool { x.to_float() is not none and y.to_float() is not none }

@@ -66,6 +66,13 @@ test "a mistake changes nothing, and what was typed is still there later" {
   expect tab.value("Shapes") == "\nrect 1 2"
 }
 
+test "a mistyped point leaves the open drawing as it was" {
+  tab = open_tab("/")
+  paste(tab, "route line 0,0 100,0 100 60 Route")
+  expect tab.is_visible("Line 1 should look like “line 0,0 40,0 40,30 Fence”.")
+  expect keys_shown(tab) == clinic_keys
+}
+
 test "a working copy brings everything back" {
   tab = open_tab("/")
   tab.type("Finger spacing", "7")
