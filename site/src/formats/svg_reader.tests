@@ -214,3 +214,11 @@ test "where declarations disagree, the one that a browser follows decides" {
   picture = read("<svg><style>{sheet}</style><circle r='1' class='a b' {attributes}/></svg>")
   expect picture.shapes.is_empty() == (winner == off)
 }
+
+test "a shape that's sized only by CSS is counted as left out" {
+  picture = read("""
+    <svg><rect id="Hall" width="130" height="120"/><rect id="Gym" x="130" style="width:129px;height:120px"/></svg>
+    """)
+  expect picture.skipped == 1
+  expect shapes.to_parts(picture.shapes).map(it => it.name) == ["Hall"]
+}
