@@ -222,3 +222,34 @@ test "a shape that's sized only by CSS is counted as left out" {
   expect picture.skipped == 1
   expect shapes.to_parts(picture.shapes).map(it => it.name) == ["Hall"]
 }
+
+test "whichever of a shape's sizes only CSS gives, by whatever selector, it's counted" {
+  (element, size, others) = each(
+    ("rect", "width", "height='9'"),
+    ("rect", "height", "width='9'"),
+    ("circle", "r", ""),
+    ("ellipse", "rx", "ry='9'"),
+    ("ellipse", "ry", "rx='9'"),
+    ("path", "d", ""),
+  )
+  (value, nothing) = if size == "d" { ("path('M0 0h9v9z')", "") } else { ("9px", "0") }
+  declared = "{size}: {value.replace("'", "&apos;")}"
+  (style, sheet) = if each(true, false) {
+    (declared, Text(""))
+  } else {
+    rule = "{each(".gym", "#Gym", "svg > [id]", ".a, *")} \{ {declared} \}"
+    ("", if each(true, false) { rule } else { "@media (min-width: 1px) \{ {rule} \}" })
+  }
+
+  unset = if each(true, false) { "" } else { "{size}='{nothing}'" }
+  shape = "<{element} id='Gym' class='gym' style='{style}' {others} {unset} */>"
+  office = read("<rect id='Office' width='50' height='50'/>")
+  expect in_office(shape.replace("*", ""), sheet) == Picture { ..office, skipped: 1 }
+  expect in_office(shape.replace("*", "visibility='hidden'"), sheet) == office
+}
+
+test "a shape isn't counted if it has its own size, or if nothing gives it one" {
+  sheet = ".wide \{ width: 9px \} rect \{ stroke-width: 2px \}"
+  shape = each("<rect/>", "<rect class='wide' width='9' height='9'/>", "<circle class='wide'/>")
+  expect in_office(shape, sheet).skipped == 0
+}
