@@ -104,8 +104,9 @@ printed sheet by touch, so have a braille reader try your first one.
   is still a name, and any name at all can be typed in the list of parts.
 - A drawing may have 500 shapes. With hundreds kept at once, or thousands of corners, each change takes
   seconds. Pasted shapes may have 20,000 corners, but a working copy isn't held to that.
-- In an SVG, a rounded rectangle gets square corners. Images, `<use>`, shapes that CSS moves and lengths
-  in units other than pixels are left out, and the page says how many.
+- In an SVG, a rounded rectangle gets square corners. Images, `<use>`, shapes that their `style` moves,
+  shapes that only CSS gives a size and lengths in units other than pixels are left out, and the page says
+  how many. A shape that lacks a size is counted if any rule in the SVG might give it one.
 - What an SVG hides with `display: none` or `visibility: hidden`, its own or a group's, gives no part and
   no name, and isn't counted as left out. A child's `visibility: visible` undoes a group's `visibility`.
   These are read from attributes, from `style`, and from a style sheet's rules for plain class names such

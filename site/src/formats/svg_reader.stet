@@ -117,6 +117,8 @@ fn styled(tag: Tag, property: Str) -> Text? {
 
 // Returns false if the element can't be read.
 fn Reader.collect(edit self, tag: Tag, transform: Transform) -> Bool {
+  if @is_sized_by_css(tag) { return false }
+
   title = tag.get("aria-label") else tag.get("inkscape:label") else tag.get("data-name") else ""
   for shape in outlines(tag) else return false {
     points = shape.points.map(point => transform.apply(point))
@@ -124,6 +126,22 @@ fn Reader.collect(edit self, tag: Tag, transform: Transform) -> Bool {
   }
 
   true
+}
+
+// Whether CSS may give a shape some size that its attributes don't.
+fn Reader.is_sized_by_css(self, tag: Tag) -> Bool {
+  sizes: List<Str> = match tag.name {
+    "rect" => ["width", "height"]
+    "circle" => ["r"]
+    "ellipse" => ["rx", "ry"]
+    "path" => ["d"]
+    else => []
+  }
+
+  sizes.any(size => {
+    (length(tag, size) == 0.0 or tag.get(size)?.is_blank() == true)
+      and @sheet.may_declare(tag, size)
+  })
 }
 
 fn Reader.place_writing(edit self, tag: Tag, transform: Transform?) {

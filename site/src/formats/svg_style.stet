@@ -8,8 +8,14 @@ const rule_ends = ascii_set(";}")
 // `order` counts the rules up to this one. An element's `style` comes after them all.
 type Declaration { property: Text, value: Text, is_important: Bool, order: Int }
 
-// This has the declaration that wins for each class and property.
-pub type StyleSheet { classes: Map<(Text, Text), Declaration> = Map(), rule_count: Int = 0 }
+pub type StyleSheet {
+  // The declaration that wins for each class and property.
+  classes: Map<(Text, Text), Declaration> = Map(),
+  rule_count: Int = 0,
+
+  // The properties in the rules that aren't followed, which might be any element's.
+  unfollowed: Set<Text> = Set(),
+}
 
 // A rule holds for the whole picture, wherever its `<style>` is.
 pub fn StyleSheet.new(tokens: [Token]) -> StyleSheet {
@@ -53,17 +59,27 @@ fn StyleSheet.add(edit self, css: Str) {
   }
 }
 
-fn StyleSheet.add_rule(edit self, selectors: Str, body: Str) {
+fn StyleSheet.add_rule(edit self, heading: Str, body: Str) {
   @rule_count += 1
   declared = declarations(body, @rule_count)
-  for selector in css_syntax.split_outside(selectors, ",") {
-    class = selector.strip_prefix(".") else continue
-    if css_syntax.name_size(class) != class.size { continue }
+  selectors = css_syntax.split_outside(heading, ",")
+  for class in selectors.filter_map(plain_class) {
     for declaration in declared {
       edit best = @classes.get_or_insert((class, declaration.property), declaration)
       if declaration.is_important or not best.is_important { best = declaration }
     }
   }
+
+  if selectors.any(it => plain_class(it) is none) {
+    // The body may be more rules, as an `@media`'s is.
+    flat = body.replace("\{", ";").replace("}", ";")
+    for declaration in declarations(flat, @rule_count) { _ = @unfollowed.add(declaration.property) }
+  }
+}
+
+fn plain_class(selector: Str) -> Text? {
+  class = try selector.strip_prefix(".")
+  if css_syntax.name_size(class) == class.size { class } else { none }
 }
 
 fn declarations(body: Str, order: Int) -> List<Declaration> {
@@ -88,4 +104,8 @@ fn StyleSheet.declared(self, tag: Tag, property: Str) -> Text? {
 // Any CSS outranks an attribute. This is in lower case, and empty if neither has the property.
 pub fn StyleSheet.value(self, tag: Tag, property: Str) -> Text {
   @declared(tag, property) else (tag.get(property) else "").trim().lower_ascii()
+}
+
+pub fn StyleSheet.may_declare(self, tag: Tag, property: Str) -> Bool {
+  @unfollowed.has(property) or @declared(tag, property) is not none
 }
