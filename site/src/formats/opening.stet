@@ -7,6 +7,9 @@ import ./svg_reader { Picture }
 
 // Returns the drawing, and how many things in the text had to be skipped.
 pub fn read(text: Str, before: Drawing) -> (Drawing, Int) {
+  // Whatever form it came in, no drawing that opens has over 20,000 corners.
+  claim if succeeds { result.0.parts.sum(part => part.corners.size) <= 20_000 }
+
   content = (text.strip_prefix("\u{feff}") else text).trim()
   if content.starts_with("\{") {
     saved = json.try_decode<Drawing>(content)
