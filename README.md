@@ -103,7 +103,8 @@ printed sheet by touch, so have a braille reader try your first one.
   numbers or has a point such as `0,60` anywhere in it, since a point was probably mistyped. "101 Office"
   is still a name, and any name at all can be typed in the list of parts.
 - A drawing may have 500 shapes. With hundreds kept at once, or thousands of corners, each change takes
-  seconds. Pasted shapes may have 20,000 corners, but a working copy isn't held to that.
+  seconds. Pasted shapes and working copies may have 20,000 corners in all. A larger drawing that the
+  browser has already kept still comes back.
 - In an SVG, a rounded rectangle gets square corners. Images, `<use>`, shapes that their `style` moves,
   shapes that only CSS gives a size and lengths in units other than pixels are left out, and the page says
   how many. A shape that lacks a size is counted if any rule in the SVG might give it one.

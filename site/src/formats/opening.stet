@@ -14,6 +14,7 @@ pub fn read(text: Str, before: Drawing) -> (Drawing, Int) {
   if content.starts_with("\{") {
     saved = json.try_decode<Drawing>(content)
       else fail Unreadable { message: "That isn't a working copy from this page." }
+    shapes.check_corners(saved.parts.sum(part => part.corners.size))
     return (saved, 0)
   }
 

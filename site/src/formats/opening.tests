@@ -38,3 +38,8 @@ test "every form of drawing has the same limit, however its corners are shared o
   ][each(0..3)]
   expect outcome(text) == if extra == 0 { "20000 corners" } else { too_many }
 }
+
+test "a larger drawing that the browser has already kept can still be read back" {
+  large = zigzags([20_001])
+  expect json.try_decode<Drawing>(json.encode(large)) == large
+}

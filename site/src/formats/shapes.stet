@@ -19,13 +19,19 @@ pub fn check_size(shapes: [Shape]) {
     fail Unreadable { message: "That has over {drawing.max_parts} shapes. Try a simpler drawing." }
   }
 
-  if shapes.sum(shape => shape.points.size) > max_points {
+  check_corners(shapes.sum(shape => shape.points.size))
+}
+
+pub fn check_corners(count: Int) {
+  if count > max_points {
     fail Unreadable { message: "That has too many corners and curves. Try a simpler drawing." }
   }
 }
 
 // Shapes that have no size are left out.
 pub fn to_parts(shapes: [Shape]) -> List<Part> {
+  claim if succeeds { result.sum(part => part.corners.size) <= max_points }
+
   check_size(shapes)
   points = shapes.flat_map(shape => shape.points)
   if not points.all(point => point.length().is_finite()) {
@@ -34,13 +40,26 @@ pub fn to_parts(shapes: [Shape]) -> List<Part> {
 
   (low, high) = plane.extent(points)
   size = max(high.x - low.x, high.y - low.y)
-  parts = if size > 0.0 { shapes.filter_map(shape => to_part(shape, low, size)) } else { [] }
+  parts = if size > 0.0 { on_grid(shapes, low, size) } else { [] }
   if parts.is_empty() { fail Unreadable { message: "There are no shapes in that." } }
   parts.map(part => if looks_like_door(part, parts) {
     Part { ..part, role: :doorway }
   } else {
     part
   })
+}
+
+fn on_grid(shapes: [Shape], origin: Vec, size: F64) -> List<Part> {
+  claim result.sum(part => part.corners.size) <= shapes.sum(shape => shape.points.size)
+
+  var parts = List<Part>()
+  for at, shape in shapes {
+    invariant parts.sum(it => it.corners.size) <= shapes[..at].sum(it => it.points.size)
+
+    parts.push(to_part(shape, origin, size) else continue)
+  }
+
+  parts
 }
 
 // A short line that lies along a room's edge would add nothing as a wall.
@@ -56,8 +75,12 @@ fn looks_like_door(part: Part, all: [Part]) -> Bool {
 }
 
 fn to_part(shape: Shape, origin: Vec, size: F64) -> Part? {
+  claim if result is some(part) { part.corners.size <= shape.points.size }
+
   var corners = List<Point>()
-  for point in shape.points {
+  for at, point in shape.points {
+    invariant corners.size <= at
+
     corner = ((point - origin) / size * F64(drawing.span)).point()
     if corners.last() != corner { corners.push(corner) }
   }
