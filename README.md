@@ -53,10 +53,12 @@ The page draws everything from `Plan.new`, so its claims, in layout/plan.stet, a
   part's name. No two rows have the same key, in print or in braille. The column of keys on the
   legend's pages has each row's key once, in the rows' order. Any key that's written for a part on the
   diagram is the one in that part's row.
+- *Proved:* a name's row has a swatch for the texture, the symbol or the kind of line of each kept part
+  that has the name, and no other swatch.
 - *Checked at run time:* running out of keys would panic. A test shows that the largest drawing has
   enough.
 - *Only tested:* which names count as one label, that a named part gets a key or else a warning, that
-  its key is in it or beside it, and that a row's name and swatch are drawn beside its key.
+  its key is in it or beside it, and that a row's name and swatches are drawn by its key, on one page.
 
 It's also proved that renaming a part leaves the key and the texture that were chosen for every other
 part, and that choosing a key takes it out of every other name's choices. That a chosen key is then the

@@ -1,5 +1,5 @@
-// Works out which value of a property an SVG's element has, from its attributes, its `style` and the
-// style sheets' rules for plain class names. No other selector is followed.
+// Works out which value of a property an SVG's element has, from its attributes, its `style` and
+// the style sheets' rules for plain class names. No other selector is followed.
 import html { Tag, Token }
 import html/css_syntax
 

@@ -1,6 +1,6 @@
 // Reads the finished sheet as a finger would, knowing nothing of how it was drawn.
 import ../geometry/plane { Segment, Vec }
-import ../rules/drawing { Drawing }
+import ../rules/drawing { Drawing, Role }
 import ../rules/sheet { Stroke }
 import ../rules/texture { Texture }
 import ./fixtures { drawing_of }
@@ -37,7 +37,7 @@ fn marks_in(layout: Plan, part: Int) -> List<Stroke> {
 // An area with no name has no row, and is smooth.
 fn listed_for(label: Str, layout: Plan) -> Texture {
   row = layout.row_for(label) else return :smooth
-  :area(listed) = row.swatch else panic("a room's swatch isn't a texture")
+  :area(listed) = row.swatches[0] else panic("a room's swatch isn't a texture")
   listed
 }
 
@@ -97,6 +97,26 @@ pub fn expect_keys_at_their_parts(source: Drawing, layout: Plan) {
   }
 }
 
+// A name has a swatch for each kind of kept part that has it, and its landmarks have that shape.
+pub fn expect_every_kind_in_legend(source: Drawing, layout: Plan) {
+  for row in layout.rows {
+    kinds = source.parts.filter(it => it.is_kept and it.label() == row.label).map(it => it.role)
+    expect row.swatches.map(kind_of) == Role.all.filter(kind => kinds.has(kind))
+    for feature in layout.around.all.filter(it => it.label == row.label and it.role == :landmark) {
+      sample = row.swatches[row.swatches.size - 1].strokes(Vec(0, 0))
+      expect sample.size == feature.strokes().size
+    }
+  }
+}
+
+table kind_of(swatch: Swatch) -> Role {
+  :area(_)     => :area
+  :wall        => :wall
+  :route       => :route
+  :doorway     => :doorway
+  :landmark(_) => :landmark
+}
+
 test "each swatch feels like the texture that it stands for" {
   of = texture.raised[each(0..6)]
   expect feels(marks_among(Swatch.area(of).strokes(Vec(130, 260)))) == Set.of([of])
@@ -110,8 +130,8 @@ test "a corridor that falls between the grid's upright lines still feels like a 
     "area rect 131 0 128 120 Gym",
   ])
   layout = Plan(source)
-  expect layout.row_for("kitchen")?.swatch == Swatch.area(:rows)
-  expect layout.row_for("corridor")?.swatch == Swatch.area(:grid)
+  expect layout.row_for("kitchen")?.swatches == [Swatch.area(:rows)]
+  expect layout.row_for("corridor")?.swatches == [Swatch.area(:grid)]
   expect feels(marks_in(layout, 1)) == Set.of([Texture.rows])
   expect feels(marks_in(layout, 2)) == Set.of([Texture.grid])
   expect warnings.find(source, layout).is_empty()

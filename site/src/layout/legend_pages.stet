@@ -1,4 +1,4 @@
-// Lays out the legend. Each row has a sample to feel, then a key, and then the name in full.
+// Lays out the legend. Each row has its samples to feel, then a key, and then the name in full.
 import ../geometry/grid { Point, Rect, mm }
 import ../geometry/plane { Segment, Vec }
 import ../rules/braille { Cell }
@@ -11,16 +11,23 @@ import ./pen { Symbol }
 
 pub const swatch_size = Vec(280, 140)
 
+// A row's swatches are one under another, with this between their ink. The next row's first is
+// farther off, so that a finger can tell whose they are.
+const swatch_gap = 5 * mm
+
+// This is the room that a row leaves for its last swatch.
+const swatch_room = 19 * mm
+
 // A swatch is cut from this place in its texture, where at least two rows of each one show.
 const swatch_source = Vec(-50, -42)
 
 const key_left = margin + 35 * mm
 pub const name_left = key_left + 18 * mm
 
-// How a label feels on the diagram.
+// How one kind of part feels on the diagram.
 pub type Swatch = area(Texture) | landmark(Symbol) | wall | route | doorway
 
-pub data Row { key label: Text, key: Key, name: Text, swatch: Swatch }
+pub data Row { key label: Text, key: Key, name: Text, swatches: List<Swatch> }
 
 pub fn Swatch.strokes(self, at: Vec) -> List<Stroke> {
   middle = Segment(at + Vec(0.0, swatch_size.y / 2.0), at + Vec(swatch_size.x, swatch_size.y / 2.0))
@@ -31,6 +38,18 @@ pub fn Swatch.strokes(self, at: Vec) -> List<Stroke> {
     :route => pen.strokes([middle], :route)
     :doorway => pen.strokes([middle.part(0.0, 0.3), middle.part(0.7, 1.0)], :area)
   }
+}
+
+// How far a swatch's ink reaches above and below its middle.
+table reach(swatch: Swatch) -> Int {
+  :area(_)     => 75
+  :landmark(_) => 40
+  else         => 9
+}
+
+// How far one of a row's swatches is below the first.
+fn Row.drop_to(self, index: Int) -> Int {
+  List.filled_by(index, i => reach(@swatches[i]) + swatch_gap + reach(@swatches[i + 1])).sum()
 }
 
 fn textured_box(fill: Texture, at: Vec) -> List<Stroke> {
@@ -83,6 +102,10 @@ fn with_rows(blank: Page, rows: [Row], top: Int) -> Page {
 }
 
 fn row_height(paper: Rect, row: Row) -> Int {
+  max(name_height(paper, row), row.drop_to(row.swatches.size - 1) + swatch_room)
+}
+
+fn name_height(paper: Rect, row: Row) -> Int {
   max(pages.line_count(paper, row.name, name_left), 1) * line_pitch + 9 * mm
 }
 
@@ -109,8 +132,10 @@ fn paginate(paper: Rect, rows: [Row], room: Int) -> List<List<Row>> {
 fn add_row(edit page: Page, row: Row, top: Int) {
   claim keys_on(page) == keys_on(old page) + keys_of([row])
 
-  for stroke in row.swatch.strokes(Vec(F64(margin), F64(top))) {
-    if not page.raised.draw(stroke) { panic("no room was left for a swatch") }
+  for index, swatch in row.swatches {
+    for stroke in swatch.strokes(Vec(F64(margin), F64(top + row.drop_to(index)))) {
+      if not page.raised.draw(stroke) { panic("no room was left for a swatch") }
+    }
   }
 
   key = Word { at: Point { x: key_left, y: top + 1 * mm }, cells: legend.spelled(row.key) }
@@ -122,7 +147,7 @@ fn add_row(edit page: Page, row: Row, top: Int) {
   prove page.raised.words == keyed + page.raised.words[keyed.size..]
   prove page.raised.words[keyed.size..].filter(word => word.at.x == key_left).is_empty()
 
-  baseline = top + row_height(page.raised.paper, row) - 55
+  baseline = top + name_height(page.raised.paper, row) - 55
   page.captions.push(Caption { at: Point { x: key_left, y: baseline }, text: row.key })
   page.captions.push(Caption { at: Point { x: name_left, y: baseline }, text: row.name })
 }

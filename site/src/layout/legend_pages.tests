@@ -7,7 +7,7 @@ fn rows_named(names: [Text]) -> List<Row> {
     label: "{i}",
     key: legend.readable_keys[i],
     name: names[i],
-    swatch: :area(:rows),
+    swatches: [:area(:rows)],
   })
 }
 
@@ -50,7 +50,71 @@ test "a swatch of coarse dots has two rows of them, wherever it is" {
 
 test "each row's own swatch is drawn beside it" {
   var rows = rows_named(["Hall", "Way in"])
-  rows[1].swatch = :route
+  rows[1].swatches = [:route]
   expected = Swatch.area(:rows).strokes(Vec(130, 260)) + Swatch.route.strokes(Vec(130, 450))
   expect lay_out(a4, "", rows)[0].raised.strokes == expected
+}
+
+const every_kind: List<Swatch> = [:area(:grid), :wall, :route, :doorway, :landmark(:triangle)]
+
+test "a row's swatches are whole, 4 mm apart and on its key's page, whatever the rows and paper" (
+  sizes: List<(u8, u8)>,
+  title: u8,
+  paper: Paper,
+  is_landscape: Bool,
+) {
+  set_time_limit(120s)
+  few = sizes[..min(sizes.size, 8)]
+  var rows = rows_named(few.map(it => "room ".repeat(Int(it.0) % 40)))
+  for index, (_, kinds) in few {
+    rows[index].swatches = [0, 1, 2, 3, 4]
+      .filter(kind => (((Int(kinds) % 31 + 1) >> kind) & 1) == 1)
+      .map(kind => every_kind[kind])
+  }
+
+  size = Drawing { title: "", parts: [], paper, is_landscape }.page()
+  var next = 0
+  for page in lay_out(size, "plan ".repeat(Int(title) % 40), rows) {
+    keys = page.raised.words.filter(it => it.at.x == key_left)
+    expect not keys.is_empty()
+
+    // `reached` is how far down the page the ink has come.
+    var rest = copy page.raised.strokes, reached = 0
+    for key in keys {
+      expect key.at.y > reached
+      for index, swatch in rows[next].swatches {
+        count = swatch.strokes(Vec(0, 0)).size
+        drawn = copy rest[..count]
+        rest.remove_range(0, count)
+        top = drawn[0].from.y - swatch.strokes(Vec(0, 0))[0].from.y
+        expect drawn == swatch.strokes(Vec(130, F64(top))) and top >= key.at.y - 10
+
+        ink = plane.bounds_of(drawn.flat_map(it => [Vec.of(it.from), Vec.of(it.to)]))
+          .grown(drawn[0].width / 2)
+        expect ink.top - reached >= 40 and ink.bottom <= size.bottom - 130
+
+        // A swatch that has no key beside it is nearer to its own row than to the next.
+        if index > 0 { expect ink.top - reached < 65 }
+        if index == 0 and next > 0 and rows[next - 1].swatches.size > 1 {
+          expect ink.top - reached > 65
+        }
+
+        reached = ink.bottom
+      }
+
+      next += 1
+    }
+
+    expect rest.is_empty()
+  }
+
+  expect next == rows.size
+}
+
+test "a row with every kind of swatch goes whole to the next page, with its name in print by its key" {
+  var rows = rows_named(List.filled(8, "Hall"))
+  rows[7].swatches = every_kind
+  [_, page] = lay_out(a4, "", rows) else panic("not two pages")
+  expect page.captions.map(it => it.at.y) == [90, 395, 395]
+  expect page.raised.strokes.size == every_kind.sum(it => it.strokes(Vec(0, 0)).size)
 }

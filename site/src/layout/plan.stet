@@ -52,8 +52,12 @@ pub fn Plan.new(source: Drawing) -> Plan {
     result.texturing.textures.get(filled.label) == drawn
   }
 
-  claim every region in areas.stack { is_explained(region.label, result.rows, result.texturing) }
   claim every region in areas.stack { is_as_wished(region.label, source, result.texturing) }
+
+  // A name's row shows the texture, the symbol or the line of each of its parts, and nothing else.
+  claim every row in result.rows {
+    is_explained(row.label, row.swatches, result.around.all, result.texturing)
+  }
 
   // Every kept name is in the legend once, with a key of its own.
   claim lists_every_name(result.rows, source) and are_distinct(result.rows)
@@ -131,9 +135,7 @@ fn legend_rows(keys: Legend, source: Drawing, all: [Feature], fills: Texturing) 
 
   claim is_permutation(result.map(row => Entry { label: row.label, key: row.key }), keys.entries)
   claim are_distinct(result)
-  claim every feature in all {
-    if feature.role == :area { is_explained(feature.label, result, fills) }
-  }
+  claim every row in result { is_explained(row.label, row.swatches, all, fills) }
 
   claim every entry in keys.entries {
     any row in result { row.label == entry.label and row.key == entry.key }
@@ -155,12 +157,12 @@ fn legend_rows(keys: Legend, source: Drawing, all: [Feature], fills: Texturing) 
       label: entry.label,
       key: entry.key,
       name: source.describe(feature.part),
-      swatch: swatch_of(feature, fills),
+      swatches: swatches_for(entry.label, all, fills),
     }
   })
 }
 
-// If parts of several kinds share a name, it's the texture that most needs explaining.
+// The part whose spelling of a name goes in the legend, which is an area if there is one.
 fn example_of(label: Str, all: [Feature]) -> Feature {
   claim any feature in all { identical(feature, result) }
   claim every feature in all {
@@ -172,7 +174,24 @@ fn example_of(label: Str, all: [Feature]) -> Feature {
   all.min_by(it => (it.label != label, it.role != :area)) else panic("a label has a feature")
 }
 
+fn swatches_for(label: Str, all: [Feature], fills: Texturing) -> List<Swatch> {
+  claim is_explained(label, result, all, fills)
+
+  named = all.filter(it => it.label == label).sorted_by(it => Int(it.role))
+  var swatches = List<Swatch>()
+  for at, feature in named {
+    invariant is_explained(label, swatches, named[..at], fills)
+
+    swatch = swatch_of(feature, fills)
+    if not swatches.has(swatch) { swatches.push(swatch) }
+  }
+
+  swatches
+}
+
 fn swatch_of(feature: Feature, fills: Texturing) -> Swatch {
+  claim promises.feels_like(result, feature, fills)
+
   match feature.role {
     :area => :area(fills.textures[feature.label])
     :landmark => :landmark(feature.symbol else panic("a landmark has a symbol"))

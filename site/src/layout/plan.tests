@@ -6,12 +6,14 @@ import ../rules/texture { Texture }
 import ../samples/samples { Sample }
 import ./fingertip
 import ./fixtures { drawing_of }
+import ./warnings
 
 // Measures with a ruler what the sheet proves with rectangles.
 fn expect_rules(source: Drawing) {
   plan = Plan(source)
   fingertip.expect_textures_as_in_legend(source, plan)
   fingertip.expect_neighbors_told_apart(source, plan)
+  fingertip.expect_every_kind_in_legend(source, plan)
   fingertip.expect_keys_at_their_parts(source, plan)
 
   // No claim says that a part's line reaches the sheet, or that ink stays on the paper.
@@ -154,7 +156,8 @@ test "each room feels like its swatch in the legend, and unlike every other room
   for room in plan.around.regions.stack {
     inside =
       feel(plan.diagram.raised.strokes.filter(it => plane.encloses(room.outline, Vec.of(it.from))))
-    expect inside == feel((plan.row_for(room.label) else panic("no row")).swatch.strokes(Vec(0, 0)))
+    expect inside
+      == feel((plan.row_for(room.label) else panic("no row")).swatches[0].strokes(Vec(0, 0)))
     if not feels.has(inside) { feels.push(inside) }
   }
 
@@ -166,4 +169,30 @@ test "rooms that are 6 mm apart only touch for a wider finger" {
   source = drawing_of(["area rect 0 0 126 50 Hall", "area rect 133 0 126 50 Shop"])
   expect Plan(Drawing { ..source, finger_spacing: 5 }).texturing.borders.is_empty()
   expect Plan(Drawing { ..source, finger_spacing: 7 }).texturing.borders.size == 1
+}
+
+test "a name on two kinds of part has one row, with a swatch for each kind that's kept" {
+  var source = drawing_of([
+    "area rect 0 0 259 120 Hall",
+    "route line 20,60 200,60 Exit",
+    "landmark circle 200 60 3 Exit",
+    "landmark circle 60 25 3 Hall",
+  ])
+  plan = Plan(source)
+  expect warnings.find(source, plan).is_empty()
+  expect plan.rows.map(row => row.swatches)
+    == [[:route, :landmark(:ring)], [:area(:dots), :landmark(:triangle)]]
+  expect plan.legend.flat_map(page => page.raised.words.map(it => it.cells))[1..]
+    == ["ex", "Exit", "hl", "Hall"].map(text => braille.translate(text))
+
+  source.parts[3].is_kept = false
+  expect Plan(source).rows[1].swatches == [:area(:dots)]
+}
+
+test "a name may be on every kind of part, more than once" {
+  lines = Role.all.reversed().map(role => "{role.name} rect {Int(role) * 40} 0 30 30 Way")
+  source = drawing_of((lines + lines).map(line => line[..]))
+  expect Plan(source).rows.map(row => row.swatches)
+    == [[:area(:dots), :wall, :route, :doorway, :landmark(:ring)]]
+  expect_rules(source)
 }

@@ -2,7 +2,7 @@
 import ../rules/drawing { Drawing }
 import ../rules/texturing { Border, Texturing }
 import ./features { Feature }
-import ./legend_pages { Row }
+import ./legend_pages { Row, Swatch }
 import ./placing { Tag }
 import ./regions { Regions }
 
@@ -39,12 +39,28 @@ pub spec fn lies_between(border: Border, pair: (Int, Int), areas: Regions) -> Bo
     and border.joins(areas.stack[pair.0].label, areas.stack[pair.1].label)
 }
 
-// The legend's swatch for this label is the texture that it was given.
-pub spec fn is_explained(label: Str, rows: [Row], fills: Texturing) -> Bool {
-  every row in rows {
-    if row.label == label {
-      row.swatch is :area(shown) and fills.textures.get(label) == shown
+// There's a swatch for each feature that has this label, and no other.
+pub spec fn is_explained(label: Str, swatches: [Swatch], all: [Feature], fills: Texturing) -> Bool {
+  has_them_all = every feature in all {
+    if feature.label == label {
+      any swatch in swatches { feels_like(swatch, feature, fills) }
     }
+  }
+
+  has_them_all and every swatch in swatches {
+    any feature in all {
+      feature.label == label and feels_like(swatch, feature, fills)
+    }
+  }
+}
+
+pub spec fn feels_like(swatch: Swatch, feature: Feature, fills: Texturing) -> Bool {
+  match swatch {
+    :area(shown) => feature.role == :area and fills.textures.get(feature.label) == shown
+    :landmark(shown) => feature.role == :landmark and feature.symbol == shown
+    :wall => feature.role == :wall
+    :route => feature.role == :route
+    :doorway => feature.role == :doorway
   }
 }
 

@@ -39,7 +39,7 @@ view Card(row: Row) {
   var refusal: Text? = none
 
   <li>
-    <Sample swatch={row.swatch}/>
+    <Sample swatch={row.swatches[0]}/>
     <strong title={row.name}>{row.name}</strong>
     <input
       aria-label="Key for {row.name}"
@@ -53,12 +53,15 @@ view Card(row: Row) {
       on.blur={@draft = none}
       on.focus={@refusal = none}
     />
-    match row.swatch {
-      :area(fill) => <TextureChoice row={row} fill={fill}/>
-      :landmark(symbol) => <span class="hint">"A {symbol.name}"</span>
-      :wall => <span class="hint">"A solid line"</span>
-      :route => <span class="hint">"A dashed line"</span>
-      :doorway => <span class="hint">"A gap in the wall"</span>
+    for index, swatch in row.swatches key index {
+      if index > 0 { <Sample swatch={swatch}/> }
+      match swatch {
+        :area(fill) => <TextureChoice row={row} fill={fill}/>
+        :landmark(symbol) => <span class="hint">"A {symbol.name}"</span>
+        :wall => <span class="hint">"A solid line"</span>
+        :route => <span class="hint">"A dashed line"</span>
+        :doorway => <span class="hint">"A gap in the wall"</span>
+      }
     }
     if @refusal is some(refusal) { <p role="alert" class="danger">{refusal}</p> }
   </li>

@@ -1,5 +1,5 @@
 import test_tabs { BrowserTab, css, open_tab }
-import ./steps { clinic_keys, keys_shown, messages, open_sample }
+import ./steps { clinic_keys, keys_shown, messages, open_sample, strokes_shown }
 
 with test_tabs
 
@@ -78,4 +78,18 @@ test "a part that's kept again doesn't take back a key that has gone to another"
   enter_key(tab, "Hall", "zz")
   tab.click("Keep part 4")
   expect tab.value("Key for Hall") == "zz" and tab.value("Key for Toilet") == "to"
+}
+
+test "a name on a room and on a landmark shows both, in its card and in the legend" {
+  tab = open_tab("/")
+  open_sample(tab, "Mill Park")
+  tab.type("Name of part 8", "Pond")
+  card = "li:has([aria-label='Key for Pond'])"
+  expect tab.count(css("{card} svg")) == 2 and tab.texts(css("{card} .hint")) == ["A ring"]
+  tab.type("Texture for Pond", "Grid")
+  tab.click("Legend")
+  expect tab.count(css(".preview .caption", text: "Pond")) == 1
+
+  // Five boxes have four sides each, a ring has twenty, and the bus stop's triangle has three.
+  expect strokes_shown(tab, 10).size == 5 * 4 + 20 + 3
 }
