@@ -1,6 +1,7 @@
 // Takes the shapes and their names from an SVG. None of its markup is ever put in the page.
 import html { Tag }
-import ../geometry/plane { Vec }
+import ../geometry/plane { Segment, Vec }
+import ../rules/drawing
 import ./shapes { Shape }
 import ./svg_numbers
 import ./svg_path
@@ -8,7 +9,8 @@ import ./svg_style { StyleSheet }
 import ./svg_transform { Transform }
 
 // Of these, a shape's own title names it best, then any text that's written in it, and then its id.
-type Found { shape: Shape, title: Text, writing: Text = "", id: Text }
+// The pieces of one path have the same `path`, which is the first one's place among those found.
+type Found { shape: Shape, path: Int, title: Text, writing: Text = "", id: Text }
 
 type Element {
   name: Text,
@@ -54,6 +56,7 @@ pub fn read(source: Str) -> Picture {
   }
 
   shapes.check_size(reader.found.map(it => it.shape))
+  reader.set_holes_apart()
   reader.share_out_writing()
   Picture { title: tidy(reader.title), shapes: reader.found.map(named), skipped: reader.skipped }
 }
@@ -120,9 +123,10 @@ fn Reader.collect(edit self, tag: Tag, transform: Transform) -> Bool {
   if @is_sized_by_css(tag) { return false }
 
   title = tag.get("aria-label") else tag.get("inkscape:label") else tag.get("data-name") else ""
+  path = @found.size
   for shape in outlines(tag) else return false {
     points = shape.points.map(point => transform.apply(point))
-    @found.push(Found { shape: Shape { ..shape, points }, title, id: spoken_id(tag) })
+    @found.push(Found { shape: Shape { ..shape, points }, path, title, id: spoken_id(tag) })
   }
 
   true
@@ -211,6 +215,35 @@ fn Reader.hear(edit self, text: Str) {
   } else if @open.any(it => it.name == "text") {
     @writings[@writings.size - 1].text.add(" {text}")
   }
+}
+
+// A hole, such as a courtyard, isn't what its path's title and id name.
+fn Reader.set_holes_apart(edit self) {
+  // Points that are this near may be one point on the drawing's grid.
+  (low, high) = plane.extent(@found.flat_map(it => it.shape.points))
+  slack = 1.5 * max(high.x - low.x, high.y - low.y) / F64(drawing.span)
+
+  rims = @found.map(it => rim_of(it.shape, slack))
+  for index, rim in rims {
+    inner = rim else continue
+    for other, around in rims {
+      if other == index or @found[other].path != @found[index].path { continue }
+      outer = around else continue
+
+      // A piece that's drawn twice isn't a hole in itself.
+      if plane.lies_within(inner, outer, slack) and not plane.lies_within(outer, inner, slack) {
+        edit hole = @found[index]
+        (hole.title, hole.id, hole.shape.is_closed) = ("", "", true)
+        break
+      }
+    }
+  }
+}
+
+// This is none if the shape is open. One that ends where it began is closed, even with no Z.
+fn rim_of(shape: Shape, slack: F64) -> List<Segment>? {
+  comes_back = shape.points[0].distance_to(shape.points[shape.points.size - 1]) <= slack
+  if shape.is_closed or comes_back { plane.edges(shape.points, true) } else { none }
 }
 
 // Each piece of writing goes to the smallest shape that it's in.

@@ -42,11 +42,31 @@ test "what's hidden is left out, and what can't be read is counted" {
 }
 
 const scraps = [
-  "<svg>", "</svg>", "<g transform='scale(1e200)'>", "<g transform='scale(0)'>", "</g>", "<title>",
-  "</title>", "<text>", "<tspan y='1'>", "</text>", "é", "<rect width='5' height='5'>", "</rect>",
-  "<path d='M0 0A1e-300 1 0 0 0 1e9 5z'/>", "<path d='M0 0A1e300 1e300 0 1 0 1 0'/>", "<circle/>",
-  "<style>", "</style>", ".a\{display:none", "@media all\{", "\}", "<g class='a'>",
-  "<text visibility='hidden'>", "<tspan visibility='visible'>",
+  "<svg>",
+  "</svg>",
+  "<g transform='scale(1e200)'>",
+  "<g transform='scale(0)'>",
+  "</g>",
+  "<title>",
+  "</title>",
+  "<text>",
+  "<tspan y='1'>",
+  "</text>",
+  "é",
+  "<rect width='5' height='5'>",
+  "</rect>",
+  "<path d='M0 0A1e-300 1 0 0 0 1e9 5z'/>",
+  "<path d='M0 0A1e300 1e300 0 1 0 1 0'/>",
+  "<circle/>",
+  "<path d='M0 0H1e300V9z M1 0h5v0z M0 0h0z'/>",
+  "<style>",
+  "</style>",
+  ".a\{display:none",
+  "@media all\{",
+  "\}",
+  "<g class='a'>",
+  "<text visibility='hidden'>",
+  "<tspan visibility='visible'>",
 ]
 
 test "jumbled markup is read or refused, and never panics" (picks: List<u8>) {
@@ -252,4 +272,51 @@ test "a shape isn't counted if it has its own size, or if nothing gives it one" 
   sheet = ".wide \{ width: 9px \} rect \{ stroke-width: 2px \}"
   shape = each("<rect/>", "<rect class='wide' width='9' height='9'/>", "<circle class='wide'/>")
   expect in_office(shape, sheet).skipped == 0
+}
+
+const building = "M0 0H259V120H0Z"
+
+test "a hole is named only by writing inside it, however it's drawn and its path is named" {
+  hole = each(
+    "M80 30H180V90H80Z",
+    "M80 30V90H180V30Z",
+    "M80.1 30h100.2v60h-100.2v-60",
+    "M90 60a30 30 0 1 0 60 0a30 30 0 1 0-60 0",
+    "M80 0H180V90H80Z",
+  )
+  is_hole_first = each(true, false)
+  path = "<path d='{if is_hole_first { hole + building } else { building + hole }}'"
+  markup = [
+    "{path}><title>Building</title></path>",
+    "{path} id='Building'/>",
+    "{path} aria-label='Building'/>",
+    "<g>{path}/><title>Building</title></g>",
+    "{path}/><text x='9' y='9'>Building</text>",
+  ][each(0..5)]
+  writing = each("", "Courtyard")
+  transform = each("", "rotate(33) scale(-0.01 0.02)")
+  names = names_in("<g transform='{transform}'>{markup}<text x='100' y='60'>{writing}</text></g>")
+  expect names
+    == if is_hole_first { [Text(writing), "Building"] } else { ["Building", Text(writing)] }
+}
+
+test "a piece that isn't wholly inside a closed piece of its own path keeps its name" {
+  horseshoe = "M0 0H80V90H180V0H259V120H0Z"
+  pieces: Text = each(
+    "M0 0H100V120H0Z M150 0H259V120H150Z",
+    "M0 0H100V120H0Z M100 0H259V120H100Z",
+    "{building} M200 30H300V90H200Z",
+    "{building} M259 120H0V0H259Z",
+    "{building} M80 30H180V90H80",
+    "M0 0H259V120H0 M80 30H180V90H80Z",
+    "{horseshoe} M80 0H180V90H80Z",
+    "{horseshoe} M40 30H220V60H40Z",
+    "{building}'/><path id='Building' d='M80 30H180V90H80Z",
+  )
+  expect names_in("<svg><path id='Building' d='{pieces}'/></svg>") == ["Building", "Building"]
+}
+
+test "an island in a hole is inside another piece too" {
+  expect names_in("<path id='Building' d='{building} M80 30H180V90H80Z M90 40h9v9z M300 0h9v9z'/>")
+    == ["Building", "", "", "Building"]
 }

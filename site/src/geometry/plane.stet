@@ -116,6 +116,36 @@ pub fn encloses(outline: [Segment], point: Vec) -> Bool {
   outline.count(edge => edge.x_at(point.y) is some(x) and point.x < x) % 2 == 1
 }
 
+// Whether one outline stays inside another. It may run along that one's edge, give or take `slack`.
+pub fn lies_within(inner: [Segment], outer: [Segment], slack: F64) -> Bool {
+  // Only the edges that are level with a run of lines matter to it, and those are usually few.
+  inner.chunks(64).all(run => {
+    (low, high) = extent(run.flat_map(line => [line.from, line.to]))
+    level = outer.filter(edge => {
+      max(edge.from.y, edge.to.y) >= low.y - slack and min(edge.from.y, edge.to.y) <= high.y + slack
+    })
+
+    run.all(line => line.stays_in(level, slack))
+  })
+}
+
+// Between the places where it meets an outline, a line is wholly inside or wholly outside.
+fn Segment.stays_in(self, outline: [Segment], slack: F64) -> Bool {
+  meetings = outline.filter_map(edge => @meeting_with(edge, slack))
+  stops = [@from] + meetings.sorted_by(it => it.distance_to(@from)) + [@to]
+  edges(stops, false).map(piece => piece.at(0.5)).all(middle => {
+    encloses(outline, middle) or outline.any(edge => edge.distance_to(middle) <= slack)
+  })
+}
+
+// Where another segment starts on this one, or else crosses it.
+fn Segment.meeting_with(self, other: Segment, slack: F64) -> Vec? {
+  if @distance_to(other.from) <= slack { return @nearest_to(other.from) }
+  if not (@separates(other) and other.separates(self)) { return none }
+  across = (@to - @from).turned()
+  other.at((@from - other.from).dot(across) / (other.to - other.from).dot(across))
+}
+
 // This is exact unless the outline crosses itself.
 pub fn area(outline: [Segment]) -> F64 {
   outline.sum(edge => edge.from.turned().dot(edge.to)).abs() / 2.0 + cancelled_area(outline)

@@ -56,6 +56,26 @@ test "what an SVG hides isn't offered, and isn't said to be left out" {
   expect tab.is_visible("0 of 1 kept") and not tab.screen().contains("Left out")
 }
 
+test "a courtyard is smooth and has no key, and the building covers it if it's dropped" {
+  set_time_limit(120s)
+  tab = open_tab("/")
+  paste(
+    tab,
+    `<svg><path d="M0 0H259V120H0Z M80 30H180V90H80Z"><title>Building</title></path></svg>`,
+  )
+  tab.click("Keep all")
+  expect tab.value("Name of part 1") == "Building" and tab.value("Name of part 2") == ""
+  expect keys_shown(tab) == "bu" and messages(tab) == ["Area 2 isn't in the legend."]
+  expect dots_in_courtyard(tab) == 0
+  tab.click("Keep part 2")
+  expect dots_in_courtyard(tab) > 100 and messages(tab) == []
+}
+
+// It's from 99 to 199 mm across the sheet, and from about 77 to 137 mm down it.
+fn dots_in_courtyard(tab: BrowserTab) -> Int {
+  strokes_shown(tab, 20).count(it => 990 < it[0] < 1990 and 770 < it[1] < 1360)
+}
+
 test "a mistake changes nothing, and what was typed is still there later" {
   tab = open_tab("/")
   paste(tab, "\nrect 1 2")
