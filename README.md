@@ -60,13 +60,20 @@ The page draws everything from `Plan.new`, so its claims, in layout/plan.stet, a
 - *Only tested:* which names count as one label, that a named part gets a key or else a warning, that
   its key is in it or beside it, and that a row's name and swatches are drawn by its key, on one page.
 
+**Landmarks with different names never share a symbol without a warning.**
+- *Proved:* if two landmarks on the sheet have different names and one symbol, the full list of warnings
+  has a "Same symbol" that picks out a part with one of those names. It may be behind **Show more**.
+- *Only tested:* that it's for the later name, what it says and where it's ringed, and that a name gets
+  just one, and only if it's due.
+
 It's also proved that renaming a part leaves the key and the texture that were chosen for every other
 part, and that choosing a key takes it out of every other name's choices. That a chosen key is then the
-one in the legend is only tested.
+one in the legend is only tested. And it's proved that nothing which is pasted or opened from a file has
+over 20,000 corners. That a drawing with just that many does open is only tested.
 
-The other warnings, the readers of both formats, undo, saving and all that the views do are only
-tested. The proofs are about calls that return, and don't rule out a panic. Nobody has yet read a
-printed sheet by touch, so have a braille reader try your first one.
+The other warnings, the rest of reading both formats, such as what's hidden and what's a hole, undo,
+saving and all that the views do are only tested. The proofs are about calls that return, and don't rule
+out a panic. Nobody has yet read a printed sheet by touch, so have a braille reader try your first one.
 
 ## What the brief left open
 

@@ -112,7 +112,7 @@ fn largest_factor(size: Vec, frame: Rect) -> F64 {
   min(F64(frame.width()) / max(size.x, 1.0), F64(frame.height()) / max(size.y, 1.0))
 }
 
-// Once the symbols have all been used they come round again, and only their keys differ.
+// Once the symbols have all been used they come round again, which is warned of.
 fn symbol_for(label: Str, edit symbols: Map<Text, Symbol>) -> Symbol {
   next = Symbol.all[symbols.size % Symbol.all.size]
   symbols.get_or_insert(label, next)

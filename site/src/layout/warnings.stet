@@ -17,6 +17,7 @@ const least_marks = 3
 
 pub table Kind | title: Str                 | advice: Str {
   clash        | "Same texture"             | "Give one of them another texture."
+  same_symbol  | "Same symbol"              | "There are only four. Drop a landmark, or make one an area."
   no_room      | "No room for a key"        | "Try larger paper, or drop something near it."
   crowded      | "Too close"                | "Drop something there, or try larger paper."
   too_small    | "Too small"                | "Make it a landmark, or try larger paper."
@@ -45,8 +46,12 @@ pub fn find(source: Drawing, layout: Plan) -> List<Warning> {
     explains(result[i], layout.texturing.clashes[i], source, layout)
   }
 
+  // Landmarks with different names never share a symbol without a warning about one of the names.
+  claim are_symbols_reported(layout.around.all, layout.around.all, result)
+
   clashes = layout.texturing.clashes.map(clash => about_clash(clash, source, layout))
-  clashes + other_warnings(source, layout).sorted_by(warning => Int(warning.kind))
+  symbols = about_symbols(layout.around.all, source)
+  clashes + symbols + other_warnings(source, layout).sorted_by(warning => Int(warning.kind))
 }
 
 // Whether this is a clash's warning, which picks out a region on each side of the border.
@@ -62,6 +67,26 @@ spec fn explains(warning: Warning, clash: Border, source: Drawing, layout: Plan)
   shared = layout.texturing.textures.get(clash.a) else return false
   warning.message
     == "{source.describe(a)} touches {source.describe(b)}, and both are {shared.title.lower_ascii()}."
+}
+
+// Wherever two names among some features share a symbol, one of them is warned of.
+spec fn are_symbols_reported(features: [Feature], all: [Feature], found: [Warning]) -> Bool {
+  every a in features {
+    every b in features {
+      are_two_names = a.label != b.label and not a.label.is_empty() and not b.label.is_empty()
+      if are_two_names and a.symbol is not none and a.symbol == b.symbol {
+        is_warned_of(a.label, all, found) or is_warned_of(b.label, all, found)
+      }
+    }
+  }
+}
+
+spec fn is_warned_of(label: Str, all: [Feature], found: [Warning]) -> Bool {
+  any warning in found {
+    warning.kind == :same_symbol
+      and warning.at is not none
+      and any it in all { it.label == label and warning.parts.first() == it.part }
+  }
 }
 
 // The warnings that the page lists and rings. A long list is cut short, but never before a clash.
@@ -145,6 +170,39 @@ fn about_clash(clash: Border, source: Drawing, layout: Plan) -> Warning {
 fn meeting_place(small: Feature, large: Feature) -> Vec? {
   middles = small.outline.map(edge => edge.at(0.5))
   middles.min_by(point => large.outline.map(edge => edge.distance_to(point)).sorted()[0])
+}
+
+// A landmark that has no name has a warning of its own.
+fn about_symbols(all: [Feature], source: Drawing) -> List<Warning> {
+  claim are_symbols_reported(all, all, result)
+
+  // `earlier` has each name's first landmark.
+  var earlier = List<Feature>(), found = List<Warning>()
+  for at, landmark in all {
+    invariant are_symbols_reported(earlier, all, found)
+    invariant every done in all[..at] {
+      if done.symbol is not none and not done.label.is_empty() {
+        any it in earlier { it.label == done.label and it.symbol == done.symbol }
+      }
+    }
+
+    symbol = landmark.symbol else continue
+    if landmark.label.is_empty() { continue }
+    if earlier.any(it => it.label == landmark.label and it.symbol == symbol) { continue }
+    if earlier.first_where(it => it.symbol == symbol) is some(first) {
+      (name, first_name) = (source.describe(landmark.part), source.describe(first.part))
+      found.push(Warning {
+        kind: :same_symbol,
+        message: "{name} has the same symbol as {first_name}, a {symbol.name}.",
+        parts: [landmark.part, first.part],
+        at: plane.centre_of(landmark.bounds),
+      })
+    }
+
+    earlier.push(landmark)
+  }
+
+  found
 }
 
 fn about_pinch(pinch: Pinch, source: Drawing) -> Warning {

@@ -118,3 +118,52 @@ test "braille is called cut short just when a page lacks some of it" {
 
   expect find(source, layout).any(it => it.message.ends_with("is cut short.")) == not is_whole
 }
+
+fn landmarks_named(names: [Str]) -> List<Text> {
+  List.filled_by(
+    names.size,
+    i => "landmark circle {30 + i % 5 * 50} {60 + i / 5 * 20} 3 {names[i]}",
+  )
+}
+
+test "a fifth name's landmark has the first's symbol and a warning, until a name is dropped" {
+  lines = landmarks_named(["You are here", "Lift", "Toilet", "Desk", "Stairs down"])
+  var source = drawing_of(["area rect 0 0 259 120 Hall", lines.join("\n")])
+  [warning] = find(source, Plan(source)) else panic("not one warning")
+  expect warning.kind.title == "Same symbol" and warning.parts == [5, 1]
+  expect warning.message == "Stairs down has the same symbol as You are here, a ring."
+  expect warning.at?.point().x == 2490
+
+  source.parts[4].is_kept = false
+  expect messages(source) == []
+  expect Plan(source).row_for("stairs down")?.swatches == [legend_pages.Swatch.landmark(:square)]
+}
+
+test "a landmark with no name uses up a symbol, but is only reported as having no name" {
+  expect about([landmarks_named(["", "Lift", "Toilet", "Desk", "Stairs"]).join("\n")])
+    == ["Landmark 1 isn't in the legend."]
+}
+
+test "each name that has an earlier name's symbol gets one warning, which gives the first" (
+  picks: List<u8>,
+) {
+  set_time_limit(120s)
+  names = picks[..min(picks.size, 8)].map(it => "n{it % 12}")
+    + ["n0", "n1", "n2", "n3", "n4", "n5", "n6", "n7", "n8"]
+  source = drawing_of([landmarks_named(names.map(it => it[..])).join("\n")])
+
+  // Names take the four symbols in turn.
+  var order = List<Text>(), expected = List<Text>()
+  for name in names {
+    if order.has(name) { continue }
+    if order.size >= 4 {
+      symbol = ["ring", "triangle", "cross", "square"][order.size % 4]
+      expected.push("{name} has the same symbol as {order[order.size % 4]}, a {symbol}.")
+    }
+
+    order.push(name)
+  }
+
+  found = find(source, Plan(source)).filter(it => it.kind == :same_symbol)
+  expect found.map(it => it.message) == expected
+}

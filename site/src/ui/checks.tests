@@ -73,3 +73,18 @@ test "every warning that's counted can be read, and is then ringed" {
   expect every_message(tab) == List.filled_by(count, i => "Landmark {i + 1} isn't in the legend.")
   expect tab.count(css(".marker")) == count
 }
+
+test "a symbol that's used again is listed and ringed, until a landmark is dropped" {
+  names = ["You are here", "Lift", "Toilet", "Desk", "Stairs down"]
+  posts = List.filled_by(5, i => "landmark circle {30 + i * 50} 60 3 {names[i]}").join("\n")
+  tab = open_tab("/")
+  tab.store(:local, "drawing", json.encode(fixtures.drawing_of([
+    "area rect 0 0 259 120 Hall",
+    posts,
+  ])))
+  expect tab.texts(css("ol li strong")) == ["Same symbol"]
+  expect messages(tab) == ["Stairs down has the same symbol as You are here, a ring."]
+  expect tab.attribute(css(".ring"), "cx")?.to_float() == 2490.0
+  tab.click("Keep part 5")
+  expect messages(tab) == [] and tab.count(css(".marker")) == 0 and tab.is_visible("A square")
+}
