@@ -1,8 +1,8 @@
 // Takes the shapes and their names from an SVG. None of its markup is ever put in the page.
 import html { Tag }
-import ../geometry/plane { Segment, Vec }
-import ../rules/drawing
+import ../geometry/plane { Vec }
 import ./shapes { Shape }
+import ./svg_holes
 import ./svg_numbers
 import ./svg_path
 import ./svg_style { StyleSheet }
@@ -219,31 +219,10 @@ fn Reader.hear(edit self, text: Str) {
 
 // A hole, such as a courtyard, isn't what its path's title and id name.
 fn Reader.set_holes_apart(edit self) {
-  // Points that are this near may be one point on the drawing's grid.
-  (low, high) = plane.extent(@found.flat_map(it => it.shape.points))
-  slack = 1.5 * max(high.x - low.x, high.y - low.y) / F64(drawing.span)
-
-  rims = @found.map(it => rim_of(it.shape, slack))
-  for index, rim in rims {
-    inner = rim else continue
-    for other, around in rims {
-      if other == index or @found[other].path != @found[index].path { continue }
-      outer = around else continue
-
-      // A piece that's drawn twice isn't a hole in itself.
-      if plane.lies_within(inner, outer, slack) and not plane.lies_within(outer, inner, slack) {
-        edit hole = @found[index]
-        (hole.title, hole.id, hole.shape.is_closed) = ("", "", true)
-        break
-      }
-    }
+  for index in svg_holes.find(@found.map(it => it.shape), @found.map(it => it.path)) {
+    edit hole = @found[index]
+    (hole.title, hole.id, hole.shape.is_closed) = ("", "", true)
   }
-}
-
-// This is none if the shape is open. One that ends where it began is closed, even with no Z.
-fn rim_of(shape: Shape, slack: F64) -> List<Segment>? {
-  comes_back = shape.points[0].distance_to(shape.points[shape.points.size - 1]) <= slack
-  if shape.is_closed or comes_back { plane.edges(shape.points, true) } else { none }
 }
 
 // Each piece of writing goes to the smallest shape that it's in.

@@ -320,3 +320,14 @@ test "an island in a hole is inside another piece too" {
   expect names_in("<path id='Building' d='{building} M80 30H180V90H80Z M90 40h9v9z M300 0h9v9z'/>")
     == ["Building", "", "", "Building"]
 }
+
+test "a path may have as many pieces and corners as a drawing, one over another or nested" {
+  step = each(0, 1)
+  pieces = List.filled_by(500, i => {
+    corners = plane.ring(Vec(0, 0), Vec(1, 1) * F64(600 - i * step), corners: 40)
+    "M{corners.map(it => "{it.x} {it.y}").join(" ")}Z"
+  })
+
+  names = names_in("<path id='Building' d='{pieces.join("")}'/>")
+  expect names.count(it => it == "Building") == if step == 0 { 500 } else { 1 }
+}

@@ -125,17 +125,20 @@ pub fn lies_within(inner: [Segment], outer: [Segment], slack: F64) -> Bool {
       max(edge.from.y, edge.to.y) >= low.y - slack and min(edge.from.y, edge.to.y) <= high.y + slack
     })
 
-    run.all(line => line.stays_in(level, slack))
+    near = level.filter(edge => {
+      max(edge.from.x, edge.to.x) >= low.x - slack and min(edge.from.x, edge.to.x) <= high.x + slack
+    })
+
+    run.flat_map(line => line.cut_by(near, slack)).map(piece => piece.at(0.5)).all(middle => {
+      encloses(level, middle) or near.any(edge => edge.distance_to(middle) <= slack)
+    })
   })
 }
 
-// Between the places where it meets an outline, a line is wholly inside or wholly outside.
-fn Segment.stays_in(self, outline: [Segment], slack: F64) -> Bool {
+// Each of these pieces is wholly inside the outline, or wholly outside it.
+fn Segment.cut_by(self, outline: [Segment], slack: F64) -> List<Segment> {
   meetings = outline.filter_map(edge => @meeting_with(edge, slack))
-  stops = [@from] + meetings.sorted_by(it => it.distance_to(@from)) + [@to]
-  edges(stops, false).map(piece => piece.at(0.5)).all(middle => {
-    encloses(outline, middle) or outline.any(edge => edge.distance_to(middle) <= slack)
-  })
+  edges([@from] + meetings.sorted_by(it => it.distance_to(@from)) + [@to], false)
 }
 
 // Where another segment starts on this one, or else crosses it.
