@@ -78,9 +78,7 @@ fn to_part(shape: Shape, origin: Vec, size: F64) -> Part? {
   claim if result is some(part) { part.corners.size <= shape.points.size }
 
   var corners = List<Point>()
-  for at, point in shape.points {
-    invariant corners.size <= at
-
+  for point in shape.points {
     corner = ((point - origin) / size * F64(drawing.span)).point()
     if corners.last() != corner { corners.push(corner) }
   }
