@@ -58,13 +58,15 @@ The page draws everything from `Plan.new`, so its claims, in layout/plan.stet, a
 - *Checked at run time:* running out of keys would panic. A test shows that the largest drawing has
   enough.
 - *Only tested:* which names count as one label, that a named part gets a key or else a warning, that
-  its key is in it or beside it, and that a row's name and swatches are drawn by its key, on one page.
+  its key is in it or beside it, that no kind of swatch is in a row twice, and that a row's name and
+  swatches are drawn by its key, on one page.
 
 **Landmarks with different names never share a symbol without a warning.**
 - *Proved:* if two landmarks on the sheet have different names and one symbol, the full list of warnings
   has a "Same symbol" that picks out a part with one of those names. It may be behind **Show more**.
 - *Only tested:* that it's for the later name, what it says and where it's ringed, and that a name gets
-  just one, and only if it's due.
+  just one, and only if it's due. That a landmark is drawn as the symbol that it was given, both here and
+  for the legend's rule, is only tested too.
 
 It's also proved that renaming a part leaves the key and the texture that were chosen for every other
 part, and that choosing a key takes it out of every other name's choices. That a chosen key is then the

@@ -4,7 +4,15 @@ import ../rules/drawing
 import ./shapes { Shape }
 
 // A closed piece, with the measures that rule out most pairs at a glance.
-type Rim { index: Int, path: Int, edges: List<Segment>, low: Vec, high: Vec, area: F64, length: F64 }
+type Rim {
+  index: Int,
+  path: Int,
+  edges: List<Segment>,
+  low: Vec,
+  high: Vec,
+  area: F64,
+  length: F64,
+}
 
 // `paths` says which path each shape is a piece of. Returns the holes' places in the list.
 pub fn find(all: [Shape], paths: [Int]) -> List<Int> {

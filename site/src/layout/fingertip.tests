@@ -105,6 +105,10 @@ pub fn expect_every_kind_in_legend(source: Drawing, layout: Plan) {
     for feature in layout.around.all.filter(it => it.label == row.label and it.role == :landmark) {
       sample = row.swatches[row.swatches.size - 1].strokes(Vec(0, 0))
       expect sample.size == feature.strokes().size
+      for index, stroke in feature.strokes() {
+        (drawn, listed) = (line_of(stroke), line_of(sample[index]))
+        expect (drawn.to - drawn.from).distance_to(listed.to - listed.from) < 3.0
+      }
     }
   }
 }
