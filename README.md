@@ -22,6 +22,33 @@ Print on swell paper at 100%, or download a PDF or SVGs. "Fit to page" would cha
 braille. The browser keeps the open drawing, and the page asks before it opens another over your work.
 A downloaded working copy keeps any other.
 
+## Marking up the sheet
+
+The tools above the sheet add what a building's plan lacks. All lengths here are on the sheet.
+
+- A **landmark** takes one click.
+- A **doorway** takes one click within 5 mm of a kept wall or an area's edge. It lies along the nearest
+  straight stretch, and is twice the finger spacing plus 4 mm long. It slides to stay a finger spacing
+  from that stretch's ends, or is centred on one that's too short. It also opens any wall alongside within
+  the finger spacing, which a pasted doorway doesn't until it's moved.
+- A **route** takes a click for each point, and Enter or **Finish route** ends it. A click within 5 mm of
+  a kept landmark's or doorway's centre goes to the nearest. Otherwise a leg within 10° of level or upright
+  is made so.
+
+A new part is kept, comes last in the list and is ready to be named. If it's outside the building, the
+sheet is fitted again. One that would pass 500 parts or 20,000 corners is refused. Escape cancels.
+
+Drag any kept landmark, doorway or point of a route by its handle. It lands as a click would, but a doorway
+keeps its length, and goes back if no wall is near. Any landmark, doorway or route can be deleted. Rooms
+and walls stay fixed. Each addition, move or deletion is one step of Undo.
+
+By keyboard, an arrow moves 1 mm, or 10 with Shift, and Space is a click. To move a part, Tab to its handle,
+use the arrows and press Enter.
+
+A route that passes through a wall where no doorway has opened it gets a "Route blocked" warning, straight
+after any "Same symbol". Ending up to 1 mm past a wall isn't crossing it, and a route's crossings within a
+finger spacing of each other get one warning. Its **Add a doorway** centres one on the crossing.
+
 ## The rules
 
 The page draws everything from `Plan.new`, so its claims, in layout/plan.stet, are the place to start.
