@@ -6,6 +6,11 @@ pub const mm = 10
 pub data Point { x: Int, y: Int }
 pub Point is Json
 
+pub fn Point.is_within(self, reach: Int, other: Point) -> Bool {
+  (across, down) = (@x - other.x, @y - other.y)
+  across * across + down * down <= reach * reach
+}
+
 // A rectangle includes its edges.
 pub data Rect { left: Int, top: Int, right: Int, bottom: Int }
 

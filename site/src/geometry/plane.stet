@@ -83,6 +83,11 @@ pub fn Segment.nearest_to(self, point: Vec) -> Vec {
 
 pub fn Segment.distance_to(self, point: Vec) -> F64 { @nearest_to(point).distance_to(point) }
 
+// How far a point is to one side, as if the segment ran on both ways.
+pub fn Segment.offset_of(self, point: Vec) -> F64 {
+  (point - @from).dot(@direction().turned()).abs()
+}
+
 fn Segment.separates(self, other: Segment) -> Bool {
   across = (@to - @from).turned()
   (other.from - @from).dot(across) * (other.to - @from).dot(across) < 0.0
@@ -144,6 +149,11 @@ fn Segment.cut_by(self, outline: [Segment], slack: F64) -> List<Segment> {
 // Where another segment starts on this one, or else crosses it.
 fn Segment.meeting_with(self, other: Segment, slack: F64) -> Vec? {
   if @distance_to(other.from) <= slack { return @nearest_to(other.from) }
+  @crossing_with(other)
+}
+
+// Where two segments cross, if each has an end on either side of the other.
+pub fn Segment.crossing_with(self, other: Segment) -> Vec? {
   if not (@separates(other) and other.separates(self)) { return none }
   across = (@to - @from).turned()
   other.at((@from - other.from).dot(across) / (other.to - other.from).dot(across))

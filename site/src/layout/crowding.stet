@@ -139,8 +139,7 @@ fn Walk.new(feature: Feature) -> Walk {
     boxes.push(plane.bounds_of(batch.flat_map(line => [line.from, line.to])))
   }
 
-  is_loop = feature.outline.first()?.from == feature.outline.last()?.to
-  Walk { legs, lap: if is_loop { travelled } else { none }, boxes }
+  Walk { legs, lap: if feature.is_loop() { travelled } else { none }, boxes }
 }
 
 fn Walk.legs_near(self, line: Segment, reach: F64) -> List<Leg> {

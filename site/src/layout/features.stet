@@ -33,6 +33,8 @@ pub fn Feature.strokes(self) -> List<Stroke> { pen.strokes(@lines, @role) }
 
 pub fn Feature.has_walls(self) -> Bool { @role is :area | :wall }
 
+pub fn Feature.is_loop(self) -> Bool { @outline.first()?.from == @outline.last()?.to }
+
 fn Feature.leads_to(self, other: Feature) -> Bool {
   @role == :route
     and other.role == :landmark
