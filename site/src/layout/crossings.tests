@@ -1,6 +1,4 @@
-import ./fixtures { in_millimetres }
-
-const rooms = "area rect 0 0 130 120 Office\narea rect 130 0 129 120 Gym"
+import ./fixtures { in_millimetres, rooms }
 
 // Where the last shape is blocked, to the nearest millimetre.
 fn places(walls: Str, route: Str) -> List<(Int, Int)> {

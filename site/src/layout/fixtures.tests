@@ -1,8 +1,23 @@
 import ../formats/shape_list
 import ../formats/shapes
-import ../geometry/plane
+import ../geometry/plane { Vec }
 import ../rules/drawing { Drawing }
 import ./features { Feature }
+
+// These fill the width of wide A4, so each of their units is a millimetre on the sheet.
+pub const rooms = "area rect 0 0 130 120 Office\narea rect 130 0 129 120 Gym"
+pub const thick_walled_rooms = "area rect 0 0 128 120 Office\narea rect 131 0 128 120 Gym"
+
+// Where those rooms' top left corner is on the sheet, under a title of one line.
+pub const origin = Vec(190, 515)
+
+pub fn on_sheet(x: F64, y: F64) -> Vec { origin + Vec(x, y) * 10.0 }
+
+// A place on the sheet, in those rooms' units.
+pub fn in_rooms(at: Vec) -> (Int, Int) {
+  point = ((at - origin) / 10.0).point()
+  (point.x, point.y)
+}
 
 pub fn drawing_of(lines: [Str]) -> Drawing {
   Drawing { title: "Test", parts: shapes.to_parts(shape_list.read(lines.join("\n"))) }

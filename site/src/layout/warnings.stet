@@ -5,6 +5,7 @@ import ../geometry/plane { Vec }
 import ../rules/braille
 import ../rules/drawing { Drawing }
 import ../rules/texturing { Border }
+import ./crossings { Crossing }
 import ./crowding { Pinch }
 import ./features { Feature }
 import ./legend_pages
@@ -18,6 +19,7 @@ const least_marks = 3
 pub table Kind | title: Str                 | advice: Str {
   clash        | "Same texture"             | "Give one of them another texture."
   same_symbol  | "Same symbol"              | "There are only four. Drop a landmark, or make one an area."
+  blocked      | "Route blocked"            | "Open the wall there, or move the route."
   no_room      | "No room for a key"        | "Try larger paper, or drop something near it."
   crowded      | "Too close"                | "Drop something there, or try larger paper."
   too_small    | "Too small"                | "Make it a landmark, or try larger paper."
@@ -28,8 +30,17 @@ pub table Kind | title: Str                 | advice: Str {
   wording      | "Missing from the braille" | "Word it another way."
 }
 
-// `at` is the place on the diagram, if there is one.
-pub data Warning { kind: Kind, message: Text, parts: List<Int> = [], at: Vec? = none }
+pub data Warning {
+  kind: Kind,
+  message: Text,
+  parts: List<Int> = [],
+
+  // The place on the diagram, if there is one.
+  at: Vec? = none,
+
+  // Where a doorway would mend it.
+  crossing: Crossing? = none,
+}
 
 pub fn find(source: Drawing, layout: Plan) -> List<Warning> {
   // Every clash reaches the list, as a clash, with the right parts and the right names.
@@ -51,7 +62,11 @@ pub fn find(source: Drawing, layout: Plan) -> List<Warning> {
 
   clashes = layout.texturing.clashes.map(clash => about_clash(clash, source, layout))
   symbols = about_symbols(layout.around.all, source)
-  clashes + symbols + other_warnings(source, layout).sorted_by(warning => Int(warning.kind))
+  routes = about_routes(layout.around.all, source)
+  clashes
+    + symbols
+    + routes
+    + other_warnings(source, layout).sorted_by(warning => Int(warning.kind))
 }
 
 // Whether this is a clash's warning, which picks out a region on each side of the border.
@@ -203,6 +218,20 @@ fn about_symbols(all: [Feature], source: Drawing) -> List<Warning> {
   }
 
   found
+}
+
+fn about_routes(all: [Feature], source: Drawing) -> List<Warning> {
+  all.filter(it => it.role == :route).flat_map(route => about_route(route, all, source))
+}
+
+fn about_route(route: Feature, all: [Feature], source: Drawing) -> List<Warning> {
+  crossings.along(route, all, source.finger_spacing * mm).map(crossing => Warning {
+    kind: :blocked,
+    message: "{source.describe(route.part)} crosses a wall with no doorway.",
+    parts: [route.part, crossing.wall],
+    at: Vec.of(crossing.at),
+    crossing,
+  })
 }
 
 fn about_pinch(pinch: Pinch, source: Drawing) -> Warning {

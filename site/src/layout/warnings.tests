@@ -1,5 +1,5 @@
 import ../samples/samples { Sample }
-import ./fixtures { drawing_of }
+import ./fixtures { drawing_of, in_rooms, rooms, thick_walled_rooms }
 import ../rules/texture
 
 // The frame on A4 is 259 mm wide, so this wall makes the numbers millimetres.
@@ -38,7 +38,9 @@ test "one level line isn't a texture, even when two routes cut it in three" {
   var source = drawing_of(["area rect 10 22 150 7 Hall"] + routes)
   source.textures["hall"] = :rows
   expect Plan(source).diagram.raised.strokes.count(it => it.width == 5) == 3
-  expect messages(source) == ["Hall has no room for its texture."]
+  expect messages(source)
+    == List.filled(4, Text("Way crosses a wall with no doorway."))
+      + ["Hall has no room for its texture."]
 }
 
 test "a doorway may be narrow, or in no wall" {
@@ -166,4 +168,40 @@ test "each name that has an earlier name's symbol gets one warning, which gives 
 
   found = find(source, Plan(source)).filter(it => it.kind == :same_symbol)
   expect found.map(it => it.message) == expected
+}
+
+fn blocked_at(lines: [Str]) -> List<(Int, Int)> {
+  source = drawing_of(lines)
+  find(source, Plan(source)).filter(it => it.kind == :blocked).filter_map(it => it.at.map(in_rooms))
+}
+
+test "a route is ringed wherever it crosses a wall" {
+  expect blocked_at([rooms, "route line 30,30 200,30 200,90 30,90 Way"]) == [(130, 30), (130, 90)]
+  expect blocked_at([rooms, "route line 30,30 130,60 200,60 Way"]) == [(130, 60)]
+  expect blocked_at([rooms, "route line 30,60 130,60 Way"]) == []
+  expect blocked_at([rooms, "line 30,60 200,60 Dropped"]) == []
+}
+
+test "each of two routes that cross in one place has its own warning" {
+  expect blocked_at([rooms, "route line 30,60 200,60", "route line 99,30 161,90"])
+    == [(130, 60), (130, 60)]
+}
+
+test "a thick wall gets one warning, and a pasted doorway opens only the line that it's on" {
+  (way, door) = ("route line 30,60 200,60 Way", "doorway line 128,54 128,66")
+  expect messages(drawing_of([thick_walled_rooms, way]))
+    == ["Way crosses a wall with no doorway.", "Office and Gym are 2.0 mm apart."]
+  expect blocked_at([thick_walled_rooms, way, door]) == [(131, 60)]
+}
+
+test "blocked routes come straight after symbols that are used again" {
+  posts = landmarks_named(["A", "B", "C", "D", "E"]).join("\n")
+  source = drawing_of([rooms, "route line 30,20 200,20", posts])
+  expect find(source, Plan(source)).map(it => it.kind)[..3] == [:same_symbol, :blocked, :crowded]
+}
+
+test "the clinic's route is blocked without the doorway into the kitchen" {
+  var source = Sample.clinic.open()
+  source.parts[16].is_kept = false
+  expect messages(source) == ["Route crosses a wall with no doorway."]
 }
