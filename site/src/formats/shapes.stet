@@ -3,9 +3,6 @@ import ../geometry/grid { Point }
 import ../geometry/plane { Vec }
 import ../rules/drawing { Corners, Part, Role }
 
-// With more than this, the page would be too slow to type in.
-pub const max_points = 20_000
-
 const longest_door = F64(drawing.span) / 8.0
 const door_slack = F64(drawing.span) / 500.0
 
@@ -23,14 +20,14 @@ pub fn check_size(shapes: [Shape]) {
 }
 
 pub fn check_corners(count: Int) {
-  if count > max_points {
+  if count > drawing.max_corners {
     fail Unreadable { message: "That has too many corners and curves. Try a simpler drawing." }
   }
 }
 
 // Shapes that have no size are left out.
 pub fn to_parts(shapes: [Shape]) -> List<Part> {
-  claim if succeeds { result.sum(part => part.corners.size) <= max_points }
+  claim if succeeds { result.sum(part => part.corners.size) <= drawing.max_corners }
 
   check_size(shapes)
   points = shapes.flat_map(shape => shape.points)

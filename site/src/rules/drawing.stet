@@ -10,10 +10,16 @@ import ./texture { Texture }
 pub const max_parts = 500
 expect max_parts <= legend.readable_keys.size
 
+// With more than this, the page would be too slow to type in.
+pub const max_corners = 20_000
+
 pub const max_name_length = 80
 
 // Whatever units a drawing came in, it's kept on a grid that's this wide.
 pub const span = 100_000
+
+// A part that's added may lie outside that span. By this far out, the plan itself is under a speck.
+const farthest = 10_000 * span
 
 // What a part becomes on the raised sheet.
 pub table Role | title: Str {
@@ -32,9 +38,18 @@ pub table Paper | title: Str     | short_side: Int | long_side: Int {
 }
 
 pub type Corners = List<Point>
-  where it.size >= 2 and it.all(p => 0 <= p.x <= span and 0 <= p.y <= span)
+  where it.size >= 2 and it.all(p => -farthest <= p.x <= farthest and -farthest <= p.y <= farthest)
 
-pub data Part { corners: Corners, is_closed: Bool, name: Text, role: Role, is_kept: Bool }
+pub data Part {
+  corners: Corners,
+  is_closed: Bool,
+  name: Text,
+  role: Role,
+  is_kept: Bool,
+
+  // A doorway that's placed on the sheet also opens the walls that run this near alongside it.
+  reach: Size = 0,
+}
 
 pub fn Part.points(self) -> List<Vec> { @corners.map(corner => Vec.of(corner)) }
 
@@ -43,6 +58,9 @@ pub fn Part.label(self) -> Text { legend.label_of(@name) }
 
 // An open line has no inside to fill.
 pub fn Part.can_be(self, role: Role) -> Bool { @is_closed or role != :area }
+
+// Marks can be moved and deleted, but rooms and walls stay fixed.
+pub fn Part.is_mark(self) -> Bool { @role is :landmark | :doorway | :route }
 
 // This is a percentage of the largest size that fits the paper.
 pub type Scale = Int where 30 <= it <= 100
@@ -88,6 +106,58 @@ pub fn Drawing.describe(self, index: Int) -> Text {
 
   part = @parts[index]
   if part.label().is_empty() { "{part.role.title} {index + 1}" } else { part.name.trim() }
+}
+
+// Says why a change to the drawing wasn't made.
+pub data Refused { message: Text }
+
+pub fn Drawing.add(edit self, part: Part) {
+  spec corners = (old @parts).sum(it => it.corners.size) + part.corners.size
+  claim fails == (old @parts.size >= 500 or corners > 20_000)
+
+  // It comes last, and nothing else changes.
+  claim if fails { identical(self, old self) }
+  claim if succeeds {
+    @parts == old @parts + [part] and differs_only_in_parts(self, old self)
+  }
+
+  if @parts.size >= max_parts {
+    fail Refused { message: "A drawing can't have over {max_parts} parts." }
+  }
+
+  if @parts.sum(it => it.corners.size) + part.corners.size > max_corners {
+    fail Refused { message: "A drawing can't have over {max_corners.with_commas()} corners." }
+  }
+
+  @parts.push(part)
+}
+
+// Gives a mark the shape and the place of `moved`.
+pub fn Drawing.move(edit self, index: Int, moved: Part) {
+  require @parts[index].is_mark()
+  claim @parts.size == old @parts.size and differs_only_in_parts(self, old self)
+  claim every other in 0..@parts.size { other == index or @parts[other] == (old @parts)[other] }
+
+  spec before = (old @parts)[index]
+  claim @parts[index]
+    == Part { ..moved, name: before.name, role: before.role, is_kept: before.is_kept }
+
+  Part { corners, is_closed, reach, .. } = moved
+  @parts[index] = Part { ..@parts[index], corners, is_closed, reach }
+}
+
+// What was chosen for its name is left, as it is when a part is dropped.
+pub fn Drawing.delete(edit self, index: Int) {
+  require @parts[index].is_mark()
+  claim @parts == (old @parts)[..index] + (old @parts)[index + 1..]
+  claim differs_only_in_parts(self, old self)
+
+  _ = @parts.remove(index)
+}
+
+// This covers the keys and the textures that were chosen.
+spec fn differs_only_in_parts(a: Drawing, b: Drawing) -> Bool {
+  identical(a, Drawing { ..b, parts: a.parts })
 }
 
 // Nobody names a part that they don't want, so this keeps it too. If no other part has either name,
