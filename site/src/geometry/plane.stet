@@ -203,3 +203,26 @@ pub fn simplified(points: [Vec], tolerance: F64) -> List<Vec> {
 
   kept
 }
+
+// Joins the lines of an outline that run straight on from each other, give or take `tolerance`.
+pub fn straight_stretches(outline: [Segment], tolerance: F64) -> List<Segment> {
+  var stretches = List<Segment>()
+  for line in outline {
+    if stretches.last() is some(last) and last.runs_into(line, tolerance) {
+      stretches[stretches.size - 1].to = line.to
+    } else {
+      stretches.push(line)
+    }
+  }
+
+  // A closed outline may begin partway along a side.
+  if stretches is [first, .., last] and last.runs_into(first, tolerance) {
+    return stretches[1..stretches.size - 1] + [Segment(last.from, first.to)]
+  }
+
+  stretches
+}
+
+fn Segment.runs_into(self, next: Segment, tolerance: F64) -> Bool {
+  @to == next.from and Segment(@from, next.to).distance_to(@to) <= tolerance
+}

@@ -9,6 +9,9 @@ import ./pen { Symbol }
 // A doorway opens any wall that's this near it, so it needn't be drawn exactly on one.
 const door_reach = F64(2 * mm)
 
+// The sine of the largest angle at which a wall still runs alongside a doorway.
+const most_slant = (20.0).to_radians().sin()
+
 // A route stops this far short of a symbol.
 const symbol_margin = 1 * mm
 
@@ -25,6 +28,9 @@ pub data Feature {
 
   // This is what's drawn of the outline, once doorways and landmarks have cut it.
   lines: List<Segment>,
+
+  // How far to each side a doorway opens the walls that run alongside it.
+  reach: F64 = 0.0,
 }
 
 pub fn Feature.width(self) -> Int { pen.width(@role) }
@@ -50,9 +56,14 @@ pub fn Feature.stops_at(self, other: Feature) -> List<Vec> {
     .filter(end => clearing.encloses(plane.bounds_of([end])))
 }
 
+pub type Opening { door: Band, reach: F64 }
+
+pub fn Feature.opening(self) -> Opening { Opening { door: Band.covering(@outline), reach: @reach } }
+
 // A wall's round end reaches past its line, so an opening is a little longer than its door.
-pub fn Feature.opening(self) -> Band {
-  Band.covering(@outline).grown(F64(pen.width(:wall)) / 2.0, door_reach)
+pub fn Opening.band_for(self, wall: Segment) -> Band {
+  is_alongside = @reach > door_reach and @door.slant_of(wall) <= most_slant
+  @door.grown(F64(pen.width(:wall)) / 2.0, if is_alongside { @reach } else { door_reach })
 }
 
 // Each kept part has a feature, with its label and its role, and there are no other features.
@@ -71,15 +82,25 @@ pub spec fn is_kept_part(feature: Feature, source: Drawing) -> Bool {
     and feature.role == part.role
 }
 
-// Fits the kept parts to a frame, so dropping an outlying part makes the rest larger.
-pub fn arrange(source: Drawing, frame: Rect) -> List<Feature> {
-  claim are_kept_parts(result, source)
+// How a drawing's grid lies on the sheet.
+pub data Fit { factor: F64, shift: Vec }
 
+// Fits the kept parts to a frame, so dropping an outlying part makes the rest larger.
+pub fn Fit.new(source: Drawing, frame: Rect) -> Fit {
   kept = source.parts.filter(part => part.is_kept)
   (low, high) = plane.extent(kept.flat_map(part => part.points()))
   factor = largest_factor(high - low, frame) * F64(source.scale) / 100.0
-  shift = plane.centre_of(frame) - (low + high) / 2.0 * factor
+  Fit { factor, shift: plane.centre_of(frame) - (low + high) / 2.0 * factor }
+}
 
+pub fn Fit.to_sheet(self, point: Vec) -> Vec { point * @factor + @shift }
+
+pub fn Fit.to_drawing(self, point: Vec) -> Vec { (point - @shift) / @factor }
+
+pub fn arrange(source: Drawing, frame: Rect) -> List<Feature> {
+  claim are_kept_parts(result, source)
+
+  fit = Fit(source, frame)
   var features = List<Feature>(), symbols = Map<Text, Symbol>()
   for index, part in source.parts {
     invariant every feature in features { is_kept_part(feature, source) }
@@ -91,7 +112,7 @@ pub fn arrange(source: Drawing, frame: Rect) -> List<Feature> {
 
     if not part.is_kept { continue }
     (label, role) = (part.label(), part.role)
-    points = part.points().map(point => point * factor + shift)
+    points = part.points().map(point => fit.to_sheet(point))
     symbol: Symbol? = if role == :landmark { symbol_for(label, edit symbols) } else { none }
 
     // A working copy may call an open line an area, and its texture would leak out.
@@ -102,7 +123,17 @@ pub fn arrange(source: Drawing, frame: Rect) -> List<Feature> {
     }
 
     bounds = plane.bounds_of(outline.flat_map(edge => [edge.from, edge.to]))
-    features.push(Feature { part: index, label, role, symbol, outline, bounds, lines: outline })
+    reach = F64(part.reach) * fit.factor
+    features.push(Feature {
+      part: index,
+      label,
+      role,
+      symbol,
+      outline,
+      bounds,
+      lines: outline,
+      reach,
+    })
   }
 
   open_doorways(edit features)
@@ -135,7 +166,8 @@ fn open_doorways(edit features: List<Feature>) {
   for edit feature in features {
     if feature.role == :doorway { feature.lines = [] }
     if feature.has_walls() {
-      feature.lines = feature.outline.flat_map(edge => band.rub_out(edge, openings))
+      feature.lines =
+        feature.outline.flat_map(edge => band.rub_out(edge, openings.map(it => it.band_for(edge))))
     }
   }
 }

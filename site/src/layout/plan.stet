@@ -4,7 +4,7 @@ import ../geometry/grid { Rect, mm }
 import ../rules/drawing { Drawing }
 import ../rules/legend { Entry, Legend }
 import ../rules/texturing { Border, Texturing }
-import ./features { Feature }
+import ./features { Feature, Fit }
 import ./hatching { Coverage }
 import ./legend_pages { Row, Swatch, keys_of, keys_on }
 import ./pages { Page }
@@ -25,6 +25,7 @@ pub type Plan {
   pub readonly legend: List<Page>,
   pub readonly rows: List<Row>,
   pub readonly around: Surroundings,
+  pub readonly fit: Fit,
   pub readonly tags: List<Tag>,
   pub readonly texturing: Texturing,
 
@@ -70,7 +71,8 @@ pub fn Plan.new(source: Drawing) -> Plan {
 
   paper = source.page()
   (blank, top) = pages.with_heading(paper, source.title)
-  all = features.arrange(source, Rect { ..paper.grown(-drawing_margin), top: top + 6 * mm })
+  room = Rect { ..paper.grown(-drawing_margin), top: top + 6 * mm }
+  (all, fit) = (features.arrange(source, room), Fit(source, room))
   frame = Rect { ..paper.grown(-key_margin), top }
   around = Surroundings { all, regions: Regions(all), frame }
   keys = Legend(all.map(it => it.label).filter(label => not label.is_empty()), source.keys)
@@ -96,7 +98,7 @@ pub fn Plan.new(source: Drawing) -> Plan {
     for edit page in sheets { page.captions.clear() }
   }
 
-  Plan { diagram, legend: sheets, rows, around, tags, texturing: fills, contacts, coverage }
+  Plan { diagram, legend: sheets, rows, around, fit, tags, texturing: fills, contacts, coverage }
 }
 
 pub fn Plan.pages(self) -> List<Page> { [@diagram] + @legend }

@@ -300,7 +300,7 @@ fn door_fault(feature: Feature, layout: Plan, spacing: F64) -> (Kind, Text)? {
 
   opening = feature.opening()
   walls = layout.around.all.filter(it => it.has_walls()).flat_map(it => it.outline)
-  cuts = walls.filter_map(edge => opening.chord(edge))
+  cuts = walls.filter_map(edge => opening.band_for(edge).chord(edge))
   widest = cuts.max_by(cut => cut.length()) else return (:idle_door, "opens no wall")
 
   width = max(widest.length() - F64(pen.width(:wall)), 0.0).round()
