@@ -1,4 +1,5 @@
 // Turns a place on the sheet into a landmark, a doorway or a point of a route.
+import ../geometry/band { Band }
 import ../geometry/grid { Point, mm }
 import ../geometry/plane { Segment, Vec }
 import ../rules/drawing { Corners, Drawing, Part, Refused, Role }
@@ -103,4 +104,53 @@ pub fn route(points: [Point]) -> Part {
   }
 
   new_part(:route, points)
+}
+
+// A place where a mark can be picked up: its centre, or else one corner of a route.
+pub data Handle { part: Int, corner: Int, at: Vec }
+
+pub fn Board.handles(self) -> List<Handle> {
+  var found = List<Handle>()
+  for index, part in @source.parts {
+    if not part.is_kept or not part.is_mark() { continue }
+    places: List<Vec> = if part.role == :route {
+      part.corners.map(it => @on_sheet(it))
+    } else {
+      [@centre_of(part)]
+    }
+
+    for corner, at in places { found.push(Handle { part: index, corner, at }) }
+  }
+
+  found
+}
+
+// What a mark would become if its handle were let go at this place.
+pub fn Board.moved(self, handle: Handle, to: Vec) -> Part {
+  part = @source.parts[handle.part]
+  match part.role {
+    :landmark => {
+      step = ((to - handle.at) / @layout.fit.factor).point()
+      corners = part.corners.map(it => Point { x: it.x + step.x, y: it.y + step.y })
+      Part { ..part, corners: corners_of(corners) }
+    }
+    :doorway => {
+      length = Band.covering(plane.edges(part.points(), part.is_closed)).length()
+      @doorway_near(to, length * @layout.fit.factor)
+    }
+    :route => {
+      previous = if handle.corner > 0 {
+        part.corners.get(handle.corner - 1)
+      } else if part.is_closed {
+        part.corners.last()
+      } else {
+        none
+      }
+
+      var points: List<Point> = copy part.corners
+      points[handle.corner] = @route_point(to, previous)
+      Part { ..part, corners: route(points).corners }
+    }
+    :area | :wall => panic("rooms and walls have no handles")
+  }
 }

@@ -1,4 +1,5 @@
 import ../rules/drawing { FingerSpacing }
+import ../samples/samples { Sample }
 import ./fixtures { drawing_of, in_rooms, on_sheet, rooms, thick_walled_rooms }
 import ./warnings
 
@@ -141,4 +142,106 @@ test "landmarks that go further and further out are refused in the end, with a r
   }
 
   panic("none was refused")
+}
+
+// Drags one handle of the last shape, and gives that shape's corners.
+fn dragged(lines: [Str], corner: Int, x: F64, y: F64) -> List<(Int, Int)> {
+  source = drawing_of([rooms] + lines)
+  board = Board { source, layout: Plan(source) }
+  handle = board.handles().filter(it => it.part == source.parts.size - 1)[corner]
+  places(board, board.moved(handle, on_sheet(x, y)).corners)
+}
+
+test "each kept landmark, doorway and point of a route has a handle, and nothing else does" {
+  var source = drawing_of([
+    rooms,
+    "wall line 9,9 9,99",
+    "landmark rect 20 20 10 30",
+    "doorway line 130,50 130,70",
+    "route line 30,90 60,90 60,100",
+    "landmark circle 200 60 3",
+  ])
+  source.parts[6].is_kept = false
+  expect Board { source, layout: Plan(source) }.handles().map(it => (it.part, in_rooms(it.at)))
+    == [(3, (25, 35)), (4, (130, 60)), (5, (30, 90)), (5, (60, 90)), (5, (60, 100))]
+}
+
+test "a landmark keeps its shape when it's moved" {
+  expect dragged(["landmark polygon 20,20 30,20 30,50"], 0, 105, 75)
+    == [(100, 60), (110, 60), (110, 90)]
+}
+
+test "a doorway keeps its length and lands as a click would, or else is refused" {
+  door = each("doorway line 130,50 130,70", "doorway rect 129 50 2 20")
+  expect dragged([door], 0, 60, 3) == [(50, 0), (70, 0)]
+  expect dragged([door], 0, 133, 6).sorted() == [(130, 4), (130, 24)]
+  expect dragged([door], 0, 60, 60) fails Refused { .. }
+}
+
+test "a point of a route lands as a click would, and the others stay" {
+  lines = ["landmark circle 200 20 3", "route line 30,60 100,60 100,100"]
+  expect dragged(lines, 1, 110, 65) == [(30, 60), (110, 60), (100, 100)]
+  expect dragged(lines, 2, 197, 22) == [(30, 60), (100, 60), (200, 20)]
+  expect dragged(lines, 0, 30, 65) == [(30, 65), (100, 60), (100, 100)]
+  expect dragged(["route polygon 30,60 100,60 30,100"], 0, 33, 50)[0] == (30, 50)
+  expect dragged(["route line 30,60 100,60"], 1, 30, 60) fails Refused { .. }
+}
+
+// A click anywhere on wide A4.
+data Click { x: u8, y: u8 }
+
+fn Click.at(self) -> Vec { Vec(F64(@x) * 2970.0, F64(@y) * 2100.0) / 255.0 }
+
+type Edit =
+  | landmark(Click)
+  | doorway(Click)
+  | route(Click, Click, Click)
+  | move(u8, Click)
+  | delete(u8)
+
+fn Edit.apply(self, edit source: Drawing) {
+  (before, layout) = (copy source, Plan(source))
+  board = Board { source: before, layout }
+  handles = board.handles()
+  match self {
+    :landmark(click) => source.add(board.landmark(click.at()))
+    :doorway(click) => source.add(board.doorway(click.at()))
+    :route(a, b, c) => {
+      var points = List<Point>()
+      for click in [a, b, c] { points.push(board.route_point(click.at(), points.last())) }
+
+      source.add(route(points))
+    }
+    :move(pick, click) => {
+      handle = handles[Int(pick) % handles.size]
+      source.move(handle.part, board.moved(handle, click.at()))
+    }
+    :delete(pick) => source.delete(handles[Int(pick) % handles.size].part)
+  }
+}
+
+fn blocked(source: Drawing) -> List<Crossing> {
+  warnings.find(source, Plan(source)).filter_map(it => it.crossing)
+}
+
+test "a sheet keeps the rules however it's marked up, and each doorway that's offered works" (
+  edits: List<Edit>,
+  finger_spacing: FingerSpacing,
+) {
+  set_time_limit(240s)
+  before = Drawing { ..Sample.clinic.open(), finger_spacing }
+  var source = copy before
+  for step in edits[..min(edits.size, 4)] {
+    _ = step.apply(edit source) catch _ { continue }
+  }
+
+  expect source.parts.filter(it => not it.is_mark()) == before.parts.filter(it => not it.is_mark())
+  plan.expect_rules(source)
+
+  crossing = blocked(source).first() else return
+  mended_layout = Plan(adding(source, it => it.doorway_for(crossing)))
+  place = mended_layout.fit.to_sheet(Plan(source).fit.to_drawing(Vec.of(crossing.at)))
+  expect mended_layout.around.all
+    .filter(it => it.part == crossing.wall)[0].lines
+    .all(line => { line.distance_to(place) > 15.0 })
 }

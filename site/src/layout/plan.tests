@@ -9,7 +9,7 @@ import ./fixtures { drawing_of }
 import ./warnings
 
 // Measures with a ruler what the sheet proves with rectangles.
-fn expect_rules(source: Drawing) {
+pub fn expect_rules(source: Drawing) {
   plan = Plan(source)
   fingertip.expect_textures_as_in_legend(source, plan)
   fingertip.expect_neighbors_told_apart(source, plan)
