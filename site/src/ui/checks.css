@@ -18,7 +18,7 @@ section { display: flex; flex-direction: column; gap: 0.7rem }
 ol { max-height: 60vh; margin: 0; padding: 0; overflow-y: auto; scrollbar-width: thin; list-style: none }
 li + li { border-top: 1px solid var(--border) }
 
-li button {
+li .plain {
   display: grid;
   grid-template-columns: auto minmax(0, 1fr);
   align-items: start;
@@ -30,7 +30,8 @@ li button {
   outline-offset: -2px;
 }
 
-li button:hover { background: var(--muted) }
+li .plain:hover { background: var(--muted) }
+.remedy { margin: 0 0 0.5rem 2.25rem }
 
 .pin {
   grid-row: span 3;

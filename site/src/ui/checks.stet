@@ -1,5 +1,6 @@
 // The finger spacing, and the warnings that follow from it.
 import icons { Icon }
+import ../layout/crossings { Crossing }
 import ../layout/warnings { Warning }
 import ./editor
 
@@ -53,13 +54,28 @@ pub view Checks() {
   </section>
 }
 
+fn add_doorway(crossing: Crossing, click: PointerEvent) {
+  // By a double click's second half, the next warning has taken this one's place.
+  if click.click_count > 1 { return }
+  editor.add(editor.board.doorway_for(crossing)) catch e { editor.explain(e) }
+}
+
 view Item(number: Int, warning: Warning) {
   <li>
-    <button class="plain" on.click={editor.select(warning.parts)}>
+    <button id="warning-{number}" class="plain" on.click={editor.select(warning.parts)}>
       <span class="pin">"{number}"</span>
       <strong>{warning.kind.title}</strong>
       <span class="message">{warning.message}</span>
       <span class="hint">{warning.kind.advice}</span>
     </button>
+    if warning.crossing is some(crossing) {
+      <button
+        class="small remedy"
+        aria-describedby="warning-{number}"
+        on.click={add_doorway(crossing, event)}
+      >
+        "Add a doorway"
+      </button>
+    }
   </li>
 }

@@ -2,7 +2,7 @@ import json
 import test_tabs { BrowserTab, css, open_tab }
 import ../layout/fixtures
 import ../rules/texture { Texture }
-import ./steps { messages, open_sample }
+import ./steps { load_shapes, messages, open_sample, ringed, wall_ends }
 
 with test_tabs
 
@@ -87,4 +87,28 @@ test "a symbol that's used again is listed and ringed, until a landmark is dropp
   expect tab.attribute(css(".ring"), "cx")?.to_float() == 2490.0
   tab.click("Keep part 5")
   expect messages(tab) == [] and tab.count(css(".marker")) == 0 and tab.is_visible("A square")
+}
+
+test "a blocked route's doorway opens the wall, until it's undone or deleted" {
+  tab = open_tab("/")
+  load_shapes(tab, [fixtures.rooms, "route line 30,60 200,60 Way"])
+  expect tab.texts(css("ol li strong")) == ["Route blocked"] and ringed(tab) == (130, 60)
+  tab.click("Add a doorway")
+
+  // Each line stops 0.8 mm short, for its round end.
+  expect wall_ends(tab) == [0, 532, 668, 1200] and messages(tab) == []
+  expect tab.is_focused("Name of part 4") and tab.value("Kind of part 4") == "doorway"
+  tab.click("Delete part 4")
+  expect wall_ends(tab) == [0, 1200] and messages(tab) == ["Way crosses a wall with no doorway."]
+  tab.click("Undo")
+  expect messages(tab) == []
+  tab.click("Undo")
+  expect tab.is_visible("3 of 3 kept") and tab.is_disabled("Undo")
+}
+
+test "a doorway isn't added to a full drawing" {
+  tab = open_tab("/")
+  load_shapes(tab, [fixtures.rooms, "route line 30,60 200,60 Way", "rect 0 0 9 9\n".repeat(497)])
+  tab.click("Add a doorway")
+  expect tab.is_visible("A drawing can't have over 500 parts.") and tab.is_disabled("Undo")
 }

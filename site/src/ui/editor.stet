@@ -2,9 +2,11 @@
 import storage
 import extra/undo
 import widgets/dialog
+import widgets/toasts
+import ../layout/marking { Board }
 import ../layout/plan { Plan }
 import ../layout/warnings
-import ../rules/drawing { Drawing, FingerSpacing, Paper, Role, Scale }
+import ../rules/drawing { Drawing, FingerSpacing, Paper, Part, Refused, Role, Scale }
 import ../rules/legend { Key }
 import ../rules/texture { Texture }
 import ../samples/samples { Sample }
@@ -25,6 +27,7 @@ live saved = storage.slot("drawing", first_drawing, on.outside_change: forget_hi
 
 pub live current = @saved.value
 pub live layout = Plan(@current)
+pub live board = Board { source: @current, layout: @layout }
 pub live problems = warnings.find(@current, @layout)
 pub live is_blank = @layout.around.all.is_empty()
 pub live can_undo = @history.can_undo()
@@ -100,6 +103,23 @@ pub fn keep_all(is_kept: Bool) {
 
 pub fn rename(index: Int, name: Str) {
   change(it => it.rename(index, name), part_of: :naming(index))
+}
+
+pub fn explain(refusal: Refused) { toasts.show(refusal.message, kind: :warning) }
+
+// Adds a part, and offers to name it.
+pub fn add(part: Part) {
+  var next = copy @current
+  next.add(part)
+  change(it => it = copy next)
+  index = next.parts.size - 1
+  @selected = [index]
+  Window.focus("name-{index}")
+}
+
+pub fn delete(index: Int) {
+  change(it => it.delete(index))
+  @selected = []
 }
 
 pub fn set_role(index: Int, role: Role) { change(it => it.parts[index].role = role) }

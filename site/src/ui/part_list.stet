@@ -1,4 +1,5 @@
 // A row for each part, to keep it, name it and say what it is.
+import icons { Icon }
 import ../rules/drawing { Part, Role }
 import ./editor
 
@@ -17,7 +18,7 @@ pub view PartList() {
         "Drop all"
       </button>
     </header>
-    <ul>
+    <ul tabindex="-1">
       for index, part in @parts key index { <PartRow index={index} part={part}/> }
     </ul>
   </section>
@@ -59,5 +60,16 @@ view PartRow(index: Int, part: Part) {
       }
     </select>
     <span class="part-key">{@key else ""}</span>
+    if part.is_mark() {
+      // By a double click's second half, the next part has taken this one's row.
+      <button
+        class="ghost icon small"
+        aria-label="Delete part {index + 1}"
+        data-tip="Delete"
+        on.click={if event.click_count <= 1 { editor.delete(index) }}
+      >
+        <Icon name={icons.trash_2}/>
+      </button>
+    }
   </li>
 }
