@@ -9,6 +9,7 @@
   --key: #b4380c;
   --alarm: #c8281a;
   --amber: #f5a623;
+  --tool: #0b6bcb;
   --good: #175c2c;
   --bad: #9c2114;
 }
@@ -45,7 +46,6 @@ main h2 { margin: 0 }
 @media screen and (width < 1180px) {
   .desk { display: contents }
   .desk > section { padding: 1rem 1.1rem; background: var(--desk) }
-  .desk > .preview { padding-bottom: 3.2rem }
   .desk > .preview + section { order: 1 }
 }
 

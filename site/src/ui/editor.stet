@@ -12,7 +12,7 @@ import ../rules/texture { Texture }
 import ../samples/samples { Sample }
 
 // Changes that come in a run, from one field or slider, are undone together.
-type Run = naming(Int) | titling | scaling | spacing
+type Run = adding | naming(Int) | titling | scaling | spacing
 
 const first_drawing = Sample.clinic.open()
 
@@ -23,6 +23,9 @@ var run_start = first_drawing
 // The parts that are lit up in the drawing, in the list and on the sheet.
 pub var selected: List<Int> = []
 
+// How often the whole drawing has been swapped for another, or for another version.
+pub var replacements = 0
+
 live saved = storage.slot("drawing", first_drawing, on.outside_change: forget_history())
 
 pub live current = @saved.value
@@ -30,13 +33,19 @@ pub live layout = Plan(@current)
 pub live board = Board { source: @current, layout: @layout }
 pub live problems = warnings.find(@current, @layout)
 pub live is_blank = @layout.around.all.is_empty()
+pub live has_just_added = @run == :adding
 pub live can_undo = @history.can_undo()
 pub live can_redo = @history.can_redo()
 
 // Undo would otherwise erase what another tab has just saved.
 fn forget_history() {
   @history.clear()
+  start_afresh()
+}
+
+fn start_afresh() {
   (@run, @selected) = (none, [])
+  @replacements += 1
 }
 
 // Each change in a run starts again from where the run began. So a name that's half typed leaves no
@@ -68,7 +77,7 @@ pub fn redo_change() {
 }
 
 fn restore(version: Drawing) {
-  (@run, @selected) = (none, [])
+  start_afresh()
   @saved.set(version)
 }
 
@@ -88,7 +97,7 @@ pub action open(other: Drawing) {
   }
 
   change(it => it = other)
-  @selected = []
+  start_afresh()
 }
 
 pub fn select(parts: [Int]) { @selected = parts }
@@ -113,7 +122,7 @@ pub fn add(part: Part) {
   next.add(part)
   change(it => it = copy next)
   index = next.parts.size - 1
-  @selected = [index]
+  (@run, @selected) = (:adding, [index])
   Window.focus("name-{index}")
 }
 

@@ -5,5 +5,9 @@ header { display: flex; align-items: center; justify-content: space-between; gap
 .mount + .mount { margin-top: 1rem }
 .mount.upright { max-width: 56vh }
 
+/* The frame would otherwise shrink round the sheet, which has no width of its own. */
+.mount :global(.zoomable-fit) { width: 100% }
+.sheet { position: relative }
+
 /* The zoom buttons go under the sheet, where they hide none of it. */
 .mount :global(div:has(> button)) { inset: calc(100% + 0.4rem) 0 auto auto }

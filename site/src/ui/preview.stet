@@ -1,9 +1,11 @@
 // Shows the sheet and its legend, with notes over them that don't print.
-import extra/zoomable { Zoomable }
+import extra/zoomable { Zoom, Zoomable }
 import widgets/tabs
 import ./editor
+import ./markup
 import ./overlay { Overlay }
 import ./paper { Paper }
+import ./tools { Hint, ToolLayer, Tools }
 
 table Side | title: Str {
   diagram  | "Diagram"
@@ -21,7 +23,7 @@ pub view Preview() {
         aria-label="Sheets"
         items={Side.all}
         selected={@side}
-        on.select={@side = value}
+        on.select={@side = value; markup.cancel()}
       >
         view label(tab) { {tab.title} }
       </tabs.Tabs>
@@ -36,11 +38,24 @@ pub view Preview() {
 }
 
 view Diagram() {
-  <Zoomable label="Zoom the sheet" class="mount" class.upright={not editor.current.is_landscape}>
-    <Paper page={editor.layout.diagram} label="The raised diagram">
-      <Overlay/>
-    </Paper>
+  var zoom = Zoom()
+
+  <Tools zoom={@zoom}/>
+  <Zoomable
+    label="Zoom the sheet"
+    class="mount"
+    class.upright={not editor.current.is_landscape}
+    zoom={edit @zoom}
+    most={markup.most_zoom}
+  >
+    <div class="sheet">
+      <Paper page={editor.layout.diagram} label="The raised diagram">
+        <Overlay/>
+      </Paper>
+      if markup.tool is not none { <ToolLayer zoom={edit @zoom}/> }
+    </div>
   </Zoomable>
+  <Hint/>
 }
 
 view LegendPages() {

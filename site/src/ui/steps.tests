@@ -1,8 +1,8 @@
 // What the page tests share.
 import json
-import test_tabs { BrowserTab, css }
+import test_tabs { BrowserTab, css, wait }
 import ../geometry/plane { Vec }
-import ../layout/fixtures { drawing_of, in_rooms }
+import ../layout/fixtures { drawing_of, in_rooms, on_sheet }
 import ../rules/drawing { Drawing }
 
 // The keys that are on the diagram, in alphabetical order.
@@ -40,4 +40,35 @@ pub fn ringed(tab: BrowserTab) -> (Int, Int)? {
 pub fn wall_ends(tab: BrowserTab) -> List<Int> {
   lines = strokes_shown(tab, 10).filter(it => it[0] == 1490 and it[2] == 1490)
   Set.of(lines.flat_map(it => [it[1] - 515, it[3] - 515])).keys().sorted()
+}
+
+pub fn point_on_sheet(tab: BrowserTab, x: F64, y: F64) {
+  at = on_sheet(x, y)
+  tab.point_at(css(".sheet"), at.x * pixels(tab), at.y * pixels(tab))
+}
+
+// How many pixels a unit of the sheet takes.
+pub fn pixels(tab: BrowserTab) -> F64 { tab.bounding_box(css(".sheet")).width / 2970.0 }
+
+pub fn click_on_sheet(tab: BrowserTab, x: F64, y: F64) {
+  point_on_sheet(tab, x, y)
+  tab.pointer_down()
+  tab.pointer_up()
+
+  // The next click would otherwise make a double one, which zooms.
+  wait(1s)
+}
+
+pub fn touch_sheet(tab: BrowserTab, x: F64, y: F64, finger: Int = 1) {
+  at = on_sheet(x, y) * pixels(tab)
+  tab.finger_down(css(".sheet"), at.x, at.y, finger: finger)
+}
+
+pub fn saved(tab: BrowserTab) -> Drawing {
+  json.try_decode<Drawing>(tab.stored(:local, "drawing") else "") else panic("nothing is saved")
+}
+
+// A saved part's corners, in the units of the fixtures' rooms.
+pub fn corners_of(tab: BrowserTab, part: Int) -> List<(Int, Int)> {
+  saved(tab).parts[part].points().map(it => in_rooms(on_sheet(it.x * 0.00259, it.y * 0.00259)))
 }
