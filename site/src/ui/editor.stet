@@ -126,6 +126,8 @@ pub fn add(part: Part) {
   Window.focus("name-{index}")
 }
 
+pub fn move(index: Int, moved: Part) { change(it => it.move(index, moved)) }
+
 pub fn delete(index: Int) {
   change(it => it.delete(index))
   @selected = []

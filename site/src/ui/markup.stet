@@ -1,8 +1,8 @@
-// What's being added to the sheet. The drawing doesn't change until that's done.
+// What's being added to the sheet, or moved on it. The drawing doesn't change until that's done.
 import extra/zoomable { Zoom }
 import ../geometry/grid { Point, mm }
 import ../geometry/plane { Segment, Vec }
-import ../layout/marking
+import ../layout/marking { Handle }
 import ../layout/pen { Symbol }
 import ../rules/drawing { Part }
 import ./editor
@@ -19,13 +19,22 @@ pub var cursor = Vec(1480, 1050)
 // The route so far. It's on the drawing's grid, so it stays in place if the sheet is fitted again.
 pub var points: List<Point> = []
 
-pub live paper = Vec(F64(editor.current.page().right), F64(editor.current.page().bottom))
-pub live is_busy = @tool is not none
+var picked_up: Handle? = none
 
-// The lines of what a click would make now.
+pub live handles = editor.board.handles()
+
+// A handle is let go if the sheet changes under it.
+pub live held = if @picked_up is some(handle) and @handles.has(handle) { @picked_up } else { none }
+
+pub live paper = Vec(F64(editor.current.page().right), F64(editor.current.page().bottom))
+pub live is_busy = @tool is not none or @held is not none
+
+// The lines of what a click or a drop would make now.
 pub live ghost = ghost_lines() catch _ { List<Segment>() }
 
 fn ghost_lines() -> List<Segment> {
+  if @held is some(handle) { return lines_of(editor.board.moved(handle, @cursor)) }
+
   match @tool else return [] {
     :landmark => lines_of(editor.board.landmark(@cursor))
     :doorway => lines_of(editor.board.doorway(@cursor))
@@ -48,7 +57,7 @@ task cancel_when_lost {
   cancel()
 }
 
-pub fn cancel() { (@tool, @points) = (none, []) }
+pub fn cancel() { (@tool, @points, @picked_up) = (none, [], none) }
 
 pub fn choose(chosen: Tool, zoom: Zoom) {
   cancel()
@@ -63,9 +72,14 @@ fn clamped(point: Vec, low: Vec, high: Vec) -> Vec {
 
 pub fn aim(at: Vec) { @cursor = clamped(at, Vec(0, 0), @paper) }
 
+// The place that's at a pixel, when the sheet is drawn at this size.
+pub fn place_in(size: Vec, pixel: Vec) -> Vec {
+  Vec(pixel.x / max(size.x, 1.0) * @paper.x, pixel.y / max(size.y, 1.0) * @paper.y)
+}
+
 // Where an event is on the sheet, if its handler's element covers just that.
 pub fn place_of(pointer: PointerEvent) -> Vec {
-  Vec(pointer.x / max(pointer.width, 1.0) * @paper.x, pointer.y / max(pointer.height, 1.0) * @paper.y)
+  place_in(Vec(pointer.width, pointer.height), Vec(pointer.x, pointer.y))
 }
 
 // How far a key moves the cursor, if it's an arrow.
@@ -121,4 +135,15 @@ pub fn finish_route() { add(marking.route(@points)) catch e { editor.explain(e) 
 fn add(part: Part) {
   editor.add(part)
   cancel()
+}
+
+pub fn carry(handle: Handle, to: Vec) {
+  @picked_up = handle
+  aim(to)
+}
+
+pub fn drop() {
+  handle = copy @held else return
+  cancel()
+  editor.move(handle.part, editor.board.moved(handle, @cursor)) catch e { editor.explain(e) }
 }

@@ -10,4 +10,4 @@ header { display: flex; align-items: center; justify-content: space-between; gap
 .sheet { position: relative }
 
 /* The zoom buttons go under the sheet, where they hide none of it. */
-.mount :global(div:has(> button)) { inset: calc(100% + 0.4rem) 0 auto auto }
+.mount :global(div:has(> button):not(.handles)) { inset: calc(100% + 0.4rem) 0 auto auto }

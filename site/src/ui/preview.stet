@@ -2,6 +2,7 @@
 import extra/zoomable { Zoom, Zoomable }
 import widgets/tabs
 import ./editor
+import ./handles { DragArea, Handles }
 import ./markup
 import ./overlay { Overlay }
 import ./paper { Paper }
@@ -41,20 +42,22 @@ view Diagram() {
   var zoom = Zoom()
 
   <Tools zoom={@zoom}/>
-  <Zoomable
-    label="Zoom the sheet"
-    class="mount"
-    class.upright={not editor.current.is_landscape}
-    zoom={edit @zoom}
-    most={markup.most_zoom}
-  >
-    <div class="sheet">
-      <Paper page={editor.layout.diagram} label="The raised diagram">
-        <Overlay/>
-      </Paper>
-      if markup.tool is not none { <ToolLayer zoom={edit @zoom}/> }
-    </div>
-  </Zoomable>
+  <DragArea zoom={edit @zoom}>
+    <Zoomable
+      label="Zoom the sheet"
+      class="mount"
+      class.upright={not editor.current.is_landscape}
+      zoom={edit @zoom}
+      most={markup.most_zoom}
+    >
+      <div class="sheet">
+        <Paper page={editor.layout.diagram} label="The raised diagram">
+          <Overlay/>
+        </Paper>
+        if markup.tool is none { <Handles zoom={edit @zoom}/> } else { <ToolLayer zoom={edit @zoom}/> }
+      </div>
+    </Zoomable>
+  </DragArea>
   <Hint/>
 }
 

@@ -8,6 +8,7 @@
 .guide { min-height: 2.4rem; margin: 0.45rem 8.5rem 0 0 }
 
 .layer, .ghost-layer { position: absolute; inset: 0; width: 100%; height: 100% }
+.ghost-layer { pointer-events: none }
 .layer { cursor: crosshair; outline-offset: -2px }
 
 .outline { fill: none; stroke: var(--tool); stroke-width: 20; stroke-linecap: round; opacity: 0.8 }

@@ -19,6 +19,12 @@ table hint_for(tool: Tool) -> Str {
   :route    => "Click each point, or use the arrows and Space. Enter ends it, and Escape cancels."
 }
 
+live lit_mark = if editor.selected is [index] and editor.current.parts[index].is_mark() {
+  some(index)
+} else {
+  none
+}
+
 fn toggle(tool: Tool, zoom: Zoom) {
   if markup.tool == tool {
     markup.cancel()
@@ -63,6 +69,15 @@ pub view Tools(zoom: Zoom) {
       }
       if markup.tool is not none {
         <button class="ghost small" on.click={cancel()}>"Cancel"</button>
+      } else if @lit_mark is some(index) {
+        // By a double click's second half, this has taken the place of Cancel.
+        <button
+          class="small"
+          aria-label="Delete {editor.current.describe(index)}"
+          on.click={if event.click_count <= 1 { editor.delete(index) }}
+        >
+          <Icon name={icons.trash_2}/>"Delete"
+        </button>
       }
     </div>
   </div>
@@ -74,8 +89,10 @@ pub view Hint() {
       {hint_for(tool)}
     } else if editor.is_blank {
       "Once a part is kept, you can add to the sheet."
+    } else if @lit_mark is not none {
+      "Drag its handle, or use the arrows on that and press Enter. Where two share a place, click to switch."
     } else {
-      "Pick a tool to add to the sheet."
+      "Pick a tool to add to the sheet. Drag a blue handle to move a landmark, a doorway or a route's point."
     }
   </p>
 }

@@ -1,0 +1,25 @@
+/* The font's size undoes the zoom, so a handle is always the same size on the screen. */
+.handles { position: absolute; inset: 0 }
+
+button {
+  position: absolute;
+  width: 1.6em;
+  height: 1.6em;
+  min-height: 0;
+  padding: 0;
+  border-radius: 50%;
+  font: inherit;
+  translate: -50% -50%;
+  background: radial-gradient(circle, var(--dot, #fff) 0.15em, var(--tool) 0.17em 0.28em, transparent 0.31em);
+  outline-offset: -0.2em;
+  cursor: move;
+  touch-action: none;
+  transition: none;
+}
+
+button:hover, .lit { --dot: var(--tool); background-color: #0b6bcb2b }
+button:focus-visible { outline-width: 0.14em }
+
+@media (pointer: coarse) {
+  button { width: 2em; height: 2em }
+}
