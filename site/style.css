@@ -57,7 +57,7 @@ main h2 { margin: 0 }
 /* With room for all three columns, each scrolls by itself and the sheet stays in view. */
 @media screen and (min-width: 1180px) {
   .app { display: grid; grid-template-rows: auto minmax(0, 1fr); height: 100dvh }
-  .workbench { grid-template: minmax(0, 1fr) / minmax(380px, 28%) minmax(0, 1fr) 290px }
+  .workbench { grid-template: minmax(0, 1fr) / minmax(380px, 28%) minmax(0, 1fr) clamp(290px, 22%, 340px) }
   .workbench > div { position: relative; overflow-y: auto; scrollbar-width: thin }
   .source { grid-row: auto; padding-bottom: 0 }
   .desk { gap: 1.4rem; padding-inline: 1.5rem }

@@ -18,7 +18,11 @@ type Shortcut = undo | redo | cancel
 live commands = [
   Command { id: Shortcut.undo, label: "Undo", keys: "mod+z" },
   Command { id: Shortcut.redo, label: "Redo", keys: "mod+shift+z" },
-  Command { id: Shortcut.cancel, label: "Cancel", keys: if markup.is_busy { "escape" } else { "" } },
+  Command {
+    id: Shortcut.cancel,
+    label: "Cancel",
+    keys: if markup.is_busy { "escape" } else { "" },
+  },
 ]
 
 view Page() {

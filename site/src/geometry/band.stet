@@ -40,7 +40,9 @@ pub fn Band.length(self) -> F64 { 2.0 * @half_length }
 pub fn Band.width(self) -> F64 { 2.0 * @half_width }
 
 // The sine of the angle between the band and a segment.
-pub fn Band.slant_of(self, segment: Segment) -> F64 { segment.direction().dot(@along.turned()).abs() }
+pub fn Band.slant_of(self, segment: Segment) -> F64 {
+  segment.direction().dot(@along.turned()).abs()
+}
 
 pub fn Band.grown(self, ends: F64, sides: F64) -> Band {
   Band { ..self, half_length: @half_length + ends, half_width: @half_width + sides }

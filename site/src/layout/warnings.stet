@@ -19,7 +19,7 @@ const least_marks = 3
 pub table Kind | title: Str                 | advice: Str {
   clash        | "Same texture"             | "Give one of them another texture."
   same_symbol  | "Same symbol"              | "There are only four. Drop a landmark, or make one an area."
-  blocked      | "Route blocked"            | "Move the route, or open the wall."
+  blocked      | "Route blocked"            | "Add a doorway"
   no_room      | "No room for a key"        | "Try larger paper, or drop something near it."
   crowded      | "Too close"                | "Drop something there, or try larger paper."
   too_small    | "Too small"                | "Make it a landmark, or try larger paper."

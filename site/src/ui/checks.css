@@ -15,7 +15,27 @@ section { display: flex; flex-direction: column; gap: 0.7rem }
 .verdict.idle { background: var(--muted); color: var(--muted-foreground) }
 .verdict.troubled { background: #f0503824; color: var(--bad) }
 
-ol { max-height: 60vh; margin: 0; padding: 0; overflow-y: auto; scrollbar-width: thin; list-style: none }
+.scroller { max-height: 70vh; overflow-y: auto; scrollbar-width: thin; scroll-padding-bottom: 1.7rem }
+ol { margin: 0; padding: 0; list-style: none }
+
+/* This sticks to the bottom of the list, until the last warning comes into view and covers it. */
+.more {
+  position: sticky;
+  bottom: 0;
+  display: flex;
+  align-items: center;
+  justify-content: center;
+  gap: 0.3rem;
+  height: 1.6rem;
+  margin: -1.6rem 0 0;
+  border-top: 1px solid var(--border);
+  background: var(--muted);
+  font-size: 0.8rem;
+  font-weight: 600;
+}
+
+li:last-child { position: relative; z-index: 1; background: var(--background) }
+.spread button { flex: none }
 li + li { border-top: 1px solid var(--border) }
 
 li .plain {
@@ -24,14 +44,14 @@ li .plain {
   align-items: start;
   gap: 0 0.6rem;
   width: 100%;
-  padding: 0.5rem 0.3rem;
+  padding: 0.4rem 0.3rem;
   text-align: start;
   overflow-wrap: anywhere;
   outline-offset: -2px;
 }
 
 li .plain:hover { background: var(--muted) }
-.remedy { margin: 0 0 0.5rem 2.25rem }
+.remedy { margin: -0.2rem 0 0.4rem 2.25rem }
 
 .pin {
   grid-row: span 3;
@@ -43,7 +63,7 @@ li .plain:hover { background: var(--muted) }
   text-align: center;
 }
 
-/* The list has its own room, so that a slider below doesn't move as warnings come and go. */
+/* The list has its own room for four, so that a slider below doesn't move as warnings come and go. */
 @media (min-width: 1180px) {
-  section { flex: 1 0 24rem; min-height: 0 }
+  section { flex: 1 0 45rem; min-height: 0 }
 }

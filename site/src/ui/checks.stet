@@ -43,13 +43,18 @@ pub view Checks() {
         "Gaps that are too tight, neighbors that share a texture and keys with no room will be listed here, and ringed on the sheet."
       </p>
     } else {
-      <ol>
-        for index, warning in @shown key index { <Item number={index + 1} warning={warning}/> }
-      </ol>
+      <div class="scroller">
+        <ol>
+          for index, warning in @shown key index { <Item number={index + 1} warning={warning}/> }
+        </ol>
+        <p class="more" aria-hidden="true"><Icon name={icons.chevrons_down}/>"Scroll for more"</p>
+      </div>
     }
     if count > @shown.size {
-      <p class="hint">"These are the first {@shown.size}. Try keeping fewer parts."</p>
-      <button class="small" on.click={@wanted = @shown.size + batch_size}>"Show more"</button>
+      <div class="spread">
+        <p class="hint">"These are the first {@shown.size}. Try keeping fewer parts."</p>
+        <button class="small" on.click={@wanted = @shown.size + batch_size}>"Show more"</button>
+      </div>
     }
   </section>
 }
@@ -66,15 +71,16 @@ view Item(number: Int, warning: Warning) {
       <span class="pin">"{number}"</span>
       <strong>{warning.kind.title}</strong>
       <span class="message">{warning.message}</span>
-      <span class="hint">{warning.kind.advice}</span>
+      if warning.crossing is none { <span class="hint">{warning.kind.advice}</span> }
     </button>
+    // This advice can be taken at once, so it's a button.
     if warning.crossing is some(crossing) {
       <button
         class="small remedy"
         aria-describedby="warning-{number}"
         on.click={add_doorway(crossing, event)}
       >
-        "Add a doorway"
+        {warning.kind.advice}
       </button>
     }
   </li>

@@ -1,5 +1,5 @@
 import json
-import test_tabs { BrowserTab, css, open_tab }
+import test_tabs { BrowserTab, css, open_tab, wait }
 import ../layout/fixtures
 import ../rules/texture { Texture }
 import ./steps { load_shapes, messages, open_sample, ringed, wall_ends }
@@ -111,4 +111,25 @@ test "a doorway isn't added to a full drawing" {
   load_shapes(tab, [fixtures.rooms, "route line 30,60 200,60 Way", "rect 0 0 9 9\n".repeat(497)])
   tab.click("Add a doorway")
   expect tab.is_visible("A drawing can't have over 500 parts.") and tab.is_disabled("Undo")
+}
+
+test "at 1440 by 900 four long warnings show whole, over a sign that goes at the list's end" {
+  set_time_limit(120s)
+  route = "route line 30,10 200,10 200,40 30,40 The way to the training kitchen"
+  tab = open_tab("/")
+  tab.resize(1440, 900)
+  load_shapes(tab, [fixtures.rooms, "{route}\n".repeat(16)])
+  (sign, list) = (tab.bounding_box(css(".more")), tab.bounding_box(css(".scroller")))
+  fourth = tab.bounding_box(css("ol li:nth-child(4)"))
+  expect fourth.y + fourth.height <= sign.y
+    and sign.overlaps(list)
+    and sign.y + sign.height <= 900.0
+
+  // The pointer reaches the sign at first, and then the last warning, which has covered it.
+  tab.point_at(css(".more"), 5, 5)
+  tab.scroll_by(css(".scroller"), 0, 9000)
+  wait(1s)
+  last = tab.bounding_box(css("ol li:last-child"))
+  expect tab.bounding_box(css(".more")).y > last.y
+  tab.point_at(css("ol li:last-child"), 5, last.height - 5.0)
 }

@@ -1,4 +1,3 @@
-import json
 import test_tabs { BrowserTab, css, open_blank_tab, open_tab, wait }
 import ../layout/fixtures { drawing_of, on_sheet, rooms }
 import ./steps {

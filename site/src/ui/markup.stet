@@ -127,10 +127,14 @@ pub fn click() {
         if @points.last() != point { @points.push(point) }
       }
     }
-  } catch e { editor.explain(e) }
+  } catch e {
+    editor.explain(e)
+  }
 }
 
-pub fn finish_route() { add(marking.route(@points)) catch e { editor.explain(e) } }
+pub fn finish_route() {
+  add(marking.route(@points)) catch e { editor.explain(e) }
+}
 
 fn add(part: Part) {
   editor.add(part)

@@ -24,7 +24,10 @@ pub view Preview() {
         aria-label="Sheets"
         items={Side.all}
         selected={@side}
-        on.select={@side = value; markup.cancel()}
+        on.select={
+          @side = value
+          markup.cancel()
+        }
       >
         view label(tab) { {tab.title} }
       </tabs.Tabs>
@@ -54,7 +57,11 @@ view Diagram() {
         <Paper page={editor.layout.diagram} label="The raised diagram">
           <Overlay/>
         </Paper>
-        if markup.tool is none { <Handles zoom={edit @zoom}/> } else { <ToolLayer zoom={edit @zoom}/> }
+        if markup.tool is none {
+          <Handles zoom={edit @zoom}/>
+        } else {
+          <ToolLayer zoom={edit @zoom}/>
+        }
       </div>
     </Zoomable>
   </DragArea>
