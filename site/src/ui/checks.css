@@ -18,7 +18,7 @@ section { display: flex; flex-direction: column; gap: 0.7rem }
 .scroller { max-height: 70vh; overflow-y: auto; scrollbar-width: thin; scroll-padding-bottom: 1.7rem }
 ol { margin: 0; padding: 0; list-style: none }
 
-/* This sticks to the bottom of the list, until the last warning comes into view and covers it. */
+/* This sticks to the bottom of the list, until the blank strip at its end comes up to cover it. */
 .more {
   position: sticky;
   bottom: 0;
@@ -34,7 +34,7 @@ ol { margin: 0; padding: 0; list-style: none }
   font-weight: 600;
 }
 
-li:last-child { position: relative; z-index: 1; background: var(--background) }
+ol::after { content: ""; position: relative; z-index: 1; display: block; height: 1.6rem; background: var(--background) }
 .spread button { flex: none }
 li + li { border-top: 1px solid var(--border) }
 

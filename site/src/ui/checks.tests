@@ -125,11 +125,11 @@ test "at 1440 by 900 four long warnings show whole, over a sign that goes at the
     and sign.overlaps(list)
     and sign.y + sign.height <= 900.0
 
-  // The pointer reaches the sign at first, and then the last warning, which has covered it.
+  // The pointer reaches the sign at first, and then the list's blank end, which has covered it.
   tab.point_at(css(".more"), 5, 5)
   tab.scroll_by(css(".scroller"), 0, 9000)
   wait(1s)
   last = tab.bounding_box(css("ol li:last-child"))
-  expect tab.bounding_box(css(".more")).y > last.y
-  tab.point_at(css("ol li:last-child"), 5, last.height - 5.0)
+  expect tab.bounding_box(css(".more")).y >= last.y + last.height - 1.0
+  tab.point_at(css("ol"), 5, tab.bounding_box(css("ol")).height - 5.0)
 }
