@@ -10,16 +10,16 @@ button {
   border-radius: 50%;
   font: inherit;
   translate: -50% -50%;
-  background: radial-gradient(circle, var(--dot, #fff) 0.15em, var(--tool) 0.17em 0.28em, transparent 0.31em);
+  background: radial-gradient(circle, var(--tool) 0.17em, #fff 0.19em 0.22em, transparent 0.25em);
   outline-offset: -0.2em;
   cursor: move;
   touch-action: none;
   transition: none;
 }
 
-button:hover, .lit { --dot: var(--tool); background-color: #0b6bcb2b }
+button:hover, .lit { background-color: #0b6bcb2b }
 button:focus-visible { outline-width: 0.14em }
 
 @media (pointer: coarse) {
-  button { width: 2em; height: 2em }
+  button { width: 2em; height: 2em; background-size: 70% 70%; background-position: center; background-repeat: no-repeat }
 }

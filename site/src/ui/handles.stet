@@ -139,7 +139,7 @@ pub view Handles(edit zoom: Zoom) {
 
   <div
     class="handles"
-    style.font-size="{1.0 / @zoom.scale}rem"
+    style.font-size="{16.0 / @zoom.scale}px"
     on.pointerdown={press(event, @zoom)}
   >
     for handle in markup.handles key (handle.part, handle.corner) {

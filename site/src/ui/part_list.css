@@ -14,7 +14,7 @@ ul {
 
 li {
   display: grid;
-  grid-template-columns: auto minmax(0, 1fr) 7.2rem 1.4rem 1.8rem;
+  grid-template-columns: auto minmax(0, 1fr) 1.8rem 7.2rem 1.6rem;
   align-items: center;
   gap: 0.35rem;
   padding: 0.15rem 0.4rem;
@@ -29,4 +29,7 @@ li:not(:hover, .selected) :is(.name, select) { border-color: transparent; backgr
 .name::placeholder { font-weight: 400; font-style: italic }
 .dropped :is(.name, select) { color: var(--muted-foreground); font-weight: 400 }
 .part-key { color: var(--key); font-weight: 700 }
-li button { width: 100%; min-width: 0; padding: 0; color: var(--muted-foreground) }
+
+/* Delete takes its room from the name, and only in the rows that have it. */
+li:not(:has(button)) .name { grid-column: span 2 }
+li button { grid-area: 1 / 3; width: 100%; min-width: 0; padding: 0; color: var(--muted-foreground) }

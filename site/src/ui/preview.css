@@ -3,7 +3,7 @@ header { display: flex; align-items: center; justify-content: space-between; gap
 
 .mount { margin: 0 auto; border-radius: 3px; box-shadow: 0 1px 2px #0003, 0 8px 24px #3b2a0a26 }
 .mount + .mount { margin-top: 1rem }
-.mount.upright { max-width: 56vh }
+.mount.upright { max-width: 51vh }
 
 /* The frame would otherwise shrink round the sheet, which has no width of its own. */
 .mount :global(.zoomable-fit) { width: 100% }

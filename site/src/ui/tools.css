@@ -7,6 +7,10 @@
 /* The zoom buttons are beside this. */
 .guide { min-height: 2.4rem; margin: 0.45rem 8.5rem 0 0 }
 
+@media (width < 500px) {
+  .guide { min-height: 3.6rem }
+}
+
 .layer, .ghost-layer { position: absolute; inset: 0; width: 100%; height: 100% }
 .ghost-layer { pointer-events: none }
 .layer { cursor: crosshair; outline-offset: -2px }

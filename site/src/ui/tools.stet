@@ -90,9 +90,9 @@ pub view Hint() {
     } else if editor.is_blank {
       "Once a part is kept, you can add to the sheet."
     } else if @lit_mark is not none {
-      "Drag its handle, or use the arrows on that and press Enter. Where two share a place, click to switch."
+      "Drag its dot, or use the arrows and Enter. Where two share a dot, click to switch."
     } else {
-      "Pick a tool to add to the sheet. Drag a blue handle to move a landmark, a doorway or a route's point."
+      "Pick a tool to add to the sheet, or drag a blue dot to move what's there."
     }
   </p>
 }
