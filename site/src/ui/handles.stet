@@ -2,11 +2,41 @@
 import page
 import extra/gestures
 import extra/zoomable { Zoom }
+import ../geometry/grid { mm }
 import ../geometry/plane { Vec }
 import ../layout/marking { Handle }
 import ./editor
 import ./markup
 import ./tools { Ghost }
+
+// A traced route has too many points to give each a dot, so its dots are at least this far apart.
+const dot_gap = F64(2 * mm)
+
+// A press picks up a point that has no dot if it's within this many pixels.
+const grab_reach = 8.0
+
+var current: Handle? = none
+
+// The points on each side of the current one have dots too, so that Tab reaches them all.
+live dotted = with_dots(markup.handles, @current)
+
+fn with_dots(all: [Handle], focused: Handle?) -> List<Handle> {
+  var found = List<Handle>(), spaced: Handle? = none
+  for handle in all {
+    if spaced is some(last)
+        and last.part == handle.part
+        and last.at.distance_to(handle.at) < dot_gap {
+      if is_beside(handle, focused else continue) { found.push(handle) }
+    } else {
+      found.push(handle)
+      spaced = handle
+    }
+  }
+
+  found
+}
+
+fn is_beside(a: Handle, b: Handle) -> Bool { a.part == b.part and (a.corner - b.corner).abs() <= 1 }
 
 fn id_of(handle: Handle) -> HtmlName { "handle-{handle.part}-{handle.corner}" }
 
@@ -20,11 +50,14 @@ fn label_of(handle: Handle) -> Text {
 // The handles that share the nearest place, as a route's end does with its landmark.
 fn stack_at(place: Vec) -> List<Handle> {
   nearest = markup.handles.min_by(it => it.at.distance_to(place)) else return []
-  markup.handles.filter(it => it.at.distance_to(nearest.at) < 5.0).sorted_by(it => is_on_route(it))
+  markup.handles
+    .filter(it => it.at.distance_to(nearest.at) < 5.0)
+    .sorted_by(it => (is_on_route(it), it.at.distance_to(place)))
 }
 
 fn choose(handle: Handle) {
   editor.select([handle.part])
+  @current = handle
   Window.focus(id_of(handle))
 }
 
@@ -52,11 +85,13 @@ fn press(pointer: PointerEvent, zoom: Zoom) {
   if @pointers.count() > 1 { return give_up() }
 
   markup.drop()
-  if pointer.target_is_self { return }
-
-  stack = stack_at(markup.place_of(pointer))
+  place = markup.place_of(pointer)
+  stack = stack_at(place)
   lit = stack.first_where(it => editor.selected == [it.part])
   handle = lit else stack.first() else return
+  pixels_away = handle.at.distance_to(place) * pointer.width / markup.paper.x
+  if pointer.target_is_self and pixels_away > grab_reach { return }
+
   next = stack.first_where(it => it.part > handle.part) else stack.min_by(it => it.part) else return
   area = page.rect("#drag-area") else panic("the handles are in a DragArea")
   @pressed = Press {
@@ -134,6 +169,7 @@ pub view Handles(edit zoom: Zoom) {
 
   fn focus(handle: Handle) {
     editor.select([handle.part])
+    @current = handle
     if @pressed is none { @zoom = markup.panned_to(handle.at, @zoom) }
   }
 
@@ -142,7 +178,7 @@ pub view Handles(edit zoom: Zoom) {
     style.font-size="{16.0 / @zoom.scale}px"
     on.pointerdown={press(event, @zoom)}
   >
-    for handle in markup.handles key (handle.part, handle.corner) {
+    for handle in @dotted key (handle.part, handle.corner) {
       <button
         id={id_of(handle)}
         class="plain"

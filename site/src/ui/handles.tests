@@ -193,3 +193,15 @@ test "nothing of the tools is printed or downloaded" {
   tab.set_printing(true)
   expect not tab.is_visible(css(".point")) and not tab.is_visible("Route tool")
 }
+
+test "a traced route has fewer dots than points, but each point can be moved" {
+  set_time_limit(120s)
+  points = List.filled_by(201, i => "{20.0 + F64(i) * 0.45},60")
+  tab = open_shapes([rooms, "route line {points.join(" ")} Way"])
+  expect tab.count(css(".handles button")) == 41
+  tab.press_in("Move point 1 of Way", "tab")
+  tab.press("tab")
+  expect tab.is_focused("Move point 3 of Way")
+  drag(tab, (65.9, 60), (66, 30))
+  expect corners_of(tab, 2).find_where(it => it.1 == 30) == 102
+}
