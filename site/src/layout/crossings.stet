@@ -19,13 +19,36 @@ pub data Crossing { at: Point, wall: Int, edge: Segment, progress: (Int, F64) }
 
 // A route's crossings, from its start. One that's within `spacing` of a listed one is left out.
 pub fn along(route: Feature, all: [Feature], spacing: Int) -> List<Crossing> {
-  var listed = List<Crossing>()
+  claim every wall in all {
+    if wall.has_walls() {
+      every crossing in through(route, wall) { is_listed(crossing, result, spacing) }
+    }
+  }
+
   found = all.filter(it => it.has_walls()).flat_map(wall => through(route, wall))
+  spaced_out(found, spacing)
+}
+
+fn spaced_out(found: [Crossing], spacing: Int) -> List<Crossing> {
+  claim every crossing in found { is_listed(crossing, result, spacing) }
+  claim every crossing in result {
+    any it in found { identical(it, crossing) }
+  }
+
+  claim every later in 0..result.size {
+    every earlier in 0..later { not result[earlier].at.is_within(spacing, result[later].at) }
+  }
+
+  var listed = List<Crossing>()
   for crossing in found.sorted_by(it => it.progress) {
     if not listed.any(it => it.at.is_within(spacing, crossing.at)) { listed.push(crossing) }
   }
 
   listed
+}
+
+pub spec fn is_listed(crossing: Crossing, listed: [Crossing], spacing: Int) -> Bool {
+  any it in listed { it.at.is_within(spacing, crossing.at) }
 }
 
 // Where a route goes from one side of a wall to the other, and no doorway has taken the ink away.

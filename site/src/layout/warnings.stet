@@ -60,6 +60,9 @@ pub fn find(source: Drawing, layout: Plan) -> List<Warning> {
   // Landmarks with different names never share a symbol without a warning about one of the names.
   claim are_symbols_reported(layout.around.all, layout.around.all, result)
 
+  // Wherever a route is found to cross a wall with no doorway, it's ringed within a finger spacing.
+  claim are_routes_reported(layout.around.all, source.finger_spacing * 10, result)
+
   clashes = layout.texturing.clashes.map(clash => about_clash(clash, source, layout))
   symbols = about_symbols(layout.around.all, source)
   routes = about_routes(layout.around.all, source)
@@ -102,6 +105,30 @@ spec fn is_warned_of(label: Str, all: [Feature], found: [Warning]) -> Bool {
       and warning.at is not none
       and any it in all { it.label == label and warning.parts.first() == it.part }
   }
+}
+
+spec fn are_routes_reported(all: [Feature], spacing: Int, found: [Warning]) -> Bool {
+  every route in all {
+    route.role != :route or is_route_reported(route, all, spacing, found)
+  }
+}
+
+spec fn is_route_reported(route: Feature, all: [Feature], spacing: Int, found: [Warning]) -> Bool {
+  every wall in all {
+    if wall.role == :wall or wall.role == :area {
+      every crossing in crossings.through(route, wall) {
+        any warning in found { rings(warning, route.part, crossing, spacing) }
+      }
+    }
+  }
+}
+
+spec fn rings(warning: Warning, route: Int, crossing: Crossing, spacing: Int) -> Bool {
+  ringed = warning.crossing else return false
+  warning.kind == :blocked
+    and warning.parts.first() == route
+    and identical(warning.at, some(Vec.of(ringed.at)))
+    and ringed.at.is_within(spacing, crossing.at)
 }
 
 // The warnings that the page lists and rings. A long list is cut short, but never before a clash.
@@ -221,10 +248,14 @@ fn about_symbols(all: [Feature], source: Drawing) -> List<Warning> {
 }
 
 fn about_routes(all: [Feature], source: Drawing) -> List<Warning> {
+  claim are_routes_reported(all, source.finger_spacing * 10, result)
+
   all.filter(it => it.role == :route).flat_map(route => about_route(route, all, source))
 }
 
 fn about_route(route: Feature, all: [Feature], source: Drawing) -> List<Warning> {
+  claim is_route_reported(route, all, source.finger_spacing * 10, result)
+
   crossings.along(route, all, source.finger_spacing * mm).map(crossing => Warning {
     kind: :blocked,
     message: "{source.describe(route.part)} crosses a wall with no doorway.",
