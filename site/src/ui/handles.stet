@@ -156,7 +156,7 @@ pub view Handles(edit zoom: Zoom) {
       markup.drop()
     } else if key.key == "Escape" {
       give_up()
-    } else if key.key is "Delete" | "Backspace" {
+    } else if key.key is "Delete" | "Backspace" and not key.repeat {
       give_up()
       editor.delete(handle.part)
     } else {

@@ -205,3 +205,17 @@ test "a traced route has fewer dots than points, but each point can be moved" {
   drag(tab, (65.9, 60), (66, 30))
   expect corners_of(tab, 2).find_where(it => it.1 == 30) == 102
 }
+
+test "a key that's held down deletes one part, and adds none" {
+  tab = open_shapes([rooms, door, "doorway line 130,24 130,36"])
+  tab.focus("Move Doorway 3")
+  tab.key_down("delete")
+  tab.key_repeat("delete")
+  tab.key_up("delete")
+  expect saved(tab).parts.size == 3
+  tab.focus("Landmark tool")
+  tab.key_down("enter")
+  tab.key_repeat("enter")
+  tab.key_up("enter")
+  expect tab.is_focused("Place on the sheet") and saved(tab).parts.size == 3
+}

@@ -118,6 +118,9 @@ pub view ToolLayer(edit zoom: Zoom) {
       @zoom = markup.panned_to(markup.cursor, @zoom)
     } else if markup.zoomed_by(key, markup.cursor, @zoom) is some(zoomed) {
       @zoom = zoomed
+    } else if key.key == "Enter" and key.repeat {
+      // This is still the Enter that picked the tool.
+      return
     } else if key.key == "Enter" and markup.tool == :route {
       markup.finish_route()
     } else if key.key is "Enter" | " " {
