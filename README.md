@@ -38,12 +38,14 @@ The tools above the sheet add what a building's plan lacks. All lengths here are
 A new part is kept, comes last in the list and is ready to be named. If it's outside the building, the
 sheet is fitted again. One that would pass 500 parts or 20,000 corners is refused. Escape cancels.
 
-Drag any kept landmark, doorway or point of a route by its handle. It lands as a click would, but a doorway
-keeps its length, and goes back if no wall is near. Any landmark, doorway or route can be deleted. Rooms
-and walls stay fixed. Each addition, move or deletion is one step of Undo.
+Drag any kept landmark, doorway or point of a route by its blue dot. It lands as a click would, but a
+doorway keeps its length, and goes back if no wall is near. Where two parts share a dot, a click
+switches between them. Any landmark, doorway or route can be deleted, in the list or above the sheet.
+Rooms and walls stay fixed. Each addition, move or deletion is one step of Undo.
 
-By keyboard, an arrow moves 1 mm, or 10 with Shift, and Space is a click. To move a part, Tab to its handle,
-use the arrows and press Enter.
+By keyboard, an arrow moves 1 mm, or 10 with Shift, and Space is a click. To move a part, Tab to its dot,
+use the arrows, and press Enter or leave it. Delete removes it. The keys +, - and 0 zoom, and the view
+follows the arrows.
 
 A route that passes through a wall where no doorway has opened it gets a "Route blocked" warning, straight
 after any "Same symbol". Ending up to 1 mm past a wall isn't crossing it, and a route's crossings within a
@@ -95,6 +97,21 @@ The page draws everything from `Plan.new`, so its claims, in layout/plan.stet, a
   just one, and only if it's due. That a landmark is drawn as the symbol that it was given, both here and
   for the legend's rule, is only tested too.
 
+**A route never crosses a wall without a doorway there or a warning.**
+- *Proved:* every kept route is checked against every kept wall and area. For each crossing that's found,
+  the full list of warnings has a "Route blocked" that picks out that route, and is ringed within a finger
+  spacing of it. It may be behind **Show more**.
+- *Only tested:* finding the crossings, which includes telling one from a touch, an end or a doorway. So
+  are the warning's words, its place in the list, and that **Add a doorway** mends it.
+
+**Adding, moving or deleting a part leaves every other part as it was.**
+- *Proved:* each of those three changes to a drawing leaves every other part's corners, name and kind, and
+  every key and texture that was chosen. A new part comes last, and is refused just when it would pass 500
+  parts or 20,000 corners. A moved part keeps its own name and kind.
+- *Only tested:* where a click or a drag lands, and that the page changes the part that you meant.
+
+A marked-up sheet is made from its drawing like any other, so all the rules above cover it.
+
 It's also proved that renaming a part leaves the key and the texture that were chosen for every other
 part, and that choosing a key takes it out of every other name's choices. That a chosen key is then the
 one in the legend is only tested. And it's proved that nothing which is pasted or opened from a file has
@@ -130,6 +147,18 @@ out a panic. Nobody has yet read a printed sheet by touch, so have a braille rea
 - Walls and areas' edges whose ink touches are one wall. So a passage under about 1.5 mm vanishes with no
   warning, and so does a rail along a wall.
 - A doorway is as wide as the gap that it cuts, so one that's drawn across its wall is narrow.
+- A doorway's length and its reach across a thick wall are set as it's placed, and then scale with the
+  drawing. A later finger spacing changes neither. A wall is *alongside* if it's within 20° of parallel.
+  That reach, the 5 mm of a click and the 1 mm past a wall are all measured from the middle of a line.
+- A *stretch* is a straight run of one part's outline. Of two that are as near a click, the shorter is taken.
+- A route that goes no more than 0.3 mm into a wall and comes back only touches it. One that runs along a
+  wall and leaves on the other side crosses at one end of that run. A wall's round end blocks a route too.
+- Crossings are taken in the route's order, and each is ringed unless it's within a finger spacing of an
+  earlier ring on that route. So a long row of close walls gets a warning every finger spacing or so.
+- A dragged point of a route is straightened against the point before it, so an open route's first point
+  isn't. A route whose points would all be in one place is refused.
+- The tools are off until a part is kept. A part is refused if it's over 10,000 times the pasted drawing's
+  size away, which takes many additions, each outside the last.
 - A key is two letters, with a dot in the bottom row, and isn't one of braille's short forms. Any
   other in a working copy is passed over, or refused if it isn't two letters.
 - A key or a texture that's chosen by hand belongs to its name, even while that's dropped. It follows a
@@ -159,9 +188,10 @@ out a panic. Nobody has yet read a printed sheet by touch, so have a braille rea
 ## The code
 
 In site/src, rules/ has the three rules and the saved drawing, geometry/ measures shapes, layout/ turns
-a drawing into sheets, formats/ reads and writes files, and ui/ has the state and the views.
+a drawing into sheets and clicks into parts, formats/ reads and writes files, and ui/ has the state and
+the views.
 
 It uses Stet's look, icons, dialog, menus, tabs, toasts, tooltips, shortcuts, uploads, zoomable,
-code_view and undo. It leaves out extra/data_table, since the list of parts is a form in the drawing's
-own order, with nothing to sort. It leaves out extra/panes, since the columns have to stack on a phone,
-and combobox, since a name is free text with no list to pick from.
+gestures, code_view and undo. It leaves out extra/data_table, since the list of parts is a form in the
+drawing's own order, with nothing to sort. It leaves out extra/panes, since the columns have to stack on
+a phone, and combobox, since a name is free text with no list to pick from.
