@@ -219,3 +219,23 @@ test "a key that's held down deletes one part, and adds none" {
   tab.key_up("enter")
   expect tab.is_focused("Place on the sheet") and saved(tab).parts.size == 3
 }
+
+test "a landmark is added outside the building, dragged off the paper, and deleted without a trace" {
+  set_time_limit(120s)
+  tab = open_shapes([rooms])
+  tab.type("Key for Gym", "zz")
+  tab.press("enter")
+  tab.type("Texture for Gym", "Grid")
+  (before, sheet) = (saved(tab), strokes_shown(tab, 10))
+  tab.click("Landmark tool")
+  click_on_sheet(tab, -10, 60)
+  tab.type("Name of part 3", "Bus stop")
+  expect corners_of(tab, 2)[0] == (-10, 58) and strokes_shown(tab, 10)[0][0] > 300
+  expect tab.value("Key for Gym") == "zz" and tab.value("Texture for Gym") == "grid"
+
+  // It stops at the paper's edge, and the rooms are then fitted to its left.
+  drag(tab, (2, 60), (340, 60))
+  expect corners_of(tab, 2)[0].0 == 279 and strokes_shown(tab, 10)[0][0] == 190
+  tab.click("Delete Bus stop")
+  expect saved(tab) == before and strokes_shown(tab, 10) == sheet
+}
