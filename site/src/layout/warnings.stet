@@ -250,7 +250,16 @@ fn about_symbols(all: [Feature], source: Drawing) -> List<Warning> {
 fn about_routes(all: [Feature], source: Drawing) -> List<Warning> {
   claim are_routes_reported(all, source.finger_spacing * 10, result)
 
-  all.filter(it => it.role == :route).flat_map(route => about_route(route, all, source))
+  var found = List<Warning>()
+  for at, route in all {
+    invariant every done in all[..at] {
+      done.role != :route or is_route_reported(done, all, source.finger_spacing * 10, found)
+    }
+
+    if route.role == :route { found.append(about_route(route, all, source)) }
+  }
+
+  found
 }
 
 fn about_route(route: Feature, all: [Feature], source: Drawing) -> List<Warning> {
