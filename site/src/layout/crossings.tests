@@ -85,6 +85,10 @@ test "crossings within a finger spacing count as one" {
     == if x == 104 { [(100, 60)] } else { [(100, 60), (105, 60)] }
 }
 
+test "a route that goes to and fro through one place is blocked there once" {
+  expect places(rooms, "line 30,60 140,60 120,60 200,60") == [(130, 60)]
+}
+
 data Spot { x: u8, y: u8 }
 
 // The route's corners are never within 2 mm of the room's edges, so whole numbers can say which
@@ -103,8 +107,15 @@ test "a route is blocked each time that it goes into a room or out of it" (
     "route line " + points.map(((x, y)) => "{x},{y}").join(" "),
   ])
   inside = points.map(((x, y)) => left < x < left + width and top < y < top + height)
-  changes = List.filled_by(points.size - 1, i => inside[i] != inside[i + 1]).count(it => it)
+  legs = plane.edges(points.map(((x, y)) => Vec(F64(x), F64(y)) * 10.0), false)
   found = through(all[1], all[0])
-  expect found.size >= changes and (found.size - changes) % 2 == 0
+  for index, leg in legs {
+    if inside[index] != inside[index + 1] {
+      expect found.any(it => leg.distance_to(Vec.of(it.at)) < 1.0)
+    }
+  }
+
+  // It ends outside, so the count is odd just when it starts inside.
+  expect (found.size % 2 == 1) == inside[0]
   expect found.all(it => all[0].outline.any(edge => edge.distance_to(Vec.of(it.at)) < 1.0))
 }
