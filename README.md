@@ -16,11 +16,23 @@ Open a sample, or use **Paste shapes** for SVG or for lines such as `rect 0 0 40
    *route* a dashed one. A *doorway* cuts a gap in the walls under it, and a *landmark* becomes a
    small symbol. Parts with the same name share a key and a texture.
 3. **See it raised.** You can change any key or texture by hand.
-4. **Check it** against your client's finger spacing. Trouble spots are ringed on the sheet.
+4. **Check it** against your client's finger spacing. Trouble spots are ringed on the sheet. The paper,
+   its way round and the drawing's size are above the warnings, and stay put as those come and go.
 
 Print on swell paper at 100%, or download a PDF or SVGs. "Fit to page" would change the size of the
 braille. The browser keeps the open drawing, and the page asks before it opens another over your work.
 A downloaded working copy keeps any other.
+
+## Keys
+
+A key is two letters, or a number of one to three digits. In braille a number is the number sign and then a
+cell for each digit, so 101 is ⠼⠁⠚⠁. Zeros in front are kept.
+
+If a name has a word that's just one to three digits, the page's first choice for its key is that number,
+whatever kind of part it is. Of several such words the last counts. Other names get letters, such as "Room
+12b" and "Suite 2104". You can type either kind of key for any name, and clear it to let the page choose again.
+
+The legend lists the numbers first, by value, with the shorter first in a tie. The letters follow.
 
 ## Marking up the sheet
 
@@ -159,13 +171,19 @@ out a panic. Nobody has yet read a printed sheet by touch, so have a braille rea
   isn't. A route whose points would all be in one place is refused.
 - The tools are off until a part is kept. A part is refused if it's over 10,000 times the pasted drawing's
   size away, which takes many additions, each outside the last.
-- A key is two letters, with a dot in the bottom row, and isn't one of braille's short forms. Any
-  other in a working copy is passed over, or refused if it isn't two letters.
+- A key of letters has a dot in the bottom row, and isn't one of braille's short forms. Any other two
+  letters in a working copy are passed over, and a copy with a key of neither kind is refused.
+- Where two names have one number, the first in the list of parts gets it, unless it was chosen by hand for
+  another. A name that can't have its number gets letters, and never some other number. 7 and 007 are two keys.
+- Typing a key that another name has on the sheet is refused, with that name, even if the page chose it.
+- A number of two or three digits is wider than two letters, so it needs a wider room, or else gets a lead
+  line or a warning. The legend's names all start a blank cell after its widest key.
 - A key or a texture that's chosen by hand belongs to its name, even while that's dropped. It follows a
   part that's renamed, unless another part has either name. Giving a key to one name takes it from any
   dropped one.
 - Braille is uncontracted Unified English Braille, with no capitals or accents. You're warned of any
-  other character that's left out, and of a name that's cut off at four lines.
+  other character that's left out, and of a name that's cut off at four lines. A name that would fit in
+  four beside a key of letters is never cut, and takes more lines if a number has narrowed its column.
 - A pasted line or polygon is refused, with its line's number, if what follows its points begins with two
   numbers or has a point such as `0,60` anywhere in it, since a point was probably mistyped. "101 Office"
   is still a name, and any name at all can be typed in the list of parts.
