@@ -1,3 +1,6 @@
+import codec
+import sha256
+import ../formats/pdf_writer
 import ../geometry/plane { Segment, Vec }
 import ../rules/braille
 import ../rules/drawing { FingerSpacing, Paper, Role, Scale }
@@ -195,4 +198,27 @@ test "a name may be on every kind of part, more than once" {
   expect Plan(source).rows.map(row => row.swatches)
     == [[:area(:dots), :wall, :route, :doorway, :landmark(:ring)]]
   expect_rules(source)
+}
+
+// This covers every line, dot and caption of the diagram and the legend.
+fn fingerprint(source: Drawing) -> Text {
+  codec.hex(sha256.sha256(pdf_writer.document(Plan(source).pages()))[..6])
+}
+
+// These were taken before a key could be a number. Only a change that's meant to move ink may
+// change them.
+test "a drawing with no number in a name or a chosen key gives the sheets that it always has" {
+  set_time_limit(120s)
+  var flat = Drawing { ..Sample.flat.open(), is_landscape: false }
+  for edit part in flat.parts { part.is_kept = true }
+
+  flat.parts[0].name = "Living room ".repeat(9)
+  flat.choose_key("kitchen", "zz")
+  near_misses = drawing_of([
+    "area rect 0 0 86 120 Room 12b",
+    "area rect 86 0 86 120 Lab 3.2",
+    "area rect 172 0 87 120 Suite 2104",
+  ])
+  expect (Sample.all.map(it => it.open()) + [flat, near_misses]).map(fingerprint)
+    == ["e32e7e2b3089", "ef6e74e66b5b", "8ca26feadba2", "ad151e773934", "c493425e8c7d"]
 }
