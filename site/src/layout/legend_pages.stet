@@ -3,7 +3,7 @@ import ../geometry/grid { Point, Rect, mm }
 import ../geometry/plane { Segment, Vec }
 import ../rules/braille { Cell }
 import ../rules/legend { Key }
-import ../rules/sheet { Stroke, Word, line_pitch }
+import ../rules/sheet { Stroke, Word, cell_pitch, line_pitch }
 import ../rules/texture { Texture }
 import ./hatching
 import ./pages { Caption, Page, margin }
@@ -22,7 +22,6 @@ const swatch_room = 19 * mm
 const swatch_source = Vec(-50, -42)
 
 const key_left = margin + 35 * mm
-pub const name_left = key_left + 18 * mm
 
 // How one kind of part feels on the diagram.
 pub type Swatch = area(Texture) | landmark(Symbol) | wall | route | doorway
@@ -74,48 +73,55 @@ pub fn heading(title: Str) -> Text {
   if title.is_blank() { "Key" } else { "Key: {title}" }
 }
 
+// The names are in one column, which starts a blank cell after the widest key.
+pub fn name_left(rows: [Row]) -> Int {
+  widest = rows.map(row => legend.spelled(row.key).size).max() else 2
+  key_left + (widest + 1) * cell_pitch
+}
+
 pub fn lay_out(paper: Rect, title: Str, rows: [Row]) -> List<Page> {
   claim result.flat_map(page => keys_on(page)) == keys_of(rows)
 
   (blank, top) = pages.with_heading(paper, heading(title))
-  groups = paginate(paper, rows, paper.bottom - margin + 4 * mm - top)
+  left = name_left(rows)
+  groups = paginate(paper, rows, left, paper.bottom - margin + 4 * mm - top)
   var sheets = List<Page>()
   for at, group in groups {
     invariant sheets.flat_map(page => keys_on(page)) == keys_of(groups[..at].flat_map(it => it))
 
-    sheets.push(with_rows(blank, group, top))
+    sheets.push(with_rows(blank, group, left, top))
   }
 
   sheets
 }
 
-fn with_rows(blank: Page, rows: [Row], top: Int) -> Page {
+fn with_rows(blank: Page, rows: [Row], left: Int, top: Int) -> Page {
   claim keys_on(result) == keys_on(blank) + keys_of(rows)
 
   var page = blank, y = top
   for row in rows {
-    add_row(edit page, row, y)
-    y += row_height(page.raised.paper, row)
+    add_row(edit page, row, left, y)
+    y += row_height(page.raised.paper, row, left)
   }
 
   page
 }
 
-fn row_height(paper: Rect, row: Row) -> Int {
-  max(name_height(paper, row), row.drop_to(row.swatches.size - 1) + swatch_room)
+fn row_height(paper: Rect, row: Row, left: Int) -> Int {
+  max(name_height(paper, row, left), row.drop_to(row.swatches.size - 1) + swatch_room)
 }
 
-fn name_height(paper: Rect, row: Row) -> Int {
-  max(pages.line_count(paper, row.name, name_left), 1) * line_pitch + 9 * mm
+fn name_height(paper: Rect, row: Row, left: Int) -> Int {
+  max(pages.line_count(paper, row.name, left), 1) * line_pitch + 9 * mm
 }
 
-fn paginate(paper: Rect, rows: [Row], room: Int) -> List<List<Row>> {
+fn paginate(paper: Rect, rows: [Row], left: Int, room: Int) -> List<List<Row>> {
   // No row is lost or repeated at the turn of a page.
   claim result.flat_map(group => group) == rows
 
   var groups = List<List<Row>>(), current = List<Row>(), used = 0
   for row in rows {
-    height = row_height(paper, row)
+    height = row_height(paper, row, left)
     if used + height > room {
       groups.push(replace(edit current, []))
       used = 0
@@ -129,7 +135,7 @@ fn paginate(paper: Rect, rows: [Row], room: Int) -> List<List<Row>> {
   groups
 }
 
-fn add_row(edit page: Page, row: Row, top: Int) {
+fn add_row(edit page: Page, row: Row, left: Int, top: Int) {
   claim keys_on(page) == keys_on(old page) + keys_of([row])
 
   for index, swatch in row.swatches {
@@ -143,11 +149,11 @@ fn add_row(edit page: Page, row: Row, top: Int) {
   spec keyed = page.raised.words
   prove keyed == old page.raised.words + [key]
   prove keys_on(page) == keys_on(old page) + keys_of([row])
-  page.write(row.name, Point { x: name_left, y: top + 1 * mm })
+  page.write(row.name, Point { x: left, y: top + 1 * mm })
   prove page.raised.words == keyed + page.raised.words[keyed.size..]
   prove page.raised.words[keyed.size..].filter(word => word.at.x == key_left).is_empty()
 
-  baseline = top + name_height(page.raised.paper, row) - 55
+  baseline = top + name_height(page.raised.paper, row, left) - 55
   page.captions.push(Caption { at: Point { x: key_left, y: baseline }, text: row.key })
-  page.captions.push(Caption { at: Point { x: name_left, y: baseline }, text: row.name })
+  page.captions.push(Caption { at: Point { x: left, y: baseline }, text: row.name })
 }

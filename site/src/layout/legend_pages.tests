@@ -118,3 +118,14 @@ test "a row with every kind of swatch goes whole to the next page, with its name
   expect page.captions.map(it => it.at.y) == [90, 395, 395]
   expect page.raised.strokes.size == every_kind.sum(it => it.strokes(Vec(0, 0)).size)
 }
+
+test "the names line up a blank cell after the widest key, on every page" {
+  var rows = rows_named(List.filled(10, "Hall"))
+  (key, left) = each(("5", 660), ("12", 720), ("101", 780))
+  rows[0].key = key
+  sheets = lay_out(a4, "", rows)
+  names = sheets.flat_map(it => it.raised.words).filter(it => it.cells == braille.translate("Hall"))
+  expect sheets.size == 2 and names.map(it => it.at.x) == List.filled(10, left)
+  expect sheets[0].raised.words[1].cells == braille.translate(key)
+  expect sheets[0].captions[1..3].map(it => (it.text, it.at.x)) == [(key, 480), ("Hall", left)]
+}

@@ -9,7 +9,6 @@ import ./regions { Regions }
 
 pub const lead_width = 7
 
-const key_size = Vec(F64(word_width(2)), F64(word_height))
 const search_step = 15
 const max_anchors = 40
 
@@ -31,11 +30,14 @@ const directions = [
 // A key, as it was written on the sheet for one part.
 pub data Tag { key part: Int, key: Key, bounds: Rect, lead: Segment? }
 
-type Place { centre: Vec, lead: Segment? = none }
+// A place for a key that's `cell_count` cells long.
+type Place { centre: Vec, cell_count: Int, lead: Segment? = none }
+
+fn key_size(cell_count: Int) -> Vec { Vec(F64(word_width(cell_count)), F64(word_height)) }
 
 fn Place.bounds(self) -> Rect {
-  Point { x, y } = (@centre - key_size / 2.0).point()
-  Rect { left: x, top: y, right: x + word_width(2), bottom: y + word_height }
+  Point { x, y } = (@centre - key_size(@cell_count) / 2.0).point()
+  Rect { left: x, top: y, right: x + word_width(@cell_count), bottom: y + word_height }
 }
 
 // What's on the sheet, and the part of the paper that keys may use.
@@ -70,14 +72,14 @@ pub fn place_keys(edit page: Sheet, around: Surroundings, keys: Legend) -> List<
     invariant every it in waiting { is_own_key(it.0.part, it.1, around.all, keys) }
 
     key = keys.entries[keys.position(feature.label) else continue].key
-    match around.place_inside(page, feature) {
+    match around.place_inside(page, feature, legend.spelled(key).size) {
       some(place) => tags.push(write_key(edit page, feature.part, key, place))
       none => waiting.push((feature, key))
     }
   }
 
   for (feature, key) in waiting {
-    place = around.place_beside(page, feature) else continue
+    place = around.place_beside(page, feature, legend.spelled(key).size) else continue
     tags.push(write_key(edit page, feature.part, key, place))
   }
 
@@ -102,12 +104,12 @@ fn write_key(edit page: Sheet, part: Int, key: Key, place: Place) -> Tag {
 
 // Finds the place in an area with the most elbow room, up to three times the usual. Of those, it
 // takes the one that's nearest the middle.
-fn Surroundings.place_inside(self, page: Sheet, feature: Feature) -> Place? {
+fn Surroundings.place_inside(self, page: Sheet, feature: Feature, cell_count: Int) -> Place? {
   if feature.role != :area { return none }
 
   var best: Place? = none, best_room = -1
-  for centre in outward_from_middle(feature.bounds) {
-    place = Place { centre }
+  for centre in outward_from_middle(feature.bounds, cell_count) {
+    place = Place { centre, cell_count }
     if @regions.part_at(centre) != feature.part { continue }
     while page.has_room(place.bounds().grown((best_room + 1) * elbow_room)) {
       if not @holds_key(feature, place) { break }
@@ -122,14 +124,15 @@ fn Surroundings.place_inside(self, page: Sheet, feature: Feature) -> Place? {
 // Where a doorway has opened a wall, no line keeps a key from reaching out of its area.
 fn Surroundings.holds_key(self, feature: Feature, place: Place) -> Bool {
   bounds = place.bounds()
-  fullest = Word { at: Point { x: bounds.left, y: bounds.top }, cells: [63, 63] }
+  corner = Point { x: bounds.left, y: bounds.top }
+  fullest = Word { at: corner, cells: List.filled(place.cell_count, 63) }
   points = fullest.dots().map(dot => Vec.of(dot)) + [plane.centre_of(bounds)]
   points.all(point => @regions.part_at(point) == feature.part)
 }
 
 // The centres at which a key and its margin would be within these bounds.
-fn outward_from_middle(bounds: Rect) -> List<Vec> {
-  columns = ((bounds.width() - word_width(2)) / 2 - clearance).floor_div(search_step)
+fn outward_from_middle(bounds: Rect, cell_count: Int) -> List<Vec> {
+  columns = ((bounds.width() - word_width(cell_count)) / 2 - clearance).floor_div(search_step)
   rows = ((bounds.height() - word_height) / 2 - clearance).floor_div(search_step)
   var offsets = List<Vec>()
   for row in -rows..=rows {
@@ -140,11 +143,11 @@ fn outward_from_middle(bounds: Rect) -> List<Vec> {
   offsets.sorted_by(offset => offset.dot(offset)).map(offset => middle + offset)
 }
 
-fn Surroundings.place_beside(self, page: Sheet, feature: Feature) -> Place? {
+fn Surroundings.place_beside(self, page: Sheet, feature: Feature, cell_count: Int) -> Place? {
   exits = @exits_from(feature)
   obstacles = obstacles_near(page, feature.bounds)
   for gap in gaps {
-    places = exits.map(((anchor, way)) => place_off(feature, anchor, way, gap))
+    places = exits.map(((anchor, way)) => place_off(feature, cell_count, anchor, way, gap))
     usable = places.filter(place => {
       @frame.encloses(place.bounds())
         and place.lead_avoids(obstacles)
@@ -185,12 +188,17 @@ fn anchors_of(feature: Feature) -> List<Vec> {
 }
 
 // The place that's `gap` from a point of a feature.
-fn place_off(feature: Feature, anchor: Vec, way: Vec, gap: F64) -> Place {
-  centre = anchor + way * gap + Vec(way.x * key_size.x, way.y * key_size.y) / 2.0
-  if gap == close_gap { return Place { centre } }
+fn place_off(feature: Feature, cell_count: Int, anchor: Vec, way: Vec, gap: F64) -> Place {
+  size = key_size(cell_count)
+  centre = anchor + way * gap + Vec(way.x * size.x, way.y * size.y) / 2.0
+  if gap == close_gap { return Place { centre, cell_count } }
 
   tip = if feature.role == :area { anchor - way * lead_depth } else { anchor }
-  Place { centre, lead: Segment(tip, anchor + way * (gap - F64(clearance + lead_width))) }
+  Place {
+    centre,
+    cell_count,
+    lead: Segment(tip, anchor + way * (gap - F64(clearance + lead_width))),
+  }
 }
 
 // Whether a reader would take a key that's outside this feature to be its own.

@@ -2,12 +2,12 @@ import ./fixtures { in_millimetres }
 
 const card = Rect { left: -500, top: -500, right: 1500, bottom: 1500 }
 
-fn tags_for(lines: [Str], frame: Rect = card) -> List<Tag> {
+fn tags_for(lines: [Str], frame: Rect = card, wishes: Map<Text, Key> = Map()) -> List<Tag> {
   all = in_millimetres(lines)
   var page = Sheet(card)
   for stroke in all.flat_map(it => it.strokes()) { expect page.draw(stroke) }
 
-  keys = Legend(all.map(it => it.label).filter(label => not label.is_empty()), Map())
+  keys = Legend(all.map(it => it.label).filter(label => not label.is_empty()), wishes)
   place_keys(edit page, Surroundings { all, regions: Regions(all), frame }, keys)
 }
 
@@ -55,4 +55,31 @@ test "the keys of a row of small rooms don't run together into one word" {
       expect key.left - earlier.right >= 79
     }
   }
+}
+
+fn tag_for(shape: Str, key: Key, frame: Rect = card) -> Tag {
+  tags_for(["{shape} Hall"], frame, Map.of([key], it => (Text("hall"), it)))[0]
+}
+
+test "a number is centred in its room, whatever its length" {
+  keys: List<Key> = ["5", "12", "101"]
+  tags = keys.map(key => tag_for("area rect 0 0 60 40", key))
+  expect tags.map(it => it.bounds.width()) == [101, 161, 221]
+  expect tags.all(it => plane.centre_of(it.bounds).distance_to(Vec(300, 200)) < 1.0)
+}
+
+test "a room that has space for two digits but not three gets a lead line" {
+  expect tag_for("area rect 0 0 26 20", "12").lead is none
+  expect tag_for("area rect 0 0 26 20", "101").lead is not none
+}
+
+test "a number is as near to its wall as letters are, on either side" {
+  frame = each(Rect { ..card, left: 0 }, Rect { ..card, right: 0 })
+  gaps_left = ["zz", "101"].map(key => {
+    tag = tag_for("wall line 0,-50 0,150", key, frame)
+    expect tag.lead is none
+    min(tag.bounds.left.abs(), tag.bounds.right.abs())
+  })
+
+  expect gaps_left[1] == gaps_left[0]
 }

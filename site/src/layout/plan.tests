@@ -129,7 +129,7 @@ test "rooms keep the rules on any paper, whatever is chosen by hand" (
   for choice in choices {
     label = legend.label_of(name_of(choice.name))
     source.textures[label] = [Texture.grid, :rows, :smooth][Int(choice.texture) % 3]
-    source.keys[label] = ["st", "hl", "zz"][Int(choice.key) % 3]
+    source.keys[label] = ["st", "hl", "zz", "9", "12", "101"][Int(choice.key) % 6]
   }
 
   expect_rules(source)

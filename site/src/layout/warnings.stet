@@ -364,7 +364,8 @@ fn about_wording(source: Drawing, layout: Plan) -> List<Warning> {
     legend_pages.heading(source.title)
   }
 
-  for (text, left) in [(heading, pages.margin)] + names.map(it => (it, legend_pages.name_left)) {
+  name_left = legend_pages.name_left(layout.rows)
+  for (text, left) in [(heading, pages.margin)] + names.map(it => (it, name_left)) {
     if pages.is_cut_off(source.page(), text, left) {
       found.push(Warning { kind: :wording, message: "“{text}” is cut short." })
     }

@@ -6,7 +6,7 @@ pub type Cell = Int where 0 <= it < 64
 
 pub const space: Cell = 0
 
-const number_sign = cell_of("3456")
+pub const number_sign = cell_of("3456")
 const letter_sign = cell_of("56")
 
 const letters: List<Cell> = cells_of("1 12 14 145 15 124 1245 125 24 245")
@@ -42,6 +42,13 @@ pub fn letter(character: u8) -> Cell {
   require character is 'a'..='z'
 
   letters[Int(character - 'a')]
+}
+
+// After a number sign, the letters a to j are the digits 1 to 9, and then 0.
+pub fn digit(character: u8) -> Cell {
+  require character is '0'..='9'
+
+  letters[(Int(character - '0') + 9) % 10]
 }
 
 // Lowers the case, takes off the accents and leaves single spaces between the words.
@@ -85,7 +92,7 @@ fn spell(plain: Str) -> List<Cell> {
       '0'..='9' => {
         // What was left out came between two numbers, as in "3×4".
         if not is_in_number or has_skipped { cells.push(number_sign) }
-        cells.push(letters[(Int(character) - Int('0') + 9) % 10])
+        cells.push(digit(u8(Int(character))))
       }
       'a'..='z' => {
         // The digits are the letters a to j, so one of those would go on with the number.

@@ -1,12 +1,23 @@
 // Gives each label a short key of its own.
 import unicode
-import ./braille
+import ./braille { Cell }
 
-// A key is two letters, so it's always two cells.
-pub type Key = Text where it.size == 2 and it.bytes.all(letter => letter is 'a'..='z')
+// A key is two letters, or a number of one to three digits.
+pub type Key = Text
+  where (it.size == 2 and it.bytes.all(letter => letter is 'a'..='z')) or is_number(it)
+
+fn is_number(word: Str) -> Bool {
+  1 <= word.size <= 3 and word.bytes.all(digit => digit is '0'..='9')
+}
 
 // The diagram and the legend both write a key with this.
-pub fn spelled(key: Key) -> [braille.Cell; 2] { [braille.letter(key[0]), braille.letter(key[1])] }
+pub fn spelled(key: Key) -> List<Cell> {
+  if is_number(key) {
+    return [braille.number_sign] + key.bytes.map(digit => braille.digit(digit))
+  }
+
+  [braille.letter(key[0]), braille.letter(key[1])]
+}
 
 // Keys that differ in print differ under the finger too.
 pub proof fn keys_feel_different(a: Key, b: Key) {
@@ -93,7 +104,7 @@ fn keys_from(first: u8, seconds: [u8]) -> List<Key> {
 fn is_letter(byte: u8) -> Bool { byte is 'a'..='z' }
 
 // The letters a to j have no dot in the bottom row, so a finger that met two of them alone couldn't
-// tell how high in their cells they stood.
+// tell how high in their cells they stood. A number's sign has two.
 fn is_readable(key: Str) -> Bool {
-  key.bytes.any(letter => letter > 'j') and not short_forms.contains(key)
+  is_number(key) or (key.bytes.any(letter => letter > 'j') and not short_forms.contains(key))
 }

@@ -1,3 +1,5 @@
+import ./patterns { to_unicode }
+
 fn keys_of(names: [Str], wishes: Map<Text, Key> = Map()) -> List<Key> {
   Legend(names.map(name => label_of(name)), wishes).entries.map(entry => entry.key)
 }
@@ -40,4 +42,24 @@ test "every key that can be given has dot 3 or dot 6" {
 
 test "a no-break space doesn't make a name into another" {
   expect keys_of(["Exam room", "Exam\u{a0}room", "Exam\u{2009} room"]) == ["er"]
+}
+
+test "a key is two letters or one to three digits, and nothing else" {
+  expect ["zz", "5", "12", "007"].all(text => Key.of(text) is not none)
+  expect ["", "z", "zzz", "1a", "a1", "3.2", "1234", "-1", "+1", "1 2", "²", "١"].all(
+    text => Key.of(text) is none
+  )
+}
+
+test "a number is its sign and then a cell for each digit, with any zeros in front" {
+  keys: List<Key> = ["101", "12", "5", "007", "gy"]
+  expect keys.map(key => to_unicode(spelled(key))) == ["⠼⠁⠚⠁", "⠼⠁⠃", "⠼⠑", "⠼⠚⠚⠛", "⠛⠽"]
+}
+
+test "every number is spelled as it is in a name" {
+  width = each(1, 2, 3)
+  for number in 0..1000 {
+    key: Key = number.zero_pad(width)
+    expect braille.translate(key) == spelled(key)
+  }
 }
