@@ -74,9 +74,17 @@ pub fn heading(title: Str) -> Text {
 }
 
 // The names are in one column, which starts a blank cell after the widest key.
-pub fn name_left(rows: [Row]) -> Int {
-  widest = rows.map(row => legend.spelled(row.key).size).max() else 2
-  key_left + (widest + 1) * cell_pitch
+fn name_left(rows: [Row]) -> Int {
+  past_key(rows.map(row => legend.spelled(row.key).size).max() else 2)
+}
+
+fn past_key(cell_count: Int) -> Int { key_left + (cell_count + 1) * cell_pitch }
+
+// This goes by the room beside two letters, so that a number never costs a name its end.
+pub fn is_cut_off(paper: Rect, name: Str) -> Bool { pages.is_cut_off(paper, name, past_key(2)) }
+
+fn name_lines(paper: Rect, name: Str, left: Int) -> Int {
+  if is_cut_off(paper, name) { pages.max_lines } else { pages.wrapped(paper, name, left).size }
 }
 
 pub fn lay_out(paper: Rect, title: Str, rows: [Row]) -> List<Page> {
@@ -112,7 +120,7 @@ fn row_height(paper: Rect, row: Row, left: Int) -> Int {
 }
 
 fn name_height(paper: Rect, row: Row, left: Int) -> Int {
-  max(pages.line_count(paper, row.name, left), 1) * line_pitch + 9 * mm
+  max(name_lines(paper, row.name, left), 1) * line_pitch + 9 * mm
 }
 
 fn paginate(paper: Rect, rows: [Row], left: Int, room: Int) -> List<List<Row>> {
@@ -149,7 +157,11 @@ fn add_row(edit page: Page, row: Row, left: Int, top: Int) {
   spec keyed = page.raised.words
   prove keyed == old page.raised.words + [key]
   prove keys_on(page) == keys_on(old page) + keys_of([row])
-  page.write(row.name, Point { x: left, y: top + 1 * mm })
+  page.write(
+    row.name,
+    Point { x: left, y: top + 1 * mm },
+    name_lines(page.raised.paper, row.name, left),
+  )
   prove page.raised.words == keyed + page.raised.words[keyed.size..]
   prove page.raised.words[keyed.size..].filter(word => word.at.x == key_left).is_empty()
 

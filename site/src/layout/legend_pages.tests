@@ -129,3 +129,29 @@ test "the names line up a blank cell after the widest key, on every page" {
   expect sheets[0].raised.words[1].cells == braille.translate(key)
   expect sheets[0].captions[1..3].map(it => (it.text, it.at.x)) == [(key, 480), ("Hall", left)]
 }
+
+// How many cells of a one-row legend's name are written, other than blanks.
+fn name_cells(paper: Rect, title: Str, key: Key, name: Str) -> Int {
+  [page] = lay_out(paper, title, [Row { label: "", key, name, swatches: every_kind }])
+    else panic("not one page")
+  page.raised.words.filter(it => it.at.x > key_left).sum(it => it.cells.count(cell => cell != 0))
+}
+
+test "a name that just fills four lines beside letters is still whole beside a number" {
+  tall = Rect { left: 0, top: 0, right: 2100, bottom: 2970 }
+  name = "Outpatient orthopaedic assessment examination department observation room 101"
+  expect name_cells(tall, "", each("zz", "5", "12", "101"), name) == 71
+}
+
+test "any name that's whole beside letters is whole beside a number, and on the page" (
+  lengths: List<u8>,
+  paper: Paper,
+  is_landscape: Bool,
+) {
+  words = lengths[..min(lengths.size, 12)].map(length => "q".repeat(Int(length) % 40))
+  (name, title) = (words.join(" "), "plan ".repeat(40))
+  size = Drawing { title: "", parts: [], paper, is_landscape }.page()
+  whole = words.sum(word => word.size)
+  expect (name_cells(size, title, "101", name) == whole)
+    == (name_cells(size, title, "zz", name) == whole)
+}

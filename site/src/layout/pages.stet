@@ -7,7 +7,7 @@ pub const margin = 13 * mm
 pub const caption_size = 32
 
 // A title or a name is cut off after this many lines of braille.
-const max_lines = 4
+pub const max_lines = 4
 
 // `at` is the left end of the text's baseline.
 pub data Caption { at: Point, text: Text }
@@ -24,11 +24,11 @@ pub fn with_heading(paper: Rect, heading: Str) -> (Page, Int) {
   (page, margin + line_count(paper, heading, margin) * line_pitch + 3 * mm)
 }
 
-fn wrapped(paper: Rect, text: Str, left: Int) -> List<List<braille.Cell>> {
+pub fn wrapped(paper: Rect, text: Str, left: Int) -> List<List<braille.Cell>> {
   braille.wrap(text, (paper.right - margin - left - word_width(1)) / cell_pitch + 1)
 }
 
-pub fn line_count(paper: Rect, text: Str, left: Int) -> Int {
+fn line_count(paper: Rect, text: Str, left: Int) -> Int {
   min(wrapped(paper, text, left).size, max_lines)
 }
 
@@ -37,13 +37,13 @@ pub fn is_cut_off(paper: Rect, text: Str, left: Int) -> Bool {
 }
 
 // Writes braille from `at` to the right margin, in a space that the caller has left for it.
-pub fn Page.write(edit self, text: Str, at: Point) {
+pub fn Page.write(edit self, text: Str, at: Point, most_lines: Int = max_lines) {
   spec before = old @raised.words
   claim @raised.words.size >= before.size and @raised.words[..before.size] == before
   claim every i in before.size..@raised.words.size { @raised.words[i].at.x == at.x }
 
   for index, cells in wrapped(@raised.paper, text, at.x) {
-    if index == max_lines { break }
+    if index == most_lines { break }
     word = Word { at: Point { x: at.x, y: at.y + index * line_pitch }, cells }
     if not @raised.write(word) { panic("no room was left for some braille") }
   }

@@ -364,12 +364,7 @@ fn about_wording(source: Drawing, layout: Plan) -> List<Warning> {
     legend_pages.heading(source.title)
   }
 
-  name_left = legend_pages.name_left(layout.rows)
-  for (text, left) in [(heading, pages.margin)] + names.map(it => (it, name_left)) {
-    if pages.is_cut_off(source.page(), text, left) {
-      found.push(Warning { kind: :wording, message: "“{text}” is cut short." })
-    }
-  }
-
-  found
+  var cut = names.filter(name => legend_pages.is_cut_off(source.page(), name))
+  if pages.is_cut_off(source.page(), heading, pages.margin) { cut.insert(0, heading) }
+  found + cut.map(text => Warning { kind: :wording, message: "“{text}” is cut short." })
 }

@@ -105,12 +105,13 @@ test "braille is called cut short just when a page lacks some of it" {
     ("Plan", "qqqq ".repeat(count))
   }
 
-  source = Drawing {
+  var source = Drawing {
     ..drawing_of(["wall line 0,0 9,9 {name}"]),
     title,
     is_landscape: each(true, false),
   }
 
+  if each(false, true) { source.choose_key(source.parts[0].label(), "101") }
   layout = Plan(source)
   sheets = if is_title { layout.pages() } else { copy layout.legend }
   is_whole = sheets.all(sheet => {
