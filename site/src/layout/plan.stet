@@ -153,7 +153,7 @@ fn legend_rows(keys: Legend, source: Drawing, all: [Feature], fills: Texturing) 
     }
   }
 
-  keys.entries.sorted_by(entry => entry.key).map(entry => {
+  keys.entries.sorted_by(entry => legend.rank(entry.key)).map(entry => {
     feature = example_of(entry.label, all)
     Row {
       label: entry.label,

@@ -4,11 +4,12 @@ import ../formats/pdf_writer
 import ../geometry/plane { Segment, Vec }
 import ../rules/braille
 import ../rules/drawing { FingerSpacing, Paper, Role, Scale }
+import ../rules/patterns { to_unicode }
 import ../rules/sheet { Stroke }
 import ../rules/texture { Texture }
 import ../samples/samples { Sample }
 import ./fingertip
-import ./fixtures { drawing_of }
+import ./fixtures { drawing_of, numbered_rooms }
 import ./warnings
 
 // Measures with a ruler what the sheet proves with rectangles.
@@ -85,7 +86,9 @@ fn Scribble.line(self) -> Text {
 }
 
 fn name_of(number: u8) -> Text {
-  ["", "Hall", "Hut", "Store", "Stairs", "Lift", "Loo", "9", "Shop"][Int(number) % 9]
+  [
+    "", "Hall", "Hut", "Store", "Stairs", "Lift", "Loo", "9", "Shop", "Room 12", "101", "Lab 101",
+  ][Int(number) % 12]
 }
 
 test "any drawing keeps the rules" (first: Scribble, rest: List<Scribble>, scale: Scale) {
@@ -142,7 +145,8 @@ test "any drawing that a working copy could hold keeps the rules" (source: Drawi
 
 test "the largest drawing has a key of its own for every name" {
   set_time_limit(120s)
-  lines = List.filled_by(500, i => "area rect {i % 25 * 10} {i / 25 * 10} 10 10 Room {i}")
+  suffix = each("", "b")
+  lines = List.filled_by(500, i => "area rect {i % 25 * 10} {i / 25 * 10} 10 10 Room {i}{suffix}")
   plan = Plan(drawing_of(lines.map(line => line[..])))
   expect Set.of(plan.rows.map(row => row.key)).size == 500 and plan.texturing.clashes.is_empty()
 }
@@ -221,4 +225,50 @@ test "a drawing with no number in a name or a chosen key gives the sheets that i
   ])
   expect (Sample.all.map(it => it.open()) + [flat, near_misses]).map(fingerprint)
     == ["e32e7e2b3089", "ef6e74e66b5b", "8ca26feadba2", "ad151e773934", "c493425e8c7d"]
+}
+
+// Leaves out the heading.
+fn braille_on(page: Page) -> List<Text> { page.raised.words[1..].map(it => to_unicode(it.cells)) }
+
+test "a room's number is its key, inside it and first in the legend" {
+  source = drawing_of([numbered_rooms])
+  plan = Plan(source)
+  expect braille_on(plan.diagram) == ["⠼⠁⠚⠁", "⠼⠁⠃", "⠛⠽"]
+  expect plan.tags.map(it => (it.part, it.key, it.lead))
+    == [(0, "101", none), (1, "12", none), (2, "gy", none)]
+  expect braille_on(plan.legend[0]) == ["⠼⠁⠃", "⠗⠕⠕⠍\u{2800}⠼⠁⠃", "⠼⠁⠚⠁", "⠼⠁⠚⠁", "⠛⠽", "⠛⠽⠍"]
+  expect warnings.find(source, plan).is_empty()
+  expect_rules(source)
+}
+
+test "the legend's numbers are in order of value, and keep their zeros" {
+  source = drawing_of([
+    "area rect 0 0 65 120 101 Office",
+    "area rect 65 0 65 120 Floor 2 room 14",
+    "area rect 130 0 65 120 Room 9",
+    "area rect 195 0 64 120 Room 007",
+  ])
+  plan = Plan(source)
+  expect plan.tags.map(it => it.key) == ["101", "14", "9", "007"]
+  expect plan.rows.map(row => row.key) == ["007", "9", "14", "101"]
+  expect braille_on(plan.diagram)[3] == "⠼⠚⠚⠛" and braille_on(plan.legend[0])[0] == "⠼⠚⠚⠛"
+  expect_rules(source)
+}
+
+test "a landmark's number is beside its ring" {
+  source = drawing_of([numbered_rooms, "landmark circle 215 30 3 Bus 36"])
+  plan = Plan(source)
+  expect plan.rows.map(row => row.key) == ["12", "36", "101", "gy"]
+  tag = plan.tags[3]
+  expect tag.key == "36" and tag.lead is none and braille_on(plan.diagram)[3] == "⠼⠉⠋"
+  expect not tag.bounds.grown(5 * mm).is_apart_from(plan.around.all[3].bounds)
+  expect warnings.find(source, plan).is_empty()
+  expect_rules(source)
+}
+
+test "every kind of part takes its number as its key" {
+  role = Role.all[each(0..5)]
+  source = drawing_of(["area rect 0 0 259 120 Hall", "{role.name} rect 90 0 40 30 Way 123"])
+  expect Plan(source).tags.any(it => it.part == 1 and it.key == "123")
+  expect_rules(source)
 }

@@ -25,6 +25,9 @@ pub proof fn keys_feel_different(a: Key, b: Key) {
   claim spelled(a) != spelled(b)
 }
 
+// Keys are sorted by this. Numbers come first, by value and then by length, and letters follow.
+pub fn rank(key: Key) -> (Int, Int, Key) { (key.to_int() else Int.max_value(), key.size, key) }
+
 // Contracted braille reads these as whole words, such as "about" and "blind".
 const short_forms = "ab ac af ag al bl cd ei fr gd hm ll lr pd qk sd td tm tn wd xf xs yr"
 
@@ -75,12 +78,16 @@ fn Legend.free_key(self, label: Str, wish: Key?, reserved: [Key]) -> Key {
 
   // The page refuses a key that's easy to misread, but a working copy might still hold one.
   if wish is some(key) and is_readable(key) and not @has_key(key) { return key }
+  if number_in(label) is some(key) and not @has_key(key) and not reserved.has(key) { return key }
   for key in keys_for(label) + readable_keys {
     if not @has_key(key) and not reserved.has(key) { return key }
   }
 
   panic("a drawing has fewer parts than there are keys")
 }
+
+// Only the last number counts, so "Floor 2 room 14" is never 2, even if 14 is taken.
+fn number_in(label: Str) -> Key? { Key.of(try label.words().list().last_where(is_number)) }
 
 pub const readable_keys: List<Key> =
   alphabet.bytes.flat_map(first => keys_from(first, alphabet.bytes))
