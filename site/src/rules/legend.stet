@@ -112,6 +112,6 @@ fn is_letter(byte: u8) -> Bool { byte is 'a'..='z' }
 
 // The letters a to j have no dot in the bottom row, so a finger that met two of them alone couldn't
 // tell how high in their cells they stood. A number's sign has two.
-fn is_readable(key: Str) -> Bool {
+pub fn is_readable(key: Str) -> Bool {
   is_number(key) or (key.bytes.any(letter => letter > 'j') and not short_forms.contains(key))
 }

@@ -24,8 +24,9 @@ fn choose_key(label: Str, typed: Str) -> Text? {
     return none
   }
 
-  key = Key.of(typed.trim().lower_ascii()) else return "A key is two letters, from a to z."
-  if not legend.readable_keys.has(key) { return "“{key}” is easy to misread in braille." }
+  key = Key.of(typed.trim().lower_ascii())
+    else return "A key is two letters, from a to z, or one to three digits."
+  if not legend.is_readable(key) { return "“{key}” is easy to misread in braille." }
   if editor.layout.rows.first_where(row => row.key == key and row.label != label) is some(owner) {
     return "“{key}” is the key for {owner.name}."
   }
@@ -43,7 +44,6 @@ view Card(row: Row) {
     <strong title={row.name}>{row.name}</strong>
     <input
       aria-label="Key for {row.name}"
-      maxlength="2"
       autocomplete="off"
       autocapitalize="off"
       spellcheck="false"

@@ -1,7 +1,12 @@
 import test_tabs { BrowserTab, css, open_tab }
-import ./steps { clinic_keys, keys_shown, messages, open_sample, strokes_shown }
+import ../layout/fixtures { numbered_rooms }
+import ./steps {
+  clinic_keys, drop_file, keys_shown, load_shapes, messages, open_sample, strokes_shown,
+}
 
 with test_tabs
+
+const what_a_key_is = "A key is two letters, from a to z, or one to three digits."
 
 fn enter_key(tab: BrowserTab, name: Str, key: Str) {
   tab.type("Key for {name}", key)
@@ -38,7 +43,7 @@ test "a key that's taken, unreadable or half typed is refused, with the reason" 
   enter_key(tab, "Toilet", "ab")
   expect tab.is_visible("“ab” is easy to misread in braille.")
   enter_key(tab, "Toilet", "t")
-  expect tab.is_visible("A key is two letters, from a to z.")
+  expect tab.is_visible(what_a_key_is)
   expect tab.value("Key for Toilet") == "to" and keys_shown(tab) == clinic_keys
 }
 
@@ -92,4 +97,83 @@ test "a name on a room and on a landmark shows both, in its card and in the lege
 
   // Five boxes have four sides each, a ring has twenty, and the bus stop's triangle has three.
   expect strokes_shown(tab, 10).size == 5 * 4 + 20 + 3
+}
+
+fn open_numbered_rooms() -> BrowserTab {
+  tab = open_tab("/")
+  load_shapes(tab, [numbered_rooms])
+  tab
+}
+
+// The keys and names on the printed legend, under its heading.
+fn legend_shown(tab: BrowserTab) -> Text {
+  tab.click("Legend")
+  captions = tab.texts(css(".preview .caption"))
+  tab.click("Diagram")
+  captions[1..].join("|")
+}
+
+test "either kind of key can be typed for any name, and is kept until it's cleared" {
+  set_time_limit(120s)
+  tab = open_numbered_rooms()
+  expect tab.texts(css(".reading")) == ["101", "12", "gy"] and messages(tab) == []
+  expect legend_shown(tab) == "12|Room 12|101|101|gy|Gym"
+  enter_key(tab, "Gym", "5")
+  enter_key(tab, "Room 12", "ro")
+  chosen = "5|Gym|101|101|ro|Room 12"
+  expect legend_shown(tab) == chosen and tab.texts(css(".part-key")) == ["101", "ro", "5"]
+  tab.reload()
+  expect legend_shown(tab) == chosen
+
+  tab.click("Download")
+  tab.click("Working copy, to open later")
+  elsewhere = open_tab("/", browser: "another")
+  drop_file(elsewhere, tab.downloads()[0].body)
+  expect legend_shown(elsewhere) == chosen
+
+  enter_key(tab, "Room 12", "")
+  expect legend_shown(tab) == "5|Gym|12|Room 12|101|101"
+}
+
+test "a key of neither kind is refused whole, and so is another name's number" {
+  tab = open_numbered_rooms()
+  enter_key(tab, "Gym", "5")
+  enter_key(tab, "Gym", each("1a", "3.2", "1234", "gym"))
+  expect tab.is_visible(what_a_key_is) and tab.value("Key for Gym") == "5"
+  enter_key(tab, "Gym", "12")
+  expect tab.is_visible("“12” is the key for Room 12.") and keys_shown(tab) == "101 12 5"
+  enter_key(tab, "Gym", " 012 ")
+  expect keys_shown(tab) == "012 101 12"
+}
+
+test "a room's key follows its number when it's renamed, and one Undo brings both back" {
+  tab = open_numbered_rooms()
+  for name in ["Room 1", "Room 14"] { tab.type("Name of part 2", name) }
+
+  expect keys_shown(tab) == "101 14 gy"
+  tab.click("Undo")
+  expect tab.value("Name of part 2") == "Room 12" and keys_shown(tab) == "101 12 gy"
+}
+
+// The page saved this before a key could be a number.
+const older_copy = `{"title":"Test","parts":[`
+  + `{"corners":[{"x":0,"y":0},{"x":33205,"y":0},{"x":33205,"y":46332},{"x":0,"y":46332}],`
+  + `"is_closed":true,"name":"101","role":"area","is_kept":true,"reach":0},`
+  + `{"corners":[{"x":33205,"y":0},{"x":66409,"y":0},{"x":66409,"y":46332},{"x":33205,"y":46332}],`
+  + `"is_closed":true,"name":"Room 12","role":"area","is_kept":true,"reach":0},`
+  + `{"corners":[{"x":66409,"y":0},{"x":100000,"y":0},{"x":100000,"y":46332},{"x":66409,"y":46332}],`
+  + `"is_closed":true,"name":"Gym","role":"area","is_kept":true,"reach":0}],`
+  + `"paper":"a4","is_landscape":true,"scale":100,"finger_spacing":4,"has_captions":true,`
+  + `"textures":{},"keys":{"101":"zz"}}`
+
+test "an older working copy opens with the keys that were chosen in it" {
+  set_time_limit(120s)
+  tab = open_tab("/")
+  if each(true, false) {
+    drop_file(tab, older_copy)
+  } else {
+    tab.store(:local, "drawing", older_copy)
+  }
+
+  expect tab.texts(css(".reading")) == ["zz", "12", "gy"]
 }

@@ -1,7 +1,8 @@
 import test_tabs { BrowserTab, TestFile, css, open_tab }
+import ../layout/fixtures { drawing_of, numbered_rooms }
 import ../layout/plan { Plan }
 import ../samples/samples { Sample }
-import ./steps { strokes_shown }
+import ./steps { load, strokes_shown }
 
 with test_tabs
 
@@ -58,12 +59,16 @@ fn strokes_in_pdf(text: Str) -> List<List<Int>> {
 }
 
 test "the files and the printout have each line and dot of the plan, and nothing else" {
-  sheets = Plan(Sample.clinic.open())
+  source = each(Sample.clinic.open(), drawing_of([numbered_rooms]))
+  sheets = Plan(source)
   tab = open_tab("/")
+  load(tab, source)
   both = strokes_of([sheets.diagram] + sheets.legend)
   expect strokes_in_pdf(download(tab, "PDF of the diagram and legend").text()) == both
   expect strokes_in_svg(download(tab, "SVG of the diagram").text()) == strokes_of([sheets.diagram])
   expect strokes_in_svg(download(tab, "SVG of legend page 1").text()) == strokes_of(sheets.legend)
+  expect strokes_shown(tab, 15).map(it => [15] + it).sorted()
+    == strokes_of([sheets.diagram]).filter(it => it[0] == 15)
 
   for index, sheet in [sheets.diagram] + sheets.legend {
     var printed = List<List<Int>>()

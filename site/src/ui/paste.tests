@@ -1,5 +1,5 @@
 import test_tabs { BrowserTab, css, open_tab }
-import ./steps { clinic_keys, keys_shown, messages, open_sample, strokes_shown }
+import ./steps { clinic_keys, drop_file, keys_shown, messages, open_sample, strokes_shown }
 
 with test_tabs
 
@@ -7,12 +7,6 @@ fn paste(tab: BrowserTab, text: Str) {
   tab.click("Paste shapes")
   tab.type("Shapes", text)
   tab.click("Use these shapes")
-}
-
-fn drop_file(tab: BrowserTab, contents: [u8]) {
-  tab.click("Paste shapes")
-  tab.add_file("plan", "text/plain", contents)
-  tab.drop_files(css(".drop-zone"), ["plan"])
 }
 
 test "the example makes a clean diagram, on the paper that was in use" {

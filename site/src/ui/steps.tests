@@ -15,6 +15,12 @@ pub fn open_sample(tab: BrowserTab, title: Str) {
   tab.click("Open {title}")
 }
 
+pub fn drop_file(tab: BrowserTab, contents: [u8]) {
+  tab.click("Paste shapes")
+  tab.add_file("plan", "text/plain", contents)
+  tab.drop_files(css(".drop-zone"), ["plan"])
+}
+
 pub fn messages(tab: BrowserTab) -> List<Text> { tab.texts(css(".message")) }
 
 // The strokes of one width that are on the screen, each as four whole numbers.
