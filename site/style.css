@@ -41,6 +41,7 @@ main h2 { margin: 0 }
 .workbench { display: grid; grid-template-columns: minmax(0, 1fr); padding: 0 }
 .workbench > * { display: flex; flex-direction: column; gap: 1.1rem; min-width: 0; padding: 1rem 1.1rem }
 .desk { background: var(--desk) }
+.findings { display: flex; flex-direction: column; gap: 1.1rem }
 
 /* In fewer columns, the checks come straight after the sheet that they're about. */
 @media screen and (width < 1180px) {
@@ -61,6 +62,17 @@ main h2 { margin: 0 }
   .workbench > div { position: relative; overflow-y: auto; scrollbar-width: thin }
   .source { grid-row: auto; padding-bottom: 0 }
   .desk { gap: 1.4rem; padding-inline: 1.5rem }
+
+  /* Only what's under the sliders scrolls, so they don't move as warnings come and go. */
+  .controls { gap: 0.6rem; padding-bottom: 0 }
+  .findings {
+    flex: 1 1 0;
+    min-height: 12rem;
+    margin-inline: -1.1rem;
+    padding: 0 1.1rem 0.5rem;
+    overflow-y: auto;
+    scrollbar-width: thin;
+  }
 }
 
 .printout { display: none }

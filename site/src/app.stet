@@ -11,6 +11,7 @@ import ./ui/part_list { PartList }
 import ./ui/picker { Picker }
 import ./ui/preview { Preview }
 import ./ui/settings { Settings }
+import ./ui/sizes { Sizes }
 import ./ui/toolbar { Toolbar }
 
 type Shortcut = undo | redo | cancel
@@ -44,7 +45,7 @@ view Page() {
       <main class="workbench">
         <div class="source"><Picker/><PartList/></div>
         <div class="desk"><Preview/><KeyCards/></div>
-        <div class="controls"><Checks/><Settings/></div>
+        <div class="controls"><Sizes/><div class="findings"><Checks/><Settings/></div></div>
       </main>
       <tooltips.Tooltips/>
       <toasts.ToastList/>

@@ -7,7 +7,9 @@ import ./features { Feature }
 // These fill the width of wide A4, so each of their units is a millimetre on the sheet.
 pub const rooms = "area rect 0 0 130 120 Office\narea rect 130 0 129 120 Gym"
 pub const thick_walled_rooms = "area rect 0 0 128 120 Office\narea rect 131 0 128 120 Gym"
-pub const numbered_rooms = "area rect 0 0 86 120 101\narea rect 86 0 86 120 Room 12\narea rect 172 0 87 120 Gym"
+
+pub const numbered_rooms =
+  "area rect 0 0 86 120 101\narea rect 86 0 86 120 Room 12\narea rect 172 0 87 120 Gym"
 
 // Where those rooms' top left corner is on the sheet, under a title of one line.
 pub const origin = Vec(190, 515)

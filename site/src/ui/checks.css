@@ -1,11 +1,11 @@
-section { display: flex; flex-direction: column; gap: 0.7rem }
+section { display: flex; flex-direction: column; gap: 0.5rem }
 
 .verdict {
   display: flex;
   align-items: center;
   gap: 0.5rem;
   margin: 0;
-  padding: 0.6rem 0.7rem;
+  padding: 0.4rem 0.7rem;
   border-radius: 8px;
   background: #2fa85024;
   color: var(--good);
@@ -63,7 +63,7 @@ li .plain:hover { background: var(--muted) }
   text-align: center;
 }
 
-/* The list has its own room for four, so that a slider below doesn't move as warnings come and go. */
+/* A long list ends at the bottom of the window, so that its sign and its button stay in view. */
 @media (min-width: 1180px) {
-  section { flex: 1 0 45rem; min-height: 0 }
+  section { flex: none; max-height: 100% }
 }

@@ -1,4 +1,4 @@
-// The finger spacing, and the warnings that follow from it.
+// The warnings, and what they add up to.
 import icons { Icon }
 import ../layout/crossings { Crossing }
 import ../layout/warnings { Warning }
@@ -14,21 +14,7 @@ pub live shown = warnings.shown(editor.problems, @wanted)
 pub view Checks() {
   count = editor.problems.size
 
-  <section aria-label="Checks">
-    <h2><span class="step">"4"</span>"Check it"</h2>
-    <label>
-      <span class="spread">"Finger spacing"<b>"{editor.current.finger_spacing} mm"</b></span>
-      <input
-        type="range"
-        aria-label="Finger spacing"
-        min="2"
-        max="12"
-        value={editor.current.finger_spacing}
-        on.input={editor.set_finger_spacing(value)}
-        on.change={editor.end_run()}
-      />
-      <small>"The narrowest gap that your client can feel. A new reader needs more."</small>
-    </label>
+  <section aria-label="Warnings">
     <p class="verdict" class.troubled={count > 0} class.idle={editor.is_blank} role="status">
       if count > 0 {
         <Icon name={icons.triangle_alert}/>"{count.with_noun("thing", "things")} to look at"

@@ -1,4 +1,4 @@
-import ../rules/drawing { Paper }
+import ../rules/drawing
 import ./editor
 
 pub view Settings() {
@@ -14,32 +14,6 @@ pub view Settings() {
         on.input={editor.set_title(value)}
         on.blur={editor.end_run()}
       />
-    </label>
-    <div class="spread">
-      <select aria-label="Paper" value={@current.paper} on.change={editor.set_paper(value)}>
-        for paper in Paper.all { <option value={paper.name}>{paper.title}</option> }
-      </select>
-      <div class="segmented" role="group" aria-label="Which way round">
-        <button aria-pressed={@current.is_landscape} on.click={editor.set_landscape(true)}>
-          "Wide"
-        </button>
-        <button aria-pressed={not @current.is_landscape} on.click={editor.set_landscape(false)}>
-          "Tall"
-        </button>
-      </div>
-    </div>
-    <label>
-      <span class="spread">"Drawing size"<b>"{@current.scale}%"</b></span>
-      <input
-        type="range"
-        aria-label="Drawing size"
-        min="30"
-        max="100"
-        value={@current.scale}
-        on.input={editor.set_scale(value)}
-        on.change={editor.end_run()}
-      />
-      <small>"Braille and textures keep their size."</small>
     </label>
     <label>
       <input
