@@ -102,6 +102,18 @@ The page draws everything from `Plan.new`, so its claims, in layout/plan.stet, a
   its key is in it or beside it, that no kind of swatch is in a row twice, and that a row's name and
   swatches are drawn by its key, on one page.
 
+**A number key reads as the same number in braille as in print.**
+- *Proved:* a key that's a number is spelled as the number sign and then the standard cell for each of its
+  digits, and a key of letters never has that sign. Those are the cells that are written for it, on the
+  diagram and in the legend.
+- *Proved:* the legend's rows have the numbers first, by value and then by length, and then the letters.
+- *Proved:* when keys are given out, a readable one that's chosen for just one name goes to that name. With
+  no choice made, the number that's found in a name is passed over only if another name has it or it was
+  chosen for another. A name never gets any number but that one or the one that was chosen for it.
+- *Only tested:* finding the number in a name, that the first of two names gets it, what may be typed as a
+  key, the print beside a key, and that a number never cuts a name short. That a drawing with no numbers
+  gives the same sheets as before there were number keys is tested on the samples and two other drawings.
+
 **Landmarks with different names never share a symbol without a warning.**
 - *Proved:* if two landmarks on the sheet have different names and one symbol, the full list of warnings
   has a "Same symbol" that picks out a part with one of those names. It may be behind **Show more**.
@@ -125,8 +137,8 @@ The page draws everything from `Plan.new`, so its claims, in layout/plan.stet, a
 A marked-up sheet is made from its drawing like any other, so all the rules above cover it.
 
 It's also proved that renaming a part leaves the key and the texture that were chosen for every other
-part, and that choosing a key takes it out of every other name's choices. That a chosen key is then the
-one in the legend is only tested. And it's proved that nothing which is pasted or opened from a file has
+part, and that choosing a key takes it out of every other name's choices. That the legend is then made
+with those choices is only tested. And it's proved that nothing which is pasted or opened from a file has
 over 20,000 corners. That a drawing with just that many does open is only tested.
 
 The other warnings, the rest of reading both formats, such as what's hidden and what's a hole, undo,

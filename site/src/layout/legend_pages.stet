@@ -104,6 +104,7 @@ pub fn lay_out(paper: Rect, title: Str, rows: [Row]) -> List<Page> {
 }
 
 fn with_rows(blank: Page, rows: [Row], left: Int, top: Int) -> Page {
+  proved require left > key_left
   claim keys_on(result) == keys_on(blank) + keys_of(rows)
 
   var page = blank, y = top
@@ -144,6 +145,7 @@ fn paginate(paper: Rect, rows: [Row], left: Int, room: Int) -> List<List<Row>> {
 }
 
 fn add_row(edit page: Page, row: Row, left: Int, top: Int) {
+  proved require left > key_left
   claim keys_on(page) == keys_on(old page) + keys_of([row])
 
   for index, swatch in row.swatches {

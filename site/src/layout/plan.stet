@@ -65,6 +65,9 @@ pub fn Plan.new(source: Drawing) -> Plan {
   claim every row in result.rows { names_a_kept_part(row, source) }
   claim result.legend.flat_map(page => keys_on(page)) == keys_of(result.rows)
 
+  // Numbers come first, by value, with the shorter first in a tie. Letters follow, alphabetically.
+  claim promises.are_in_order(result.rows)
+
   // The key that's written for a part is its label's key in the legend.
   claim every tag in result.tags { leads_to_own_row(tag, result.rows, source) }
   claim placing.are_written(result.tags, result.diagram.raised.words)
@@ -136,7 +139,7 @@ fn legend_rows(keys: Legend, source: Drawing, all: [Feature], fills: Texturing) 
   }
 
   claim is_permutation(result.map(row => Entry { label: row.label, key: row.key }), keys.entries)
-  claim are_distinct(result)
+  claim are_distinct(result) and promises.are_in_order(result)
   claim every row in result { is_explained(row.label, row.swatches, all, fills) }
 
   claim every entry in keys.entries {
@@ -153,7 +156,12 @@ fn legend_rows(keys: Legend, source: Drawing, all: [Feature], fills: Texturing) 
     }
   }
 
-  keys.entries.sorted_by(entry => legend.rank(entry.key)).map(entry => {
+  sorted = keys.entries.sorted_by(entry => legend.rank(entry.key))
+  prove every i in 1..sorted.size { legend.may_precede(sorted[i - 1].key, sorted[i].key) } by {
+    legend.ranks_are_in_order(sorted[i - 1].key, sorted[i].key)
+  }
+
+  sorted.map(entry => {
     feature = example_of(entry.label, all)
     Row {
       label: entry.label,

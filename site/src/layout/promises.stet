@@ -1,5 +1,6 @@
 // The words in which Plan.new makes its claims. None of this runs.
 import ../rules/drawing { Drawing }
+import ../rules/legend
 import ../rules/texturing { Border, Texturing }
 import ./features { Feature }
 import ./legend_pages { Row, Swatch }
@@ -91,6 +92,10 @@ pub spec fn are_distinct(rows: [Row]) -> Bool {
       rows[earlier].key != rows[later].key and rows[earlier].label != rows[later].label
     }
   }
+}
+
+pub spec fn are_in_order(rows: [Row]) -> Bool {
+  every i in 1..rows.size { legend.may_precede(rows[i - 1].key, rows[i].key) }
 }
 
 // A reader who looks up this tag's key finds its part's label.
