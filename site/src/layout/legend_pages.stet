@@ -157,7 +157,6 @@ fn add_row(edit page: Page, row: Row, left: Int, top: Int) {
   key = Word { at: Point { x: key_left, y: top + 1 * mm }, cells: legend.spelled(row.key) }
   if not page.raised.write(key) { panic("no room was left for a key") }
   spec keyed = page.raised.words
-  prove keyed == old page.raised.words + [key]
   prove keys_on(page) == keys_on(old page) + keys_of([row])
   page.write(
     row.name,

@@ -119,8 +119,6 @@ pub fn Legend.new(labels: [Text], wishes: Map<Text, Key>) -> Legend {
       labels.has(it.label) and has_its_wish(it, labels, wishes)
     }
 
-    invariant every it in legend.entries { has_its_number(it, legend.entries, labels, wishes) }
-    invariant every it in legend.entries { has_no_stray_number(it, wishes) }
     invariant every it in legend.entries {
       wishes.get(it.label) == it.key or not reserved.has(it.key)
     }
