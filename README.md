@@ -66,12 +66,12 @@ finger spacing of each other get one warning. Its **Add a doorway** centres one 
 ## The rules
 
 The page draws everything from `Plan.new`, so its claims, in layout/plan.stet, are the place to start.
+A "Same texture" warning is always listed. Any other may be behind **Show more**.
 
 **Touching regions with different labels never share a texture, or the clash is reported.**
 - *Proved:* every two kept areas are checked for touching, at the chosen finger spacing. If they're
-  found to touch, and have two labels but one texture, then the list that the page is given has a
-  "Same texture" warning, however long that list is. It picks out a touching pair with those labels,
-  and gives their names and the texture. No other pair counts as a clash.
+  found to touch, and have two labels but one texture, there's a "Same texture" warning. It picks out a
+  touching pair with those labels, and gives their names and the texture. No other pair counts as a clash.
 - *Proved:* the texture that's checked for clashes is the one that's passed on to be drawn in the area,
   and the one in its label's row of the legend. One that was chosen by hand is kept. When a grid is cut
   to fit an area, each line that's left meets another at a right angle.
@@ -82,12 +82,13 @@ The page draws everything from `Plan.new`, so its claims, in layout/plan.stet, a
 **Braille cells keep their size when the drawing is scaled, and never overlap a line.**
 - *Proved:* each dot that a cell calls for is in its own place, and there's no other. Dots are 1.5 mm
   wide and 2.5 mm apart, and cells 6 mm. On any sheet, every point of every line and texture is over
-  3 mm from every dot. Another word is over 3 mm above or below, or else a blank cell to one side. The
-  ink that's given to the screen and the files has all of a sheet's lines and dots, and nothing else.
+  3 mm from every dot. Two words are over 3 mm apart down the sheet, or else a blank cell apart across
+  it. The ink that's given to the screen and the files has all of a sheet's lines and dots, and nothing
+  else. The captions in print aren't part of that ink, and none of this covers them.
 - *Checked at run time:* the sheet keeps that distance by checking each word and stroke as it's added.
   A texture's mark that it refuses is left out. Any other refusal would be a bug, and panics.
-- *Only tested:* that the cells spell the right thing, that each part's line is on the sheet and within
-  the paper, and that the screen, the printout and the files show that ink at its true size.
+- *Only tested:* that titles, names and keys of letters are spelled right, that each part's line is on the
+  sheet and within the paper, and that the screen, the printout and the files show that ink at its true size.
 
 **Every key is unique and appears once in the legend.**
 - *Proved:* each kept part that has a name has just one row in the legend, and each row has a kept
@@ -98,52 +99,60 @@ The page draws everything from `Plan.new`, so its claims, in layout/plan.stet, a
   that has the name, and no other swatch.
 - *Checked at run time:* running out of keys would panic. A test shows that the largest drawing has
   enough.
-- *Only tested:* which names count as one label, that a named part gets a key or else a warning, that
-  its key is in it or beside it, that no kind of swatch is in a row twice, and that a row's name and
-  swatches are drawn by its key, on one page.
+- *Only tested:* which names count as one label, that a named part gets a key or else a warning, that no
+  kind of swatch is in a row twice, and that a row's name and swatches are drawn by its key, on one page.
+- *Only tested:* that a key is written in its own part or beside it. A doorway's number can land at the
+  next doorway with no warning (see REVIEWS.md), so check those by eye.
 
 **A number key reads as the same number in braille as in print.**
 - *Proved:* a key that's a number is spelled as the number sign and then the standard cell for each of its
   digits, and a key of letters never has that sign. Those are the cells that are written for it, on the
   diagram and in the legend.
 - *Proved:* the legend's rows have the numbers first, by value and then by length, and then the letters.
-- *Proved:* when keys are given out, a readable one that's chosen for just one name goes to that name. With
-  no choice made, the number that's found in a name is passed over only if another name has it or it was
-  chosen for another. A name never gets any number but that one or the one that was chosen for it.
-- *Only tested:* finding the number in a name, that the first of two names gets it, what may be typed as a
-  key, the print beside a key, and that a number never cuts a name short. That a drawing with no numbers
-  gives the same sheets as before there were number keys is tested on the samples and two other drawings.
+- *Only tested:* the print beside a key, and that a number never cuts a name short.
+
+**A name gets the key that you chose, or else its own number, or else letters.**
+- *Proved,* of the step that gives out keys: a name gets the key that you chose for it, unless that's easy
+  to misread or was chosen for another name too. If you chose none, it gets the number that's found in it,
+  unless another name has that or you chose it for another. The page never makes up a number for it.
+- *Proved:* choosing a key for one name takes it out of every other name's choices. Renaming a part leaves
+  the keys and textures that you chose for the other parts.
+- *Only tested:* that your choices reach that step, and that the sheets use the keys that it gives out. So
+  are finding the number in a name, that the first of two names gets it, and what may be typed as a key.
+  A drawing with no numbers gives the same sheets as before there were number keys, which is tested on the
+  samples and two other drawings.
 
 **Landmarks with different names never share a symbol without a warning.**
-- *Proved:* if two landmarks on the sheet have different names and one symbol, the full list of warnings
-  has a "Same symbol" that picks out a part with one of those names. It may be behind **Show more**.
+- *Proved:* if two landmarks on the sheet have different names and one symbol, there's a "Same symbol"
+  warning that picks out a part with one of those names.
 - *Only tested:* that it's for the later name, what it says and where it's ringed, and that a name gets
   just one, and only if it's due. That a landmark is drawn as the symbol that it was given, both here and
   for the legend's rule, is only tested too.
 
 **A route never crosses a wall without a doorway there or a warning.**
 - *Proved:* every kept route is checked against every kept wall and area. For each crossing that's found,
-  the full list of warnings has a "Route blocked" that picks out that route, and is ringed within a finger
-  spacing of it. It may be behind **Show more**.
+  there's a "Route blocked" warning that picks out that route, and is ringed within a finger spacing of it.
+  Each route is checked by itself, so two that meet end to end at a wall get no warning.
 - *Only tested:* finding the crossings, which includes telling one from a touch, an end or a doorway. So
   are the warning's words, its place in the list, and that **Add a doorway** mends it.
 
-**Adding, moving or deleting a part leaves every other part as it was.**
-- *Proved:* each of those three changes to a drawing leaves every other part's corners, name and kind, and
-  every key and texture that was chosen. A new part comes last, and is refused just when it would pass 500
-  parts or 20,000 corners. A moved part keeps its own name and kind.
+**Adding, moving or deleting a part leaves the other parts, and your choices, as they were.**
+- *Proved:* each of those changes leaves every other part's corners, name and kind, and every key and
+  texture that you chose by hand. A moved part keeps its own name and kind. A new part comes last, and
+  can take a drawing up to 500 parts and 20,000 corners, but not past them.
+- *Not promised:* the keys, textures and symbols that the page chose. Those are chosen afresh after each
+  change, so deleting one landmark can change another's symbol. Print the legend again with the diagram.
 - *Only tested:* where a click or a drag lands, and that the page changes the part that you meant.
 
 A marked-up sheet is made from its drawing like any other, so all the rules above cover it.
 
-It's also proved that renaming a part leaves the key and the texture that were chosen for every other
-part, and that choosing a key takes it out of every other name's choices. That the legend is then made
-with those choices is only tested. And it's proved that nothing which is pasted or opened from a file has
-over 20,000 corners. That a drawing with just that many does open is only tested.
+It's also proved that nothing which is pasted or opened from a file has over 20,000 corners. That a drawing
+with just that many does open is only tested.
 
-The other warnings, the rest of reading both formats, such as what's hidden and what's a hole, undo,
-saving and all that the views do are only tested. The proofs are about calls that return, and don't rule
-out a panic. Nobody has yet read a printed sheet by touch, so have a braille reader try your first one.
+Everything else is only tested: the other warnings, undo, saving, all that the views do, and the rest of
+reading a drawing. That includes the names that come from an SVG, so read them over, since a wrong name can
+give a wrong number. The proofs are about calls that return, and don't rule out a panic. Nobody has yet
+read a printed sheet by touch, so have a braille reader try your first one.
 
 ## What the brief left open
 
