@@ -87,3 +87,94 @@ gives a warning on the sheet.
   and `route line 130,60 200,60 Way` feel like one route, but each only ends at the wall.
 - **What an SVG hides by `#old { display: none }` still comes in,** as a room named "old". A wall that's
   1.2 mm from a room's edge still merges with it. An earlier ticket accepted both.
+
+## 2027-01-08, at 318b498
+
+The code is the same as in the review above, so its findings stand, and aren't repeated here.
+
+**Tried,** in Chromium, on the built page: SVG in the forms that drawing programs write, files in other
+encodings, doorways at corners, the tools while zoomed and on tall A3, Undo among text fields, and small
+screens. Printing gave the right pages at their true size on all four papers, both ways round, and on A4 in
+dark mode, in high contrast and with a dialog open. 200 random routes, many through corners or along walls,
+were each reported as blocked, and **Add a doorway** mended them all. On those sheets, just the 842 clashes
+that I'd set up were reported, and no line came within 3 mm of a dot.
+
+### Bugs, worst first
+
+Each is on wide A4, at full size, with a finger spacing of 4 mm. For 1 to 3, change this SVG as it says,
+paste it and press **Keep all**. In 1 to 4, the page says "No crowding and no clashes".
+
+    <svg><rect width="130" height="120"/><rect x="130" width="129" height="120"/>
+    <text x="30" y="50">Room 101</text><text x="160" y="50">Gym</text></svg>
+
+1. **An editor's own name for a shape beats the name that's written in the room.** Give the rects
+   `data-name="Rectangle 12"` and `data-name="Rectangle 13"`, as an editor's export may.
+   *Right:* Room 101 and Gym, with the keys 101 and gy, since those are all that the plan shows.
+   *Seen:* "Rectangle 12" and "Rectangle 13", with the keys 12 and 13. The written names are nowhere on
+   the page. Unlike the made-up ids above, this happens to rooms that are properly labelled.
+
+2. **A shape that CSS moves is put in the wrong room, and isn't counted as left out.** Add this:
+
+       <style>.b { transform: translate(200px, 0) }</style>
+       <rect id="Toilet" class="b" x="10" y="70" width="40" height="40"/>
+
+   *Right:* the toilet is in Gym, at x = 210, where Chromium draws it. Or else it's left out and the page
+   says so, as README.md promises for "shapes that their `style` moves".
+   *Seen:* it's in Room 101, at x = 10, with no message. So it is with `style="translate: 200px 0"` or
+   `style="x: 210px"` in place of the class, though `style="transform: …"` is counted.
+
+3. **A group's title replaces the name of every room in it.** Put `<g>` before the first rect, and
+   `<title>Floor 2</title></g>` after the last text.
+   *Right:* Room 101 and Gym, which each have a name of their own.
+   *Seen:* both are "Floor 2", with the key 2. The same happens if each rect has its own `<title>`. Yet a
+   title that comes first in its group names nothing, so `<g><title>Office</title><rect …/></g>` has no name.
+
+4. **A doorway at a corner leaves a gap that's too narrow to feel, with no warning.** Here Gym is dropped,
+   and its door is still kept:
+
+       area rect 0 0 130 120 Office
+       rect 130 0 129 120 Gym
+       doorway line 130,0 142,0
+
+   *Right:* "Narrow doorway", since README.md says that a doorway is as wide as the gap that it cuts. Or
+   "Stray doorway", which it gets from 134,0 to 146,0.
+   *Seen:* Office's corner is cut open, with 1.2 mm of bare paper between the ends of its walls.
+
+5. **Writing that's placed in ems names the wrong room.** In place of the SVG's two texts, put:
+
+       <text x="2em" y="3em">101</text><text x="10em" y="3em">102</text>
+
+   *Right:* the left room is 101 and the right one 102, since Chromium draws them at x = 32 and 160.
+   *Seen:* the left room is "101 102", with the key 102. The only warning is "Area 2 isn't in the legend."
+
+6. **Some files of text are misread, or are said not to be text.** Use **Open a file**.
+   *Right:* each of these opens, or is refused with a message that's true.
+   *Seen:* an SVG that declares `encoding="iso-8859-1"` and has a "Café" gets "That file isn't SVG or text.
+   A photo or a PDF has to be traced first." So does a list of shapes in UTF-16. A list whose lines end in a
+   bare carriage return opens as one room, "Office area rect 130 0 129 120 Gym", with the key 120.
+
+### For the owner to decide
+
+I saw each of these. Each follows a rule in README.md or the code, or isn't ruled out by one.
+
+- **A window becomes a doorway.** Any short line on a room's edge does, whatever its name, unless its
+  kind is given. Paste `rect 0 0 130 120 Office`, `rect 130 0 129 120 Gym`, `line 130,50 130,70 Window` and
+  `route line 30,60 200,60 Way`, and keep all. The wall opens, and the route through the window gets no
+  warning. The list does say "Doorway", but README.md never mentions the guess.
+- **What an SVG doesn't paint still comes in.** With `<text x="30" y="70" opacity="0">Room 7</text>` in the
+  SVG above, Room 101 is "Room 101 Room 7" and gets the key 7, with no warning. A label's box that has
+  `fill="none" stroke="none"` takes the room's name, and is raised as a room with walls.
+- **A label that's wider than its room names the room where it starts.** "Room 102" at x = 116, over a room
+  from 120 to 144, makes its neighbor "Room 101 Room 102", with the key 102.
+- **A narrow room's number can be written inside the next room,** just like a second line of that room's
+  own number. Only a 7 mm lead line tells them apart, and there's no warning. With `area rect 0 0 259 120 Hall`,
+  `area rect 20 30 40 60 Room 101`, `area rect 60 40 20 40 Room 102` and `area rect 80 30 60 60 Room 103`,
+  102 is directly under 101, in Room 101.
+- **A short route can be a single dash,** with no warning. `route line 100,60 113,60 Way`, between
+  landmarks at its ends in that Hall, is one 3.5 mm stroke, though its swatch is a dashed line.
+- **A chosen key and texture can be left behind by renaming.** Choose them for Gym, clear its name, press
+  Tab, and then name it Sports hall. Both go back to the page's choice. So they do if the clinic's two
+  Exam rooms are renamed Clinic, one after the other.
+- **Nested areas can take minutes, where README.md says seconds.** With `circle 0 0 R Level R` for each R
+  up to 500, **Keep all** froze the page for 125 s. It took 6 s for 100 circles, and 10 s for a map of 30
+  contours with 600 corners each.
