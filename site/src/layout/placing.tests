@@ -1,4 +1,6 @@
-import ./fixtures { in_millimetres }
+import ./fixtures { drawing_of, in_millimetres }
+import ./plan { Plan }
+import ./warnings
 
 const card = Rect { left: -500, top: -500, right: 1500, bottom: 1500 }
 
@@ -82,4 +84,27 @@ test "a number is as near to its wall as letters are, on either side" {
   })
 
   expect gaps_left[1] == gaps_left[0]
+}
+
+test "the numbers of two doorways side by side are each at their own" {
+  source = drawing_of([
+    "area rect 0 0 24 45 Office",
+    "area rect 24 0 24 45 Office",
+    "area rect 0 45 259 25 Corridor",
+    "doorway line 7,45 17,45 Door 101",
+    "doorway line 31,45 41,45 Door 102",
+  ])
+  layout = Plan(source)
+  expect warnings.find(source, layout).is_empty()
+
+  corner = Vec(190.0, F64(layout.around.all[0].bounds.top))
+  (left, right) = (corner + Vec(120, 450), corner + Vec(360, 450))
+  for (key, own, other) in [("101", left, right), ("102", right, left)] {
+    tag = layout.tags.first_where(it => it.key == key) else panic("no such key")
+    middle = plane.centre_of(tag.bounds)
+    expect match tag.lead {
+      some(lead) => Segment(own - Vec(50, 0), own + Vec(50, 0)).distance_to(lead.from) < 1.0
+      none => middle.distance_to(other) >= 2.0 * middle.distance_to(own)
+    }
+  }
 }
