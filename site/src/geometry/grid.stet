@@ -35,6 +35,13 @@ pub fn Rect.is_apart_from(self, other: Rect) -> Bool {
   @right < other.left or other.right < @left or @bottom < other.top or other.bottom < @top
 }
 
+// This is from middle to middle, and in half units, so that it's a whole number.
+pub fn Rect.squared_distance_to(self, other: Rect) -> Int {
+  across = @left + @right - other.left - other.right
+  down = @top + @bottom - other.top - other.bottom
+  across * across + down * down
+}
+
 // Whether no point of the straight line between `from` and `to` is in this rectangle. That's so if
 // the line is wholly beyond one edge, or has all four corners on one side of it.
 pub fn Rect.is_missed_by(self, from: Point, to: Point) -> Bool {

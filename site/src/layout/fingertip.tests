@@ -5,6 +5,7 @@ import ../rules/sheet { Stroke }
 import ../rules/texture { Texture }
 import ./fixtures { drawing_of }
 import ./legend_pages { Swatch }
+import ./pen
 import ./plan { Plan }
 import ./warnings
 
@@ -97,6 +98,31 @@ pub fn expect_keys_at_their_parts(source: Drawing, layout: Plan) {
   }
 }
 
+// A doorway's key is plainly nearer to it than to any other name's, or has a line to its gap.
+pub fn expect_keys_at_their_doorways(layout: Plan) {
+  doors = layout.around.all.filter(it => it.role == :doorway)
+  walls = layout.around.all.filter(it => it.has_walls()).flat_map(it => it.outline)
+  for own in doors {
+    tag = layout.tags.first_where(it => it.part == own.part) else continue
+    middle = plane.centre_of(tag.bounds)
+    twice = 2.0 * middle.distance_to(plane.centre_of(own.bounds))
+    others = doors.filter(it => it.label != own.label).map(it => plane.centre_of(it.bounds))
+    if others.all(it => middle.distance_to(it) > twice - 0.001) { continue }
+
+    lead = tag.lead else panic("“{tag.key}” is too near another doorway, and has no lead line")
+    expect layout.diagram.raised.strokes.has(pen.stroke(lead, 7))
+    expect own.outline.any(edge => edge.distance_to(lead.from) < 0.001)
+
+    // A stray doorway cuts no gap, and has a warning of its own.
+    gaps = walls.filter_map(wall => {
+      (start, end) = try own.opening().band_for(wall).crossing(wall)
+      wall.part(start, end)
+    })
+
+    expect gaps.is_empty() or gaps.any(gap => gap.distance_to(lead.from) <= 20.0)
+  }
+}
+
 // A name has a swatch for each kind of kept part that has it, and its landmarks have that shape.
 pub fn expect_every_kind_in_legend(source: Drawing, layout: Plan) {
   for row in layout.rows {
@@ -179,4 +205,32 @@ test "a room's arm has its texture all the way along, or else a warning that poi
   expect farthest < 320.0 or places.size == 1
   expect farthest > 150.0 or places.is_empty()
   expect places.all(it => it.at is some(at) and middle.distance_to(at) <= F64(width * 5))
+}
+
+test "along a corridor, each doorway's number is at its own doorway, however those are drawn" {
+  set_time_limit(120s)
+  (width, depth, form) = (each(14, 18, 24, 32), each(14, 25), each(0..4))
+  is_each_named = each(true, false)
+  var lines: List<Text> = ["area rect 0 45 259 {depth} Corridor"]
+  for i in 0..4 {
+    (left, right) = (i * width + 2, i * width + 12)
+    shape = [
+      "line {left},45 {right},45",
+      "rect {left} 44 10 2",
+      "line {left},35 {right},55",
+      "polygon {left},45 {right},45 {right},32 {left},32",
+    ][form]
+    name = if is_each_named or i % 2 == 1 { "Door 10{i}" } else { "" }
+    lines.push("area rect {i * width} 0 {width} 45 Office\ndoorway {shape} {name}")
+  }
+
+  source = drawing_of([lines.join("\n")])
+  layout = Plan(source)
+  expect_keys_at_their_parts(source, layout)
+  expect_keys_at_their_doorways(layout)
+
+  // With space to spare, a warning won't do in place of a key.
+  if width >= 24 and depth == 25 {
+    expect not warnings.find(source, layout).any(it => it.kind == :no_room)
+  }
 }

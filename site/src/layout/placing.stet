@@ -62,9 +62,26 @@ spec fn is_own_key(part: Int, key: Str, all: [Feature], keys: Legend) -> Bool {
   }
 }
 
+pub spec fn is_at_own_doorway(tag: Tag, all: [Feature]) -> Bool {
+  any own in all {
+    own.part == tag.part
+      and (own.role != :doorway or tag.lead is not none or is_plainly_at(own, tag.bounds, all))
+  }
+}
+
+// Whether each doorway that doesn't share this one's name is at least twice as far from a key.
+fn is_plainly_at(door: Feature, key: Rect, all: [Feature]) -> Bool {
+  all.all(other => {
+    other.role != :doorway
+      or other.label == door.label
+      or key.squared_distance_to(other.bounds) >= 4 * key.squared_distance_to(door.bounds)
+  })
+}
+
 // Areas choose first, since a key says most when it's inside. A part that has no room gets no tag.
 pub fn place_keys(edit page: Sheet, around: Surroundings, keys: Legend) -> List<Tag> {
   claim every tag in result { is_own_key(tag.part, tag.key, around.all, keys) }
+  claim every tag in result { is_at_own_doorway(tag, around.all) }
   claim page.words.size == old page.words.size + result.size and are_written(result, page.words)
 
   var tags = List<Tag>(), waiting = List<(Feature, Key)>()

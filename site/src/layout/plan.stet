@@ -72,6 +72,9 @@ pub fn Plan.new(source: Drawing) -> Plan {
   claim every tag in result.tags { leads_to_own_row(tag, result.rows, source) }
   claim placing.are_written(result.tags, result.diagram.raised.words)
 
+  // A doorway's key has a lead line, or else is twice as far from any other name's doorway.
+  claim every tag in result.tags { placing.is_at_own_doorway(tag, result.around.all) }
+
   paper = source.page()
   (blank, top) = pages.with_heading(paper, source.title)
   room = Rect { ..paper.grown(-drawing_margin), top: top + 6 * mm }
