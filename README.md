@@ -34,6 +34,10 @@ whatever kind of part it is. Of several such words the last counts. Other names 
 
 The legend lists the numbers first, by value, with the shorter first in a tie. The letters follow.
 
+A doorway's key goes without a lead line only if every doorway that doesn't share its name, named or not, is
+at least twice as far away as its own, from middle to middle. Otherwise it has a lead line to its own gap, or
+else gets "No room for a key".
+
 ## Marking up the sheet
 
 The tools above the sheet add what a building's plan lacks. All lengths here are on the sheet.
@@ -101,8 +105,13 @@ A "Same texture" warning is always listed. Any other may be behind **Show more**
   enough.
 - *Only tested:* which names count as one label, that a named part gets a key or else a warning, that no
   kind of swatch is in a row twice, and that a row's name and swatches are drawn by its key, on one page.
-- *Only tested:* that a key is written in its own part or beside it. A doorway's number can land at the
-  next doorway with no warning (see REVIEWS.md), so check those by eye.
+- *Only tested:* that a key is written in its own part or beside it.
+
+**A doorway's key is plainly at its own doorway, or has a lead line to it, or you're warned.**
+- *Proved:* if a doorway's key has no lead line, every doorway that doesn't share its name is at least twice
+  as far from it as its own.
+- *Only tested:* measuring those distances, that a lead line is drawn and reaches the gap, and that a doorway
+  gets a key or else a warning.
 
 **A number key reads as the same number in braille as in print.**
 - *Proved:* a key that's a number is spelled as the number sign and then the standard cell for each of its

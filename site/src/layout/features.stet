@@ -7,7 +7,7 @@ import ../rules/sheet { Stroke }
 import ./pen { Symbol }
 
 // A doorway opens any wall that's this near it, so it needn't be drawn exactly on one.
-const door_reach = F64(2 * mm)
+pub const door_reach = F64(2 * mm)
 
 // The sine of the largest angle at which a wall still runs alongside a doorway.
 const most_slant = (20.0).to_radians().sin()
@@ -64,6 +64,16 @@ pub fn Feature.opening(self) -> Opening { Opening { door: Band.covering(@outline
 pub fn Opening.band_for(self, wall: Segment) -> Band {
   is_alongside = @reach > door_reach and @door.slant_of(wall) <= most_slant
   @door.grown(F64(pen.width(:wall)) / 2.0, if is_alongside { @reach } else { door_reach })
+}
+
+// The pieces that a doorway takes out of the walls. Any other feature takes none.
+pub fn Feature.cuts_in(self, all: [Feature]) -> List<Segment> {
+  if @role != :doorway { return [] }
+  opening = @opening()
+  all.filter(it => it.has_walls()).flat_map(it => it.outline).filter_map(wall => {
+    (start, end) = try opening.band_for(wall).crossing(wall)
+    wall.part(start, end)
+  })
 }
 
 // Each kept part has a feature, with its label and its role, and there are no other features.

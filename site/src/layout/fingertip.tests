@@ -229,8 +229,8 @@ test "along a corridor, each doorway's number is at its own doorway, however tho
   expect_keys_at_their_parts(source, layout)
   expect_keys_at_their_doorways(layout)
 
-  // With space to spare, a warning won't do in place of a key.
-  if width >= 24 and depth == 25 {
+  // Keys of three digits need 30 mm each. Given that, a warning won't do in place of one.
+  if width >= 30 and depth == 25 {
     expect not warnings.find(source, layout).any(it => it.kind == :no_room)
   }
 }

@@ -87,6 +87,7 @@ pub fn place_keys(edit page: Sheet, around: Surroundings, keys: Legend) -> List<
   var tags = List<Tag>(), waiting = List<(Feature, Key)>()
   for feature in around.all {
     invariant every it in waiting { is_own_key(it.0.part, it.1, around.all, keys) }
+    invariant every it in waiting { any own in around.all { identical(own, it.0) } }
 
     key = keys.entries[keys.position(feature.label) else continue].key
     match around.place_inside(page, feature, legend.spelled(key).size) {
@@ -105,6 +106,7 @@ pub fn place_keys(edit page: Sheet, around: Surroundings, keys: Legend) -> List<
 
 fn write_key(edit page: Sheet, part: Int, key: Key, place: Place) -> Tag {
   claim result.part == part and result.key == key
+  claim result.bounds == place.bounds() and identical(result.lead, place.lead)
   claim page.words.last() is some(written)
     and page.words == old page.words + [written]
     and spells(written, result)
@@ -122,6 +124,8 @@ fn write_key(edit page: Sheet, part: Int, key: Key, place: Place) -> Tag {
 // Finds the place in an area with the most elbow room, up to three times the usual. Of those, it
 // takes the one that's nearest the middle.
 fn Surroundings.place_inside(self, page: Sheet, feature: Feature, cell_count: Int) -> Place? {
+  claim feature.role == :area or result is none
+
   if feature.role != :area { return none }
 
   var best: Place? = none, best_room = -1
@@ -161,14 +165,20 @@ fn outward_from_middle(bounds: Rect, cell_count: Int) -> List<Vec> {
 }
 
 fn Surroundings.place_beside(self, page: Sheet, feature: Feature, cell_count: Int) -> Place? {
+  claim if feature.role == :doorway and result is some(place) {
+    place.lead is not none or is_plainly_at(feature, place.bounds(), @all)
+  }
+
   exits = @exits_from(feature)
   obstacles = obstacles_near(page, feature.bounds)
+  cuts = feature.cuts_in(@all)
   for gap in gaps {
     places = exits.map(((anchor, way)) => place_off(feature, cell_count, anchor, way, gap))
     usable = places.filter(place => {
       @frame.encloses(place.bounds())
         and place.lead_avoids(obstacles)
         and @plainly_names(feature, place)
+        and (feature.role != :doorway or @tells_doorway(feature, place, cuts))
         and place.fits(page)
     })
 
@@ -231,6 +241,13 @@ fn Surroundings.has_rival(self, feature: Feature, place: Place) -> Bool {
       and not other.bounds.is_apart_from(near)
       and other.lines.any(line => not near.is_missed_by(line.from.point(), line.to.point()))
   })
+}
+
+// A doorway may be drawn well out from its wall, where a lead line would lead a finger to nothing.
+fn Surroundings.tells_doorway(self, door: Feature, place: Place, cuts: [Segment]) -> Bool {
+  if is_plainly_at(door, place.bounds(), @all) { return true }
+  lead = place.lead else return false
+  cuts.is_empty() or cuts.any(cut => cut.distance_to(lead.from) <= features.door_reach)
 }
 
 // The lines that a lead line from these bounds might meet. The nearest come first, since they're
