@@ -11,6 +11,15 @@ pub const thick_walled_rooms = "area rect 0 0 128 120 Office\narea rect 131 0 12
 pub const numbered_rooms =
   "area rect 0 0 86 120 101\narea rect 86 0 86 120 Room 12\narea rect 172 0 87 120 Gym"
 
+// Room 102 is too narrow for its number, and no bare paper is within reach of it.
+pub const hemmed_in_room = """
+  area rect 0 0 259 45 Gym
+  area rect 0 45 120 30 Room 101
+  area rect 120 45 20 30 Room 102
+  area rect 140 45 119 30 Room 103
+  area rect 0 75 259 45 Hall
+  """
+
 // Where those rooms' top left corner is on the sheet, under a title of one line.
 pub const origin = Vec(190, 515)
 

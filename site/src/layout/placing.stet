@@ -87,7 +87,9 @@ pub fn place_keys(edit page: Sheet, around: Surroundings, keys: Legend) -> List<
   var tags = List<Tag>(), waiting = List<(Feature, Key)>()
   for feature in around.all {
     invariant every it in waiting { is_own_key(it.0.part, it.1, around.all, keys) }
-    invariant every it in waiting { any own in around.all { identical(own, it.0) } }
+    invariant every it in waiting {
+      any own in around.all { identical(own, it.0) }
+    }
 
     key = keys.entries[keys.position(feature.label) else continue].key
     match around.place_inside(page, feature, legend.spelled(key).size) {

@@ -108,3 +108,18 @@ test "the numbers of two doorways side by side are each at their own" {
     }
   }
 }
+
+test "a narrow room's number goes in the hall round it, and not in the next room" {
+  source = drawing_of([
+    "area rect 0 0 259 120 Hall",
+    "area rect 20 30 40 60 Room 101",
+    "area rect 60 40 20 40 Room 102",
+    "area rect 80 30 60 60 Room 103",
+  ])
+  layout = Plan(source)
+  areas = layout.around.regions
+  expect layout.tags.map(it => (it.key[..], areas.part_at(plane.centre_of(it.bounds)) else -1))
+    == [("hl", 0), ("101", 1), ("103", 3), ("102", 0)]
+  expect layout.tags[3].lead is some(lead) and areas.part_at(lead.from) == 2
+  expect warnings.find(source, layout).is_empty()
+}

@@ -1,7 +1,7 @@
 import test_tabs { BrowserTab, css, open_tab }
-import ../layout/fixtures { numbered_rooms }
+import ../layout/fixtures { hemmed_in_room, numbered_rooms }
 import ./steps {
-  clinic_keys, drop_file, keys_shown, load_shapes, messages, open_sample, strokes_shown,
+  clinic_keys, drop_file, keys_shown, load_shapes, messages, open_sample, ringed, strokes_shown,
 }
 
 with test_tabs
@@ -153,6 +153,20 @@ test "a room's key follows its number when it's renamed, and one Undo brings bot
   expect keys_shown(tab) == "101 14 gy"
   tab.click("Undo")
   expect tab.value("Name of part 2") == "Room 12" and keys_shown(tab) == "101 12 gy"
+}
+
+test "a number that has to go in the next room is warned of, until a key that fits is typed" {
+  tab = open_tab("/")
+  load_shapes(tab, [hemmed_in_room])
+  expect tab.texts(css("ol li strong")) == ["Key in another room"]
+  expect messages(tab) == ["Room 102 has its key in Hall."]
+  expect tab.texts(css("ol li .hint")) == ["Try larger paper, or a shorter key."]
+  expect ringed(tab) is some((x, y)) and 110 < x < 150 and 75 < y < 95
+
+  enter_key(tab, "Room 102", "ro")
+  expect keys_shown(tab) == "101 103 gy hl ro" and messages(tab) == []
+  expect tab.attribute(css(".reading", text: "ro"), "x") == "1490"
+  expect tab.count(css(".preview .ink path[stroke-width='7']")) == 0
 }
 
 // The page saved this before a key could be a number.
