@@ -98,6 +98,32 @@ pub fn expect_keys_at_their_parts(source: Drawing, layout: Plan) {
   }
 }
 
+// A room's key that's in an area with another name is ringed, unless the room is in that area too.
+pub fn expect_no_key_next_door_unannounced(source: Drawing, layout: Plan) {
+  areas = layout.around.regions
+  found = warnings.find(source, layout).filter(it => it.kind == :strayed)
+  expect found.all(warning => areas.stack.any(room => room.part == warning.parts[0]))
+  for room in areas.stack {
+    middle =
+      layout.tags.first_where(it => it.part == room.part).map(it => plane.centre_of(it.bounds))
+    about = found.filter(it => it.parts[0] == room.part)
+    host = areas.stack.first_where(it => middle is some(at) and plane.encloses(it.outline, at))
+    if host is some(other) and other.label != room.label and not other.label.is_empty() {
+      outside = room.outline
+        .flat_map(edge => edge.samples(2.0))
+        .filter(point => not plane.encloses(other.outline, point))
+      overhang = outside.filter_map(at => other.outline.map(it => it.distance_to(at)).min()).max()
+
+      // The two outlines' ink runs together if they're within a millimetre.
+      if (overhang else 0.0) > 10.0 { expect about.size == 1 }
+      if (overhang else 0.0) < 2.0 { expect about.is_empty() }
+      expect about.all(it => it.parts == [room.part, other.part] and it.at == middle)
+    } else {
+      expect about.is_empty()
+    }
+  }
+}
+
 // A doorway's key is plainly nearer to it than to any other name's, or has a line to its gap.
 pub fn expect_keys_at_their_doorways(layout: Plan) {
   doors = layout.around.all.filter(it => it.role == :doorway)
@@ -233,4 +259,27 @@ test "along a corridor, each doorway's number is at its own doorway, however tho
   if width >= 30 and depth == 25 {
     expect not warnings.find(source, layout).any(it => it.kind == :no_room)
   }
+}
+
+test "a narrow room's key is only next door if no lead line reaches the open, and is then ringed" {
+  set_time_limit(120s)
+  (width, depth) = (each(12, 20), each(0, 10, 20, 35))
+  surroundings = each("area rect 0 0 259 150 Hall", "wall line 0,0 0,150 259,150")
+  neighbor = each("Room 101", "Room 102", "")
+  source = drawing_of([
+    "area rect 70 {60 - depth} 50 {30 + 2 * depth} {neighbor}",
+    "area rect 120 60 {width} 30 Room 102",
+    "area rect {120 + width} {60 - depth} 50 {30 + 2 * depth} {neighbor}",
+    surroundings,
+  ])
+  layout = Plan(source)
+  expect_keys_at_their_parts(source, layout)
+  expect_no_key_next_door_unannounced(source, layout)
+
+  // The longest lead line is 28 mm, and the slot between the neighbors is too narrow for the key.
+  tag = layout.tags.first_where(it => it.part == 1) else panic("it has no key")
+  is_next_door = layout.around.regions.part_at(plane.centre_of(tag.bounds)) is some(0 | 2)
+  expect is_next_door == (depth > 28)
+  expect warnings.find(source, layout).count(it => it.kind == :strayed)
+    == if is_next_door and neighbor == "Room 101" { 1 } else { 0 }
 }

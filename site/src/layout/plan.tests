@@ -20,6 +20,7 @@ pub fn expect_rules(source: Drawing) {
   fingertip.expect_every_kind_in_legend(source, plan)
   fingertip.expect_keys_at_their_parts(source, plan)
   fingertip.expect_keys_at_their_doorways(plan)
+  fingertip.expect_no_key_next_door_unannounced(source, plan)
 
   // No claim says that a part's line reaches the sheet, or that ink stays on the paper.
   lines = plan.around.all.flat_map(feature => feature.strokes())

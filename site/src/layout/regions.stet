@@ -22,8 +22,17 @@ pub fn Regions.new(all: [Feature]) -> Regions {
 }
 
 // The part whose texture a finger would find at this point.
-pub fn Regions.part_at(self, point: Vec) -> Int? {
-  @stack.first_where(region => covers(region, point))?.part
+pub fn Regions.part_at(self, point: Vec) -> Int? { @region_at(point)?.part }
+
+pub fn Regions.region_at(self, point: Vec) -> read Feature? {
+  @stack.first_where(region => covers(region, point))
+}
+
+// A room may share a wall with the area that's round it, give or take half that wall's width.
+pub fn surrounds(outer: Feature, inner: Feature) -> Bool {
+  slack = outer.width() / 2
+  outer.bounds.grown(slack).encloses(inner.bounds)
+    and plane.lies_within(inner.outline, outer.outline, F64(slack))
 }
 
 fn covers(region: Feature, point: Vec) -> Bool {

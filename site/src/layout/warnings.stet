@@ -11,7 +11,9 @@ import ./features { Feature }
 import ./legend_pages
 import ./pages
 import ./pen
+import ./placing { Tag }
 import ./plan { Plan }
+import ./regions
 
 // Fewer marks than this don't feel like a pattern.
 const least_marks = 3
@@ -21,6 +23,7 @@ pub table Kind | title: Str                 | advice: Str {
   same_symbol  | "Same symbol"              | "There are only four. Drop a landmark, or make one an area."
   blocked      | "Route blocked"            | "Add a doorway"
   no_room      | "No room for a key"        | "Try larger paper, or drop something near it."
+  strayed      | "Key in another room"      | "Try larger paper, or a shorter key."
   crowded      | "Too close"                | "Drop something there, or try larger paper."
   too_small    | "Too small"                | "Make it a landmark, or try larger paper."
   bare         | "Left bare"                | "Try fine dots, or larger paper."
@@ -62,6 +65,11 @@ pub fn find(source: Drawing, layout: Plan) -> List<Warning> {
 
   // Wherever a route is found to cross a wall with no doorway, it's ringed within a finger spacing.
   claim are_routes_reported(layout.around.all, source.finger_spacing * 10, result)
+
+  // A room's key is never in a neighbor that has another name, without a ring round it.
+  claim every room in layout.around.regions.stack {
+    every tag in layout.tags { is_stray_reported(room, tag, layout, result) }
+  }
 
   clashes = layout.texturing.clashes.map(clash => about_clash(clash, source, layout))
   symbols = about_symbols(layout.around.all, source)
@@ -129,6 +137,19 @@ spec fn rings(warning: Warning, route: Int, crossing: Crossing, spacing: Int) ->
     and warning.parts.first() == route
     and identical(warning.at, some(Vec.of(ringed.at)))
     and ringed.at.is_within(spacing, crossing.at)
+}
+
+spec fn is_stray_reported(room: Feature, tag: Tag, layout: Plan, found: [Warning]) -> Bool {
+  middle = plane.centre_of(tag.bounds)
+  host = layout.around.regions.region_at(middle) else return true
+  has_another_name = host.label != room.label and not host.label.is_empty()
+  if tag.part == room.part and has_another_name and not regions.surrounds(host, room) {
+    any warning in found {
+      warning.kind == :strayed
+        and warning.parts == [room.part, host.part]
+        and identical(warning.at, some(middle))
+    }
+  }
 }
 
 // The warnings that the page lists and rings. A long list is cut short, but never before a clash.
