@@ -38,6 +38,11 @@ A doorway's key goes without a lead line only if every doorway that doesn't shar
 at least twice as far away as its own, from middle to middle. Otherwise it has a lead line to its own gap, or
 else gets "No room for a key".
 
+An area's key that won't fit inside it goes on bare paper, or in an area that surrounds it, if a lead line of
+up to 28 mm can reach such a place. Failing that, its middle may be in some other area. If that has another
+name, there's a "Key in another room" warning, which is ringed at the key and comes straight after any "No
+room for a key".
+
 ## Marking up the sheet
 
 The tools above the sheet add what a building's plan lacks. All lengths here are on the sheet.
@@ -113,6 +118,13 @@ A "Same texture" warning is always listed. Any other may be behind **Show more**
 - *Only tested:* measuring those distances, that a lead line is drawn and reaches the gap, and that a doorway
   gets a key or else a warning.
 
+**A room's key is never in a neighboring room with another name without a warning.**
+- *Proved:* every area's key is checked. If its middle is found to be in an area that has another name and
+  isn't found to surround its own, there's a "Key in another room" warning. That picks out both areas, and is
+  ringed at the key.
+- *Only tested:* finding which area a point is in, and whether one area surrounds another. So are the warning's
+  words and its place in the list, that it's only given when it's due, and that a key gets clear where it can.
+
 **A number key reads as the same number in braille as in print.**
 - *Proved:* a key that's a number is spelled as the number sign and then the standard cell for each of its
   digits, and a key of letters never has that sign. Those are the cells that are written for it, on the
@@ -186,6 +198,8 @@ read a printed sheet by touch, so have a braille reader try your first one.
   10 mm is reported too, since its dashes are lost there.
 - A key's lead line doesn't count as crowding. It may pass within half a millimetre of another line, and
   touch one in its first 4 mm.
+- An area *surrounds* one that lies wholly inside it, even along its edge or up to half a millimetre over. A
+  key that's in a neighbor with no name gets no warning, since that neighbor is already warned of as having none.
 - Walls and areas' edges whose ink touches are one wall. So a passage under about 1.5 mm vanishes with no
   warning, and so does a rail along a wall.
 - A doorway is as wide as the gap that it cuts, so one that's drawn across its wall is narrow.

@@ -174,6 +174,7 @@ fn Surroundings.place_beside(self, page: Sheet, feature: Feature, cell_count: In
   exits = @exits_from(feature)
   obstacles = obstacles_near(page, feature.bounds)
   cuts = feature.cuts_in(@all)
+  var last_resort: Place? = none
   for gap in gaps {
     places = exits.map(((anchor, way)) => place_off(feature, cell_count, anchor, way, gap))
     usable = places.filter(place => {
@@ -184,10 +185,31 @@ fn Surroundings.place_beside(self, page: Sheet, feature: Feature, cell_count: In
         and place.fits(page)
     })
 
-    if usable.min_by(place => @awkwardness(feature, place)) is some(best) { return best }
+    neighbors = @neighbors_under(usable, feature)
+    clear = usable.filter(place => not neighbors.any(it => @host_of(place) == it))
+    if clear.min_by(place => @awkwardness(feature, place)) is some(best) { return best }
+    if last_resort is none {
+      last_resort = usable.min_by(place => @awkwardness(feature, place))
+    }
   }
 
-  none
+  last_resort
+}
+
+fn Surroundings.host_of(self, place: Place) -> Int? {
+  @regions.part_at(plane.centre_of(place.bounds()))
+}
+
+// Of the areas that these places are in, those where an area's key would be in the wrong room.
+fn Surroundings.neighbors_under(self, places: [Place], feature: Feature) -> List<Int> {
+  if feature.role != :area { return [] }
+
+  hosts = Set.of(places.filter_map(place => @host_of(place)))
+  @regions.stack.filter_map(it => {
+    is_neighbor =
+      hosts.has(it.part) and it.part != feature.part and not regions.surrounds(it, feature)
+    if is_neighbor { it.part } else { none }
+  })
 }
 
 // Bare paper is best, since a key that's in an area could be taken for that area's own. After that,

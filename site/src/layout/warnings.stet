@@ -67,9 +67,7 @@ pub fn find(source: Drawing, layout: Plan) -> List<Warning> {
   claim are_routes_reported(layout.around.all, source.finger_spacing * 10, result)
 
   // A room's key is never in a neighbor that has another name, without a ring round it.
-  claim every room in layout.around.regions.stack {
-    every tag in layout.tags { is_stray_reported(room, tag, layout, result) }
-  }
+  claim are_strays_reported(layout, result)
 
   clashes = layout.texturing.clashes.map(clash => about_clash(clash, source, layout))
   symbols = about_symbols(layout.around.all, source)
@@ -137,6 +135,12 @@ spec fn rings(warning: Warning, route: Int, crossing: Crossing, spacing: Int) ->
     and warning.parts.first() == route
     and identical(warning.at, some(Vec.of(ringed.at)))
     and ringed.at.is_within(spacing, crossing.at)
+}
+
+spec fn are_strays_reported(layout: Plan, found: [Warning]) -> Bool {
+  every tag in layout.tags {
+    every room in layout.around.regions.stack { is_stray_reported(room, tag, layout, found) }
+  }
 }
 
 spec fn is_stray_reported(room: Feature, tag: Tag, layout: Plan, found: [Warning]) -> Bool {
@@ -209,6 +213,7 @@ fn other_warnings(source: Drawing, layout: Plan) -> List<Warning> {
   thin = layout.around.regions.stack.filter(it => room_across(it) < spacing).map(it => it.part)
   pinches.filter(it => it.a != it.b or not thin.has(it.a)).map(it => about_pinch(it, source))
     + layout.around.all.flat_map(feature => about_feature(feature, source, layout))
+    + about_stray_keys(source, layout)
     + layout.around.regions.stack.filter_map(region => about_bare_spot(region, source, layout))
     + about_wording(source, layout)
 }
@@ -330,6 +335,30 @@ fn key_fault(feature: Feature, layout: Plan) -> (Kind, Text)? {
 
   if layout.tags.any(tag => tag.part == feature.part) { return none }
   (:no_room, "has no key on the diagram")
+}
+
+fn about_stray_keys(source: Drawing, layout: Plan) -> List<Warning> {
+  claim are_strays_reported(layout, result)
+
+  layout.tags.flat_map(
+    tag => layout.around.regions.stack.filter_map(
+      room => about_stray_key(room, tag, source, layout)
+    )
+  )
+}
+
+// An area that has no name has a warning of its own.
+fn about_stray_key(room: Feature, tag: Tag, source: Drawing, layout: Plan) -> Warning? {
+  if tag.part != room.part { return none }
+
+  middle = plane.centre_of(tag.bounds)
+  host = try layout.around.regions.region_at(middle)
+  if host.label == room.label or host.label.is_empty() or regions.surrounds(host, room) {
+    return none
+  }
+
+  message = "{source.describe(room.part)} has its key in {source.describe(host.part)}."
+  Warning { kind: :strayed, message, parts: [room.part, host.part], at: middle }
 }
 
 fn room_across(area: Feature) -> F64 {

@@ -1,5 +1,5 @@
 import ../samples/samples { Sample }
-import ./fixtures { drawing_of, in_rooms, rooms, thick_walled_rooms }
+import ./fixtures { drawing_of, hemmed_in_room, in_rooms, rooms, thick_walled_rooms }
 import ../rules/texture
 
 // The frame on A4 is 259 mm wide, so this wall makes the numbers millimetres.
@@ -205,4 +205,17 @@ test "the clinic's route is blocked without the doorway into the kitchen" {
   var source = Sample.clinic.open()
   source.parts[16].is_kept = false
   expect messages(source) == ["Route crosses a wall with no doorway."]
+}
+
+test "a key in another room comes straight after the keys that have no room" {
+  tap = "landmark circle 29 20 1 Tap\nwall rect 20 11 18 18"
+  source = drawing_of([hemmed_in_room, tap, "wall line 200,3 250,3"])
+  expect find(source, Plan(source)).map(it => it.kind) == [:no_room, :strayed, :crowded]
+}
+
+test "a hall surrounds a room that shares its wall, but not one that juts out of it" {
+  (gym, hall) = ("area rect 0 0 259 45 Gym", "area rect 0 45 259 75 Hall")
+  expect messages(drawing_of([gym, hall, "area rect 120 45 20 30 Room 102"])) == []
+  source = drawing_of([gym, hall, "area rect 120 39 20 30 Room 102"])
+  expect find(source, Plan(source)).map(it => it.kind) == [:strayed]
 }
