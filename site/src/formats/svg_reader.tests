@@ -1,3 +1,6 @@
+import ../layout/plan { Plan }
+import ../rules/drawing { Drawing, Part }
+
 fn first_corners(source: Str) -> List<(Int, Int)> {
   read(source).shapes.map(shape => (shape.points[0].point().x, shape.points[0].point().y))
 }
@@ -106,6 +109,39 @@ test "writing names the room that it starts in, however its place is given" {
 test "writing whose place can't be worked out names nothing" {
   writing = each("<text x='75%' y='9'>Gym</text>", "<text><textPath>Gym</textPath></text>")
   expect names_with(writing) == ["", "", "", ""]
+}
+
+fn in_two_rooms(markup: Str) -> Picture {
+  read(
+    `<svg><rect width="130" height="120"/><rect x="130" width="129" height="120"/>`
+      + markup
+      + "</svg>"
+  )
+}
+
+// Each part's name, and its key if all are kept.
+fn keyed(picture: Picture) -> List<Text> {
+  parts = shapes.to_parts(picture.shapes) catch e { panic("it can't be read") }
+  layout = Plan(Drawing { title: "", parts: parts.map(it => Part { ..it, is_kept: true }) })
+  parts.map(it => "{it.name}: {layout.row_for(it.label())?.key else ""}")
+}
+
+test "spans on one line join as a browser shows them, so each room has its own number" {
+  (first, expected) = each(
+    (`<text x="30" y="50">Room 1<tspan>12</tspan></text>`, "Room 112: 112"),
+    (`<text x="30" y="50">Room 12<tspan font-size="8">b</tspan></text>`, "Room 12b: rb"),
+    (`<text x="30" y="50">Room <tspan>7</tspan></text>`, "Room 7: 7"),
+    (`<text><tspan x="30" y="50">T</tspan><tspan x="38" y="50">oilet</tspan></text>`, "Toilet: to"),
+    (`<text x="30" y="50">Staff<tspan x="30" dy="1.2em">room</tspan></text>`, "Staff room: sr"),
+    (`<text x="30" y="50">Staff<tspan x="30" y="68">room</tspan></text>`, "Staff room: sr"),
+  )
+  expect keyed(in_two_rooms(first + `<text x="160" y="50">Room 12</text>`))
+    == [expected, "Room 12: 12"]
+}
+
+test "a span that's placed in another room names that room" {
+  picture = in_two_rooms(`<text y="50"><tspan x="30">101</tspan><tspan x="160">102</tspan></text>`)
+  expect keyed(picture) == ["101: 101", "102: 102"]
 }
 
 test "a transform in pixels moves a shape both ways" {
