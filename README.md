@@ -43,6 +43,13 @@ up to 28 mm can reach such a place. Failing that, its middle may be in some othe
 name, there's a "Key in another room" warning, which is ringed at the key and comes straight after any "No
 room for a key".
 
+## Names from an SVG
+
+Writing names the smallest shape that it starts in. Within one text, spans at one height join with no space
+added, and keep the spaces that they have. A span at another height starts a new word. A span that's placed
+in another shape names that shape, even a desk in the same room. The page doesn't measure letters, so **a gap
+with no space in it parts no words.**
+
 ## Marking up the sheet
 
 The tools above the sheet add what a building's plan lacks. All lengths here are on the sheet.
@@ -167,6 +174,9 @@ A "Same texture" warning is always listed. Any other may be behind **Show more**
 
 A marked-up sheet is made from its drawing like any other, so all the rules above cover it.
 
+**Splitting a line of an SVG's writing into spans, within one room, never changes that room's name.**
+- *Only tested,* on generated splits into twelve forms of span.
+
 It's also proved that nothing which is pasted or opened from a file has over 20,000 corners. That a drawing
 with just that many does open is only tested.
 
@@ -242,6 +252,9 @@ read a printed sheet by touch, so have a braille reader try your first one.
   These are read from attributes, from `style`, and from a style sheet's rules for plain class names such
   as `.a, .b`, and are ranked as in a browser. **No other selector is followed,** so what `#old` or `g.old`
   hides still comes in. Nor are linked sheets, or rules inside anything but an `@media` for every screen.
+- A span that's outside every shape goes on with the one before it, unless it has a `y` at another height. A
+  `dx` alone only takes a span to another shape if it's enough to carry the line's start rightward out of the
+  one that it's in, and never in writing that's centred or anchored at its end. A `<desc>` isn't writing.
 - A *hole*, such as a courtyard, is a closed piece of an SVG's path that lies wholly inside another closed
   piece of that path, even if it touches that one's edge. It's a part of its own, and only writing inside
   it can name it. Kept with no name, it's smooth. **If it's dropped, the building covers it,** texture

@@ -48,5 +48,15 @@ pub fn all_in(text: Str) -> List<F64>? {
   found
 }
 
+// The number in a length, whatever its unit.
+pub fn leading(length: Str) -> F64? {
+  var numbers = Numbers(length)
+  numbers.number()
+}
+
+pub fn is_zero(length: Str) -> Bool { leading(length) == 0.0 }
+
+pub fn pixels(length: Str) -> F64? { (length.strip_suffix("px") else length).to_float() }
+
 expect (all_in("1.5.5-2, +3e1 4") else []) == [1.5, 0.5, -2.0, 30.0, 4.0]
 expect all_in("1 4em") is none

@@ -3,10 +3,11 @@ import html { Tag }
 import ../geometry/plane { Vec }
 import ./shapes { Shape }
 import ./svg_holes
-import ./svg_numbers
+import ./svg_numbers { pixels }
 import ./svg_path
 import ./svg_style { StyleSheet }
 import ./svg_transform { Transform }
+import ./svg_writing { Setting, Writing }
 
 // Of these, a shape's own title names it best, then any text that's written in it, and then its id.
 // The pieces of one path have the same `path`, which is the first one's place among those found.
@@ -18,25 +19,20 @@ type Element {
 
   // This is none if the place of what's in it can't be worked out.
   transform: Transform?,
+  setting: Setting,
 
   // Nothing in an element that's left out is read. What's in an invisible one may be made visible.
   is_left_out: Bool,
   is_visible: Bool,
 }
 
-// `at` is none if its place can't be worked out.
-type Writing { at: Vec?, text: Text }
-
 type Reader {
   sheet: StyleSheet,
   open: List<Element> = [],
   found: List<Found> = [],
-  writings: List<Writing> = [],
+  writing: Writing = Writing(),
   title: Text = "",
   skipped: Int = 0,
-
-  // Where the latest writing was put, before its transform.
-  cursor: Vec? = none,
 }
 
 // `skipped` counts the things that would show in a browser, but couldn't be read as shapes.
@@ -63,12 +59,13 @@ pub fn read(source: Str) -> Picture {
 
 fn Reader.enter(edit self, tag: Tag) {
   transform = @transform_of(tag)
+  setting = (@open.last()?.setting else Setting {}).inside(tag, @sheet)
   is_visible = @is_visible(tag)
   var is_left_out = (@open.last()?.is_left_out else false) or not @is_displayed(tag)
   first_found = @found.size
   if not is_left_out {
     // Invisible writing still has a place, from which a visible span of it goes on.
-    if tag.name is "text" | "tspan" | "textpath" { @place_writing(tag, transform) }
+    if tag.name is "text" | "tspan" | "textpath" { @writing.enter(tag, setting) }
     if is_visible and not (transform is some(known) and @collect(tag, known)) {
       @skipped += 1
       is_left_out = true
@@ -76,12 +73,13 @@ fn Reader.enter(edit self, tag: Tag) {
   }
 
   if not tag.is_self_closing {
-    @open.push(Element { name: tag.name, first_found, transform, is_left_out, is_visible })
+    @open.push(Element { name: tag.name, first_found, transform, setting, is_left_out, is_visible })
   }
 }
 
 fn Reader.is_displayed(self, tag: Tag) -> Bool {
   tag.name is not "defs" | "symbol" | "clippath" | "mask" | "pattern" | "marker" | "metadata"
+      | "desc"
     and @sheet.value(tag, "display") != "none"
 }
 
@@ -148,32 +146,6 @@ fn Reader.is_sized_by_css(self, tag: Tag) -> Bool {
   })
 }
 
-fn Reader.place_writing(edit self, tag: Tag, transform: Transform?) {
-  @cursor = moved(if tag.name == "text" { Vec(0, 0) } else { @cursor }, tag)
-
-  // A span with no `y` of its own goes on with the writing before it.
-  has_begun = @writings.last() is some(last) and not last.text.is_blank()
-  if tag.name == "tspan" and tag.get("y") is none and has_begun { return }
-  @writings.push(Writing {
-    at: if @cursor is some(at) { transform?.apply(at) } else { none },
-    text: "",
-  })
-}
-
-fn moved(cursor: Vec?, tag: Tag) -> Vec? {
-  if tag.name == "textpath" { return none }
-  from = try cursor
-  at = Vec(try first_length(tag, "x", from.x), try first_length(tag, "y", from.y))
-  at + Vec(try first_length(tag, "dx", 0.0), try first_length(tag, "dy", 0.0))
-}
-
-// Writing may have a length for each letter. One in ems only moves it by a line or so.
-fn first_length(tag: Tag, name: Str, otherwise: F64) -> F64? {
-  lengths = (tag.get(name) else "").replace(",", " ")
-  first = lengths.words().list().first() else return otherwise
-  if first.ends_with("em") { otherwise } else { pixels(first) }
-}
-
 fn outlines(tag: Tag) -> List<Shape>? {
   points: List<Vec> = match tag.name {
     "rect" => plane.rectangle(try pair(tag, "x", "y"), try pair(tag, "width", "height"))
@@ -194,8 +166,6 @@ fn pair(tag: Tag, x: Str, y: Str) -> Vec? { Vec(try length(tag, x), try length(t
 
 fn length(tag: Tag, name: Str) -> F64? { pixels((tag.get(name) else "0").trim()) }
 
-fn pixels(text: Str) -> F64? { (text.strip_suffix("px") else text).to_float() }
-
 // Editors make up ids such as "rect812", which would be no use as names.
 fn spoken_id(tag: Tag) -> Text {
   id = tag.get("id") else ""
@@ -213,7 +183,7 @@ fn Reader.hear(edit self, text: Str) {
       else => for index in owner.first_found..@found.size { @found[index].title = text }
     }
   } else if @open.any(it => it.name == "text") {
-    @writings[@writings.size - 1].text.add(" {text}")
+    @writing.add(text, element.setting, element.transform)
   }
 }
 
@@ -225,16 +195,8 @@ fn Reader.set_holes_apart(edit self) {
   }
 }
 
-// Each piece of writing goes to the smallest shape that it's in.
 fn Reader.share_out_writing(edit self) {
-  rims = @found.map(it => plane.edges(it.shape.points, true))
-  closed = List.filled_by(rims.size, index => index).filter(index => @found[index].shape.is_closed)
-  small_first = closed.sorted_by(index => plane.area(rims[index]))
-  for writing in @writings {
-    at = writing.at else continue
-    owner = small_first.first_where(index => plane.encloses(rims[index], at)) else continue
-    @found[owner].writing.add(writing.text)
-  }
+  for index, text in @writing.share_out(@found.map(it => it.shape)) { @found[index].writing = text }
 }
 
 fn named(found: Found) -> Shape {

@@ -28,7 +28,7 @@ test "names come from titles, writing and ids" {
   picture = read("""
     <svg><title>My  flat</title>
     <rect id="outer_wall" width="90" height="90"/>
-    <rect id="a" width="40" height="40"/><text x="9" y="9"><tspan>Tea</tspan><tspan>room</tspan></text>
+    <rect id="a" width="40" height="40"/><text x="9" y="9"><tspan>Tea</tspan> <tspan>room</tspan></text>
     <rect id="b" x="50" width="9" height="9"><title>Pots &amp; pans</title></rect>
     <rect id="rect812" y="50" width="9" height="9"/></svg>
     """)
