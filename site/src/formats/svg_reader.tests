@@ -144,6 +144,19 @@ test "a span that's placed in another room names that room" {
   expect keyed(picture) == ["101: 101", "102: 102"]
 }
 
+const room_101 = `<text x="30" y="50">Room 101</text>`
+const gym = `<text x="160" y="50">Gym</text>`
+
+test "what's written in a room beats an editor's name for it, but not its own title" {
+  attribute = each("data-name", "inkscape:label")
+  left = "<rect width='130' height='120' {attribute}='Rectangle 12'>"
+  right = "</rect><rect x='130' width='129' height='120' {attribute}='Rectangle 13'/>"
+  expect keyed(read("<svg>{left}{right}{room_101}{gym}</svg>")) == ["Room 101: 101", "Gym: gy"]
+  expect keyed(read("<svg>{left}{right}{room_101}</svg>")) == ["Room 101: 101", "Rectangle 13: 13"]
+  expect names_in("<svg>{left}<title>Office</title>{right}{room_101}{gym}</svg>")
+    == ["Office", "Gym"]
+}
+
 // None of these moves its letters up or down. They go in place of the star.
 const level_spans = [
   "*",
