@@ -157,6 +157,22 @@ test "what's written in a room beats an editor's name for it, but not its own ti
     == ["Office", "Gym"]
 }
 
+test "of all the names that a shape has, it takes the best" {
+  ranked = ["Title", "Aria", "Writing", "Group", "Inkscape", "Data", "Id"]
+  var given = List<Text>()
+  for name in ranked {
+    given.push(if each(true, false) { name } else { "" })
+  }
+
+  [title, aria, writing, group, inkscape, data, id] = given else panic("there are seven")
+  labels = [("aria-label", aria), ("inkscape:label", inkscape), ("data-name", data), ("id", id)]
+  attributes = labels.filter(it => not it.1.is_empty()).map(it => "{it.0}='{it.1}'").join(" ")
+  shape = "<rect width='9' height='9' {attributes}><title>{title}</title></rect>"
+  expect names_in(
+    "<svg><g>{shape}<text x='1' y='5'>{writing}</text><title>{group}</title></g></svg>"
+  ) == [given.first_where(it => not it.is_empty()) else ""]
+}
+
 // None of these moves its letters up or down. They go in place of the star.
 const level_spans = [
   "*",
