@@ -45,6 +45,9 @@ room for a key".
 
 ## Names from an SVG
 
+A shape takes the first name that it has: its own `<title>`, its `aria-label`, the writing in it, a `<title>`
+that follows it in a group round it, its `inkscape:label`, its `data-name`, and last its `id`.
+
 Writing names the smallest shape that it starts in. Within one text, spans at one height join with no space
 added, and keep the spaces that they have. A span at another height starts a new word. A span that's placed
 in another shape names that shape, even a desk in the same room. The page doesn't measure letters, so **a gap

@@ -9,13 +9,15 @@ import ./svg_style { StyleSheet }
 import ./svg_transform { Transform }
 import ./svg_writing { Setting, Writing }
 
-// Of these, a shape's own title names it best, then any text that's written in it, and then its id.
-// The pieces of one path have the same `path`, which is the first one's place among those found.
-type Found { shape: Shape, path: Int, title: Text, writing: Text = "", id: Text }
+// Of these, a shape's own title names it best, then any text that's written in it, and then any
+// other name. The pieces of one path have the same `path`, which is the first one's place among
+// those found.
+type Found { shape: Shape, path: Int, title: Text, writing: Text = "", other_name: Text }
 
 type Element {
   name: Text,
   first_found: Int,
+  is_shape: Bool,
 
   // This is none if the place of what's in it can't be worked out.
   transform: Transform?,
@@ -73,7 +75,16 @@ fn Reader.enter(edit self, tag: Tag) {
   }
 
   if not tag.is_self_closing {
-    @open.push(Element { name: tag.name, first_found, transform, setting, is_left_out, is_visible })
+    is_shape = @found.size > first_found
+    @open.push(Element {
+      name: tag.name,
+      first_found,
+      is_shape,
+      transform,
+      setting,
+      is_left_out,
+      is_visible,
+    })
   }
 }
 
@@ -120,11 +131,13 @@ fn styled(tag: Tag, property: Str) -> Text? {
 fn Reader.collect(edit self, tag: Tag, transform: Transform) -> Bool {
   if @is_sized_by_css(tag) { return false }
 
-  title = tag.get("aria-label") else tag.get("inkscape:label") else tag.get("data-name") else ""
+  title = tag.get("aria-label") else ""
+  label = tag.get("inkscape:label") else tag.get("data-name") else ""
+  other_name = if label.is_blank() { spoken_id(tag) } else { Text(label) }
   path = @found.size
   for shape in outlines(tag) else return false {
     points = shape.points.map(point => transform.apply(point))
-    @found.push(Found { shape: Shape { ..shape, points }, path, title, id: spoken_id(tag) })
+    @found.push(Found { shape: Shape { ..shape, points }, path, title, other_name })
   }
 
   true
@@ -180,18 +193,21 @@ fn Reader.hear(edit self, text: Str) {
   if @open is [.., owner, inner] and inner.name == "title" {
     match owner.name {
       "svg" => @title.add(text)
-      else => for index in owner.first_found..@found.size { @found[index].title = text }
+      _ if text.is_blank() => {}
+      else => for edit found in @found[owner.first_found..] {
+        if owner.is_shape { found.title = text } else { found.other_name = text }
+      }
     }
   } else if @open.any(it => it.name == "text") {
     @writing.add(text, element.setting, element.transform)
   }
 }
 
-// A hole, such as a courtyard, isn't what its path's title and id name.
+// A hole, such as a courtyard, isn't what its path's names are for.
 fn Reader.set_holes_apart(edit self) {
   for index in svg_holes.find(@found.map(it => it.shape), @found.map(it => it.path)) {
     edit hole = @found[index]
-    (hole.title, hole.id, hole.shape.is_closed) = ("", "", true)
+    (hole.title, hole.other_name, hole.shape.is_closed) = ("", "", true)
   }
 }
 
@@ -200,7 +216,7 @@ fn Reader.share_out_writing(edit self) {
 }
 
 fn named(found: Found) -> Shape {
-  name = [found.title, found.writing, found.id].first_where(it => not it.is_blank()) else ""
+  name = [found.title, found.writing, found.other_name].first_where(it => not it.is_blank()) else ""
   Shape { ..found.shape, name: tidy(name) }
 }
 
