@@ -278,6 +278,33 @@ test "however a shape is moved, it's in its true place or else is counted as lef
   expect first_corners(source) == expected
 }
 
+test "a toilet that CSS moves to the next room is left out and counted" {
+  (group, own) = each(
+    ("", "class='b'"),
+    ("class='b'", ""),
+    ("", "style='translate: 200px 0'"),
+    ("", "style='x: 210px'"),
+  )
+  sheet = "<style>.b \{ transform: translate(200px, 0) \}</style>"
+  toilet = "<g {group}><rect id='Toilet' {own} x='10' y='70' width='40' height='40'/></g>"
+  picture = in_two_rooms("{room_101}{gym}{sheet}{toilet}")
+  expect picture.shapes.map(it => it.name) == ["Room 101", "Gym"] and picture.skipped == 1
+}
+
+test "a toilet that CSS leaves where it is comes in, in a picture that CSS sizes" {
+  source = `<svg style="width: 100%"><rect id="Toilet" x="10" y="70" width="40" height="40"`
+    + ` style="transform: none; stroke-width: 2px"/></svg>`
+  expect first_corners(source) == [(10, 70)] and read(source).skipped == 0
+}
+
+test "a gym that CSS widens is left out and counted" {
+  picture = read(
+    `<svg><rect id="Hall" width="130" height="120"/>`
+      + `<rect id="Gym" x="130" width="10" height="120" style="width:129px"/></svg>`
+  )
+  expect picture.shapes.map(it => it.name) == ["Hall"] and picture.skipped == 1
+}
+
 test "a style that moves nothing leaves a shape in" {
   style = each("text-transform: uppercase", "transform: none", "transform-origin: center")
   expect first_corners("<line x2='5' style='{style}'/>") == [(0, 0)]
