@@ -311,6 +311,91 @@ test "a style that moves nothing leaves a shape in" {
   expect first_corners("<svg style='transform: scale(2)'><line x2='5'/></svg>") == [(0, 0)]
 }
 
+const drawn_things = [
+  ("rect", "<rect x='10' y='10' width='20' height='30' */>"),
+  ("shifted", "<rect x='10' y='10' width='20' height='30' transform='translate(3)' */>"),
+  ("turned", "<rect x='10' y='10' width='20' height='30' transform='rotate(30)' */>"),
+  ("circle", "<circle cx='10' cy='10' r='5' */>"),
+  ("ellipse", "<ellipse cx='10' cy='10' rx='5' ry='7' */>"),
+  ("path", "<path d='M10 10h20v30z' */>"),
+  ("line", "<line x1='10' y1='10' x2='20' y2='30' */>"),
+  ("polygon", "<polygon points='10,10 20,30 5,5' */>"),
+  ("group", "<g *><a><rect x='10' y='10' width='20' height='30'/></a></g>"),
+  ("link", "<a *><rect x='10' y='10' width='20' height='30'/></a>"),
+  ("text", "<text x='10' y='30' *>Big</text>"),
+  ("span", "<text x='10' y='30'><tspan *>Big</tspan></text>"),
+]
+
+const all_but_spans = "rect shifted turned circle ellipse path line polygon group link text"
+const rects = "rect shifted turned"
+
+// Each declaration has the things that Chromium moves, turns or resizes for it.
+const css_effects = [
+  ("transform", "translate(5px)", all_but_spans),
+  ("transform", "translateY(50%)", all_but_spans),
+  ("-webkit-transform", "scale(2)", all_but_spans),
+  ("translate", "0 5px", all_but_spans),
+  ("rotate", "0 0 1 5deg", all_but_spans),
+  ("scale", "1 2", all_but_spans),
+  ("offset-path", "circle(9px)", all_but_spans),
+  ("offset", "circle(9px)", all_but_spans),
+  ("transform", "none", "shifted turned"),
+  ("transform", "translate(0, 0)", "shifted turned"),
+  ("transform", "rotate(30deg)", "rect shifted circle ellipse path line polygon group link text"),
+  ("transform-origin", "center", "turned"),
+  ("transform-origin", "0", "turned"),
+  ("transform-box", "fill-box", "turned"),
+  ("x", "50px", rects),
+  ("y", "initial", rects),
+  ("width", "50%", rects),
+  ("height", "calc(30px + 1px)", rects),
+  ("inline-size", "50px", rects),
+  ("block-size", "50px", rects),
+  ("cx", "50px", "circle ellipse"),
+  ("cy", "50px", "circle ellipse"),
+  ("r", "3px", "circle"),
+  ("rx", "3px", "ellipse"),
+  ("ry", "3px", "ellipse"),
+  ("d", `path("M0 0h5v5z")`, "path"),
+  ("x", "10px", ""),
+  ("width", "20px", ""),
+  ("translate", "0px 0px", ""),
+  ("rotate", "none", ""),
+  ("scale", "1", ""),
+  ("offset-path", "none", ""),
+  ("transform-origin", "left top", ""),
+  ("transform-box", "view-box", ""),
+  ("stroke-width", "9px", ""),
+]
+
+test "just what CSS moves, turns or resizes is left out and counted, however that's declared" {
+  set_time_limit(120s)
+  (property, value, moved) = css_effects[each(0..css_effects.size)]
+  (kind, thing) = drawn_things[each(0..drawn_things.size)]
+  (attributes, sheet) = ways_to_declare(property, value, "b")[each(1..7)]
+  office = "<rect width='50' height='50'/>"
+  expected = if moved.words().list().has(kind) {
+    Picture { ..read(office), skipped: 1 }
+  } else {
+    read("<svg>{office}{thing.replace("*", "")}</svg>")
+  }
+
+  expect read("<svg><style>{sheet}</style>{office}{thing.replace("*", attributes)}</svg>")
+    == expected
+}
+
+test "CSS on the whole picture does no harm, and no other selector is followed" {
+  (property, value, _) = css_effects[each(0..css_effects.size)]
+  (declared, gym_room) = ("{property}: {value}", "<rect id='Gym' width='9' height='9'/>")
+  source = each(
+    "<svg style='{declared}'>{gym_room}</svg>",
+    "<svg class='b'><style>.b \{ {declared} \}</style>{gym_room}</svg>",
+    "<style>.b \{ {declared} \}</style><div class='b'><svg>{gym_room}</svg></div>",
+    "<svg><style>#Gym, svg rect \{ {declared} \}</style>{gym_room}</svg>",
+  )
+  expect read(source) == read(gym_room)
+}
+
 fn names_in(source: Str) -> List<Text> { read(source).shapes.map(it => it.name) }
 
 const old_layers = `<svg><style>.a, .old { display: none }</style>` + """
