@@ -247,9 +247,13 @@ read a printed sheet by touch, so have a braille reader try your first one.
 - A drawing may have 500 shapes. With hundreds kept at once, or thousands of corners, each change takes
   seconds. Pasted shapes and working copies may have 20,000 corners in all. A larger drawing that the
   browser has already kept still comes back.
-- In an SVG, a rounded rectangle gets square corners. Images, `<use>`, shapes that their `style` moves,
-  shapes that only CSS gives a size and lengths in units other than pixels are left out, and the page says
-  how many. A shape that lacks a size is counted if any rule in the SVG might give it one.
+- In an SVG, a rounded rectangle gets square corners. Images, `<use>`, shapes that only CSS gives a size and
+  lengths in units other than pixels are left out, and the page says how many. A shape that lacks a size is
+  counted if any rule in the SVG might give it one.
+- Whatever CSS moves, turns or resizes is left out and counted too, whether by a `style` or by a rule for a
+  plain class, its own or a group's. A group counts as one thing, even if everything is in it. CSS on the
+  `<svg>` itself does no harm. **No other selector is followed, so what `#old` or `g.old` moves comes in
+  unmoved,** and so does what an animation moves.
 - What an SVG hides with `display: none` or `visibility: hidden`, its own or a group's, gives no part and
   no name, and isn't counted as left out. A child's `visibility: visible` undoes a group's `visibility`.
   These are read from attributes, from `style`, and from a style sheet's rules for plain class names such

@@ -3,6 +3,7 @@ import html { Tag }
 import ../geometry/plane { Vec }
 import ./shapes { Shape }
 import ./svg_holes
+import ./svg_moves
 import ./svg_numbers { pixels }
 import ./svg_path
 import ./svg_style { StyleSheet }
@@ -105,26 +106,8 @@ fn Reader.is_visible(self, tag: Tag) -> Bool {
 fn Reader.transform_of(self, tag: Tag) -> Transform? {
   if tag.name == "svg" and @open.any(it => it.name == "svg") { return none }
   outer = if @open.last() is some(parent) { try parent.transform } else { Transform {} }
-  outer.after(try own_transform(tag))
-}
-
-// CSS's transforms aren't followed. One on the whole picture does no harm.
-fn own_transform(tag: Tag) -> Transform? {
   own = try svg_transform.read(tag.get("transform") else "")
-  pivot = styled(tag, "transform-origin") else tag.get("transform-origin") else "0"
-  is_at_origin = svg_numbers.all_in(pivot.replace("px", " "))?.all(it => it == 0.0) else false
-  is_plain =
-    (styled(tag, "transform") else "none") == "none" and (is_at_origin or own == Transform {})
-  if is_plain or tag.name == "svg" { own } else { none }
-}
-
-fn styled(tag: Tag, property: Str) -> Text? {
-  for declaration in (tag.get("style") else "").split(';') {
-    (name, some(value)) = declaration.cut(':') else continue
-    if name.trim() == property { return value.trim() }
-  }
-
-  none
+  if svg_moves.is_moved(tag, own, @sheet) { none } else { outer.after(own) }
 }
 
 // Returns false if the element can't be read.
@@ -145,15 +128,7 @@ fn Reader.collect(edit self, tag: Tag, transform: Transform) -> Bool {
 
 // Whether CSS may give a shape some size that its attributes don't.
 fn Reader.is_sized_by_css(self, tag: Tag) -> Bool {
-  sizes: List<Str> = match tag.name {
-    "rect" => ["width", "height"]
-    "circle" => ["r"]
-    "ellipse" => ["rx", "ry"]
-    "path" => ["d"]
-    else => []
-  }
-
-  sizes.any(size => {
+  svg_moves.sizes_of(tag).any(size => {
     (length(tag, size) == 0.0 or tag.get(size)?.is_blank() == true)
       and @sheet.may_declare(tag, size)
   })

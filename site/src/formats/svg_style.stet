@@ -88,12 +88,20 @@ fn declarations(body: Str, order: Int) -> List<Declaration> {
     (value, flag) = rest.cut('!')
     if value.is_blank() { return none }
     is_important = flag?.trim() == "important"
-    Declaration { property: property.trim(), value: value.trim(), is_important, order }
+    Declaration { property: usual_name(property.trim()), value: value.trim(), is_important, order }
   })
 }
 
+fn usual_name(property: Str) -> Str {
+  match property {
+    "inline-size" => "width"
+    "block-size" => "height"
+    else => property.strip_prefix("-webkit-") else property
+  }
+}
+
 // The value that CSS declares, in lower case.
-fn StyleSheet.declared(self, tag: Tag, property: Str) -> Text? {
+pub fn StyleSheet.declared(self, tag: Tag, property: Str) -> Text? {
   classes = (tag.get("class") else "").words().list()
   own = declarations(css_syntax.strip_comments(tag.get("style") else ""), @rule_count + 1)
   found = classes.filter_map(class => copy @classes.get((class, property)))
