@@ -1,4 +1,5 @@
-// Tells whether CSS puts an element anywhere but where its attributes do. Its moves aren't followed.
+// Tells whether CSS puts an element anywhere but where its attributes do. Its moves aren't
+// followed.
 import html { Tag }
 import ./svg_numbers { is_zero, pixels }
 import ./svg_style { StyleSheet }
@@ -10,7 +11,7 @@ const movable: List<Text> = [
   "polygon", "path",
 ]
 
-// The attributes that CSS can take the place of.
+// CSS can override these attributes, and those of `sizes_of`.
 fn places_of(tag: Tag) -> List<Str> {
   match tag.name {
     "rect" => ["x", "y"]

@@ -10,6 +10,10 @@ import ./svg_style { StyleSheet }
 import ./svg_transform { Transform }
 import ./svg_writing { Setting, Writing }
 
+const never_shown: List<Text> = [
+  "defs", "symbol", "clippath", "mask", "pattern", "marker", "metadata", "desc",
+]
+
 // Of these, a shape's own title names it best, then any text that's written in it, and then any
 // other name. The pieces of one path have the same `path`, which is the first one's place among
 // those found.
@@ -90,9 +94,7 @@ fn Reader.enter(edit self, tag: Tag) {
 }
 
 fn Reader.is_displayed(self, tag: Tag) -> Bool {
-  tag.name is not "defs" | "symbol" | "clippath" | "mask" | "pattern" | "marker" | "metadata"
-      | "desc"
-    and @sheet.value(tag, "display") != "none"
+  not never_shown.has(tag.name) and @sheet.value(tag, "display") != "none"
 }
 
 fn Reader.is_visible(self, tag: Tag) -> Bool {

@@ -1,7 +1,7 @@
 // Follows an SVG's writing from span to span, and shares it out among the shapes. Letters aren't
 // measured, so a span with no `x` is taken to start where the one before it did.
 import html { Tag }
-import ../geometry/plane { Vec }
+import ../geometry/plane { Segment, Vec }
 import ./shapes { Shape }
 import ./svg_numbers { is_zero, pixels }
 import ./svg_style { StyleSheet }
@@ -16,7 +16,11 @@ pub data Setting { baseline_shift: Text = "", is_from_start: Bool = true }
 pub fn Setting.inside(self, tag: Tag, sheet: StyleSheet) -> Setting {
   shift = sheet.value(tag, "baseline-shift")
   Setting {
-    baseline_shift: if shift is "" | "baseline" or is_zero(shift) { @baseline_shift } else { shift },
+    baseline_shift: if shift is "" | "baseline" or is_zero(shift) {
+      @baseline_shift
+    } else {
+      shift
+    },
     is_from_start: match sheet.value(tag, "text-anchor") {
       "start" => true
       "middle" | "end" => false
@@ -147,4 +151,4 @@ fn Writing.owners(self, all: [Shape]) -> List<Int?> {
   owners
 }
 
-fn Span.is_in(self, rim: [plane.Segment]) -> Bool { @at is some(at) and plane.encloses(rim, at) }
+fn Span.is_in(self, rim: [Segment]) -> Bool { @at is some(at) and plane.encloses(rim, at) }
