@@ -65,17 +65,16 @@ spec fn is_own_key(part: Int, key: Str, all: [Feature], keys: Legend) -> Bool {
 pub spec fn is_at_own_doorway(tag: Tag, all: [Feature]) -> Bool {
   any own in all {
     own.part == tag.part
-      and (own.role != :doorway or tag.lead is not none or is_plainly_at(own, tag.bounds, all))
+      and (own.role != :doorway or tag.lead is not none or needs_no_lead(tag.bounds, own, all))
   }
 }
 
-// Whether each doorway that doesn't share this one's name is at least twice as far from a key.
-fn is_plainly_at(door: Feature, key: Rect, all: [Feature]) -> Bool {
-  all.all(other => {
-    other.role != :doorway
-      or other.label == door.label
-      or key.squared_distance_to(other.bounds) >= 4 * key.squared_distance_to(door.bounds)
-  })
+spec fn needs_no_lead(key: Rect, own: Feature, all: [Feature]) -> Bool {
+  every other in all {
+    if other.role == :doorway and other.label != own.label {
+      key.squared_distance_to(other.bounds) >= 2 * 2 * key.squared_distance_to(own.bounds)
+    }
+  }
 }
 
 // Areas choose first, since a key says most when it's inside. A part that has no room gets no tag.
@@ -166,9 +165,10 @@ fn outward_from_middle(bounds: Rect, cell_count: Int) -> List<Vec> {
   offsets.sorted_by(offset => offset.dot(offset)).map(offset => middle + offset)
 }
 
+// The nearest place wins, but an area's key only goes in a neighbor if it can go nowhere else.
 fn Surroundings.place_beside(self, page: Sheet, feature: Feature, cell_count: Int) -> Place? {
   claim if feature.role == :doorway and result is some(place) {
-    place.lead is not none or is_plainly_at(feature, place.bounds(), @all)
+    place.lead is not none or needs_no_lead(place.bounds(), feature, @all)
   }
 
   exits = @exits_from(feature)
@@ -272,6 +272,15 @@ fn Surroundings.tells_doorway(self, door: Feature, place: Place, cuts: [Segment]
   if is_plainly_at(door, place.bounds(), @all) { return true }
   lead = place.lead else return false
   cuts.is_empty() or cuts.any(cut => cut.distance_to(lead.from) <= features.door_reach)
+}
+
+// Whether each doorway that doesn't share this one's name is at least twice as far from a key.
+fn is_plainly_at(door: Feature, key: Rect, all: [Feature]) -> Bool {
+  all.all(other => {
+    other.role != :doorway
+      or other.label == door.label
+      or key.squared_distance_to(other.bounds) >= 4 * key.squared_distance_to(door.bounds)
+  })
 }
 
 // The lines that a lead line from these bounds might meet. The nearest come first, since they're
