@@ -50,8 +50,8 @@ that follows it in a group round it, its `inkscape:label`, its `data-name`, and 
 
 Writing names the smallest shape that it starts in. Within one text, spans at one height join with no space
 added, and keep the spaces that they have. A span at another height starts a new word. A span that's placed
-in another shape names that shape, even a desk in the same room. The page doesn't measure letters, so **a gap
-with no space in it parts no words.**
+in another shape names that shape. The page doesn't measure letters, so **a gap with no space in it parts no
+words.**
 
 ## Marking up the sheet
 
@@ -178,7 +178,8 @@ A "Same texture" warning is always listed. Any other may be behind **Show more**
 A marked-up sheet is made from its drawing like any other, so all the rules above cover it.
 
 **Splitting a line of an SVG's writing into spans, within one room, never changes that room's name.**
-- *Only tested,* on generated splits into twelve forms of span.
+- *Only tested,* on generated splits into twelve forms of span. A span whose own `x` is on a desk in that room
+  is in another shape, and so names the desk.
 
 It's also proved that nothing which is pasted or opened from a file has over 20,000 corners. That a drawing
 with just that many does open is only tested.

@@ -50,6 +50,21 @@ test "what an SVG hides isn't offered, and isn't said to be left out" {
   expect tab.is_visible("0 of 1 kept") and not tab.screen().contains("Left out")
 }
 
+test "an editor's plan gets the numbers that it shows, less the room that CSS moves" {
+  tab = open_tab("/")
+  paste(tab, """
+    <svg><style>.b \{ transform: translate(200px, 0) \}</style>
+    <rect data-name="Rectangle 12" width="130" height="120"/>
+    <rect data-name="Rectangle 13" x="130" width="129" height="120"/>
+    <text y="50"><tspan x="30">1</tspan>01<tspan x="160">102</tspan></text>
+    <rect id="Toilet" class="b" x="10" y="70" width="40" height="40"/></svg>
+    """)
+  expect tab.is_visible("Left out 1 thing that couldn't be read as simple shapes.")
+  tab.click("Keep all")
+  expect tab.value("Name of part 1") == "101" and tab.value("Name of part 2") == "102"
+  expect keys_shown(tab) == "101 102" and tab.is_visible("No crowding and no clashes")
+}
+
 test "a courtyard is smooth and has no key, and the building covers it if it's dropped" {
   set_time_limit(120s)
   tab = open_tab("/")
