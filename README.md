@@ -212,7 +212,7 @@ read a printed sheet by touch, so have a braille reader try your first one.
   10 mm is reported too, since its dashes are lost there.
 - A key's lead line doesn't count as crowding. It may pass within half a millimetre of another line, and
   touch one in its first 4 mm.
-- An area *surrounds* one that lies wholly inside it, even along its edge or up to half a millimetre over. A
+- An area *surrounds* one that lies wholly inside it, even along its edge or about half a millimetre over. A
   key that's in a neighbor with no name gets no warning, since that neighbor is already warned of as having none.
 - Walls and areas' edges whose ink touches are one wall. So a passage under about 1.5 mm vanishes with no
   warning, and so does a rail along a wall.
