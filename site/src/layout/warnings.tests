@@ -219,3 +219,28 @@ test "a hall surrounds a room that shares its wall, but not one that juts out of
   source = drawing_of([gym, hall, "area rect 120 39 20 30 Room 102"])
   expect find(source, Plan(source)).map(it => it.kind) == [:strayed]
 }
+
+test "warnings are listed by kind, whatever the order of their parts" {
+  source = drawing_of([
+    "area rect 0 0 60 60 £ shop",
+    "area rect 200 0 40 40",
+    "doorway line 100,100 120,100",
+    "doorway line 9,120 12,120",
+    "area rect 150 0 4 50 Shelf",
+    "wall line 63,0 63,50",
+    "landmark circle 179 89 1 Tap",
+    "wall rect 170 80 18 18",
+    "route line 30,45 30,90 Way",
+    ruler,
+  ])
+  expect find(source, Plan(source)).map(it => it.kind.title) == [
+    "Route blocked", "No room for a key", "Too close", "Too small", "Narrow doorway",
+    "Stray doorway", "No name", "Missing from the braille",
+  ]
+}
+
+test "a doorway that's half in each of two rooms' walls is as wide as its whole gap" {
+  source = drawing_of([rooms, "doorway line 127,0 133,0"])
+  expect messages(source) == []
+  expect messages(Drawing { ..source, finger_spacing: 7 }) == ["Doorway 3 is 6.0 mm wide."]
+}

@@ -106,6 +106,17 @@ test "a blocked route's doorway opens the wall, until it's undone or deleted" {
   expect tab.is_visible("3 of 3 kept") and tab.is_disabled("Undo")
 }
 
+test "a double click on the first of two blocked crossings adds one doorway" {
+  set_time_limit(120s)
+  tab = open_tab("/")
+  load_shapes(tab, [fixtures.rooms, "route line 30,30 200,30 200,90 30,90 Way"])
+  first = css("ol li:first-child .remedy")
+  place = tab.bounding_box(first)
+  tab.double_click(first)
+  expect tab.is_visible("4 of 4 kept") and tab.texts(css("ol li strong")) == ["Route blocked"]
+  expect ringed(tab) == (130, 90) and tab.bounding_box(first) == place
+}
+
 test "a doorway isn't added to a full drawing" {
   tab = open_tab("/")
   load_shapes(tab, [fixtures.rooms, "route line 30,60 200,60 Way", "rect 0 0 9 9\n".repeat(497)])

@@ -239,3 +239,35 @@ test "a landmark is added outside the building, dragged off the paper, and delet
   tab.click("Delete Bus stop")
   expect saved(tab) == before and strokes_shown(tab, 10) == sheet
 }
+
+const rooms_with_tap = "{rooms}\nlandmark circle 30 60 3 Tap"
+
+test "the keys zoom the sheet from 1 to 8 times, on a dot or with a tool in hand" {
+  set_time_limit(120s)
+  tab = open_shapes([rooms_with_tap])
+  whole = pixels(tab)
+  if each(true, false) { tab.focus("Move Tap") } else { tab.click("Route tool") }
+
+  for (key, times) in [("+", 2), ("=", 4), ("+", 8), ("+", 8), ("-", 4), ("0", 1), ("-", 1)] {
+    tab.press(key)
+    wait(1s)
+    expect (pixels(tab) / whole).is_near(F64(times), 0.001)
+  }
+}
+
+test "Backspace on a dot deletes its part" {
+  tab = open_shapes([rooms_with_tap])
+  tab.press_in("Move Tap", "backspace")
+  expect saved(tab) == drawing_of([rooms])
+}
+
+test "a double click on Cancel puts the tool away, and doesn't go on to delete the lit part" {
+  set_time_limit(120s)
+  tab = open_shapes([rooms_with_tap])
+  tab.focus("Move Tap")
+  tab.click("Route tool")
+  cancel = tab.bounding_box("Cancel")
+  tab.double_click("Cancel")
+  expect not tab.is_visible("Cancel") and tab.bounding_box("Delete Tap").overlaps(cancel)
+  expect saved(tab).parts.size == 3
+}

@@ -1,5 +1,5 @@
 import test_tabs { BrowserTab, css, open_tab }
-import ./steps { clinic_keys, drop_file, keys_shown, messages, open_sample, strokes_shown }
+import ./steps { clinic_keys, drop_file, keys_shown, messages, open_sample, saved, strokes_shown }
 
 with test_tabs
 
@@ -38,6 +38,32 @@ test "pasted SVG is ready to pick from, and the page says what it left out" {
   expect tab.is_visible("Left out 1 thing that couldn't be read as simple shapes.")
   tab.click("Keep all")
   expect keys_shown(tab) == "gy"
+}
+
+test "a rounded room gets square corners, and millimetres and an inner svg are left out" {
+  set_time_limit(120s)
+  tab = open_tab("/")
+  paste(
+    tab,
+    `<svg><rect id="Hall" width="130" height="120" rx="20"/>`
+      + `<rect x="130" width="50mm" height="120"/><svg><circle r="9"/></svg></svg>`,
+  )
+  expect tab.is_visible("Left out 2 things that couldn't be read as simple shapes.")
+  expect tab.is_visible("0 of 1 kept") and tab.value("Name of part 1") == "Hall"
+  expect saved(tab).parts[0].corners.map(it => (it.x, it.y))
+    == [(0, 0), (100_000, 0), (100_000, 92_308), (0, 92_308)]
+}
+
+test "an aria-label and a group's title name their rooms, and writing that CSS moves doesn't" {
+  set_time_limit(120s)
+  tab = open_tab("/")
+  paste(tab, """
+    <svg><rect width="130" height="120" id="Left_room" aria-label="Office"/>
+    <g><rect x="130" width="129" height="120" data-name="Rectangle 13"/><title>Gym</title></g>
+    <g transform="translate(130)"><text x="30" y="50" style="translate: 5px">Store</text></g></svg>
+    """)
+  expect tab.is_visible("Left out 1 thing that couldn't be read as simple shapes.")
+  expect saved(tab).parts.map(it => it.name) == ["Office", "Gym"]
 }
 
 test "what an SVG hides isn't offered, and isn't said to be left out" {
