@@ -3,6 +3,7 @@ import ../geometry/plane { Segment, Vec }
 import ../rules/drawing { Drawing, Role }
 import ../rules/sheet { Stroke }
 import ../rules/texture { Texture }
+import ../samples/samples { Sample }
 import ./fixtures { drawing_of }
 import ./legend_pages { Swatch }
 import ./pen
@@ -176,6 +177,23 @@ table kind_of(swatch: Swatch) -> Role {
 test "each swatch feels like the texture that it stands for" {
   of = texture.raised[each(0..6)]
   expect feels(marks_among(Swatch.area(of).strokes(Vec(130, 260)))) == Set.of([of])
+}
+
+test "each room feels like its swatch in the legend, and unlike every other room" {
+  layout = Plan(Sample.clinic.open())
+  var different = List<Set<Texture>>()
+  for room in layout.around.regions.stack {
+    inside = marks_among(layout.diagram.raised.strokes)
+      .filter(it => plane.encloses(room.outline, Vec.of(it.from)))
+    row = layout.row_for(room.label) else panic("no row")
+    sample = marks_among(row.swatches[0].strokes(Vec(0, 0)))
+    expect feels(inside) == feels(sample)
+    expect Set.of(inside.map(it => it.width)) == Set.of(sample.map(it => it.width))
+    if not different.has(feels(inside)) { different.push(feels(inside)) }
+  }
+
+  // There are eight rooms, and two of them share a name.
+  expect different.size == 7
 }
 
 test "a corridor that falls between the grid's upright lines still feels like a grid" {

@@ -3,6 +3,8 @@ import ../formats/shapes
 import ../geometry/plane { Vec }
 import ../rules/drawing { Drawing }
 import ./features { Feature }
+import ./plan { Plan }
+import ./warnings
 
 // These fill the width of wide A4, so each of their units is a millimetre on the sheet.
 pub const rooms = "area rect 0 0 130 120 Office\narea rect 130 0 129 120 Gym"
@@ -33,6 +35,10 @@ pub fn in_rooms(at: Vec) -> (Int, Int) {
 
 pub fn drawing_of(lines: [Str]) -> Drawing {
   Drawing { title: "Test", parts: shapes.to_parts(shape_list.read(lines.join("\n"))) }
+}
+
+pub fn messages(source: Drawing) -> List<Text> {
+  warnings.find(source, Plan(source)).map(it => it.message)
 }
 
 // Lays shapes out where they're written, taking their numbers as millimetres.

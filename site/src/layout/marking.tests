@@ -1,16 +1,12 @@
 import ../rules/drawing { FingerSpacing }
 import ../samples/samples { Sample }
-import ./fixtures { drawing_of, in_rooms, on_sheet, rooms, thick_walled_rooms }
+import ./fixtures { drawing_of, in_rooms, messages, on_sheet, rooms, thick_walled_rooms }
 import ./warnings
 
 fn adding(source: Drawing, make: fn(Board) -> Part) -> Drawing {
   var next = copy source
   next.add(make(Board { source, layout: Plan(source) }))
   next
-}
-
-fn messages(source: Drawing) -> List<Text> {
-  warnings.find(source, Plan(source)).map(it => it.message)
 }
 
 fn places(board: Board, corners: [Point]) -> List<(Int, Int)> {

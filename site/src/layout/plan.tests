@@ -5,7 +5,6 @@ import ../geometry/plane { Segment, Vec }
 import ../rules/braille
 import ../rules/drawing { FingerSpacing, Paper, Role, Scale }
 import ../rules/patterns { to_unicode }
-import ../rules/sheet { Stroke }
 import ../rules/texture { Texture }
 import ../samples/samples { Sample }
 import ./fingertip
@@ -151,27 +150,6 @@ test "the largest drawing has a key of its own for every name" {
   lines = List.filled_by(500, i => "area rect {i % 25 * 10} {i / 25 * 10} 10 10 Room {i}{suffix}")
   plan = Plan(drawing_of(lines.map(line => line[..])))
   expect Set.of(plan.rows.map(row => row.key)).size == 500 and plan.texturing.clashes.is_empty()
-}
-
-// How some strokes feel: each one's width, and whether it runs across and down.
-fn feel(strokes: [Stroke]) -> Set<(Int, Bool, Bool)> {
-  marks = strokes.filter(it => it.width is 5 | 8 | 20)
-  Set.of(marks.map(it => (it.width, it.from.x != it.to.x, it.from.y != it.to.y)))
-}
-
-test "each room feels like its swatch in the legend, and unlike every other room" {
-  plan = Plan(Sample.clinic.open())
-  var feels = List<Set<(Int, Bool, Bool)>>()
-  for room in plan.around.regions.stack {
-    inside =
-      feel(plan.diagram.raised.strokes.filter(it => plane.encloses(room.outline, Vec.of(it.from))))
-    expect inside
-      == feel((plan.row_for(room.label) else panic("no row")).swatches[0].strokes(Vec(0, 0)))
-    if not feels.has(inside) { feels.push(inside) }
-  }
-
-  // There are eight rooms, and two of them share a name.
-  expect feels.size == 7
 }
 
 test "rooms that are 6 mm apart only touch for a wider finger" {

@@ -1,11 +1,9 @@
 import ../samples/samples { Sample }
-import ./fixtures { drawing_of, hemmed_in_room, in_rooms, rooms, thick_walled_rooms }
+import ./fixtures { drawing_of, hemmed_in_room, in_rooms, messages, rooms, thick_walled_rooms }
 import ../rules/texture
 
 // The frame on A4 is 259 mm wide, so this wall makes the numbers millimetres.
 const ruler = "wall line 0,120 259,120"
-
-fn messages(source: Drawing) -> List<Text> { find(source, Plan(source)).map(it => it.message) }
 
 fn about(lines: [Str]) -> List<Text> { messages(drawing_of(lines + [ruler])) }
 

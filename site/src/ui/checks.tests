@@ -1,8 +1,7 @@
-import json
 import test_tabs { BrowserTab, css, open_tab, wait }
 import ../layout/fixtures
 import ../rules/texture { Texture }
-import ./steps { load_shapes, messages, open_sample, ringed, wall_ends }
+import ./steps { load, load_shapes, messages, open_sample, open_shapes, ringed, wall_ends }
 
 with test_tabs
 
@@ -46,7 +45,7 @@ test "a long list of warnings is cut short, but not before its last clash" {
   var source = fixtures.drawing_of([rooms])
   source.textures = Map.of(source.parts, part => (part.name, Texture.dots))
   tab = open_tab("/")
-  tab.store(:local, "drawing", json.encode(source))
+  load(tab, source)
   expect messages(tab).count(it => it.contains("touches")) == 32
   expect tab.is_visible("These are the first 32. Try keeping fewer parts.")
 }
@@ -68,8 +67,7 @@ test "every warning that's counted can be read, and is then ringed" {
   set_time_limit(120s)
   count = each(1, 30, 31, 60, 61)
   posts = List.filled_by(count, i => "landmark circle {i % 10 * 9} {i / 10 * 9} 1").join("\n")
-  tab = open_tab("/")
-  tab.store(:local, "drawing", json.encode(fixtures.drawing_of([posts])))
+  tab = open_shapes([posts])
   expect every_message(tab) == List.filled_by(count, i => "Landmark {i + 1} isn't in the legend.")
   expect tab.count(css(".marker")) == count
 }
@@ -77,11 +75,7 @@ test "every warning that's counted can be read, and is then ringed" {
 test "a symbol that's used again is listed and ringed, until a landmark is dropped" {
   names = ["You are here", "Lift", "Toilet", "Desk", "Stairs down"]
   posts = List.filled_by(5, i => "landmark circle {30 + i * 50} 60 3 {names[i]}").join("\n")
-  tab = open_tab("/")
-  tab.store(:local, "drawing", json.encode(fixtures.drawing_of([
-    "area rect 0 0 259 120 Hall",
-    posts,
-  ])))
+  tab = open_shapes(["area rect 0 0 259 120 Hall", posts])
   expect tab.texts(css("ol li strong")) == ["Same symbol"]
   expect messages(tab) == ["Stairs down has the same symbol as You are here, a ring."]
   expect tab.attribute(css(".ring"), "cx")?.to_float() == 2490.0
@@ -90,8 +84,7 @@ test "a symbol that's used again is listed and ringed, until a landmark is dropp
 }
 
 test "a blocked route's doorway opens the wall, until it's undone or deleted" {
-  tab = open_tab("/")
-  load_shapes(tab, [fixtures.rooms, "route line 30,60 200,60 Way"])
+  tab = open_shapes([fixtures.rooms, "route line 30,60 200,60 Way"])
   expect tab.texts(css("ol li strong")) == ["Route blocked"] and ringed(tab) == (130, 60)
   tab.click("Add a doorway")
 
@@ -108,8 +101,7 @@ test "a blocked route's doorway opens the wall, until it's undone or deleted" {
 
 test "a double click on the first of two blocked crossings adds one doorway" {
   set_time_limit(120s)
-  tab = open_tab("/")
-  load_shapes(tab, [fixtures.rooms, "route line 30,30 200,30 200,90 30,90 Way"])
+  tab = open_shapes([fixtures.rooms, "route line 30,30 200,30 200,90 30,90 Way"])
   first = css("ol li:first-child .remedy")
   place = tab.bounding_box(first)
   tab.double_click(first)
@@ -118,8 +110,7 @@ test "a double click on the first of two blocked crossings adds one doorway" {
 }
 
 test "a doorway isn't added to a full drawing" {
-  tab = open_tab("/")
-  load_shapes(tab, [fixtures.rooms, "route line 30,60 200,60 Way", "rect 0 0 9 9\n".repeat(497)])
+  tab = open_shapes([fixtures.rooms, "route line 30,60 200,60 Way", "rect 0 0 9 9\n".repeat(497)])
   tab.click("Add a doorway")
   expect tab.is_visible("A drawing can't have over 500 parts.") and tab.is_disabled("Undo")
 }

@@ -1,8 +1,8 @@
 import test_tabs { BrowserTab, css, open_blank_tab, open_tab, wait }
 import ../layout/fixtures { drawing_of, on_sheet, rooms }
 import ./steps {
-  click_on_sheet, corners_of, load, load_shapes, messages, pixels, point_on_sheet, saved,
-  strokes_shown, touch_sheet, wall_ends,
+  click_on_sheet, corners_of, download, drop_file, load_shapes, messages, open_shapes, pixels,
+  point_on_sheet, saved, strokes_shown, touch_sheet, wall_ends,
 }
 
 with test_tabs
@@ -10,12 +10,6 @@ with test_tabs
 const way = "landmark circle 30 60 3 You are here\nroute line 30,60 200,60 Way"
 const door = "doorway line 130,54 130,66"
 const blocked = "Way crosses a wall with no doorway."
-
-fn open_shapes(lines: [Str]) -> BrowserTab {
-  tab = open_tab("/")
-  load_shapes(tab, lines)
-  tab
-}
 
 fn drag(tab: BrowserTab, from: (F64, F64), to: (F64, F64)) {
   point_on_sheet(tab, from.0, from.1)
@@ -38,12 +32,9 @@ test "a doorway is dragged, undone, kept and deleted" {
   sheet = strokes_shown(tab, 10)
   tab.reload()
   expect strokes_shown(tab, 10) == sheet
-  tab.click("Download")
-  tab.click("Working copy, to open later")
+  working_copy = download(tab, "Working copy, to open later")
   other = open_tab("/", browser: "other")
-  other.click("Paste shapes")
-  other.add_file("copy", "text/plain", tab.downloads()[0].body)
-  other.drop_files(css(".drop-zone"), ["copy"])
+  drop_file(other, working_copy.body)
   expect strokes_shown(other, 10) == sheet and saved(other) == saved(tab)
 
   click_on_sheet(tab, 130, 60)
@@ -178,8 +169,7 @@ test "a full drawing takes no new landmark, but one of its own can be moved" {
 test "nothing of the tools is printed or downloaded" {
   set_time_limit(120s)
   tab = open_shapes([rooms, way, door])
-  tab.click("Download")
-  tab.click("SVG of the diagram")
+  plain = download(tab, "SVG of the diagram")
   expect tab.is_visible("Move Doorway 5")
   tab.set_printing(true)
   expect not tab.is_visible("Move Doorway 5")
@@ -187,9 +177,7 @@ test "nothing of the tools is printed or downloaded" {
 
   tab.click("Route tool")
   tab.press("space")
-  tab.click("Download")
-  tab.click("SVG of the diagram")
-  expect tab.downloads()[0] == tab.downloads()[1] and tab.is_visible(css(".point"))
+  expect download(tab, "SVG of the diagram") == plain and tab.is_visible(css(".point"))
   tab.set_printing(true)
   expect not tab.is_visible(css(".point")) and not tab.is_visible("Route tool")
 }

@@ -1,7 +1,8 @@
 import test_tabs { BrowserTab, css, open_tab }
 import ../layout/fixtures { hemmed_in_room, numbered_rooms }
 import ./steps {
-  clinic_keys, drop_file, keys_shown, load_shapes, messages, open_sample, ringed, strokes_shown,
+  clinic_keys, download, drop_file, keys_shown, messages, open_sample, open_shapes, ringed,
+  strokes_shown,
 }
 
 with test_tabs
@@ -99,12 +100,6 @@ test "a name on a room and on a landmark shows both, in its card and in the lege
   expect strokes_shown(tab, 10).size == 5 * 4 + 20 + 3
 }
 
-fn open_numbered_rooms() -> BrowserTab {
-  tab = open_tab("/")
-  load_shapes(tab, [numbered_rooms])
-  tab
-}
-
 // The keys and names on the printed legend, under its heading.
 fn legend_shown(tab: BrowserTab) -> Text {
   tab.click("Legend")
@@ -115,7 +110,7 @@ fn legend_shown(tab: BrowserTab) -> Text {
 
 test "either kind of key can be typed for any name, and is kept until it's cleared" {
   set_time_limit(120s)
-  tab = open_numbered_rooms()
+  tab = open_shapes([numbered_rooms])
   expect tab.texts(css(".reading")) == ["101", "12", "gy"] and messages(tab) == []
   expect legend_shown(tab) == "12|Room 12|101|101|gy|Gym"
   enter_key(tab, "Gym", "5")
@@ -125,10 +120,9 @@ test "either kind of key can be typed for any name, and is kept until it's clear
   tab.reload()
   expect legend_shown(tab) == chosen
 
-  tab.click("Download")
-  tab.click("Working copy, to open later")
+  working_copy = download(tab, "Working copy, to open later")
   elsewhere = open_tab("/", browser: "another")
-  drop_file(elsewhere, tab.downloads()[0].body)
+  drop_file(elsewhere, working_copy.body)
   expect legend_shown(elsewhere) == chosen
 
   enter_key(tab, "Room 12", "")
@@ -136,7 +130,7 @@ test "either kind of key can be typed for any name, and is kept until it's clear
 }
 
 test "a key of neither kind is refused whole, and so is another name's number" {
-  tab = open_numbered_rooms()
+  tab = open_shapes([numbered_rooms])
   enter_key(tab, "Gym", "5")
   enter_key(tab, "Gym", each("1a", "3.2", "1234", "gym"))
   expect tab.is_visible(what_a_key_is) and tab.value("Key for Gym") == "5"
@@ -147,7 +141,7 @@ test "a key of neither kind is refused whole, and so is another name's number" {
 }
 
 test "a room's key follows its number when it's renamed, and one Undo brings both back" {
-  tab = open_numbered_rooms()
+  tab = open_shapes([numbered_rooms])
   for name in ["Room 1", "Room 14"] { tab.type("Name of part 2", name) }
 
   expect keys_shown(tab) == "101 14 gy"
@@ -156,8 +150,7 @@ test "a room's key follows its number when it's renamed, and one Undo brings bot
 }
 
 test "a number that has to go in the next room is warned of, until a key that fits is typed" {
-  tab = open_tab("/")
-  load_shapes(tab, [hemmed_in_room])
+  tab = open_shapes([hemmed_in_room])
   expect tab.texts(css("ol li strong")) == ["Key in another room"]
   expect messages(tab) == ["Room 102 has its key in Hall."]
   expect tab.texts(css("ol li .hint")) == ["Try larger paper, or a shorter key."]

@@ -1,16 +1,10 @@
-import test_tabs { BrowserTab, TestFile, css, open_tab }
+import test_tabs { css, open_tab }
 import ../layout/fixtures { drawing_of, numbered_rooms }
 import ../layout/plan { Plan }
 import ../samples/samples { Sample }
-import ./steps { load, strokes_shown }
+import ./steps { download, load, numbers_in, strokes_in_path, strokes_shown }
 
 with test_tabs
-
-fn download(tab: BrowserTab, choice: Str) -> TestFile {
-  tab.click("Download")
-  tab.click(choice)
-  tab.downloads().last() else panic("nothing was downloaded")
-}
 
 test "the PDF has both pages on A4, with the strokes that are on the screen" {
   tab = open_tab("/")
@@ -35,17 +29,13 @@ fn strokes_of(sheets: [Page]) -> List<List<Int>> {
   (strokes + dots.map(it => [15, it.x, it.y, it.x, it.y])).sorted()
 }
 
-fn numbers_in(text: Str) -> List<Int> {
-  text.replace("L", " ").words().list().filter_map(it => it.cut('.').0.to_int())
-}
-
-fn strokes_in_path(width: Str, path: Str) -> List<List<Int>> {
-  path.split('M').list()[1..].map(it => numbers_in("{width} {it}"))
+fn with_width(width: Int, strokes: [List<Int>]) -> List<List<Int>> {
+  strokes.map(it => [width] + it)
 }
 
 fn strokes_in_svg(text: Str) -> List<List<Int>> {
   paths = text.split_text("<path ").list()[1..].map(it => it.split('\'').list())
-  paths.flat_map(it => strokes_in_path(it[1], it[3])).sorted()
+  paths.flat_map(it => with_width(numbers_in(it[1])[0], strokes_in_path(it[3]))).sorted()
 }
 
 fn strokes_in_pdf(text: Str) -> List<List<Int>> {
@@ -67,14 +57,14 @@ test "the files and the printout have each line and dot of the plan, and nothing
   expect strokes_in_pdf(download(tab, "PDF of the diagram and legend").text()) == both
   expect strokes_in_svg(download(tab, "SVG of the diagram").text()) == strokes_of([sheets.diagram])
   expect strokes_in_svg(download(tab, "SVG of legend page 1").text()) == strokes_of(sheets.legend)
-  expect strokes_shown(tab, 15).map(it => [15] + it).sorted()
+  expect with_width(15, strokes_shown(tab, 15)).sorted()
     == strokes_of([sheets.diagram]).filter(it => it[0] == 15)
 
   for index, sheet in [sheets.diagram] + sheets.legend {
     var printed = List<List<Int>>()
     for width in Set.of(both.map(it => it[0])) {
       path = css(".leaf:nth-child({index + 1}) path[stroke-width='{width}']")
-      printed.append(strokes_in_path("{width}", tab.attribute(path, "d") else ""))
+      printed.append(with_width(width, strokes_in_path(tab.attribute(path, "d") else "")))
     }
 
     expect printed.sorted() == strokes_of([sheet])

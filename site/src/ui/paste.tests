@@ -1,5 +1,7 @@
 import test_tabs { BrowserTab, css, open_tab }
-import ./steps { clinic_keys, drop_file, keys_shown, messages, open_sample, saved, strokes_shown }
+import ./steps {
+  clinic_keys, download, drop_file, keys_shown, messages, open_sample, saved, strokes_shown,
+}
 
 with test_tabs
 
@@ -131,11 +133,10 @@ test "a mistyped point leaves the open drawing as it was" {
 test "a working copy brings everything back" {
   tab = open_tab("/")
   tab.type("Finger spacing", "7")
-  tab.click("Download")
-  tab.click("Working copy, to open later")
+  working_copy = download(tab, "Working copy, to open later")
   open_sample(tab, "New flat")
   tab.type("Finger spacing", "3")
-  drop_file(tab, tab.downloads()[0].body)
+  drop_file(tab, working_copy.body)
   expect keys_shown(tab) == clinic_keys
   expect tab.value("Finger spacing") == "7" and tab.value("Texture for Hall") == "smooth"
 }

@@ -1,6 +1,6 @@
 // What the page tests share.
 import json
-import test_tabs { BrowserTab, css, wait }
+import test_tabs { BrowserTab, TestFile, css, open_tab, wait }
 import ../geometry/plane { Vec }
 import ../layout/fixtures { drawing_of, in_rooms, on_sheet }
 import ../rules/drawing { Drawing }
@@ -21,20 +21,38 @@ pub fn drop_file(tab: BrowserTab, contents: [u8]) {
   tab.drop_files(css(".drop-zone"), ["plan"])
 }
 
+pub fn download(tab: BrowserTab, choice: Str) -> TestFile {
+  count = tab.downloads().size
+  tab.click("Download")
+  tab.click(choice)
+  tab.downloads().get(count) else panic("nothing was downloaded")
+}
+
 pub fn messages(tab: BrowserTab) -> List<Text> { tab.texts(css(".message")) }
 
-// The strokes of one width that are on the screen, each as four whole numbers.
+// A fraction is dropped, since a dot is written with a tenth of a unit of length.
+pub fn numbers_in(text: Str) -> List<Int> {
+  text.replace("L", " ").words().list().filter_map(it => it.cut('.').0.to_int())
+}
+
+// Each stroke is four whole numbers.
+pub fn strokes_in_path(path: Str) -> List<List<Int>> { path.split('M').list()[1..].map(numbers_in) }
+
+// The strokes of one width that are on the screen.
 pub fn strokes_shown(tab: BrowserTab, width: Int) -> List<List<Int>> {
   path = tab.attribute(css(".preview .ink path[stroke-width='{width}']"), "d") else panic("no path")
-  path.replace("L", " ")
-    .split('M')
-    .list()[1..]
-    .map(line => line.words().list().filter_map(it => it.cut('.').0.to_int()))
+  strokes_in_path(path)
 }
 
 pub fn load(tab: BrowserTab, source: Drawing) { tab.store(:local, "drawing", json.encode(source)) }
 
 pub fn load_shapes(tab: BrowserTab, lines: [Str]) { load(tab, drawing_of(lines)) }
+
+pub fn open_shapes(lines: [Str]) -> BrowserTab {
+  tab = open_tab("/")
+  load_shapes(tab, lines)
+  tab
+}
 
 // Where the only warning is ringed, in the units of the fixtures' rooms.
 pub fn ringed(tab: BrowserTab) -> (Int, Int)? {

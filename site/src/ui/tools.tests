@@ -2,17 +2,11 @@ import test_tabs { BrowserTab, css, open_blank_tab, open_tab, wait }
 import ../geometry/plane { Vec }
 import ../layout/fixtures { in_rooms, rooms }
 import ./steps {
-  click_on_sheet, corners_of, keys_shown, load_shapes, messages, open_sample, point_on_sheet,
-  ringed, saved, touch_sheet, wall_ends,
+  click_on_sheet, corners_of, keys_shown, load_shapes, messages, open_sample, open_shapes,
+  point_on_sheet, ringed, saved, touch_sheet, wall_ends,
 }
 
 with test_tabs
-
-fn open_rooms() -> BrowserTab {
-  tab = open_tab("/")
-  load_shapes(tab, [rooms])
-  tab
-}
 
 fn name_new_part(tab: BrowserTab, number: Int, name: Str) {
   expect tab.is_focused("Name of part {number}") and tab.is_checked("Keep part {number}")
@@ -27,7 +21,7 @@ fn expect_blocked_way(tab: BrowserTab) {
 
 test "a landmark and a route are added by mouse" {
   set_time_limit(120s)
-  tab = open_rooms()
+  tab = open_shapes([rooms])
   tab.click("Landmark tool")
   click_on_sheet(tab, 30, 60)
   name_new_part(tab, 3, "You are here")
@@ -47,7 +41,7 @@ fn press_each(tab: BrowserTab, keys: [(Str, Int)]) {
 
 test "a landmark and a route are added by keyboard" {
   set_time_limit(120s)
-  tab = open_rooms()
+  tab = open_shapes([rooms])
 
   // The cursor starts in the middle of the paper, at 129,53.5.
   tab.press_in("Landmark tool", "enter")
@@ -96,7 +90,7 @@ fn ghost(tab: BrowserTab) -> List<(Int, Int)> {
 
 test "a doorway is shown where it will go, and a click that's far from a wall says why not" {
   set_time_limit(120s)
-  tab = open_rooms()
+  tab = open_shapes([rooms])
   tab.click("Doorway tool")
   click_on_sheet(tab, 60, 60)
   expect ghost(tab) == [] and tab.is_disabled("Undo")
@@ -113,7 +107,7 @@ test "a doorway is shown where it will go, and a click that's far from a wall sa
 
 test "Escape leaves no trace of a route, wherever the focus is, and one point isn't enough" {
   set_time_limit(120s)
-  tab = open_rooms()
+  tab = open_shapes([rooms])
   before = saved(tab)
   tab.click("Route tool")
   click_on_sheet(tab, 30, 30)
@@ -130,7 +124,7 @@ test "Escape leaves no trace of a route, wherever the focus is, and one point is
 
 test "the sheet is zoomed and panned with a tool in hand, and a click still lands true" {
   set_time_limit(120s)
-  tab = open_rooms()
+  tab = open_shapes([rooms])
   whole = tab.bounding_box(css(".sheet"))
   tab.click("Route tool")
   tab.press("+")
