@@ -31,11 +31,11 @@ test "every form of drawing has the same limit, however its corners are shared o
   (count, extra) = (each(1, 500), each(0, 1))
   source = zigzags([20_000 / count + extra] + List.filled(count - 1, 20_000 / count))
   lines = source.parts.map(part => part.corners.map(it => "{it.x},{it.y}").join(" "))
-  text = [
+  text = each(
     json.encode(source),
     lines.map(points => "line {points}").join("\n"),
     lines.map(points => "<polyline points='{points}'/>").join(""),
-  ][each(0..3)]
+  )
   expect outcome(text) == if extra == 0 { "20000 corners" } else { too_many }
 }
 

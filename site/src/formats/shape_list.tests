@@ -65,11 +65,11 @@ const slips = [
 
 test "whichever point is mistyped, the line is refused and no corner is lost" {
   var points: List<Text> = ["0,0", "9,0", "9.5,9", "-4,+9", "0,1e1"]
-  (index, slip) = (each(0..5), slips[each(0..slips.size)])
+  (index, slip) = (each(0..points.size), each(slips))
   points[index] = slip
 
   // At the very end, only two numbers can be told from the start of a name.
-  if index == 4 and slip != slips[0] { points.push("1,1") }
+  if index == points.size - 1 and slip != slips[0] { points.push("1,1") }
   line = "{each("line", "area polygon")} {points.join(" ")} {each("", "Hall", "101 Office")}"
   expect complaint("rect 0 0 5 5\n{line}").starts_with("Line 2 should look like")
 }

@@ -92,12 +92,12 @@ test "writing names the room that it starts in, however its place is given" {
   room = each(0..4)
   var on_text = "", on_span = ""
   for (axis, at) in [("x", room % 2 * 50 + 30), ("y", room / 2 * 50 + 30)] {
-    attributes = [
+    attributes = each(
       " {axis}='{at}'",
       " {axis}='{at}px, {at + 4}px'",
       " d{axis}='{at}'",
       " {axis}='{at - 35}' d{axis}='35 1'",
-    ][each(0..4)]
+    )
     if each(true, false) { on_text.add(attributes) } else { on_span.add(attributes) }
   }
 
@@ -236,7 +236,7 @@ test "a later span names the room that it's placed in, however its place is give
   var place = ""
   for (axis, step) in [("x", room % 2 * 50), ("y", room / 2 * 50)] {
     ways = [" {axis}='{20 + step}'", " d{axis}='{step}'", " {axis}='{25 + step}px' d{axis}='-5'"]
-    if step > 0 or each(true, false) { place.add(ways[each(0..3)]) }
+    if step > 0 or each(true, false) { place.add(each(ways)) }
   }
 
   var expected: List<Text> = ["101", "", "", ""]
@@ -272,7 +272,7 @@ const moves = [
 ]
 
 test "however a shape is moved, it's in its true place or else is counted as left out" {
-  move = moves[each(0..moves.size)]
+  move = each(moves)
   source = if each(true, false) { "<line x2='5' {move}/>" } else { "<g {move}><line x2='5'/></g>" }
   expected: List<(Int, Int)> = if read(source).skipped == 1 { [] } else { [(96, 96)] }
   expect first_corners(source) == expected
@@ -370,9 +370,9 @@ const css_effects = [
 
 test "just what CSS moves, turns or resizes is left out and counted, however that's declared" {
   set_time_limit(120s)
-  (property, value, moved) = css_effects[each(0..css_effects.size)]
-  (kind, thing) = drawn_things[each(0..drawn_things.size)]
-  (attributes, sheet) = ways_to_declare(property, value, "b")[each(1..7)]
+  (property, value, moved) = each(css_effects)
+  (kind, thing) = each(drawn_things)
+  (attributes, sheet) = each(ways_to_declare(property, value, "b")[1..])
   office = "<rect width='50' height='50'/>"
   expected = if moved.words().list().has(kind) {
     Picture { ..read(office), skipped: 1 }
@@ -385,7 +385,7 @@ test "just what CSS moves, turns or resizes is left out and counted, however tha
 }
 
 test "CSS on the whole picture does no harm, and no other selector is followed" {
-  (property, value, _) = css_effects[each(0..css_effects.size)]
+  (property, value, _) = each(css_effects)
   (declared, gym_room) = ("{property}: {value}", "<rect id='Gym' width='9' height='9'/>")
   source = each(
     "<svg style='{declared}'>{gym_room}</svg>",
@@ -427,7 +427,7 @@ fn ways_to_declare(name: Str, value: Str, class: Str) -> List<(Text, Text)> {
 
 fn any_hiding() -> (Text, Text) {
   (name, value) = each(("display", "none"), ("visibility", "hidden"), ("visibility", "collapse"))
-  ways_to_declare(name, value, "Old")[each(0..7)]
+  each(ways_to_declare(name, value, "Old"))
 }
 
 // Attributes go in place of the star.
@@ -449,7 +449,7 @@ fn in_office(markup: Str, sheet: Str) -> Picture {
 
 test "whatever is hidden, in whichever way, might as well not be there" {
   (attributes, sheet) = any_hiding()
-  thing = things[each(0..things.size)]
+  thing = each(things)
   markup = if thing.has('*') and each(true, false) {
     thing.replace("*", attributes)
   } else {
@@ -462,8 +462,8 @@ test "whatever is hidden, in whichever way, might as well not be there" {
 
 test "what's made visible in a hidden group is read as usual, unless the group isn't displayed" {
   (hiding, sheet) = any_hiding()
-  (showing, more) = ways_to_declare("visibility", "visible", "new")[each(0..7)]
-  thing = things.filter(it => it.has('*'))[each(0..6)]
+  (showing, more) = each(ways_to_declare("visibility", "visible", "new"))
+  thing = each(things.filter(it => it.has('*')))
   is_displayed = not "{hiding}{sheet}".lower_ascii().contains("display")
   expect in_office("<g {hiding}>{thing.replace("*", showing)}</g>", sheet + more)
     == in_office(if is_displayed { thing.replace("*", "") } else { "" }, "")
@@ -479,7 +479,7 @@ test "where declarations disagree, the one that a browser follows decides" {
   (name, off, on) = each(("display", "none", "inline"), ("visibility", "hidden", "visible"))
   (loser, winner) = each((off, on), (on, off))
   (lose, win) = ("{name}: {loser}", "{name}: {winner}")
-  (attributes, sheet) = [
+  (attributes, sheet) = each<(Text, Text)>(
     ("{name}='{loser}'", ".a \{{win}\}"),
     ("{name}='{loser}' style='{win}'", ".a \{{lose}\}"),
     ("style='{lose}; {win}'", ""),
@@ -489,7 +489,7 @@ test "where declarations disagree, the one that a browser follows decides" {
     ("", ".a \{{lose}\} .b \{{lose}\}</style><style>.a \{{win}\}"),
     ("", ".a \{{win}\} @media print \{ .a \{{lose}\} \}</style><style media='print'>.a \{{lose}\}"),
     ("{name}='{winner}'", ".A, .ab, .c .a, .a.c, .a:hover, a \{{lose}\} /* .a \{{lose}\} */"),
-  ][each(0..9)]
+  )
   picture = read("<svg><style>{sheet}</style><circle r='1' class='a b' {attributes}/></svg>")
   expect picture.shapes.is_empty() == (winner == off)
 }
@@ -545,13 +545,13 @@ test "a hole is named only by writing inside it, however it's drawn and its path
   )
   is_hole_first = each(true, false)
   path = "<path d='{if is_hole_first { hole + building } else { building + hole }}'"
-  markup = [
+  markup = each(
     "{path}><title>Building</title></path>",
     "{path} id='Building'/>",
     "{path} aria-label='Building'/>",
     "<g>{path}/><title>Building</title></g>",
     "{path}/><text x='9' y='9'>Building</text>",
-  ][each(0..5)]
+  )
   writing = each("", "Courtyard")
   transform = each("", "rotate(33) scale(-0.01 0.02)")
   names = names_in("<g transform='{transform}'>{markup}<text x='100' y='60'>{writing}</text></g>")

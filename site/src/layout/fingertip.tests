@@ -175,7 +175,7 @@ table kind_of(swatch: Swatch) -> Role {
 }
 
 test "each swatch feels like the texture that it stands for" {
-  of = texture.raised[each(0..6)]
+  of = each(texture.raised)
   expect feels(marks_among(Swatch.area(of).strokes(Vec(130, 260)))) == Set.of([of])
 }
 
@@ -221,22 +221,22 @@ fn corridor(shape: Str, of: Texture) -> Drawing {
 test "a narrow room has the legend's texture or a warning, whatever its shape and place" {
   (at, width) = (40 + each(0..6), each(5, 7, 9, 12))
   (side, end) = (at + width, at + 60)
-  shape = [
+  shape = each(
     "rect {at} {at} {width} 60",
     "rect {at} {at} 60 {width}",
     "rect {at} {at} {width} {width}",
     "polygon {at},{at} {side},{at} {end + width},{end} {end},{end}",
     "polygon {at},{at} {end},{at} {end},{side} {side},{side} {side},{end} {at},{end}",
     "polygon {at},10 {end},10 {end},{at} {side},{at} {side},{end} {at},{end}",
-  ][each(0..6)]
-  source = corridor(shape, texture.raised[each(0..6)])
+  )
+  source = corridor(shape, each(texture.raised))
   expect_textures_as_in_legend(source, Plan(source))
 }
 
 test "a room's arm has its texture all the way along, or else a warning that points into it" {
   (top, width, drop) = (10 + each(0..4), each(4, 6, 8, 10, 14), each(0, 4, 60))
   arm = "40,{top} 140,{top + drop} 140,{top + drop + width} 40,{top + width}"
-  source = corridor("polygon 0,0 40,0 {arm} 40,40 0,40", texture.raised[each(0..6)])
+  source = corridor("polygon 0,0 40,0 {arm} 40,40 0,40", each(texture.raised))
   layout = Plan(source)
 
   // The drawing's corner is 19 mm across the sheet, and 36.5 mm down it.
@@ -253,17 +253,14 @@ test "a room's arm has its texture all the way along, or else a warning that poi
 
 test "along a corridor, each doorway's number is at its own doorway, however those are drawn" {
   set_time_limit(120s)
-  (width, depth, form) = (each(14, 18, 24, 32), each(14, 25), each(0..4))
+  (width, depth) = (each(14, 18, 24, 32), each(14, 25))
+
+  // Each doorway's left and right ends go in place of L and R.
+  form = each("line L,45 R,45", "rect L 44 10 2", "line L,35 R,55", "polygon L,45 R,45 R,32 L,32")
   is_each_named = each(true, false)
   var lines: List<Text> = ["area rect 0 45 259 {depth} Corridor"]
   for i in 0..4 {
-    (left, right) = (i * width + 2, i * width + 12)
-    shape = [
-      "line {left},45 {right},45",
-      "rect {left} 44 10 2",
-      "line {left},35 {right},55",
-      "polygon {left},45 {right},45 {right},32 {left},32",
-    ][form]
+    shape = form.replace("L", "{i * width + 2}").replace("R", "{i * width + 12}")
     name = if is_each_named or i % 2 == 1 { "Door 10{i}" } else { "" }
     lines.push("area rect {i * width} 0 {width} 45 Office\ndoorway {shape} {name}")
   }

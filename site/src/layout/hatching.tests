@@ -15,7 +15,7 @@ fn filled(lines: [Str], of: Texture, words: [Word] = []) -> List<Stroke> {
 }
 
 test "a texture stays within its room, and off the table that's in it" {
-  of = texture.raised[each(0..6)]
+  of = each(texture.raised)
   strokes = filled(["area polygon 0,0 100,0 0,100 Hall", "area rect 15 15 25 25 Table"], of)
   table_top = Rect { left: 150, top: 150, right: 400, bottom: 400 }
   expect strokes.size > 10
@@ -34,7 +34,8 @@ test "lines are cut round a key, and not dropped" {
 }
 
 test "no two textures are drawn alike" {
-  expect Set.of(Texture.all.map(it => filled(["area rect 0 0 30 30 Hall"], it))).size == 7
+  expect Set.of(Texture.all.map(it => filled(["area rect 0 0 30 30 Hall"], it))).size
+    == Texture.all.size
 }
 
 test "the pieces of a line count as one mark" {

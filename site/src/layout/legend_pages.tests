@@ -67,8 +67,11 @@ test "a row's swatches are whole, 4 mm apart and on its key's page, whatever the
   few = sizes[..min(sizes.size, 8)]
   var rows = rows_named(few.map(it => "room ".repeat(Int(it.0) % 40)))
   for index, (_, kinds) in few {
-    rows[index].swatches = [0, 1, 2, 3, 4]
-      .filter(kind => (((Int(kinds) % 31 + 1) >> kind) & 1) == 1)
+    // Each bit of this says whether the row has one kind, and at least one is set.
+    bits = Int(kinds) % ((1 << every_kind.size) - 1) + 1
+    rows[index].swatches = List
+      .filled_by(every_kind.size, kind => kind)
+      .filter(kind => ((bits >> kind) & 1) == 1)
       .map(kind => every_kind[kind])
   }
 

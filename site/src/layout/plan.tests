@@ -51,7 +51,7 @@ test "the clinic's legend is in the order of its keys, and every named part has 
 }
 
 test "the samples keep the rules at any scale" {
-  expect_rules(Drawing { ..Sample.all[each(0..3)].open(), scale: each(30, 60, 100) })
+  expect_rules(Drawing { ..each(Sample.all).open(), scale: each(30, 60, 100) })
 }
 
 test "an area with no name clashes with a neighbor that's made smooth" {
@@ -83,14 +83,14 @@ fn Scribble.line(self) -> Text {
     :bow_tie => "polygon {x},{y} {x + w},{y + h} {x + w},{y} {x},{y + h}"
   }
 
-  "{@role.name} {shape} {name_of(@name)}"
+  "{@role.name} {shape} {pick(@name, names)}"
 }
 
-fn name_of(number: u8) -> Text {
-  [
-    "", "Hall", "Hut", "Store", "Stairs", "Lift", "Loo", "9", "Shop", "Room 12", "101", "Lab 101",
-  ][Int(number) % 12]
-}
+fn pick<T: Copy>(number: u8, choices: [T]) -> T { choices[Int(number) % choices.size] }
+
+const names = [
+  "", "Hall", "Hut", "Store", "Stairs", "Lift", "Loo", "9", "Shop", "Room 12", "101", "Lab 101",
+]
 
 test "any drawing keeps the rules" (first: Scribble, rest: List<Scribble>, scale: Scale) {
   set_time_limit(120s)
@@ -131,9 +131,9 @@ test "rooms keep the rules on any paper, whatever is chosen by hand" (
   }
 
   for choice in choices {
-    label = legend.label_of(name_of(choice.name))
-    source.textures[label] = [Texture.grid, :rows, :smooth][Int(choice.texture) % 3]
-    source.keys[label] = ["st", "hl", "zz", "9", "12", "101"][Int(choice.key) % 6]
+    label = legend.label_of(pick(choice.name, names))
+    source.textures[label] = pick(choice.texture, [Texture.grid, :rows, :smooth])
+    source.keys[label] = pick(choice.key, ["st", "hl", "zz", "9", "12", "101"])
   }
 
   expect_rules(source)
@@ -247,7 +247,7 @@ test "a landmark's number is beside its ring" {
 }
 
 test "every kind of part takes its number as its key" {
-  role = Role.all[each(0..5)]
+  role = each(Role.all)
   source = drawing_of(["area rect 0 0 259 120 Hall", "{role.name} rect 90 0 40 30 Way 123"])
   expect Plan(source).tags.any(it => it.part == 1 and it.key == "123")
   expect_rules(source)

@@ -7,9 +7,7 @@ const ruler = "wall line 0,120 259,120"
 
 fn about(lines: [Str]) -> List<Text> { messages(drawing_of(lines + [ruler])) }
 
-test "the samples open with nothing to mend" {
-  expect messages(Sample.all[each(0..3)].open()) == []
-}
+test "the samples open with nothing to mend" { expect messages(each(Sample.all).open()) == [] }
 
 test "a clash names both rooms, and is marked on the wall between them" {
   var source = drawing_of(["area rect 0 0 50 50 Hall", "area rect 50 0 60 50 Shop", ruler])

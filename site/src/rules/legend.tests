@@ -26,7 +26,7 @@ test "a key that's chosen by hand is kept for its label, but never given twice" 
 }
 
 test "every key is spelled as its two letters are in a name" {
-  key: Key = "{Char(alphabet[each(0..26)])}{Char(alphabet[each(0..26)])}"
+  key: Key = "{Char(each(alphabet.bytes))}{Char(each(alphabet.bytes))}"
   expect braille.translate(key) == spelled(key)
 }
 
