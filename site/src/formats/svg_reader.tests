@@ -33,7 +33,7 @@ test "names come from titles, writing and ids" {
     <rect id="rect812" y="50" width="9" height="9"/></svg>
     """)
   expect picture.title == "My flat"
-  expect picture.shapes.map(it => it.name) == ["outer wall", "Tea room", "Pots & pans", ""]
+  expect names_of(picture) == ["outer wall", "Tea room", "Pots & pans", ""]
 }
 
 test "what's hidden is left out, and what can't be read is counted" {
@@ -78,20 +78,27 @@ test "jumbled markup is read or refused, and never panics" (picks: List<u8>) {
   expect not parts.is_empty()
 }
 
-// There are four rooms, in two rows, and each is 50 wide.
-fn names_with(writing: Str) -> List<Text> {
-  rooms = List.filled_by(4, i => "<rect x='{i % 2 * 50}' y='{i / 2 * 50}' width='50' height='50'/>")
-  read("<svg>{rooms.join("")}{writing}</svg>").shapes.map(it => it.name)
+// These are in two rows.
+const room_corners = [(0, 0), (130, 0), (0, 120), (130, 120)]
+
+// Reads the first `count` of those rooms, which have no names, and then some more markup.
+fn with_rooms(count: Int, markup: Str) -> Picture {
+  rooms = room_corners[..count].map(((x, y)) => "<rect x='{x}' y='{y}' width='130' height='120'/>")
+  read("<svg>{rooms.join("")}{markup}</svg>")
 }
 
+fn names_of(picture: Picture) -> List<Text> { picture.shapes.map(it => it.name) }
+
+fn names_with(writing: Str) -> List<Text> { names_of(with_rooms(room_corners.size, writing)) }
+
 test "writing that has a place for each letter names the room that it's in" {
-  expect names_with("<text x='60 65 70' y='10'>Gym</text>") == ["", "Gym", "", ""]
+  expect names_with("<text x='140 145 150' y='10'>Gym</text>") == ["", "Gym", "", ""]
 }
 
 test "writing names the room that it starts in, however its place is given" {
-  room = each(0..4)
+  room = each(0..room_corners.size)
   var on_text = "", on_span = ""
-  for (axis, at) in [("x", room % 2 * 50 + 30), ("y", room / 2 * 50 + 30)] {
+  for (axis, at) in [("x", room_corners[room].0 + 30), ("y", room_corners[room].1 + 30)] {
     attributes = each(
       " {axis}='{at}'",
       " {axis}='{at}px, {at + 4}px'",
@@ -101,7 +108,7 @@ test "writing names the room that it starts in, however its place is given" {
     if each(true, false) { on_text.add(attributes) } else { on_span.add(attributes) }
   }
 
-  var expected = List.filled(4, Text(""))
+  var expected = List.filled(room_corners.size, Text(""))
   expected[room] = "Gym"
   expect names_with("<text{on_text}> <tspan{on_span}>Gym</tspan></text>") == expected
 }
@@ -109,14 +116,6 @@ test "writing names the room that it starts in, however its place is given" {
 test "writing whose place can't be worked out names nothing" {
   writing = each("<text x='75%' y='9'>Gym</text>", "<text><textPath>Gym</textPath></text>")
   expect names_with(writing) == ["", "", "", ""]
-}
-
-fn in_two_rooms(markup: Str) -> Picture {
-  read(
-    `<svg><rect width="130" height="120"/><rect x="130" width="129" height="120"/>`
-      + markup
-      + "</svg>"
-  )
 }
 
 // Each part's name, and its key if all are kept.
@@ -135,12 +134,12 @@ test "spans on one line join as a browser shows them, so each room has its own n
     (`<text x="30" y="50">Staff<tspan x="30" dy="1.2em">room</tspan></text>`, "Staff room: sr"),
     (`<text x="30" y="50">Staff<tspan x="30" y="68">room</tspan></text>`, "Staff room: sr"),
   )
-  expect keyed(in_two_rooms(first + `<text x="160" y="50">Room 12</text>`))
+  expect keyed(with_rooms(2, first + `<text x="160" y="50">Room 12</text>`))
     == [expected, "Room 12: 12"]
 }
 
 test "a span that's placed in another room names that room" {
-  picture = in_two_rooms(`<text y="50"><tspan x="30">101</tspan><tspan x="160">102</tspan></text>`)
+  picture = with_rooms(2, `<text y="50"><tspan x="30">101</tspan><tspan x="160">102</tspan></text>`)
   expect keyed(picture) == ["101: 101", "102: 102"]
 }
 
@@ -195,7 +194,7 @@ test "however a line is split into spans within one room, that room has the same
   line = each("Room 112", "12b  Tea room ", "101")
 
   // The line is hard against a wall or a desk, so a slip in following it would cross over.
-  start = each("x='130.5'", "x='179'", "x='258.5' text-anchor='end'")
+  start = each("x='130.5'", "x='179'", "x='259.5' text-anchor='end'")
   var markup = "", rest = line
   for form in forms {
     if rest.is_empty() { break }
@@ -206,9 +205,9 @@ test "however a line is split into spans within one room, that room has the same
   }
 
   desk = "<rect x='180' y='45' width='6' height='9'/>"
-  hall = "<rect x='259' width='50' height='120'/>"
-  picture = in_two_rooms("{desk}{hall}<text {start} y='50'>{markup}{rest}</text>")
-  expect picture.shapes.map(it => it.name) == ["", line.words().list().join(" "), "", ""]
+  hall = "<rect x='260' width='50' height='120'/>"
+  picture = with_rooms(2, "{desk}{hall}<text {start} y='50'>{markup}{rest}</text>")
+  expect names_of(picture) == ["", line.words().list().join(" "), "", ""]
 }
 
 test "a span at another height starts a new word, and so does another text" {
@@ -232,9 +231,9 @@ test "what follows a span is at that span's height, unless only its baseline was
 }
 
 test "a later span names the room that it's placed in, however its place is given" {
-  room = each(1..4)
+  room = each(1..room_corners.size)
   var place = ""
-  for (axis, step) in [("x", room % 2 * 50), ("y", room / 2 * 50)] {
+  for (axis, step) in [("x", room_corners[room].0), ("y", room_corners[room].1)] {
     ways = [" {axis}='{20 + step}'", " d{axis}='{step}'", " {axis}='{25 + step}px' d{axis}='-5'"]
     if step > 0 or each(true, false) { place.add(each(ways)) }
   }
@@ -247,8 +246,8 @@ test "a later span names the room that it's placed in, however its place is give
 
 test "a span that's outside every shape goes on with its text, unless it has a y of another height" {
   (place, name) =
-    each(("x='101' y='90'", "101"), ("x='101'", "101"), ("dy='20'", "10 1"), ("y='110'", "10"))
-  expect names_with("<text x='90' y='90'>10<tspan {place}>1</tspan></text>") == ["", "", "", name]
+    each(("x='261' y='230'", "101"), ("x='261'", "101"), ("dy='20'", "10 1"), ("y='250'", "10"))
+  expect names_with("<text x='250' y='230'>10<tspan {place}>1</tspan></text>") == ["", "", "", name]
 }
 
 test "a description, which is never shown, is no part of a line" {
@@ -287,8 +286,8 @@ test "a toilet that CSS moves to the next room is left out and counted" {
   )
   sheet = "<style>.b \{ transform: translate(200px, 0) \}</style>"
   toilet = "<g {group}><rect id='Toilet' {own} x='10' y='70' width='40' height='40'/></g>"
-  picture = in_two_rooms("{room_101}{gym}{sheet}{toilet}")
-  expect picture.shapes.map(it => it.name) == ["Room 101", "Gym"] and picture.skipped == 1
+  picture = with_rooms(2, "{room_101}{gym}{sheet}{toilet}")
+  expect names_of(picture) == ["Room 101", "Gym"] and picture.skipped == 1
 }
 
 test "a toilet that CSS leaves where it is comes in, in a picture that CSS sizes" {
@@ -302,7 +301,7 @@ test "a gym that CSS widens is left out and counted" {
     `<svg><rect id="Hall" width="130" height="120"/>`
       + `<rect id="Gym" x="130" width="10" height="120" style="width:129px"/></svg>`
   )
-  expect picture.shapes.map(it => it.name) == ["Hall"] and picture.skipped == 1
+  expect names_of(picture) == ["Hall"] and picture.skipped == 1
 }
 
 test "a style that moves nothing leaves a shape in" {
@@ -311,20 +310,28 @@ test "a style that moves nothing leaves a shape in" {
   expect first_corners("<svg style='transform: scale(2)'><line x2='5'/></svg>") == [(0, 0)]
 }
 
-const drawn_things = [
-  ("rect", "<rect x='10' y='10' width='20' height='30' */>"),
-  ("shifted", "<rect x='10' y='10' width='20' height='30' transform='translate(3)' */>"),
-  ("turned", "<rect x='10' y='10' width='20' height='30' transform='rotate(30)' */>"),
-  ("circle", "<circle cx='10' cy='10' r='5' */>"),
-  ("ellipse", "<ellipse cx='10' cy='10' rx='5' ry='7' */>"),
-  ("path", "<path d='M10 10h20v30z' */>"),
-  ("line", "<line x1='10' y1='10' x2='20' y2='30' */>"),
-  ("polygon", "<polygon points='10,10 20,30 5,5' */>"),
-  ("group", "<g *><a><rect x='10' y='10' width='20' height='30'/></a></g>"),
-  ("link", "<a *><rect x='10' y='10' width='20' height='30'/></a>"),
-  ("text", "<text x='10' y='30' *>Big</text>"),
-  ("span", "<text x='10' y='30'><tspan *>Big</tspan></text>"),
-]
+// Attributes go in place of the star. A thing that isn't readable is always counted as left out.
+table Thing | is_readable: Bool | markup: Str {
+  rect      | true              | "<rect id='Lift' x='10' y='10' width='20' height='30' */>"
+  shifted   | true              | "<rect x='10' y='10' width='20' height='30' transform='translate(3)' */>"
+  turned    | true              | "<rect x='10' y='10' width='20' height='30' transform='rotate(30)' */>"
+  circle    | true              | "<circle cx='10' cy='10' r='5' */>"
+  ellipse   | true              | "<ellipse cx='10' cy='10' rx='5' ry='7' */>"
+  path      | true              | "<path d='M10 10h20v30z' *><title>Lift</title></path>"
+  line      | true              | "<line x1='10' y1='10' x2='20' y2='30' */>"
+  polygon   | true              | "<polygon points='10,10 20,30 5,5' */>"
+  group     | true              | "<g *><a><rect x='10' y='10' width='20' height='30'/></a></g>"
+  link      | true              | "<a *><rect x='10' y='10' width='20' height='30'/></a>"
+  text      | true              | "<text x='10' y='30' *>Lift<tspan>shaft</tspan></text>"
+  span      | true              | "<text x='10' y='30'><tspan *>Lift</tspan></text>"
+  image     | false             | "<image href='a.png' */>"
+  scaled    | false             | "<g style='transform: scale(2)'><circle r='2'/></g>"
+  inner_svg | false             | "<svg *><circle r='2'/></svg>"
+}
+
+fn Thing.takes_attributes(self) -> Bool { @markup.has('*') }
+
+fn Thing.given(self, attributes: Str) -> Text { @markup.replace("*", attributes) }
 
 const all_but_spans = "rect shifted turned circle ellipse path line polygon group link text"
 const rects = "rect shifted turned"
@@ -371,17 +378,15 @@ const css_effects = [
 test "just what CSS moves, turns or resizes is left out and counted, however that's declared" {
   set_time_limit(120s)
   (property, value, moved) = each(css_effects)
-  (kind, thing) = each(drawn_things)
+  thing = each(Thing.all.filter(it => it.is_readable))
   (attributes, sheet) = each(ways_to_declare(property, value, "b")[1..])
-  office = "<rect width='50' height='50'/>"
-  expected = if moved.words().list().has(kind) {
-    Picture { ..read(office), skipped: 1 }
+  expected = if moved.words().list().has(thing.name) {
+    Picture { ..with_rooms(1, ""), skipped: 1 }
   } else {
-    read("<svg>{office}{thing.replace("*", "")}</svg>")
+    with_rooms(1, thing.given(""))
   }
 
-  expect read("<svg><style>{sheet}</style>{office}{thing.replace("*", attributes)}</svg>")
-    == expected
+  expect with_rooms(1, "<style>{sheet}</style>{thing.given(attributes)}") == expected
 }
 
 test "CSS on the whole picture does no harm, and no other selector is followed" {
@@ -396,7 +401,7 @@ test "CSS on the whole picture does no harm, and no other selector is followed" 
   expect read(source) == read(gym_room)
 }
 
-fn names_in(source: Str) -> List<Text> { read(source).shapes.map(it => it.name) }
+fn names_in(source: Str) -> List<Text> { names_of(read(source)) }
 
 const old_layers = `<svg><style>.a, .old { display: none }</style>` + """
   <rect width="130" height="120"/><rect x="130" width="129" height="120"/>
@@ -430,43 +435,37 @@ fn any_hiding() -> (Text, Text) {
   each(ways_to_declare(name, value, "Old"))
 }
 
-// Attributes go in place of the star.
-const things = [
-  "<rect id='Lift' x='5' y='5' width='9' height='9' */>",
-  "<path d='M1 1h5v5z' *><title>Lift</title></path>",
-  "<text x='9' y='9' *>Lift<tspan>shaft</tspan></text>",
-  "<text x='9' y='9'><tspan *>Lift</tspan></text>",
-  "<image href='a.png' */>",
-  "<g style='transform: scale(2)'><circle r='2'/></g>",
-  "<svg *><circle r='2'/></svg>",
-]
-
+// One room has "Office" written in it. The style sheet comes before the markup, and then after it.
 fn in_office(markup: Str, sheet: Str) -> Picture {
-  (style, office) = ("<defs><style>{sheet}</style></defs>", "<rect width='50' height='50'/>")
-  body = "{office}{markup}<text x='20' y='20'>Office</text>"
-  read(if each(true, false) { "<svg>{style}{body}</svg>" } else { "<svg>{body}{style}</svg>" })
+  (style, body) =
+    ("<defs><style>{sheet}</style></defs>", "{markup}<text x='20' y='20'>Office</text>")
+  with_rooms(1, each(style + body, body + style))
 }
 
+const empty_office = "<rect id='Office' width='130' height='120'/>"
+
 test "whatever is hidden, in whichever way, might as well not be there" {
+  set_time_limit(120s)
   (attributes, sheet) = any_hiding()
-  thing = each(things)
-  markup = if thing.has('*') and each(true, false) {
-    thing.replace("*", attributes)
+  thing = each(Thing.all)
+  markup = if thing.takes_attributes() and each(true, false) {
+    thing.given(attributes)
   } else {
     inherited = each("", "visibility='inherit'", "style='visibility: unset' display='inline'")
-    "<g {attributes}><a>{thing.replace("*", inherited)}</a></g>"
+    "<g {attributes}><a>{thing.given(inherited)}</a></g>"
   }
 
-  expect in_office(markup, sheet) == read("<rect id='Office' width='50' height='50'/>")
+  expect in_office(markup, sheet) == read(empty_office)
 }
 
 test "what's made visible in a hidden group is read as usual, unless the group isn't displayed" {
+  set_time_limit(120s)
   (hiding, sheet) = any_hiding()
   (showing, more) = each(ways_to_declare("visibility", "visible", "new"))
-  thing = each(things.filter(it => it.has('*')))
+  thing = each(Thing.all.filter(it => it.takes_attributes()))
   is_displayed = not "{hiding}{sheet}".lower_ascii().contains("display")
-  expect in_office("<g {hiding}>{thing.replace("*", showing)}</g>", sheet + more)
-    == in_office(if is_displayed { thing.replace("*", "") } else { "" }, "")
+  expect in_office("<g {hiding}>{thing.given(showing)}</g>", sheet + more)
+    == in_office(if is_displayed { thing.given("") } else { "" }, "")
 }
 
 test "what's made visible in a hidden group that can't be placed is counted" {
@@ -522,7 +521,7 @@ test "whichever of a shape's sizes only CSS gives, by whatever selector, it's co
 
   unset = if each(true, false) { "" } else { "{size}='{nothing}'" }
   shape = "<{element} id='Gym' class='gym' style='{style}' {others} {unset} */>"
-  office = read("<rect id='Office' width='50' height='50'/>")
+  office = read(empty_office)
   expect in_office(shape.replace("*", ""), sheet) == Picture { ..office, skipped: 1 }
   expect in_office(shape.replace("*", "visibility='hidden'"), sheet) == office
 }
