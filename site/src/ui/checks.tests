@@ -74,7 +74,8 @@ test "every warning that's counted can be read, and is then ringed" {
 
 test "a symbol that's used again is listed and ringed, until a landmark is dropped" {
   names = ["You are here", "Lift", "Toilet", "Desk", "Stairs down"]
-  posts = List.filled_by(names.size, i => "landmark circle {30 + i * 50} 60 3 {names[i]}").join("\n")
+  posts =
+    List.filled_by(names.size, i => "landmark circle {30 + i * 50} 60 3 {names[i]}").join("\n")
   tab = open_shapes(["area rect 0 0 259 120 Hall", posts])
   expect tab.texts(css("ol li strong")) == ["Same symbol"]
   expect messages(tab) == ["Stairs down has the same symbol as You are here, a ring."]
