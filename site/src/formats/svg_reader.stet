@@ -4,6 +4,7 @@ import ../geometry/plane { Vec }
 import ./shapes { Shape }
 import ./svg_holes
 import ./svg_moves
+import ./svg_names { Names }
 import ./svg_numbers { pixels }
 import ./svg_path
 import ./svg_style { StyleSheet }
@@ -14,10 +15,8 @@ const never_shown: List<Text> = [
   "defs", "symbol", "clippath", "mask", "pattern", "marker", "metadata", "desc",
 ]
 
-// Of these, a shape's own title names it best, then any text that's written in it, and then any
-// other name. The pieces of one path have the same `path`, which is the first one's place among
-// those found.
-type Found { shape: Shape, path: Int, title: Text, writing: Text = "", other_name: Text }
+// The pieces of one path have the same `path`, which is the first one's place among those found.
+type Found { shape: Shape, path: Int, names: Names }
 
 type Element {
   name: Text,
@@ -61,7 +60,8 @@ pub fn read(source: Str) -> Picture {
   shapes.check_size(reader.found.map(it => it.shape))
   reader.set_holes_apart()
   reader.share_out_writing()
-  Picture { title: tidy(reader.title), shapes: reader.found.map(named), skipped: reader.skipped }
+  named = reader.found.map(it => Shape { ..it.shape, name: it.names.best() })
+  Picture { title: svg_names.tidy(reader.title), shapes: named, skipped: reader.skipped }
 }
 
 fn Reader.enter(edit self, tag: Tag) {
@@ -116,13 +116,10 @@ fn Reader.transform_of(self, tag: Tag) -> Transform? {
 fn Reader.collect(edit self, tag: Tag, transform: Transform) -> Bool {
   if @is_sized_by_css(tag) { return false }
 
-  title = tag.get("aria-label") else ""
-  label = tag.get("inkscape:label") else tag.get("data-name") else ""
-  other_name = if label.is_blank() { spoken_id(tag) } else { Text(label) }
-  path = @found.size
+  (path, names) = (@found.size, Names.of(tag))
   for shape in outlines(tag) else return false {
     points = shape.points.map(point => transform.apply(point))
-    @found.push(Found { shape: Shape { ..shape, points }, path, title, other_name })
+    @found.push(Found { shape: Shape { ..shape, points }, path, names })
   }
 
   true
@@ -156,13 +153,6 @@ fn pair(tag: Tag, x: Str, y: Str) -> Vec? { Vec(try length(tag, x), try length(t
 
 fn length(tag: Tag, name: Str) -> F64? { pixels((tag.get(name) else "0").trim()) }
 
-// Editors make up ids such as "rect812", which would be no use as names.
-fn spoken_id(tag: Tag) -> Text {
-  id = tag.get("id") else ""
-  is_made_up = id.strip_prefix(tag.name) is some(rest) and rest.bytes.any(it => it.is_digit())
-  if is_made_up { "" } else { id.replace("_", " ").replace("-", " ") }
-}
-
 fn Reader.hear(edit self, text: Str) {
   element = @open.last() else return
   if element.is_left_out or not element.is_visible { return }
@@ -172,7 +162,7 @@ fn Reader.hear(edit self, text: Str) {
       "svg" => @title.add(text)
       _ if text.is_blank() => {}
       else => for edit found in @found[owner.first_found..] {
-        if owner.is_shape { found.title = text } else { found.other_name = text }
+        if owner.is_shape { found.names.title = text } else { found.names.group_title = text }
       }
     }
   } else if @open.any(it => it.name == "text") {
@@ -184,17 +174,12 @@ fn Reader.hear(edit self, text: Str) {
 fn Reader.set_holes_apart(edit self) {
   for index in svg_holes.find(@found.map(it => it.shape), @found.map(it => it.path)) {
     edit hole = @found[index]
-    (hole.title, hole.other_name, hole.shape.is_closed) = ("", "", true)
+    (hole.names, hole.shape.is_closed) = (Names {}, true)
   }
 }
 
 fn Reader.share_out_writing(edit self) {
-  for index, text in @writing.share_out(@found.map(it => it.shape)) { @found[index].writing = text }
+  for index, text in @writing.share_out(@found.map(it => it.shape)) {
+    @found[index].names.writing = text
+  }
 }
-
-fn named(found: Found) -> Shape {
-  name = [found.title, found.writing, found.other_name].first_where(it => not it.is_blank()) else ""
-  Shape { ..found.shape, name: tidy(name) }
-}
-
-fn tidy(text: Str) -> Text { text.words().list().join(" ") }
