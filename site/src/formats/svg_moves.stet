@@ -1,7 +1,7 @@
-// Tells whether CSS puts an element anywhere but where its attributes do. Its moves aren't
-// followed.
+// Tells whether CSS gives an element another place or size than its attributes do. Such changes
+// aren't followed, so the reader leaves the element out.
 import html { Tag }
-import ./svg_numbers { is_zero, pixels }
+import ./svg_numbers { is_zero, length_of, pixels }
 import ./svg_style { StyleSheet }
 import ./svg_transform { Transform }
 
@@ -20,7 +20,7 @@ fn places_of(tag: Tag) -> List<Str> {
   }
 }
 
-pub fn sizes_of(tag: Tag) -> List<Str> {
+fn sizes_of(tag: Tag) -> List<Str> {
   match tag.name {
     "rect" => ["width", "height"]
     "circle" => ["r"]
@@ -28,6 +28,20 @@ pub fn sizes_of(tag: Tag) -> List<Str> {
     "path" => ["d"]
     else => []
   }
+}
+
+// A shape that lacks a size may get it from any rule in the SVG, even one that isn't followed.
+pub type Sizing = by_attributes | by_css | perhaps_by_css
+
+pub fn sizing_of(tag: Tag, sheet: StyleSheet) -> Sizing {
+  sizes = sizes_of(tag)
+  if sizes.any(size => is_overridden(tag, size, sheet)) { return :by_css }
+  if sizes.any(size => lacks(tag, size) and sheet.may_declare(tag, size)) { return :perhaps_by_css }
+  :by_attributes
+}
+
+fn lacks(tag: Tag, size: Str) -> Bool {
+  length_of(tag, size) == 0.0 or tag.get(size)?.is_blank() == true
 }
 
 // `own` is the transform in its attribute, which one in CSS replaces.
@@ -40,9 +54,7 @@ pub fn is_moved(tag: Tag, own: Transform, sheet: StyleSheet) -> Bool {
     or ["translate", "rotate", "scale", "offset", "offset-path"].any(property => {
       sheet.declared(tag, property) is some(value) and not does_nothing(property, value)
     })
-    or (places_of(tag) + sizes_of(tag)).any(name => {
-      sheet.declared(tag, name) is some(value) and not is_same_length(value, tag.get(name) else "0")
-    })
+    or places_of(tag).any(name => is_overridden(tag, name, sheet))
 }
 
 fn is_default(value: Str) -> Bool { value is "none" | "initial" | "unset" | "revert" }
@@ -60,9 +72,11 @@ fn does_nothing(property: Str, value: Str) -> Bool {
   }
 }
 
-fn is_same_length(declared: Str, attribute: Str) -> Bool {
-  length = if is_default(declared) { 0.0 } else { pixels(declared) else return false }
-  pixels(attribute.trim()) == length
+// Whether CSS declares a length that isn't plainly the one in the tag's attribute.
+fn is_overridden(tag: Tag, name: Str, sheet: StyleSheet) -> Bool {
+  declared = sheet.declared(tag, name) else return false
+  length = if is_default(declared) { 0.0 } else { pixels(declared) else return true }
+  length_of(tag, name) != length
 }
 
 // A pivot that's given only one way is in the middle the other way.

@@ -1,4 +1,5 @@
 // Reads the numbers in SVG's attributes, which may be run together, as in "1.5.5-2".
+import html { Tag }
 import ../geometry/plane { Vec }
 
 const separators = ascii_set(" ,\t\r\n")
@@ -57,6 +58,9 @@ pub fn leading(length: Str) -> F64? {
 pub fn is_zero(length: Str) -> Bool { leading(length) == 0.0 }
 
 pub fn pixels(length: Str) -> F64? { (length.strip_suffix("px") else length).to_float() }
+
+// A length that a tag lacks is zero.
+pub fn length_of(tag: Tag, name: Str) -> F64? { pixels((tag.get(name) else "0").trim()) }
 
 expect (all_in("1.5.5-2, +3e1 4") else []) == [1.5, 0.5, -2.0, 30.0, 4.0]
 expect all_in("1 4em") is none

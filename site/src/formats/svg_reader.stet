@@ -3,9 +3,9 @@ import html { Tag }
 import ../geometry/plane { Vec }
 import ./shapes { Shape }
 import ./svg_holes
-import ./svg_moves
+import ./svg_moves { Sizing }
 import ./svg_names { Names }
-import ./svg_numbers { pixels }
+import ./svg_numbers { length_of }
 import ./svg_path
 import ./svg_style { StyleSheet }
 import ./svg_transform { Transform }
@@ -20,11 +20,14 @@ type Found { shape: Shape, path: Int, names: Names }
 
 type Element {
   name: Text,
+
+  // The shapes that are found from here on are this element's, or are inside it.
   first_found: Int,
-  is_shape: Bool,
+  is_shape: Bool = false,
 
   // This is none if the place of what's in it can't be worked out.
   transform: Transform?,
+  sizing: Sizing,
   setting: Setting,
 
   // Nothing in an element that's left out is read. What's in an invisible one may be made visible.
@@ -65,31 +68,28 @@ pub fn read(source: Str) -> Picture {
 }
 
 fn Reader.enter(edit self, tag: Tag) {
-  transform = @transform_of(tag)
-  setting = (@open.last()?.setting else Setting {}).inside(tag, @sheet)
-  is_visible = @is_visible(tag)
-  var is_left_out = (@open.last()?.is_left_out else false) or not @is_displayed(tag)
-  first_found = @found.size
-  if not is_left_out {
+  var element = @element_for(tag)
+  if not element.is_left_out {
     // Invisible writing still has a place, from which a visible span of it goes on.
-    if tag.name is "text" | "tspan" | "textpath" { @writing.enter(tag, setting) }
-    if is_visible and not (transform is some(known) and @collect(tag, known)) {
-      @skipped += 1
-      is_left_out = true
-    }
+    if tag.name is "text" | "tspan" | "textpath" { @writing.enter(tag, element.setting) }
+    if element.is_visible { @collect(tag, edit element) }
   }
 
-  if not tag.is_self_closing {
-    is_shape = @found.size > first_found
-    @open.push(Element {
-      name: tag.name,
-      first_found,
-      is_shape,
-      transform,
-      setting,
-      is_left_out,
-      is_visible,
-    })
+  if not tag.is_self_closing { @open.push(element) }
+}
+
+// Joins what a tag says of itself to what it takes over from the element round it. What's inside a
+// shape that CSS surely resizes has no known place either.
+fn Reader.element_for(self, tag: Tag) -> Element {
+  sizing = svg_moves.sizing_of(tag, @sheet)
+  Element {
+    name: tag.name,
+    first_found: @found.size,
+    transform: if sizing == :by_css { none } else { @transform_of(tag) },
+    sizing,
+    setting: (@open.last()?.setting else Setting {}).inside(tag, @sheet),
+    is_left_out: (@open.last()?.is_left_out else false) or not @is_displayed(tag),
+    is_visible: @is_visible(tag),
   }
 }
 
@@ -112,25 +112,26 @@ fn Reader.transform_of(self, tag: Tag) -> Transform? {
   if svg_moves.is_moved(tag, own, @sheet) { none } else { outer.after(own) }
 }
 
-// Returns false if the element can't be read.
-fn Reader.collect(edit self, tag: Tag, transform: Transform) -> Bool {
-  if @is_sized_by_css(tag) { return false }
-
-  (path, names) = (@found.size, Names.of(tag))
-  for shape in outlines(tag) else return false {
-    points = shape.points.map(point => transform.apply(point))
-    @found.push(Found { shape: Shape { ..shape, points }, path, names })
+// Adds an element's own shapes. If it can't be read, it's counted, and left out whole.
+fn Reader.collect(edit self, tag: Tag, edit element: Element) {
+  match element.placed_outlines(tag) {
+    some(pieces) => {
+      names = Names.of(tag)
+      @found.append(pieces.map(shape => Found { shape, path: element.first_found, names }))
+      element.is_shape = not pieces.is_empty()
+    }
+    none => {
+      @skipped += 1
+      element.is_left_out = true
+    }
   }
-
-  true
 }
 
-// Whether CSS may give a shape some size that its attributes don't.
-fn Reader.is_sized_by_css(self, tag: Tag) -> Bool {
-  svg_moves.sizes_of(tag).any(size => {
-    (length(tag, size) == 0.0 or tag.get(size)?.is_blank() == true)
-      and @sheet.may_declare(tag, size)
-  })
+fn Element.placed_outlines(self, tag: Tag) -> List<Shape>? {
+  if @sizing != :by_attributes { return none }
+  transform = try @transform
+  pieces = try outlines(tag)
+  pieces.map(it => Shape { ..it, points: it.points.map(point => transform.apply(point)) })
 }
 
 fn outlines(tag: Tag) -> List<Shape>? {
@@ -149,9 +150,7 @@ fn outlines(tag: Tag) -> List<Shape>? {
   [Shape { points, is_closed: tag.name != "line" }]
 }
 
-fn pair(tag: Tag, x: Str, y: Str) -> Vec? { Vec(try length(tag, x), try length(tag, y)) }
-
-fn length(tag: Tag, name: Str) -> F64? { pixels((tag.get(name) else "0").trim()) }
+fn pair(tag: Tag, x: Str, y: Str) -> Vec? { Vec(try length_of(tag, x), try length_of(tag, y)) }
 
 fn Reader.hear(edit self, text: Str) {
   element = @open.last() else return
