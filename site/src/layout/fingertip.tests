@@ -33,7 +33,7 @@ fn feels(marks: [Stroke]) -> Set<Texture> { Set.of(marks.map(mark => feel_of(mar
 
 fn marks_in(layout: Plan, part: Int) -> List<Stroke> {
   marks_among(layout.diagram.raised.strokes)
-    .filter(it => layout.around.regions.part_at(line_of(it).at(0.5)) == part)
+    .filter(it => layout.regions.part_at(line_of(it).at(0.5)) == part)
 }
 
 // An area with no name has no row, and is smooth.
@@ -46,7 +46,7 @@ fn listed_for(label: Str, layout: Plan) -> Texture {
 // No room has a mark of any texture but the legend's, and one that has too few is reported.
 pub fn expect_textures_as_in_legend(source: Drawing, layout: Plan) {
   reported = warnings.find(source, layout).filter(it => it.kind == :too_small)
-  for room in layout.around.regions.stack {
+  for room in layout.regions.stack {
     listed = listed_for(room.label, layout)
     marks = marks_in(layout, room.part)
     for felt in feels(marks) { expect felt == listed }
@@ -63,9 +63,9 @@ pub fn expect_neighbors_told_apart(source: Drawing, layout: Plan) {
   for y in 0..paper.bottom by 50 {
     for x in 0..paper.right by 50 {
       here = Vec(F64(x), F64(y))
-      part = layout.around.regions.part_at(here) else continue
+      part = layout.regions.part_at(here) else continue
       for way in [Vec(1, 0), Vec(0, 1), Vec(-1, 0), Vec(0, -1)] {
-        other = layout.around.regions.part_at(here + way * F64(step)) else continue
+        other = layout.regions.part_at(here + way * F64(step)) else continue
         _ = neighbors.add((part, other))
       }
     }
@@ -90,18 +90,18 @@ pub fn expect_keys_at_their_parts(source: Drawing, layout: Plan) {
     expect tags.size + keyless.count(it => it.parts == [index]) == wanted
     if part.role == :area and tags.first() is some(tag) {
       tip = tag.lead?.from else plane.centre_of(tag.bounds)
-      expect layout.around.regions.part_at(tip) == index
+      expect layout.regions.part_at(tip) == index
       word = layout.diagram.raised.words.first_where(it => it.bounds() == tag.bounds)
         else panic("no word")
       expect tag.lead is not none
-        or word.dots().all(dot => layout.around.regions.part_at(Vec.of(dot)) == index)
+        or word.dots().all(dot => layout.regions.part_at(Vec.of(dot)) == index)
     }
   }
 }
 
 // A room's key that's in an area with another name is ringed, unless the room is in that area too.
 pub fn expect_no_key_next_door_unannounced(source: Drawing, layout: Plan) {
-  areas = layout.around.regions
+  areas = layout.regions
   found = warnings.find(source, layout).filter(it => it.kind == :strayed)
   expect found.all(warning => areas.stack.any(room => room.part == warning.parts[0]))
   for room in areas.stack {
@@ -127,8 +127,8 @@ pub fn expect_no_key_next_door_unannounced(source: Drawing, layout: Plan) {
 
 // A doorway's key is plainly nearer to it than to any other name's, or has a line to its gap.
 pub fn expect_keys_at_their_doorways(layout: Plan) {
-  doors = layout.around.all.filter(it => it.role == :doorway)
-  walls = layout.around.all.filter(it => it.has_walls()).flat_map(it => it.outline)
+  doors = layout.features.filter(it => it.role == :doorway)
+  walls = layout.features.filter(it => it.has_walls()).flat_map(it => it.outline)
   for own in doors {
     tag = layout.tags.first_where(it => it.part == own.part) else continue
     middle = plane.centre_of(tag.bounds)
@@ -155,7 +155,7 @@ pub fn expect_every_kind_in_legend(source: Drawing, layout: Plan) {
   for row in layout.rows {
     kinds = source.parts.filter(it => it.is_kept and it.label() == row.label).map(it => it.role)
     expect row.swatches.map(kind_of) == Role.all.filter(kind => kinds.has(kind))
-    for feature in layout.around.all.filter(it => it.label == row.label and it.role == :landmark) {
+    for feature in layout.features.filter(it => it.label == row.label and it.role == :landmark) {
       sample = row.swatches[row.swatches.size - 1].strokes(Vec(0, 0))
       expect sample.size == feature.strokes().size
       for index, stroke in feature.strokes() {
@@ -182,7 +182,7 @@ test "each swatch feels like the texture that it stands for" {
 test "each room feels like its swatch in the legend, and unlike every other room" {
   layout = Plan(Sample.clinic.open())
   var different = List<Set<Texture>>()
-  for room in layout.around.regions.stack {
+  for room in layout.regions.stack {
     inside = marks_among(layout.diagram.raised.strokes)
       .filter(it => plane.encloses(room.outline, Vec.of(it.from)))
     row = layout.row_for(room.label) else panic("no row")
@@ -293,7 +293,7 @@ test "a narrow room's key is only next door if no lead line reaches the open, an
 
   // The longest lead line is 28 mm, and the slot between the neighbors is too narrow for the key.
   tag = layout.tags.first_where(it => it.part == 1) else panic("it has no key")
-  is_next_door = layout.around.regions.part_at(plane.centre_of(tag.bounds)) is some(0 | 2)
+  is_next_door = layout.regions.part_at(plane.centre_of(tag.bounds)) is some(0 | 2)
   expect is_next_door == (depth > 28)
   expect warnings.find(source, layout).count(it => it.kind == :strayed)
     == if is_next_door and neighbor == "Room 101" { 1 } else { 0 }

@@ -7,7 +7,7 @@ import ../rules/sheet { Sheet, Stroke, clearance }
 import ../rules/texture { Texture }
 import ./features { Feature }
 import ./pen
-import ./placing { Surroundings, Tag }
+import ./placing { Tag }
 import ./regions { Regions }
 
 // A texture stops this far short of a line, so that the line can be followed.
@@ -200,13 +200,14 @@ pub fn fill(
   edit page: Sheet,
   region: Feature,
   of: Texture,
-  around: Surroundings,
+  all: [Feature],
+  regions: Regions,
   tags: [Tag],
 ) -> Coverage {
   claim page.words == old page.words
 
   reach = region.bounds.grown(4 * margin)
-  nearby = around.all.filter(it => not it.bounds.is_apart_from(reach))
+  nearby = all.filter(it => not it.bounds.is_apart_from(reach))
 
   // The extra 2 allows for rounding a stroke's ends and its width.
   halos = page.words.map(word => word.bounds().grown(clearance + 2))
@@ -215,16 +216,11 @@ pub fn fill(
     + margins_round(tags.filter_map(tag => tag.lead), placing.lead_width)
 
   var drawn = List<Stroke>()
-  for stroke in hatch(
-    of,
-    region.bounds,
-    bands,
-    point => around.regions.part_at(point) == region.part,
-  ) {
+  for stroke in hatch(of, region.bounds, bands, point => regions.part_at(point) == region.part) {
     if page.draw(stroke) { drawn.push(stroke) }
   }
 
-  Coverage { marks: mark_count(of, drawn), bare_spot: bare_spot(region, around.regions, drawn) }
+  Coverage { marks: mark_count(of, drawn), bare_spot: bare_spot(region, regions, drawn) }
 }
 
 // The sheet is cut into tiles, since measuring to every mark from every place would be slow.

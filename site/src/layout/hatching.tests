@@ -10,7 +10,7 @@ fn filled(lines: [Str], of: Texture, words: [Word] = []) -> List<Stroke> {
   var page = Sheet(card)
   for word in words { expect page.write(word) }
 
-  _ = fill(edit page, all[0], of, Surroundings { all, regions: Regions(all), frame: card }, [])
+  _ = fill(edit page, all[0], of, all, Regions(all), [])
   page.strokes
 }
 

@@ -67,7 +67,7 @@ fn Board.doorway_near(self, click: Vec, length: F64) -> Part {
 // Where a room shares part of a hall's long wall, this is the room's part, which ends at its
 // corners.
 fn Board.stretch_near(self, click: Vec) -> Segment? {
-  @layout.around.all
+  @layout.features
     .filter(it => it.has_walls())
     .flat_map(wall => plane.straight_stretches(wall.outline, rounding))
     .filter(it => it.distance_to(click) <= snap_reach)

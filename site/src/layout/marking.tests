@@ -26,7 +26,7 @@ fn doorway_ends(
 
 // The parts whose lines a doorway has cut.
 fn opened(source: Drawing) -> List<Int> {
-  Plan(source).around.all
+  Plan(source).features
     .filter(it => it.has_walls() and it.lines.size > it.outline.size)
     .map(it => it.part)
 }
@@ -68,7 +68,7 @@ test "a doorway opens each wall alongside within the finger spacing, at any late
 test "a doorway cuts no more from a wall that runs into it than a pasted one would" {
   source =
     adding(drawing_of([rooms, "wall line 30,60 130,60"]), it => it.doorway(on_sheet(131, 62)))
-  expect Plan(source).around.all[2].lines.map(it => in_rooms(it.to)) == [(128, 60)]
+  expect Plan(source).features[2].lines.map(it => in_rooms(it.to)) == [(128, 60)]
 }
 
 fn mended(source: Drawing) -> Drawing {
@@ -115,11 +115,11 @@ test "a landmark outside the building shrinks the rooms, and leaves their choice
   var source = adding(before, it => it.landmark(on_sheet(-10, 60)))
   source.rename(2, "Bus stop")
   layout = Plan(source)
-  [office, gym, stop] = layout.around.all.map(it => it.bounds) else panic("not three parts")
+  [office, gym, stop] = layout.features.map(it => it.bounds) else panic("not three parts")
 
   // With the landmark's own 2 mm, 271 units now take 259 mm.
   expect (office.width(), gym.width(), gym.height()) == (1242, 1233, 1146)
-  expect stop.right < office.left and layout.around.all[2].symbol == :ring
+  expect stop.right < office.left and layout.features[2].symbol == :ring
   expect layout.row_for("gym") is some(row) and row.key == "zz" and row.swatches == [:area(:grid)]
   source.delete(2)
   expect source == before
@@ -237,7 +237,7 @@ test "a sheet keeps the rules however it's marked up, and each doorway that's of
   crossing = blocked(source).first() else return
   mended_layout = Plan(adding(source, it => it.doorway_for(crossing)))
   place = mended_layout.fit.to_sheet(Plan(source).fit.to_drawing(Vec.of(crossing.at)))
-  expect mended_layout.around.all
+  expect mended_layout.features
     .filter(it => it.part == crossing.wall)[0].lines
     .all(line => { line.distance_to(place) > 15.0 })
 }

@@ -41,7 +41,7 @@ fn Place.bounds(self) -> Rect {
 }
 
 // What's on the sheet, and the part of the paper that keys may use.
-pub data Surroundings { all: List<Feature>, regions: Regions, frame: Rect }
+type Surroundings { all: [Feature], regions: read Regions, frame: Rect }
 
 // The last words on the sheet are the tags' keys, each in its tag's place.
 pub spec fn are_written(tags: [Tag], words: [Word]) -> Bool {
@@ -78,16 +78,23 @@ spec fn needs_no_lead(key: Rect, own: Feature, all: [Feature]) -> Bool {
 }
 
 // Areas choose first, since a key says most when it's inside. A part that has no room gets no tag.
-pub fn place_keys(edit page: Sheet, around: Surroundings, keys: Legend) -> List<Tag> {
-  claim every tag in result { is_own_key(tag.part, tag.key, around.all, keys) }
-  claim every tag in result { is_at_own_doorway(tag, around.all) }
+pub fn place_keys(
+  edit page: Sheet,
+  all: [Feature],
+  regions: Regions,
+  frame: Rect,
+  keys: Legend,
+) -> List<Tag> {
+  claim every tag in result { is_own_key(tag.part, tag.key, all, keys) }
+  claim every tag in result { is_at_own_doorway(tag, all) }
   claim page.words.size == old page.words.size + result.size and are_written(result, page.words)
 
+  around = Surroundings { all, regions, frame }
   var tags = List<Tag>(), waiting = List<(Feature, Key)>()
-  for feature in around.all {
-    invariant every it in waiting { is_own_key(it.0.part, it.1, around.all, keys) }
+  for feature in all {
+    invariant every it in waiting { is_own_key(it.0.part, it.1, all, keys) }
     invariant every it in waiting {
-      any own in around.all { identical(own, it.0) }
+      any own in all { identical(own, it.0) }
     }
 
     key = keys.entries[keys.position(feature.label) else continue].key

@@ -10,7 +10,7 @@ fn tags_for(lines: [Str], frame: Rect = card, wishes: Map<Text, Key> = Map()) ->
   for stroke in all.flat_map(it => it.strokes()) { expect page.draw(stroke) }
 
   keys = Legend(all.map(it => it.label).filter(label => not label.is_empty()), wishes)
-  place_keys(edit page, Surroundings { all, regions: Regions(all), frame }, keys)
+  place_keys(edit page, all, Regions(all), frame, keys)
 }
 
 test "a key goes in the middle of its room, and a part with no name has none" {
@@ -97,7 +97,7 @@ test "the numbers of two doorways side by side are each at their own" {
   layout = Plan(source)
   expect warnings.find(source, layout).is_empty()
 
-  corner = Vec(190.0, F64(layout.around.all[0].bounds.top))
+  corner = Vec(190.0, F64(layout.features[0].bounds.top))
   (left, right) = (corner + Vec(120, 450), corner + Vec(360, 450))
   for (key, own, other) in [("101", left, right), ("102", right, left)] {
     tag = layout.tags.first_where(it => it.key == key) else panic("no such key")
@@ -117,7 +117,7 @@ test "a narrow room's number goes in the hall round it, and not in the next room
     "area rect 80 30 60 60 Room 103",
   ])
   layout = Plan(source)
-  areas = layout.around.regions
+  areas = layout.regions
   expect layout.tags.map(it => (it.key[..], areas.part_at(plane.centre_of(it.bounds)) else -1))
     == [("hl", 0), ("101", 1), ("103", 3), ("102", 0)]
   expect layout.tags[3].lead is some(lead) and areas.part_at(lead.from) == 2

@@ -8,7 +8,7 @@ import ./features { Feature, Fit }
 import ./hatching { Coverage }
 import ./legend_pages { Row, Swatch, keys_of, keys_on }
 import ./pages { Page }
-import ./placing { Surroundings, Tag }
+import ./placing { Tag }
 import ./promises {
   are_contacts, are_distinct, are_kept_areas, is_as_wished, is_explained, leads_to_own_row,
   lists_every_name, names_a_kept_part,
@@ -24,7 +24,8 @@ pub type Plan {
   pub readonly diagram: Page,
   pub readonly legend: List<Page>,
   pub readonly rows: List<Row>,
-  pub readonly around: Surroundings,
+  pub readonly features: List<Feature>,
+  pub readonly regions: Regions,
   pub readonly fit: Fit,
   pub readonly tags: List<Tag>,
   pub readonly texturing: Texturing,
@@ -35,11 +36,11 @@ pub type Plan {
   // How well its texture covers each region, by its part.
   pub readonly coverage: Map<Int, Coverage>,
 }
-  claim every border, pair in @contacts { promises.lies_between(border, pair, @around.regions) }
+  claim every border, pair in @contacts { promises.lies_between(border, pair, @regions) }
 
 pub fn Plan.new(source: Drawing) -> Plan {
-  spec areas = result.around.regions
-  claim features.are_kept_parts(result.around.all, source)
+  spec areas = result.regions
+  claim features.are_kept_parts(result.features, source)
   claim are_kept_areas(areas.stack, source)
 
   // The texturing is given every pair that touches at the trainer's finger spacing, and no other.
@@ -49,7 +50,7 @@ pub fn Plan.new(source: Drawing) -> Plan {
   // Each region is filled once, with the texture that was checked for clashes. That's the one in
   // the legend, and the one that was chosen by hand, if any was.
   claim hatching.fill.calls.size == areas.stack.size
-  claim every hatching.fill(_, filled, drawn, _, _) returned _ {
+  claim every hatching.fill(_, filled, drawn, _, _, _) returned _ {
     result.texturing.textures.get(filled.label) == drawn
   }
 
@@ -57,7 +58,7 @@ pub fn Plan.new(source: Drawing) -> Plan {
 
   // A name's row shows the texture, the symbol or the line of each of its parts, and nothing else.
   claim every row in result.rows {
-    is_explained(row.label, row.swatches, result.around.all, result.texturing)
+    is_explained(row.label, row.swatches, result.features, result.texturing)
   }
 
   // Every kept name is in the legend once, with a key of its own.
@@ -73,28 +74,28 @@ pub fn Plan.new(source: Drawing) -> Plan {
   claim placing.are_written(result.tags, result.diagram.raised.words)
 
   // A doorway's key has a lead line, or else is twice as far from any other name's doorway.
-  claim every tag in result.tags { placing.is_at_own_doorway(tag, result.around.all) }
+  claim every tag in result.tags { placing.is_at_own_doorway(tag, result.features) }
 
   paper = source.page()
   (blank, top) = pages.with_heading(paper, source.title)
   room = Rect { ..paper.grown(-drawing_margin), top: top + 6 * mm }
   (all, fit) = (features.arrange(source, room), Fit(source, room))
   frame = Rect { ..paper.grown(-key_margin), top }
-  around = Surroundings { all, regions: Regions(all), frame }
+  regions = Regions(all)
   keys = Legend(all.map(it => it.label).filter(label => not label.is_empty()), source.keys)
-  contacts = find_contacts(around.regions, F64(source.finger_spacing * mm))
-  fills = choose_textures(source, around.regions, contacts.keys())
+  contacts = find_contacts(regions, F64(source.finger_spacing * mm))
+  fills = choose_textures(source, regions, contacts.keys())
 
   var diagram = blank
   for stroke in all.flat_map(feature => feature.strokes()) {
     if not diagram.raised.draw(stroke) { panic("the frame is clear of the title") }
   }
 
-  tags = placing.place_keys(edit diagram.raised, around, keys)
+  tags = placing.place_keys(edit diagram.raised, all, regions, frame, keys)
   var coverage = Map<Int, Coverage>()
-  for region in around.regions.stack {
+  for region in regions.stack {
     fill = fills.textures[region.label]
-    coverage[region.part] = hatching.fill(edit diagram.raised, region, fill, around, tags)
+    coverage[region.part] = hatching.fill(edit diagram.raised, region, fill, all, regions, tags)
   }
 
   rows = legend_rows(keys, source, all, fills)
@@ -104,7 +105,18 @@ pub fn Plan.new(source: Drawing) -> Plan {
     for edit page in sheets { page.captions.clear() }
   }
 
-  Plan { diagram, legend: sheets, rows, around, fit, tags, texturing: fills, contacts, coverage }
+  Plan {
+    diagram,
+    legend: sheets,
+    rows,
+    features: all,
+    regions,
+    fit,
+    tags,
+    texturing: fills,
+    contacts,
+    coverage,
+  }
 }
 
 pub fn Plan.pages(self) -> List<Page> { [@diagram] + @legend }

@@ -22,7 +22,7 @@ pub fn expect_rules(source: Drawing) {
   fingertip.expect_no_key_next_door_unannounced(source, plan)
 
   // No claim says that a part's line reaches the sheet, or that ink stays on the paper.
-  lines = plan.around.all.flat_map(feature => feature.strokes())
+  lines = plan.features.flat_map(feature => feature.strokes())
   expect plan.diagram.raised.strokes[..lines.size] == lines
   for page in [plan.diagram] + plan.legend {
     ends = page.raised.strokes.flat_map(it => [Vec.of(it.from), Vec.of(it.to)])
@@ -36,7 +36,7 @@ pub fn expect_rules(source: Drawing) {
   }
 
   for tag in plan.tags {
-    feature = plan.around.all.first_where(it => it.part == tag.part) else panic("no such feature")
+    feature = plan.features.first_where(it => it.part == tag.part) else panic("no such feature")
     expect plan.rows.filter(row => row.key == tag.key).map(row => row.label) == [feature.label]
     expect plan.diagram.raised.words.any(
       it => it.bounds() == tag.bounds and it.cells == braille.translate(tag.key)
@@ -241,7 +241,7 @@ test "a landmark's number is beside its ring" {
   expect plan.rows.map(row => row.key) == ["12", "36", "101", "gy"]
   tag = plan.tags[3]
   expect tag.key == "36" and tag.lead is none and braille_on(plan.diagram)[3] == "⠼⠉⠋"
-  expect not tag.bounds.grown(5 * mm).is_apart_from(plan.around.all[3].bounds)
+  expect not tag.bounds.grown(5 * mm).is_apart_from(plan.features[3].bounds)
   expect warnings.find(source, plan).is_empty()
   expect_rules(source)
 }

@@ -61,17 +61,17 @@ pub fn find(source: Drawing, layout: Plan) -> List<Warning> {
   }
 
   // Landmarks with different names never share a symbol without a warning about one of the names.
-  claim are_symbols_reported(layout.around.all, layout.around.all, result)
+  claim are_symbols_reported(layout.features, layout.features, result)
 
   // Wherever a route is found to cross a wall with no doorway, it's ringed within a finger spacing.
-  claim are_routes_reported(layout.around.all, source.finger_spacing * 10, result)
+  claim are_routes_reported(layout.features, source.finger_spacing * 10, result)
 
   // A room's key is never in a neighbor that has another name, without a ring round it.
   claim are_strays_reported(layout, result)
 
   clashes = layout.texturing.clashes.map(clash => about_clash(clash, source, layout))
-  symbols = about_symbols(layout.around.all, source)
-  routes = about_routes(layout.around.all, source)
+  symbols = about_symbols(layout.features, source)
+  routes = about_routes(layout.features, source)
   clashes
     + symbols
     + routes
@@ -81,7 +81,7 @@ pub fn find(source: Drawing, layout: Plan) -> List<Warning> {
 // Whether this is a clash's warning, which picks out a region on each side of the border.
 spec fn reports(warning: Warning, clash: Border, layout: Plan) -> Bool {
   (upper, lower) = layout.contacts.get(clash) else return false
-  (a, b) = (layout.around.regions.stack[upper], layout.around.regions.stack[lower])
+  (a, b) = (layout.regions.stack[upper], layout.regions.stack[lower])
   warning.kind == :clash and warning.parts == [a.part, b.part] and clash.joins(a.label, b.label)
 }
 
@@ -139,13 +139,13 @@ spec fn rings(warning: Warning, route: Int, crossing: Crossing, spacing: Int) ->
 
 spec fn are_strays_reported(layout: Plan, found: [Warning]) -> Bool {
   every tag in layout.tags {
-    every room in layout.around.regions.stack { is_stray_reported(room, tag, layout, found) }
+    every room in layout.regions.stack { is_stray_reported(room, tag, layout, found) }
   }
 }
 
 spec fn is_stray_reported(room: Feature, tag: Tag, layout: Plan, found: [Warning]) -> Bool {
   middle = plane.centre_of(tag.bounds)
-  host = layout.around.regions.region_at(middle) else return true
+  host = layout.regions.region_at(middle) else return true
   has_another_name = host.label != room.label and not host.label.is_empty()
   if tag.part == room.part and has_another_name and not regions.surrounds(host, room) {
     any warning in found {
@@ -177,7 +177,7 @@ pub proof fn no_clash_goes_unshown(
   wanted: Int,
 ) {
   spec layout = Plan(source)
-  spec areas = layout.around.regions
+  spec areas = layout.regions
 
   require 0 <= upper < lower < areas.stack.size
   require areas.touches(upper, lower, F64(source.finger_spacing * 10))
@@ -207,14 +207,14 @@ spec fn is_clash_of(warning: Warning, a: Str, b: Str, source: Drawing) -> Bool {
 
 fn other_warnings(source: Drawing, layout: Plan) -> List<Warning> {
   spacing = F64(source.finger_spacing * mm)
-  pinches = crowding.pinches(layout.around.all, spacing)
+  pinches = crowding.pinches(layout.features, spacing)
 
   // An area that's thin all over has a warning of its own.
-  thin = layout.around.regions.stack.filter(it => room_across(it) < spacing).map(it => it.part)
+  thin = layout.regions.stack.filter(it => room_across(it) < spacing).map(it => it.part)
   pinches.filter(it => it.a != it.b or not thin.has(it.a)).map(it => about_pinch(it, source))
-    + layout.around.all.flat_map(feature => about_feature(feature, source, layout))
+    + layout.features.flat_map(feature => about_feature(feature, source, layout))
     + about_stray_keys(source, layout)
-    + layout.around.regions.stack.filter_map(region => about_bare_spot(region, source, layout))
+    + layout.regions.stack.filter_map(region => about_bare_spot(region, source, layout))
     + about_wording(source, layout)
 }
 
@@ -225,7 +225,7 @@ fn about_clash(clash: Border, source: Drawing, layout: Plan) -> Warning {
   claim explains(result, clash, source, layout)
 
   (upper, lower) = layout.contacts[clash]
-  (small, large) = (layout.around.regions.stack[upper], layout.around.regions.stack[lower])
+  (small, large) = (layout.regions.stack[upper], layout.regions.stack[lower])
   shared = layout.texturing.textures[clash.a].title.lower_ascii()
   Warning {
     kind: :clash,
@@ -341,9 +341,7 @@ fn about_stray_keys(source: Drawing, layout: Plan) -> List<Warning> {
   claim are_strays_reported(layout, result)
 
   layout.tags.flat_map(
-    tag => layout.around.regions.stack.filter_map(
-      room => about_stray_key(room, tag, source, layout)
-    )
+    tag => layout.regions.stack.filter_map(room => about_stray_key(room, tag, source, layout))
   )
 }
 
@@ -352,7 +350,7 @@ fn about_stray_key(room: Feature, tag: Tag, source: Drawing, layout: Plan) -> Wa
   if tag.part != room.part { return none }
 
   middle = plane.centre_of(tag.bounds)
-  host = try layout.around.regions.region_at(middle)
+  host = try layout.regions.region_at(middle)
   if host.label == room.label or host.label.is_empty() or regions.surrounds(host, room) {
     return none
   }
@@ -389,7 +387,7 @@ fn door_fault(feature: Feature, layout: Plan, spacing: F64) -> (Kind, Text)? {
   if feature.role != :doorway { return none }
 
   opening = feature.opening()
-  walls = layout.around.all.filter(it => it.has_walls()).flat_map(it => it.outline)
+  walls = layout.features.filter(it => it.has_walls()).flat_map(it => it.outline)
   cuts = walls.filter_map(edge => opening.band_for(edge).chord(edge))
   widest = cuts.max_by(cut => cut.length()) else return (:idle_door, "opens no wall")
 

@@ -32,7 +32,7 @@ pub live current = @saved.value
 pub live layout = Plan(@current)
 pub live board = Board { source: @current, layout: @layout }
 pub live problems = warnings.find(@current, @layout)
-pub live is_blank = @layout.around.all.is_empty()
+pub live is_blank = @layout.features.is_empty()
 pub live has_just_added = @run == :adding
 pub live can_undo = @history.can_undo()
 pub live can_redo = @history.can_redo()

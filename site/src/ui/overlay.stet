@@ -24,7 +24,7 @@ fn markers_for(listed: [Warning]) -> List<Marker> {
 }
 
 pub view Overlay() {
-  for feature in editor.layout.around.all {
+  for feature in editor.layout.features {
     if editor.selected.has(feature.part) {
       <path class="glow" d={svg_writer.path_data(pen.strokes(feature.outline, :wall))}/>
     }
