@@ -4,13 +4,8 @@ import ../geometry/grid { Rect, mm }
 import ../geometry/plane { Segment, Vec }
 import ../rules/drawing { Drawing, Role }
 import ../rules/sheet { Stroke }
+import ./openings { Opening }
 import ./pen { Symbol }
-
-// A doorway opens any wall that's this near it, so it needn't be drawn exactly on one.
-pub const door_reach = F64(2 * mm)
-
-// The sine of the largest angle at which a wall still runs alongside a doorway.
-const most_slant = (20.0).to_radians().sin()
 
 // A route stops this far short of a symbol.
 const symbol_margin = 1 * mm
@@ -54,26 +49,6 @@ pub fn Feature.stops_at(self, other: Feature) -> List<Vec> {
   @lines
     .flat_map(line => [line.from, line.to])
     .filter(end => clearing.encloses(plane.bounds_of([end])))
-}
-
-pub type Opening { door: Band, reach: F64 }
-
-pub fn Feature.opening(self) -> Opening { Opening { door: Band.covering(@outline), reach: @reach } }
-
-// A wall's round end reaches past its line, so an opening is a little longer than its door.
-pub fn Opening.band_for(self, wall: Segment) -> Band {
-  is_alongside = @reach > door_reach and @door.slant_of(wall) <= most_slant
-  @door.grown(F64(pen.width(:wall)) / 2.0, if is_alongside { @reach } else { door_reach })
-}
-
-// The pieces that a doorway takes out of the walls. Any other feature takes none.
-pub fn Feature.cuts_in(self, all: [Feature]) -> List<Segment> {
-  if @role != :doorway { return [] }
-  opening = @opening()
-  all.filter(it => it.has_walls()).flat_map(it => it.outline).filter_map(wall => {
-    (start, end) = try opening.band_for(wall).crossing(wall)
-    wall.part(start, end)
-  })
 }
 
 // Each kept part has a feature, with its label and its role, and there are no other features.
@@ -172,12 +147,11 @@ spec fn are_same_parts(after: [Feature], before: [Feature]) -> Bool {
 fn open_doorways(edit features: List<Feature>) {
   claim are_same_parts(features, old features)
 
-  openings = features.filter(it => it.role == :doorway).map(door => door.opening())
+  doors = features.filter(it => it.role == :doorway).map(door => Opening(door))
   for edit feature in features {
     if feature.role == :doorway { feature.lines = [] }
     if feature.has_walls() {
-      feature.lines =
-        feature.outline.flat_map(edge => band.rub_out(edge, openings.map(it => it.band_for(edge))))
+      feature.lines = feature.outline.flat_map(edge => openings.remains_of(edge, doors))
     }
   }
 }

@@ -6,6 +6,7 @@ import ../rules/texture { Texture }
 import ../samples/samples { Sample }
 import ./fixtures { drawing_of }
 import ./legend_pages { Swatch }
+import ./openings { Opening }
 import ./pen
 import ./plan { Plan }
 import ./warnings
@@ -142,7 +143,7 @@ pub fn expect_keys_at_their_doorways(layout: Plan) {
 
     // A stray doorway cuts no gap, and has a warning of its own.
     gaps = walls.filter_map(wall => {
-      (start, end) = try own.opening().band_for(wall).crossing(wall)
+      (start, end) = try Opening(own).band_for(wall).crossing(wall)
       wall.part(start, end)
     })
 

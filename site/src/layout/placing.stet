@@ -4,6 +4,7 @@ import ../geometry/plane { Segment, Vec }
 import ../rules/legend { Key, Legend }
 import ../rules/sheet { Sheet, Word, clearance, word_height, word_width }
 import ./features { Feature }
+import ./openings { Cut, Opening }
 import ./pen
 import ./regions { Regions }
 
@@ -180,7 +181,7 @@ fn Surroundings.place_beside(self, page: Sheet, feature: Feature, cell_count: In
 
   exits = @exits_from(feature)
   obstacles = obstacles_near(page, feature.bounds)
-  cuts = feature.cuts_in(@all)
+  cuts: List<Cut> = if feature.role == :doorway { Opening(feature).cuts_in(@all) } else { [] }
   var last_resort: Place? = none
   for gap in gaps {
     places = exits.map(((anchor, way)) => place_off(feature, cell_count, anchor, way, gap))
@@ -275,10 +276,10 @@ fn Surroundings.has_rival(self, feature: Feature, place: Place) -> Bool {
 }
 
 // A doorway may be drawn well out from its wall, where a lead line would lead a finger to nothing.
-fn Surroundings.tells_doorway(self, door: Feature, place: Place, cuts: [Segment]) -> Bool {
+fn Surroundings.tells_doorway(self, door: Feature, place: Place, cuts: [Cut]) -> Bool {
   if is_plainly_at(door, place.bounds(), @all) { return true }
   lead = place.lead else return false
-  cuts.is_empty() or cuts.any(cut => cut.distance_to(lead.from) <= features.door_reach)
+  cuts.is_empty() or cuts.any(cut => cut.piece.distance_to(lead.from) <= openings.door_reach)
 }
 
 // Whether each doorway that doesn't share this one's name is at least twice as far from a key.

@@ -9,8 +9,8 @@ import ./crossings { Crossing }
 import ./crowding { Pinch }
 import ./features { Feature }
 import ./legend_pages
+import ./openings { Opening }
 import ./pages
-import ./pen
 import ./placing { Tag }
 import ./plan { Plan }
 import ./regions
@@ -386,12 +386,7 @@ fn about_bare_spot(region: Feature, source: Drawing, layout: Plan) -> Warning? {
 fn door_fault(feature: Feature, layout: Plan, spacing: F64) -> (Kind, Text)? {
   if feature.role != :doorway { return none }
 
-  opening = feature.opening()
-  walls = layout.features.filter(it => it.has_walls()).flat_map(it => it.outline)
-  cuts = walls.filter_map(edge => opening.band_for(edge).chord(edge))
-  widest = cuts.max_by(cut => cut.length()) else return (:idle_door, "opens no wall")
-
-  width = max(widest.length() - F64(pen.width(:wall)), 0.0).round()
+  width = Opening(feature).width_in(layout.features) else return (:idle_door, "opens no wall")
   if width < spacing { (:narrow_door, "is {millimetres(width)} wide") } else { none }
 }
 
