@@ -70,6 +70,8 @@ pub fn Segment.at(self, fraction: F64) -> Vec { @from + (@to - @from) * fraction
 
 pub fn Segment.part(self, start: F64, end: F64) -> Segment { Segment(@at(start), @at(end)) }
 
+pub fn Segment.shifted(self, shift: Vec) -> Segment { Segment(@from + shift, @to + shift) }
+
 // A segment of no length is taken to point right.
 pub fn Segment.direction(self) -> Vec {
   if @from == @to { Vec(1.0, 0.0) } else { (@to - @from) / @length() }
@@ -108,6 +110,13 @@ pub fn Segment.samples(self, step: F64) -> List<Vec> {
 pub fn edges(points: [Vec], is_closed: Bool) -> List<Segment> {
   count = if is_closed { points.size } else { points.size - 1 }
   List.filled_by(count, index => Segment(points[index], points[(index + 1) % points.size]))
+}
+
+// How far apart two places on a line are, given how far along it each is. If the line is a loop,
+// `lap` is its length, and this is the shorter way round.
+pub fn way_between(one: F64, other: F64, lap: F64?) -> F64 {
+  direct = (one - other).abs()
+  if lap is some(length) { min(direct, length - direct) } else { direct }
 }
 
 // Where a segment passes through this height, if it does.

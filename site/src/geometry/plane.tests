@@ -61,3 +61,8 @@ test "a ring of many corners lies within another until it's moved over the edge"
   inner = edges(ring(way * shift, Vec(9, 9), corners: 300), true)
   expect lies_within(inner, outer, 1e-6) == (shift < 1.0) and not lies_within(outer, inner, 1e-6)
 }
+
+test "the way between two places is the shorter one round a loop, and the only one along a line" {
+  expect way_between(1, 9, 10.0) == 2.0 and way_between(5, 2, 10.0) == 3.0
+  expect way_between(1, 9, none) == 8.0
+}

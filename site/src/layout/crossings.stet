@@ -56,8 +56,8 @@ pub fn through(route: Feature, wall: Feature) -> List<Crossing> {
   if route.bounds.is_apart_from(wall.bounds.grown(wall.width())) { return [] }
 
   corners = ([route.outline[0].from] + route.outline.map(leg => leg.to)).map(it => it + nudge)
-  walk = Walk { corners, is_loop: route.is_loop(), wall }
-  walk.without_ends(walk.without_touches(walk.meetings()))
+  pair = RouteAtWall { corners, is_loop: route.is_loop(), wall }
+  pair.without_ends(pair.without_touches(pair.meetings()))
     .filter(it => wall.lines.any(line => line.distance_to(it.at) <= F64(wall.width()) / 2.0))
     .map(it => Crossing {
       at: it.at.point(),
@@ -68,12 +68,12 @@ pub fn through(route: Feature, wall: Feature) -> List<Crossing> {
 }
 
 // A route's corners, and the wall that it's being checked against.
-type Walk { corners: List<Vec>, is_loop: Bool, wall: read Feature }
+type RouteAtWall { corners: List<Vec>, is_loop: Bool, wall: read Feature }
 
 // `progress` is the route's leg and the way along that, and `round` is the way along the wall.
 type Meeting { at: Vec, edge: Segment, progress: (Int, F64), round: F64 }
 
-fn Walk.meetings(self) -> List<Meeting> {
+fn RouteAtWall.meetings(self) -> List<Meeting> {
   legs = plane.edges(@corners, false)
   var found = List<Meeting>(), start = 0.0
   for edge in with_round_ends(@wall) {
@@ -101,7 +101,7 @@ fn with_round_ends(wall: Feature) -> List<Segment> {
 }
 
 // A route that only touches a wall may meet it twice, going in and coming back out.
-fn Walk.without_touches(self, meetings: [Meeting]) -> List<Meeting> {
+fn RouteAtWall.without_touches(self, meetings: [Meeting]) -> List<Meeting> {
   var kept = List<Meeting>()
   for meeting in meetings {
     if kept.last() is some(last) and @is_touch(last, meeting, @between(last, meeting)) {
@@ -119,28 +119,27 @@ fn Walk.without_touches(self, meetings: [Meeting]) -> List<Meeting> {
 }
 
 // The way through both faces of a very thin wall is on it too, but is shorter than the way round.
-fn Walk.is_touch(self, one: Meeting, other: Meeting, way: [Vec]) -> Bool {
+fn RouteAtWall.is_touch(self, one: Meeting, other: Meeting, way: [Vec]) -> Bool {
   if not @is_on_wall(way) { return false }
 
-  direct = (one.round - other.round).abs()
-  lap = @wall.outline.sum(edge => edge.length())
-  round = if @wall.is_loop() { min(direct, lap - direct) } else { direct }
+  lap: F64? = if @wall.is_loop() { @wall.outline.sum(edge => edge.length()) } else { none }
+  round = plane.way_between(one.round, other.round, lap)
   round <= plane.edges(way, false).sum(line => line.length()) + 2.0 * touch
 }
 
-fn Walk.is_on_wall(self, way: [Vec]) -> Bool {
+fn RouteAtWall.is_on_wall(self, way: [Vec]) -> Bool {
   plane.edges(way, false).all(line => {
     @is_near_wall(line.at(0.5), touch)
       and line.samples(F64(1 * mm)).all(point => @is_near_wall(point, touch))
   })
 }
 
-fn Walk.is_near_wall(self, point: Vec, reach: F64) -> Bool {
+fn RouteAtWall.is_near_wall(self, point: Vec, reach: F64) -> Bool {
   @wall.outline.any(edge => edge.distance_to(point) <= reach)
 }
 
 // A route that starts or ends on a wall, or only just past it, hasn't crossed it there.
-fn Walk.without_ends(self, meetings: [Meeting]) -> List<Meeting> {
+fn RouteAtWall.without_ends(self, meetings: [Meeting]) -> List<Meeting> {
   if @is_loop { return meetings }
 
   var first = 0, end = meetings.size
@@ -150,19 +149,19 @@ fn Walk.without_ends(self, meetings: [Meeting]) -> List<Meeting> {
   meetings[first..end]
 }
 
-fn Walk.is_stub(self, meeting: Meeting, way: [Vec]) -> Bool {
+fn RouteAtWall.is_stub(self, meeting: Meeting, way: [Vec]) -> Bool {
   @is_on_wall(way)
     or way.all(it => meeting.edge.offset_of(it) <= overshoot and @is_near_wall(it, overshoot))
 }
 
-fn Walk.before(self, meeting: Meeting) -> List<Vec> {
+fn RouteAtWall.before(self, meeting: Meeting) -> List<Vec> {
   @corners[..meeting.progress.0 + 1] + [meeting.at]
 }
 
-fn Walk.after(self, meeting: Meeting) -> List<Vec> {
+fn RouteAtWall.after(self, meeting: Meeting) -> List<Vec> {
   [meeting.at] + @corners[meeting.progress.0 + 1..]
 }
 
-fn Walk.between(self, one: Meeting, other: Meeting) -> List<Vec> {
+fn RouteAtWall.between(self, one: Meeting, other: Meeting) -> List<Vec> {
   [one.at] + @corners[one.progress.0 + 1..other.progress.0 + 1] + [other.at]
 }

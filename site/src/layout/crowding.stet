@@ -98,7 +98,7 @@ fn bridges_back(feature: Feature, reach: F64) -> List<Segment> {
     for point in leg.line.samples(sample_step) {
       shortcuts = facing.filter_map(other => {
         bridge = Segment(point, other.line.nearest_to(point))
-        way_round = walk.between(leg.reaches(point), other.reaches(bridge.to))
+        way_round = plane.way_between(leg.reaches(point), other.reaches(bridge.to), walk.lap)
         if way_round > 4.0 * max(bridge.length(), F64(feature.width())) { bridge } else { none }
       })
 
@@ -152,9 +152,4 @@ fn Walk.legs_near(self, line: Segment, reach: F64) -> List<Leg> {
   }
 
   near
-}
-
-fn Walk.between(self, one: F64, other: F64) -> F64 {
-  direct = (one - other).abs()
-  if @lap is some(lap) { min(direct, lap - direct) } else { direct }
 }

@@ -140,7 +140,7 @@ fn woven(strokes: [Stroke], bars_for: fn(Stroke) -> List<Stroke>) -> List<Stroke
 
 // It reaches halfway to the next line, so the crossbars along a corridor join up.
 fn crossbar(stroke: Stroke) -> Segment {
-  line = Segment(Vec.of(stroke.from), Vec.of(stroke.to))
+  line = pen.line_of(stroke)
   arm = line.direction().turned() * grid_pitch / 2.0
   Segment(line.at(0.5) - arm, line.at(0.5) + arm)
 }
@@ -225,7 +225,7 @@ pub fn fill(
 
 // The sheet is cut into tiles, since measuring to every mark from every place would be slow.
 fn bare_spot(region: Feature, regions: Regions, drawn: [Stroke]) -> Vec? {
-  lines = drawn.map(it => Segment(Vec.of(it.from), Vec.of(it.to)))
+  lines = drawn.map(pen.line_of)
   marked = Set.of(lines.flat_map(line => line.samples(F64(tile_size))).map(tile_at))
   Rect { left, top, right, bottom } = region.bounds
   for y in top / tile_size..=bottom.ceil_div(tile_size) {

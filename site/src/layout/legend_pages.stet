@@ -58,7 +58,7 @@ fn textured_box(fill: Texture, at: Vec) -> List<Stroke> {
   marks = hatching.hatch(fill, plane.bounds_of(corners), bands, it => plane.encloses(outline, it))
   shift = at - swatch_source
   (pen.strokes(outline, :area) + marks).map(
-    it => pen.stroke(Segment(Vec.of(it.from) + shift, Vec.of(it.to) + shift), it.width)
+    it => pen.stroke(pen.line_of(it).shifted(shift), it.width)
   )
 }
 

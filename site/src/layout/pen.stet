@@ -18,6 +18,9 @@ pub fn stroke(line: Segment, thickness: Int) -> Stroke {
   Stroke { from: line.from.point(), to: line.to.point(), width: thickness }
 }
 
+// The line down a stroke's middle.
+pub fn line_of(drawn: Stroke) -> Segment { Segment(Vec.of(drawn.from), Vec.of(drawn.to)) }
+
 pub fn strokes(lines: [Segment], role: Role) -> List<Stroke> {
   pieces: List<Segment> = if role == :route { dashed(lines) } else { copy lines }
   pieces.map(line => stroke(line, width(role)))

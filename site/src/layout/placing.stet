@@ -297,7 +297,7 @@ fn obstacles_near(page: Sheet, bounds: Rect) -> List<Segment> {
   (reach, middle) = (bounds.grown(longest_lead), plane.centre_of(bounds))
   page.strokes
     .filter(it => not reach.is_missed_by(it.from, it.to))
-    .map(it => Segment(Vec.of(it.from), Vec.of(it.to)))
+    .map(pen.line_of)
     .sorted_by(line => line.distance_to(middle))
 }
 
