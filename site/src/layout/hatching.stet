@@ -7,6 +7,7 @@ import ../rules/sheet { Sheet, Stroke, clearance }
 import ../rules/texture { Texture }
 import ./features { Feature }
 import ./pen
+import ./places
 import ./placing { Tag }
 import ./regions { Regions }
 
@@ -213,7 +214,7 @@ pub fn fill(
   halos = page.words.map(word => word.bounds().grown(clearance + 2))
   bands = nearby.flat_map(margins_of)
     + halos.filter(halo => not halo.is_apart_from(reach)).map(halo => Band.of(halo))
-    + margins_round(tags.filter_map(tag => tag.lead), placing.lead_width)
+    + margins_round(tags.filter_map(tag => tag.lead), places.lead_width)
 
   var drawn = List<Stroke>()
   for stroke in hatch(of, region.bounds, bands, point => regions.part_at(point) == region.part) {
@@ -231,8 +232,8 @@ fn bare_spot(region: Feature, regions: Regions, drawn: [Stroke]) -> Vec? {
   for y in top / tile_size..=bottom.ceil_div(tile_size) {
     for x in left / tile_size..=right.ceil_div(tile_size) {
       if has_mark_near(Point { x, y }, marked) { continue }
-      places = quarters.map(offset => (Vec(F64(x), F64(y)) + offset) * F64(tile_size))
-      if places.first_where(it => regions.part_at(it) == region.part) is some(spot) { return spot }
+      probes = quarters.map(offset => (Vec(F64(x), F64(y)) + offset) * F64(tile_size))
+      if probes.first_where(it => regions.part_at(it) == region.part) is some(spot) { return spot }
     }
   }
 

@@ -1,22 +1,15 @@
-// Looks for a place for each key. This only proposes places, and the sheet decides.
+// Chooses a place for each key, by the rules for its kind of part. This only proposes places, and
+// the sheet decides.
 import ../geometry/grid { Point, Rect, mm }
 import ../geometry/plane { Segment, Vec }
+import ../rules/braille
 import ../rules/legend { Key, Legend }
-import ../rules/sheet { Sheet, Word, clearance, word_height, word_width }
+import ../rules/sheet { Sheet, Word, clearance }
 import ./features { Feature }
 import ./openings { Cut, Opening }
 import ./pen
+import ./places { Place, Search, lead_width }
 import ./regions { Regions }
-
-pub const lead_width = 7
-
-const search_step = 15
-const max_anchors = 40
-
-// A key is this far from the middle of a line that it's beside. Any farther needs a lead line.
-const close_gap = 42.0
-const longest_lead = 28 * mm
-const gaps = [close_gap, 90.0, 140.0, 200.0, F64(longest_lead)]
 
 // An area's lead line goes this far into it, so that it doesn't seem to name the wall.
 const lead_depth = 15.0
@@ -24,22 +17,8 @@ const lead_depth = 15.0
 // A key feels as if it belongs to any line that's this near, beyond its own bare margin.
 const elbow_room = 3 * mm
 
-const directions = [
-  Vec(1, 0), Vec(0, -1), Vec(0, 1), Vec(-1, 0), Vec(1, -1), Vec(1, 1), Vec(-1, -1), Vec(-1, 1),
-]
-
 // A key, as it was written on the sheet for one part.
 pub data Tag { key part: Int, key: Key, bounds: Rect, lead: Segment? }
-
-// A place for a key that's `cell_count` cells long.
-type Place { centre: Vec, cell_count: Int, lead: Segment? = none }
-
-fn key_size(cell_count: Int) -> Vec { Vec(F64(word_width(cell_count)), F64(word_height)) }
-
-fn Place.bounds(self) -> Rect {
-  Point { x, y } = (@centre - key_size(@cell_count) / 2.0).point()
-  Rect { left: x, top: y, right: x + word_width(@cell_count), bottom: y + word_height }
-}
 
 // What's on the sheet, and the part of the paper that keys may use.
 type Surroundings { all: [Feature], regions: read Regions, frame: Rect }
@@ -138,7 +117,7 @@ fn Surroundings.place_inside(self, page: Sheet, feature: Feature, cell_count: In
   if feature.role != :area { return none }
 
   var best: Place? = none, best_room = -1
-  for centre in outward_from_middle(feature.bounds, cell_count) {
+  for centre in places.outward_from_middle(feature.bounds, cell_count) {
     place = Place { centre, cell_count }
     if @regions.part_at(centre) != feature.part { continue }
     while page.has_room(place.bounds().grown((best_room + 1) * elbow_room)) {
@@ -155,131 +134,67 @@ fn Surroundings.place_inside(self, page: Sheet, feature: Feature, cell_count: In
 fn Surroundings.holds_key(self, feature: Feature, place: Place) -> Bool {
   bounds = place.bounds()
   corner = Point { x: bounds.left, y: bounds.top }
-  fullest = Word { at: corner, cells: List.filled(place.cell_count, 63) }
+
+  // Whatever the key is, its dots are among these.
+  fullest = Word { at: corner, cells: List.filled(place.cell_count, braille.all_six_dots) }
   points = fullest.dots().map(dot => Vec.of(dot)) + [plane.centre_of(bounds)]
   points.all(point => @regions.part_at(point) == feature.part)
 }
 
-// The centres at which a key and its margin would be within these bounds.
-fn outward_from_middle(bounds: Rect, cell_count: Int) -> List<Vec> {
-  columns = ((bounds.width() - word_width(cell_count)) / 2 - clearance).floor_div(search_step)
-  rows = ((bounds.height() - word_height) / 2 - clearance).floor_div(search_step)
-  var offsets = List<Vec>()
-  for row in -rows..=rows {
-    for column in -columns..=columns { offsets.push(Vec(F64(column), F64(row)) * F64(search_step)) }
-  }
-
-  middle = plane.centre_of(bounds)
-  offsets.sorted_by(offset => offset.dot(offset)).map(offset => middle + offset)
-}
-
-// The nearest place wins, but an area's key only goes in a neighbor if it can go nowhere else.
+// Each kind of part has its own rules for a key that isn't inside it.
 fn Surroundings.place_beside(self, page: Sheet, feature: Feature, cell_count: Int) -> Place? {
   claim if feature.role == :doorway and result is some(place) {
     place.lead is not none or needs_no_lead(place.bounds(), feature, @all)
   }
 
-  exits = @exits_from(feature)
-  obstacles = obstacles_near(page, feature.bounds)
-  cuts: List<Cut> = if feature.role == :doorway { Opening(feature).cuts_in(@all) } else { [] }
-  var last_resort: Place? = none
-  for gap in gaps {
-    places = exits.map(((anchor, way)) => place_off(feature, cell_count, anchor, way, gap))
-    usable = places.filter(place => {
-      @frame.encloses(place.bounds())
-        and place.lead_avoids(obstacles)
-        and @plainly_names(feature, place)
-        and (feature.role != :doorway or @tells_doorway(feature, place, cuts))
-        and place.fits(page)
-    })
+  search = Search(page, @regions, @frame, feature, cell_count)
+  match feature.role {
+    :area => @place_by_area(feature, search)
+    :doorway => @place_by_doorway(feature, search)
+    :wall | :route | :landmark => @place_by_line(feature, search)
+  }
+}
 
-    neighbors = @neighbors_under(usable, feature)
+// An area's key always has a lead line, which starts inside the area. The nearest place wins, but
+// one in a neighbor is only taken if there's no other.
+fn Surroundings.place_by_area(self, area: Feature, search: Search) -> Place? {
+  exits =
+    search.exits_from(area.lines).filter(it => @regions.part_at(it.behind(lead_depth)) == area.part)
+  var last_resort: Place? = none
+  for gap in places.lead_gaps {
+    usable =
+      search.usable(exits.map(exit => search.place_off(exit, gap, depth: lead_depth)), _ => true)
+    neighbors = @neighbors_under(usable, area)
     clear = usable.filter(place => not neighbors.any(it => @host_of(place) == it))
-    if clear.min_by(place => @awkwardness(feature, place)) is some(best) { return best }
-    if last_resort is none {
-      last_resort = usable.min_by(place => @awkwardness(feature, place))
-    }
+    if search.best(clear) is some(best) { return best }
+    if last_resort is none { last_resort = search.best(usable) }
   }
 
   last_resort
 }
 
-fn Surroundings.host_of(self, place: Place) -> Int? {
-  @regions.part_at(plane.centre_of(place.bounds()))
-}
-
 // Of the areas that these places are in, those where an area's key would be in the wrong room.
-fn Surroundings.neighbors_under(self, places: [Place], feature: Feature) -> List<Int> {
-  if feature.role != :area { return [] }
-
-  hosts = Set.of(places.filter_map(place => @host_of(place)))
+fn Surroundings.neighbors_under(self, usable: [Place], area: Feature) -> List<Int> {
+  hosts = Set.of(usable.filter_map(place => @host_of(place)))
   @regions.stack.filter_map(it => {
-    is_neighbor =
-      hosts.has(it.part) and it.part != feature.part and not regions.surrounds(it, feature)
+    is_neighbor = hosts.has(it.part) and it.part != area.part and not regions.surrounds(it, area)
     if is_neighbor { it.part } else { none }
   })
 }
 
-// Bare paper is best, since a key that's in an area could be taken for that area's own. After that,
-// a lead line should point squarely at its feature.
-fn Surroundings.awkwardness(self, feature: Feature, place: Place) -> (Bool, F64) {
-  outward = Segment(plane.centre_of(feature.bounds), place.centre).direction()
-  aim = place.lead.map(lead => lead.direction().dot(outward)) else 1.0
-  (@regions.part_at(place.centre) is not none, -aim)
+// This goes by the key as it would be written, so that it agrees with "Key in another room".
+fn Surroundings.host_of(self, place: Place) -> Int? {
+  @regions.part_at(plane.centre_of(place.bounds()))
 }
 
-// The points from which to leave a feature, each with a way to go. From an area, that's outward.
-fn Surroundings.exits_from(self, feature: Feature) -> List<(Vec, Vec)> {
-  exits = anchors_of(feature).flat_map(anchor => directions.map(way => (anchor, way)))
-  if feature.role != :area { return exits }
-  exits.filter(((anchor, way)) => @regions.part_at(anchor - way * lead_depth) == feature.part)
-}
-
-// Points spread along a feature, from its middle outward.
-fn anchors_of(feature: Feature) -> List<Vec> {
-  lines = if feature.role == :doorway { feature.outline } else { feature.lines }
-  points = lines.flat_map(line => line.samples(F64(2 * mm)))
-  middle = plane.centre_of(feature.bounds)
-  count = min(points.size, max_anchors)
-  List
-    .filled_by(count, i => points[i * points.size / count])
-    .sorted_by(it => it.distance_to(middle))
-}
-
-// The place that's `gap` from a point of a feature.
-fn place_off(feature: Feature, cell_count: Int, anchor: Vec, way: Vec, gap: F64) -> Place {
-  size = key_size(cell_count)
-  centre = anchor + way * gap + Vec(way.x * size.x, way.y * size.y) / 2.0
-  if gap == close_gap { return Place { centre, cell_count } }
-
-  tip = if feature.role == :area { anchor - way * lead_depth } else { anchor }
-  Place {
-    centre,
-    cell_count,
-    lead: Segment(tip, anchor + way * (gap - F64(clearance + lead_width))),
-  }
-}
-
-// Whether a reader would take a key that's outside this feature to be its own.
-fn Surroundings.plainly_names(self, feature: Feature, place: Place) -> Bool {
-  place.lead is not none or (feature.role != :area and not @has_rival(feature, place))
-}
-
-fn Surroundings.has_rival(self, feature: Feature, place: Place) -> Bool {
-  near = place.bounds().grown(clearance + elbow_room)
-  @all.any(other => {
-    other.role != :area
-      and other.label != feature.label
-      and not other.bounds.is_apart_from(near)
-      and other.lines.any(line => not near.is_missed_by(line.from.point(), line.to.point()))
+// A doorway's key is plainly at it, or else has a lead line to its gap. With no lead line, it also
+// keeps clear of other names' lines. A doorway draws no lines, so its exits are on its outline.
+fn Surroundings.place_by_doorway(self, door: Feature, search: Search) -> Place? {
+  cuts = Opening(door).cuts_in(@all)
+  search.nearest(search.exits_from(door.outline), place => match place.lead {
+    none => not @has_rival(door, place) and is_plainly_at(door, place.bounds(), @all)
+    some(lead) => is_plainly_at(door, place.bounds(), @all) or starts_in_gap(lead, cuts)
   })
-}
-
-// A doorway may be drawn well out from its wall, where a lead line would lead a finger to nothing.
-fn Surroundings.tells_doorway(self, door: Feature, place: Place, cuts: [Cut]) -> Bool {
-  if is_plainly_at(door, place.bounds(), @all) { return true }
-  lead = place.lead else return false
-  cuts.is_empty() or cuts.any(cut => cut.piece.distance_to(lead.from) <= openings.door_reach)
 }
 
 // Whether each doorway that doesn't share this one's name is at least twice as far from a key.
@@ -291,24 +206,25 @@ fn is_plainly_at(door: Feature, key: Rect, all: [Feature]) -> Bool {
   })
 }
 
-// The lines that a lead line from these bounds might meet. The nearest come first, since they're
-// the likeliest to end the search.
-fn obstacles_near(page: Sheet, bounds: Rect) -> List<Segment> {
-  (reach, middle) = (bounds.grown(longest_lead), plane.centre_of(bounds))
-  page.strokes
-    .filter(it => not reach.is_missed_by(it.from, it.to))
-    .map(pen.line_of)
-    .sorted_by(line => line.distance_to(middle))
+// A doorway may be drawn well out from its wall, where a lead line would lead a finger to nothing.
+// A stray one has no gap, so any lead line will do.
+fn starts_in_gap(lead: Segment, cuts: [Cut]) -> Bool {
+  cuts.is_empty() or cuts.any(cut => cut.piece.distance_to(lead.from) <= openings.door_reach)
 }
 
-// Once a lead line has left its feature, it may not touch any line, or a finger would lose it.
-fn Place.lead_avoids(self, obstacles: [Segment]) -> Bool {
-  lead = @lead else return true
-  free_part = Segment(lead.from + lead.direction() * F64(4 * mm), lead.to)
-  obstacles.all(line => free_part.gap_to(line) > F64(pen.width(:wall)))
+// Any other key has a lead line, or else keeps clear of other names' lines.
+fn Surroundings.place_by_line(self, feature: Feature, search: Search) -> Place? {
+  exits = search.exits_from(feature.lines)
+  search.nearest(exits, place => place.lead is not none or not @has_rival(feature, place))
 }
 
-fn Place.fits(self, page: Sheet) -> Bool {
-  if @lead is some(lead) and not page.allows(pen.stroke(lead, lead_width)) { return false }
-  page.has_room(@bounds())
+// Whether a key is so near another name's wall, route or landmark that it might be that one's.
+fn Surroundings.has_rival(self, feature: Feature, place: Place) -> Bool {
+  near = place.bounds().grown(clearance + elbow_room)
+  @all.any(other => {
+    other.role != :area
+      and other.label != feature.label
+      and not other.bounds.is_apart_from(near)
+      and other.lines.any(line => not near.is_missed_by(line.from.point(), line.to.point()))
+  })
 }

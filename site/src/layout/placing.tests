@@ -1,3 +1,4 @@
+import ../rules/drawing { Drawing }
 import ./fixtures { drawing_of, in_millimetres }
 import ./plan { Plan }
 import ./warnings
@@ -122,4 +123,11 @@ test "a narrow room's number goes in the hall round it, and not in the next room
     == [("hl", 0), ("101", 1), ("103", 3), ("102", 0)]
   expect layout.tags[3].lead is some(lead) and areas.part_at(lead.from) == 2
   expect warnings.find(source, layout).is_empty()
+}
+
+// Its middle is on the hall's edge, and rounding would move that into the hall.
+test "a wide doorway's key may stand in its gap" {
+  source = drawing_of(["area rect 0 0 259 121 Hall", "doorway line 100,121 140,121 Door"])
+  tag = Plan(Drawing { ..source, scale: 90 }).tags[1]
+  expect (tag.bounds.left, tag.bounds.top) == (1441, 1626) and tag.lead is none
 }

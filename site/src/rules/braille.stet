@@ -5,6 +5,7 @@ import unicode
 pub type Cell = Int where 0 <= it < 64
 
 pub const space: Cell = 0
+pub const all_six_dots = cell_of("123456")
 
 pub const number_sign = cell_of("3456")
 const letter_sign = cell_of("56")
