@@ -1,6 +1,9 @@
+import ../rules/braille
+import ../rules/texture
 import ../samples/samples { Sample }
 import ./fixtures { drawing_of, hemmed_in_room, in_rooms, messages, rooms, thick_walled_rooms }
-import ../rules/texture
+import ./legend_pages
+import ./pages
 
 // The frame on A4 is 259 mm wide, so this wall makes the numbers millimetres.
 const ruler = "wall line 0,120 259,120"
