@@ -8,6 +8,7 @@ import ../layout/marking { Handle }
 import ./editor
 import ./markup
 import ./tools { Ghost }
+import ./viewport
 
 // A traced route has too many points to give each a dot, so its dots are at least this far apart.
 const dot_gap = F64(2 * mm)
@@ -85,11 +86,11 @@ fn press(pointer: PointerEvent, zoom: Zoom) {
   if @pointers.count() > 1 { return give_up() }
 
   markup.drop()
-  place = markup.place_of(pointer)
+  place = viewport.place_of(pointer)
   stack = stack_at(place)
   lit = stack.first_where(it => editor.selected == [it.part])
   handle = lit else stack.first() else return
-  pixels_away = handle.at.distance_to(place) * pointer.width / markup.paper.x
+  pixels_away = handle.at.distance_to(place) * pointer.width / viewport.paper.x
   if pointer.target_is_self and pixels_away > grab_reach { return }
 
   next = stack.first_where(it => it.part > handle.part) else stack.min_by(it => it.part) else return
@@ -127,7 +128,7 @@ pub view DragArea(edit zoom: Zoom, children: view()) {
     // The frame has just panned, and the sheet has to stay still under the handle.
     @zoom = steady
     if has_moved {
-      markup.carry(handle, markup.place_in(size, Vec(pointer.x, pointer.y) - corner))
+      markup.carry(handle, viewport.place_in(size, Vec(pointer.x, pointer.y) - corner))
     }
   }
 
@@ -147,11 +148,9 @@ pub view DragArea(edit zoom: Zoom, children: view()) {
 pub view Handles(edit zoom: Zoom) {
   fn press_key(key: KeyEvent, handle: Handle) {
     at = if markup.held is none { handle.at } else { markup.cursor }
-    if markup.step_of(key) is some(step) {
-      markup.carry(handle, at + step)
-      @zoom = markup.panned_to(markup.cursor, @zoom)
-    } else if markup.zoomed_by(key, at, @zoom) is some(zoomed) {
-      @zoom = zoomed
+    if viewport.steered(key, at, @zoom) is some(steering) {
+      if steering.to is some(to) { markup.carry(handle, to) }
+      @zoom = steering.zoom
     } else if key.key is "Enter" | " " {
       markup.drop()
     } else if key.key == "Escape" {
@@ -170,7 +169,7 @@ pub view Handles(edit zoom: Zoom) {
   fn focus(handle: Handle) {
     editor.select([handle.part])
     @current = handle
-    if @pressed is none { @zoom = markup.panned_to(handle.at, @zoom) }
+    if @pressed is none { @zoom = viewport.panned_to(handle.at, @zoom) }
   }
 
   <div
@@ -183,8 +182,8 @@ pub view Handles(edit zoom: Zoom) {
         id={id_of(handle)}
         class="plain"
         class.lit={editor.selected == [handle.part]}
-        style.left="{100.0 * handle.at.x / markup.paper.x}%"
-        style.top="{100.0 * handle.at.y / markup.paper.y}%"
+        style.left="{100.0 * handle.at.x / viewport.paper.x}%"
+        style.top="{100.0 * handle.at.y / viewport.paper.y}%"
         aria-label={label_of(handle)}
         aria-describedby="sheet-hint"
         on.mousedown={event.prevent_default()}

@@ -1,13 +1,12 @@
 // What's being added to the sheet, or moved on it. The drawing doesn't change until that's done.
 import extra/zoomable { Zoom }
-import ../geometry/grid { Point, mm }
+import ../geometry/grid { Point }
 import ../geometry/plane { Segment, Vec }
 import ../layout/marking { Handle }
 import ../layout/pen { Symbol }
 import ../rules/drawing { Part }
 import ./editor
-
-pub const most_zoom = 8.0
+import ./viewport
 
 pub type Tool = landmark | doorway | route
 
@@ -26,7 +25,6 @@ pub live handles = editor.board.handles()
 // A handle is let go if the sheet changes under it.
 pub live held = if @picked_up is some(handle) and @handles.has(handle) { @picked_up } else { none }
 
-pub live paper = Vec(F64(editor.current.page().right), F64(editor.current.page().bottom))
 pub live is_busy = @tool is not none or @held is not none
 
 // The lines of what a click or a drop would make now.
@@ -62,60 +60,10 @@ pub fn cancel() { (@tool, @points, @picked_up) = (none, [], none) }
 pub fn choose(chosen: Tool, zoom: Zoom) {
   cancel()
   @tool = chosen
-  (middle, half) = (Vec(zoom.x * @paper.x, zoom.y * @paper.y), @paper * 0.45 / zoom.scale)
-  aim(clamped(@cursor, middle - half, middle + half))
+  aim(viewport.in_view(@cursor, zoom))
 }
 
-fn clamped(point: Vec, low: Vec, high: Vec) -> Vec {
-  Vec(point.x.clamp(low.x, high.x), point.y.clamp(low.y, high.y))
-}
-
-pub fn aim(at: Vec) { @cursor = clamped(at, Vec(0, 0), @paper) }
-
-// The place that's at a pixel, when the sheet is drawn at this size.
-pub fn place_in(size: Vec, pixel: Vec) -> Vec {
-  Vec(pixel.x / max(size.x, 1.0) * @paper.x, pixel.y / max(size.y, 1.0) * @paper.y)
-}
-
-// Where an event is on the sheet, if its handler's element covers just that.
-pub fn place_of(pointer: PointerEvent) -> Vec {
-  place_in(Vec(pointer.width, pointer.height), Vec(pointer.x, pointer.y))
-}
-
-// How far a key moves the cursor, if it's an arrow.
-pub fn step_of(key: KeyEvent) -> Vec? {
-  if key.ctrl or key.meta or key.alt { return none }
-  way = match key.key {
-    "ArrowLeft" => Vec(-1, 0)
-    "ArrowRight" => Vec(1, 0)
-    "ArrowUp" => Vec(0, -1)
-    "ArrowDown" => Vec(0, 1)
-    else => return none
-  }
-
-  way * F64(if key.shift { 10 * mm } else { 1 * mm })
-}
-
-// Pans no further than it takes to show a place on the sheet.
-pub fn panned_to(at: Vec, zoom: Zoom) -> Zoom {
-  (share, half) = (Vec(at.x / @paper.x, at.y / @paper.y), Vec(0.5, 0.5) / zoom.scale)
-  near = clamped(Vec(zoom.x, zoom.y), share - half * 0.9, share + half * 0.9)
-  middle = clamped(near, half, Vec(1, 1) - half)
-  Zoom(zoom.scale, middle.x, middle.y)
-}
-
-// The frame leaves its keys to whatever has the focus inside it, so these are passed on by hand.
-pub fn zoomed_by(key: KeyEvent, at: Vec, zoom: Zoom) -> Zoom? {
-  if key.ctrl or key.meta or key.alt { return none }
-  scale = match key.key {
-    "+" | "=" => min(zoom.scale * 2.0, most_zoom)
-    "-" => max(zoom.scale / 2.0, 1.0)
-    "0" => 1.0
-    else => return none
-  }
-
-  panned_to(at, Zoom(scale, at.x / @paper.x, at.y / @paper.y))
-}
+pub fn aim(at: Vec) { @cursor = viewport.on_paper(at) }
 
 pub fn click() {
   {

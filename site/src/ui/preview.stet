@@ -7,6 +7,7 @@ import ./markup
 import ./overlay { Overlay }
 import ./paper { Paper }
 import ./tools { Hint, ToolLayer, Tools }
+import ./viewport
 
 table Side | title: Str {
   diagram  | "Diagram"
@@ -51,7 +52,7 @@ view Diagram() {
       class="mount"
       class.upright={not editor.current.is_landscape}
       zoom={edit @zoom}
-      most={markup.most_zoom}
+      most={viewport.most_zoom}
     >
       <div class="sheet">
         <Paper page={editor.layout.diagram} label="The raised diagram">

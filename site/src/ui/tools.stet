@@ -6,6 +6,7 @@ import ../geometry/grid { mm }
 import ../layout/pen
 import ./editor
 import ./markup { Tool }
+import ./viewport
 
 table title_of(tool: Tool) -> Str {
   :landmark => "Landmark"
@@ -99,7 +100,7 @@ pub view Hint() {
 
 // Shows where a part will go.
 pub view Ghost() {
-  (paper, cursor) = (markup.paper, markup.cursor)
+  (paper, cursor) = (viewport.paper, markup.cursor)
 
   <svg class="ghost-layer" viewBox="0 0 {paper.x} {paper.y}" aria-hidden="true">
     <path class="outline" d={svg_writer.path_data(pen.strokes(markup.ghost, :wall))}/>
@@ -113,11 +114,9 @@ pub view Ghost() {
 
 pub view ToolLayer(edit zoom: Zoom) {
   fn press(key: KeyEvent) {
-    if markup.step_of(key) is some(step) {
-      markup.aim(markup.cursor + step)
-      @zoom = markup.panned_to(markup.cursor, @zoom)
-    } else if markup.zoomed_by(key, markup.cursor, @zoom) is some(zoomed) {
-      @zoom = zoomed
+    if viewport.steered(key, markup.cursor, @zoom) is some(steering) {
+      if steering.to is some(to) { markup.aim(to) }
+      @zoom = steering.zoom
     } else if key.key == "Enter" and key.repeat {
       // This is still the Enter that picked the tool.
       return
@@ -147,8 +146,8 @@ pub view ToolLayer(edit zoom: Zoom) {
     <div
       class="layer"
       role="presentation"
-      on.pointerdown={markup.aim(markup.place_of(event))}
-      on.pointermove={markup.aim(markup.place_of(event))}
+      on.pointerdown={markup.aim(viewport.place_of(event))}
+      on.pointermove={markup.aim(viewport.place_of(event))}
       on.click={markup.click()}
     >
       <Ghost/>
