@@ -106,13 +106,13 @@ pub fn route(points: [Point]) -> Part {
   new_part(:route, points)
 }
 
-// A place where a mark can be picked up: its centre, or else one corner of a route.
+// A place where a part can be picked up: its centre, or else one corner of a route.
 pub data Handle { part: Int, corner: Int, at: Vec }
 
 pub fn Board.handles(self) -> List<Handle> {
   var found = List<Handle>()
   for index, part in @source.parts {
-    if not part.is_kept or not part.is_mark() { continue }
+    if not part.is_kept or not part.is_movable() { continue }
     places: List<Vec> = if part.role == :route {
       part.corners.map(it => @on_sheet(it))
     } else {
@@ -125,7 +125,7 @@ pub fn Board.handles(self) -> List<Handle> {
   found
 }
 
-// What a mark would become if its handle were let go at this place.
+// What a part would become if its handle were let go at this place.
 pub fn Board.moved(self, handle: Handle, to: Vec) -> Part {
   part = @source.parts[handle.part]
   match part.role {

@@ -231,7 +231,8 @@ test "a sheet keeps the rules however it's marked up, and each doorway that's of
     _ = step.apply(edit source) catch _ { continue }
   }
 
-  expect source.parts.filter(it => not it.is_mark()) == before.parts.filter(it => not it.is_mark())
+  expect source.parts.filter(it => not it.is_movable())
+    == before.parts.filter(it => not it.is_movable())
   plan.expect_rules(source)
 
   crossing = blocked(source).first() else return

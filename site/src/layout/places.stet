@@ -59,7 +59,13 @@ pub type Search {
   obstacles: List<Segment>,
 }
 
-pub fn Search.new(page: Sheet, regions: Regions, frame: Rect, feature: Feature, cell_count: Int) -> Search {
+pub fn Search.new(
+  page: Sheet,
+  regions: Regions,
+  frame: Rect,
+  feature: Feature,
+  cell_count: Int,
+) -> Search {
   (middle, obstacles) = (plane.centre_of(feature.bounds), obstacles_near(page, feature.bounds))
   Search { page, regions, frame, middle, cell_count, obstacles }
 }

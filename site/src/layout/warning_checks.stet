@@ -15,7 +15,8 @@ import ./placing { Tag }
 import ./plan { Plan }
 import ./regions
 import ./warning_promises {
-  are_routes_reported, are_strays_reported, are_symbols_reported, explains, is_route_reported, reports,
+  are_routes_reported, are_strays_reported, are_symbols_reported, explains, is_route_reported,
+  reports,
 }
 import ./warnings { Kind, Warning }
 

@@ -51,7 +51,12 @@ pub spec fn are_routes_reported(all: [Feature], spacing: Int, found: [Warning]) 
   }
 }
 
-pub spec fn is_route_reported(route: Feature, all: [Feature], spacing: Int, found: [Warning]) -> Bool {
+pub spec fn is_route_reported(
+  route: Feature,
+  all: [Feature],
+  spacing: Int,
+  found: [Warning],
+) -> Bool {
   every wall in all {
     if wall.role == :wall or wall.role == :area {
       every crossing in crossings.through(route, wall) {

@@ -59,8 +59,8 @@ pub fn Part.label(self) -> Text { legend.label_of(@name) }
 // An open line has no inside to fill.
 pub fn Part.can_be(self, role: Role) -> Bool { @is_closed or role != :area }
 
-// Marks can be moved and deleted, but rooms and walls stay fixed.
-pub fn Part.is_mark(self) -> Bool { @role is :landmark | :doorway | :route }
+// These can be deleted too, but rooms and walls stay fixed.
+pub fn Part.is_movable(self) -> Bool { @role is :landmark | :doorway | :route }
 
 // This is a percentage of the largest size that fits the paper.
 pub type Scale = Int where 30 <= it <= 100
@@ -132,9 +132,9 @@ pub fn Drawing.add(edit self, part: Part) {
   @parts.push(part)
 }
 
-// Gives a mark the shape and the place of `moved`.
+// Gives a part the shape and the place of `moved`.
 pub fn Drawing.move(edit self, index: Int, moved: Part) {
-  require @parts[index].is_mark()
+  require @parts[index].is_movable()
   claim @parts.size == old @parts.size and differs_only_in_parts(self, old self)
   claim every other in 0..@parts.size { other == index or @parts[other] == (old @parts)[other] }
 
@@ -148,7 +148,7 @@ pub fn Drawing.move(edit self, index: Int, moved: Part) {
 
 // What was chosen for its name is left, as it is when a part is dropped.
 pub fn Drawing.delete(edit self, index: Int) {
-  require @parts[index].is_mark()
+  require @parts[index].is_movable()
   claim @parts == (old @parts)[..index] + (old @parts)[index + 1..]
   claim differs_only_in_parts(self, old self)
 

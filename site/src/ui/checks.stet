@@ -2,6 +2,7 @@
 import icons { Icon }
 import ../layout/crossings { Crossing }
 import ../layout/warnings { Warning }
+import ./clicks
 import ./editor
 
 // With more than this at once, the list and the sheet would be too busy to help.
@@ -45,9 +46,7 @@ pub view Checks() {
   </section>
 }
 
-fn add_doorway(crossing: Crossing, click: PointerEvent) {
-  // By a double click's second half, the next warning has taken this one's place.
-  if click.click_count > 1 { return }
+fn add_doorway(crossing: Crossing) {
   editor.add(editor.board.doorway_for(crossing)) catch e { editor.explain(e) }
 }
 
@@ -64,7 +63,7 @@ view Item(number: Int, warning: Warning) {
       <button
         class="small remedy"
         aria-describedby="warning-{number}"
-        on.click={add_doorway(crossing, event)}
+        on.click={clicks.once(event, () => add_doorway(crossing))}
       >
         {warning.kind.advice}
       </button>

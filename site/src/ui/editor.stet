@@ -116,6 +116,9 @@ pub fn rename(index: Int, name: Str) {
 
 pub fn explain(refusal: Refused) { toasts.show(refusal.message, kind: :warning) }
 
+// The id of the field where a part is named.
+pub fn name_id(index: Int) -> HtmlName { "name-{index}" }
+
 // Adds a part, and offers to name it.
 pub fn add(part: Part) {
   var next = copy @current
@@ -123,7 +126,7 @@ pub fn add(part: Part) {
   change(it => it = copy next)
   index = next.parts.size - 1
   (@run, @selected) = (:adding, [index])
-  Window.focus("name-{index}")
+  Window.focus(name_id(index))
 }
 
 pub fn move(index: Int, moved: Part) { change(it => it.move(index, moved)) }

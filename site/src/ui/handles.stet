@@ -1,4 +1,4 @@
-// A handle on each mark, to drag or to move by the arrow keys.
+// A handle on each movable part, to drag or to move by the arrow keys.
 import page
 import extra/gestures
 import extra/zoomable { Zoom }

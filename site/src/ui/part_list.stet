@@ -1,6 +1,7 @@
 // A row for each part, to keep it, name it and say what it is.
 import icons { Icon }
 import ../rules/drawing { Part, Role }
+import ./clicks
 import ./editor
 
 pub view PartList() {
@@ -35,12 +36,12 @@ view PartRow(index: Int, part: Part) {
     <input
       type="checkbox"
       aria-label="Keep part {index + 1}"
-      aria-describedby="name-{index}"
+      aria-describedby={editor.name_id(index)}
       checked={part.is_kept}
       on.change={editor.keep(index, checked)}
     />
     <input
-      id="name-{index}"
+      id={editor.name_id(index)}
       class="name"
       aria-label="Name of part {index + 1}"
       placeholder="{part.role.title} {index + 1}, no name"
@@ -60,13 +61,12 @@ view PartRow(index: Int, part: Part) {
       }
     </select>
     <span class="part-key">{@key else ""}</span>
-    if part.is_mark() {
-      // By a double click's second half, the next part has taken this one's row.
+    if part.is_movable() {
       <button
         class="ghost icon small"
         aria-label="Delete part {index + 1}"
         data-tip="Delete"
-        on.click={if event.click_count <= 1 { editor.delete(index) }}
+        on.click={clicks.once(event, () => editor.delete(index))}
       >
         <Icon name={icons.trash_2}/>
       </button>

@@ -2,13 +2,11 @@
 import extra/zoomable { Zoomable }
 import ../geometry/plane
 import ../rules/drawing { Part }
+import ./clicks
 import ./editor
 
-// The first click keeps a part and offers to name it, and a second drops it.
+// The first click keeps a part and offers to name it, and a second drops it. A double click zooms.
 fn pick(index: Int, click: PointerEvent) {
-  // A double click zooms, and shouldn't drop the part as well.
-  if click.click_count > 1 { return }
-
   if editor.selected == [index] and editor.current.parts[index].is_kept {
     editor.keep(index, false)
     editor.select([])
@@ -19,7 +17,7 @@ fn pick(index: Int, click: PointerEvent) {
   editor.select([index])
 
   // On a phone, the keyboard would cover the drawing.
-  if not click.touch { Window.focus("name-{index}") }
+  if not click.touch { Window.focus(editor.name_id(index)) }
 }
 
 // Large shapes go at the back and lines in front, so that every part can be reached.
@@ -62,7 +60,7 @@ view Outline(index: Int, part: Part) {
     class.kept={part.is_kept}
     class.closed={part.is_closed}
     class.selected={editor.selected.has(index)}
-    on.click={pick(index, event)}
+    on.click={clicks.once(event, () => pick(index, event))}
   >
     <title>{part.name}</title>
     <path class="reach" d={@path}/>

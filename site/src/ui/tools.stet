@@ -1,9 +1,10 @@
-// The tools that add a mark, and the layer over the sheet that takes their clicks.
+// The tools that add a part, and the layer over the sheet that takes their clicks.
 import icons { Icon }
 import extra/zoomable { Zoom }
 import ../formats/svg_writer
 import ../geometry/grid { mm }
 import ../layout/pen
+import ./clicks
 import ./editor
 import ./markup { Tool }
 import ./viewport
@@ -20,7 +21,7 @@ table hint_for(tool: Tool) -> Str {
   :route    => "Click each point, or use the arrows and Space. Enter ends it, and Escape cancels."
 }
 
-live lit_mark = if editor.selected is [index] and editor.current.parts[index].is_mark() {
+live lit_movable = if editor.selected is [index] and editor.current.parts[index].is_movable() {
   some(index)
 } else {
   none
@@ -70,12 +71,12 @@ pub view Tools(zoom: Zoom) {
       }
       if markup.tool is not none {
         <button class="ghost small" on.click={cancel()}>"Cancel"</button>
-      } else if @lit_mark is some(index) {
-        // By a double click's second half, this has taken the place of Cancel.
+      } else if @lit_movable is some(index) {
+        // This takes the place of Cancel.
         <button
           class="small"
           aria-label="Delete {editor.current.describe(index)}"
-          on.click={if event.click_count <= 1 { editor.delete(index) }}
+          on.click={clicks.once(event, () => editor.delete(index))}
         >
           <Icon name={icons.trash_2}/>"Delete"
         </button>
@@ -90,7 +91,7 @@ pub view Hint() {
       {hint_for(tool)}
     } else if editor.is_blank {
       "Once a part is kept, you can add to the sheet."
-    } else if @lit_mark is not none {
+    } else if @lit_movable is not none {
       "Drag its dot, or use the arrows and Enter. Where two share a dot, click to switch."
     } else {
       "Pick a tool to add to the sheet, or drag a blue dot to move what's there."

@@ -42,8 +42,8 @@ pub fn panned_to(at: Vec, zoom: Zoom) -> Zoom {
 // The view after an arrow or a zoom key, and the place that an arrow has led to.
 pub data Steering { zoom: Zoom, to: Vec? = none }
 
-// What a key does from a place, if it's one of those. The frame leaves its zoom keys to whatever has
-// the focus inside it, so they're followed here by hand.
+// What a key does from a place, if it's one of those. The frame leaves its zoom keys to whatever
+// has the focus inside it, so they're followed here by hand.
 pub fn steered(key: KeyEvent, at: Vec, zoom: Zoom) -> Steering? {
   if key.ctrl or key.meta or key.alt { return none }
   if step_of(key) is some(step) {
