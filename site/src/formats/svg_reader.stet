@@ -26,13 +26,13 @@ type Element {
   is_shape: Bool = false,
 
   // This is none if the place of what's in it can't be worked out.
-  transform: Transform?,
-  sizing: Sizing,
-  setting: Setting,
+  transform: Transform? = none,
+  sizing: Sizing = :by_attributes,
+  setting: Setting = Setting {},
 
   // Nothing in an element that's left out is read. What's in an invisible one may be made visible.
-  is_left_out: Bool,
-  is_visible: Bool,
+  is_left_out: Bool = false,
+  is_visible: Bool = false,
 }
 
 type Reader {
@@ -81,6 +81,10 @@ fn Reader.enter(edit self, tag: Tag) {
 // Joins what a tag says of itself to what it takes over from the element round it. What's inside a
 // shape that CSS surely resizes has no known place either.
 fn Reader.element_for(self, tag: Tag) -> Element {
+  if @open.last()?.is_left_out == true or not @is_displayed(tag) {
+    return Element { name: tag.name, first_found: @found.size, is_left_out: true }
+  }
+
   sizing = svg_moves.sizing_of(tag, @sheet)
   Element {
     name: tag.name,
@@ -88,7 +92,6 @@ fn Reader.element_for(self, tag: Tag) -> Element {
     transform: if sizing == :by_css { none } else { @transform_of(tag) },
     sizing,
     setting: (@open.last()?.setting else Setting {}).inside(tag, @sheet),
-    is_left_out: (@open.last()?.is_left_out else false) or not @is_displayed(tag),
     is_visible: @is_visible(tag),
   }
 }

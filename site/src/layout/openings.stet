@@ -45,9 +45,19 @@ pub fn Opening.cuts_in(self, all: [Feature]) -> List<Cut> {
   cuts
 }
 
+// The width of each doorway that opens a wall, by its part.
+pub fn gap_widths(all: [Feature]) -> Map<Int, F64> {
+  var widths = Map<Int, F64>()
+  for door in all {
+    if door.role == :doorway and Opening(door).width_in(all) is some(width) { widths[door.part] = width }
+  }
+
+  widths
+}
+
 // The bare paper in a doorway's gap, if it opens any wall. Where two rooms meet, one gap may be a
 // short piece of each one's edge. So this measures the band's chord, as if the edge ran right on.
-pub fn Opening.width_in(self, all: [Feature]) -> F64? {
+fn Opening.width_in(self, all: [Feature]) -> F64? {
   chords = @cuts_in(all).filter_map(cut => cut.band.chord(cut.edge))
   widest = try chords.map(chord => chord.length()).max()
   max(widest - F64(pen.width(:wall)), 0.0).round()

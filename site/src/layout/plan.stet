@@ -7,6 +7,7 @@ import ../rules/texturing { Border, Texturing }
 import ./features { Feature, Fit }
 import ./hatching { Coverage }
 import ./legend_pages { Row, Swatch, keys_of, keys_on }
+import ./openings
 import ./pages { Page }
 import ./placing { Tag }
 import ./promises {
@@ -35,6 +36,9 @@ pub type Plan {
 
   // How well its texture covers each region, by its part.
   pub readonly coverage: Map<Int, Coverage>,
+
+  // How wide each doorway's gap is, by its part. One that opens no wall isn't listed.
+  pub readonly gap_widths: Map<Int, F64>,
 }
   claim every border, pair in @contacts { promises.lies_between(border, pair, @regions) }
 
@@ -116,6 +120,7 @@ pub fn Plan.new(source: Drawing) -> Plan {
     texturing: fills,
     contacts,
     coverage,
+    gap_widths: openings.gap_widths(all),
   }
 }
 

@@ -9,7 +9,6 @@ import ./crossings
 import ./crowding { Pinch }
 import ./features { Feature }
 import ./legend_pages
-import ./openings { Opening }
 import ./pages
 import ./placing { Tag }
 import ./plan { Plan }
@@ -202,9 +201,7 @@ pub fn about_bare_spots(source: Drawing, layout: Plan) -> List<Warning> {
 
 pub fn about_narrow_doorways(source: Drawing, layout: Plan) -> List<Warning> {
   layout.features.filter_map(door => {
-    if door.role != :doorway { return none }
-
-    width = try Opening(door).width_in(layout.features)
+    width = try layout.gap_widths.get(door.part)
     if width >= spacing_of(source) { return none }
     about_part(door, source, :narrow_door, "is {millimetres(width)} wide")
   })
@@ -212,7 +209,7 @@ pub fn about_narrow_doorways(source: Drawing, layout: Plan) -> List<Warning> {
 
 pub fn about_stray_doorways(source: Drawing, layout: Plan) -> List<Warning> {
   layout.features.filter_map(door => {
-    if door.role != :doorway or Opening(door).width_in(layout.features) is not none { return none }
+    if door.role != :doorway or layout.gap_widths.has(door.part) { return none }
     about_part(door, source, :idle_door, "opens no wall")
   })
 }
