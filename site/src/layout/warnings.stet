@@ -64,6 +64,10 @@ pub fn find(source: Drawing, layout: Plan) -> List<Warning> {
 }
 
 fn of_kind(kind: Kind, source: Drawing, layout: Plan) -> List<Warning> {
+  claim kind != :same_symbol or are_symbols_reported(layout.features, layout.features, result)
+  claim kind != :blocked or are_routes_reported(layout.features, source.finger_spacing * 10, result)
+  claim kind != :strayed or are_strays_reported(layout, result)
+
   match kind {
     :clash => warning_checks.about_clashes(source, layout)
     :same_symbol => warning_checks.about_symbols(source, layout)
