@@ -1,5 +1,5 @@
 import test_tabs { css, open_tab }
-import ./ui/steps { clinic_keys, keys_shown, open_sample }
+import ./ui/steps { clinic_keys, download, keys_shown, legend_shown, messages, open_sample, paste }
 
 with test_tabs
 
@@ -7,6 +7,37 @@ test "the page opens on the clinic, with a key on each named part" {
   tab = open_tab("/")
   expect keys_shown(tab) == clinic_keys
   expect tab.is_visible("18 of 41 kept") and tab.is_disabled("Undo")
+}
+
+test "the example in README.md gives the keys, the warning and the legend that it says" {
+  set_time_limit(120s)
+  tab = open_tab("/")
+  paste(tab, """
+    area rect 0 0 130 80 Room 101
+    area rect 130 0 129 80 Kitchen
+    area rect 0 80 259 50 Hall
+    doorway line 55,80 75,80
+    landmark circle 30 105 3 You are here
+    route line 30,105 195,105 195,55 Way
+    rect 20 20 30 15 Desk
+    """)
+  expect tab.is_visible("6 of 7 kept") and not tab.is_checked("Keep part 7")
+  expect keys_shown(tab) == "101 hl ki wa ya"
+  expect tab.texts(css("ol li strong")) == ["Route blocked"]
+  expect messages(tab) == ["Way crosses a wall with no doorway."]
+  tab.click("Add a doorway")
+  tab.type("Title", "Day centre")
+  expect tab.is_visible("No crowding and no clashes") and keys_shown(tab) == "101 hl ki wa ya"
+
+  expect legend_shown(tab) == "101|Room 101|hl|Hall|ki|Kitchen|wa|Way|ya|You are here"
+  cards = "[aria-label='Keys and textures']"
+  expect tab.texts(css("{cards} option:first-child, {cards} .hint"))
+    == ["Auto: coarse dots", "Auto: grid", "Auto: level lines", "A dashed line", "A ring"]
+
+  tab.click("Print")
+  expect not tab.is_visible("Print anyway")
+    and tab.count(css(".printout.on-a4.landscape .leaf")) == 2
+  expect download(tab, "PDF of the diagram and legend").text().contains("/Count 2")
 }
 
 test "a part is picked, named and dropped in the drawing" {

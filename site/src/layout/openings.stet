@@ -49,7 +49,9 @@ pub fn Opening.cuts_in(self, all: [Feature]) -> List<Cut> {
 pub fn gap_widths(all: [Feature]) -> Map<Int, F64> {
   var widths = Map<Int, F64>()
   for door in all {
-    if door.role == :doorway and Opening(door).width_in(all) is some(width) { widths[door.part] = width }
+    if door.role == :doorway and Opening(door).width_in(all) is some(width) {
+      widths[door.part] = width
+    }
   }
 
   widths

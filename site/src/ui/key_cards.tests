@@ -1,8 +1,8 @@
 import test_tabs { BrowserTab, css, open_tab }
 import ../layout/fixtures { hemmed_in_room, numbered_rooms }
 import ./steps {
-  clinic_keys, download, drop_file, keys_shown, messages, open_sample, open_shapes, ringed,
-  strokes_shown,
+  clinic_keys, download, drop_file, keys_shown, legend_shown, messages, open_sample, open_shapes,
+  ringed, strokes_shown,
 }
 
 with test_tabs
@@ -98,14 +98,6 @@ test "a name on a room and on a landmark shows both, in its card and in the lege
 
   // Five boxes have four sides each, a ring has twenty, and the bus stop's triangle has three.
   expect strokes_shown(tab, 10).size == 5 * 4 + 20 + 3
-}
-
-// The keys and names on the printed legend, under its heading.
-fn legend_shown(tab: BrowserTab) -> Text {
-  tab.click("Legend")
-  captions = tab.texts(css(".preview .caption"))
-  tab.click("Diagram")
-  captions[1..].join("|")
 }
 
 test "either kind of key can be typed for any name, and is kept until it's cleared" {

@@ -1,15 +1,9 @@
 import test_tabs { BrowserTab, css, open_tab }
 import ./steps {
-  clinic_keys, download, drop_file, keys_shown, messages, open_sample, saved, strokes_shown,
+  clinic_keys, download, drop_file, keys_shown, messages, open_sample, paste, saved, strokes_shown,
 }
 
 with test_tabs
-
-fn paste(tab: BrowserTab, text: Str) {
-  tab.click("Paste shapes")
-  tab.type("Shapes", text)
-  tab.click("Use these shapes")
-}
 
 test "the example makes a clean diagram, on the paper that was in use" {
   tab = open_tab("/")

@@ -8,11 +8,25 @@ import ../rules/drawing { Drawing }
 // The keys that are on the diagram, in alphabetical order.
 pub fn keys_shown(tab: BrowserTab) -> Text { tab.texts(css(".reading")).sorted().join(" ") }
 
+// The keys and names on the printed legend, under its heading.
+pub fn legend_shown(tab: BrowserTab) -> Text {
+  tab.click("Legend")
+  captions = tab.texts(css(".preview .caption"))
+  tab.click("Diagram")
+  captions[1..].join("|")
+}
+
 pub const clinic_keys = "er er hl re ro st tk to wr ya"
 
 pub fn open_sample(tab: BrowserTab, title: Str) {
   tab.click("Samples")
   tab.click("Open {title}")
+}
+
+pub fn paste(tab: BrowserTab, text: Str) {
+  tab.click("Paste shapes")
+  tab.type("Shapes", text)
+  tab.click("Use these shapes")
 }
 
 pub fn drop_file(tab: BrowserTab, contents: [u8]) {
